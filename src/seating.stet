@@ -4,11 +4,16 @@
 // The voices take equal lengths of the row of desks, and each desk reads the voice in whose length
 // it begins. So a split in four divides the same halves as a split in two, and needs fewer parts.
 
+// The rule itself. The place behind the last desk comes out as the voice after the last one.
+pub spec fn seated_voice(desk: Int, desks: Int, voices: Int) -> Int {
+  if desks < 1 { 0 } else { (desk - 1) * voices / desks + 1 }
+}
+
 // Returns the voice that a desk reads when the section splits into this many.
 pub fn voice_at(desk: Size, desks: Size, voices: Size) -> Size {
   require 1 <= desk <= desks, 1 <= voices <= desks
   claim 1 <= result <= voices
-  claim (result - 1) * desks <= (desk - 1) * voices < result * desks
+  claim result == seated_voice(desk, desks, voices)
 
   Size(i128(desk - 1) * voices / desks + 1)
 }
@@ -17,7 +22,16 @@ pub fn voice_at(desk: Size, desks: Size, voices: Size) -> Size {
 pub fn last_desk_on(voice: Size, desks: Size, voices: Size) -> Size {
   require 1 <= voice <= voices <= desks
   claim 1 <= result <= desks
-  claim (result - 1) * voices < voice * desks <= result * voices
+  claim seated_voice(result, desks, voices) == voice
+  claim seated_voice(result + 1, desks, voices) == voice + 1
 
   Size((i128(voice) * desks - 1) / voices + 1)
+}
+
+// A desk never reads a higher voice than one in front of it.
+pub proof fn voices_are_in_order(front: Int, back: Int, desks: Int, voices: Int) {
+  require 1 <= voices <= desks
+  claim if 1 <= front <= back {
+    seated_voice(front, desks, voices) <= seated_voice(back, desks, voices)
+  }
 }

@@ -1,0 +1,135 @@
+// Works out the distinct parts that one section needs for one work.
+import ./seating { seated_voice }
+
+// One version of the music, and the neighboring desks that read it. `voices` has the voice that
+// they read in each passage.
+pub data Part { first_desk: Size, last_desk: Size, voices: List<Size> }
+
+spec fn Part.is_on(self, desk: Int) -> Bool { @first_desk <= desk <= @last_desk }
+
+// The part's desks all read its voices, and the next desk doesn't, though it skips no voice.
+spec fn Part.is_run(self, desks: Int, splits: [Size]) -> Bool {
+  1 <= @first_desk <= @last_desk <= desks
+    and @voices.size == splits.size
+    and (every passage, split in splits {
+      1 <= @voices[passage] <= split
+        and seated_voice(@first_desk, desks, split) == @voices[passage]
+        and seated_voice(@last_desk + 1, desks, split) <= @voices[passage] + 1
+    })
+    and (@last_desk == desks or any passage, split in splits {
+      seated_voice(@last_desk + 1, desks, split) > @voices[passage]
+    })
+}
+
+// `splits` has the number of written voices in each passage. The parts are in seating order.
+pub type Plan {
+  pub readonly desks: Size,
+  pub readonly splits: List<Size>,
+  pub readonly parts: List<Part>,
+}
+  // Every part is for desks that exist, and has one of the written voices for every passage.
+  claim every part in @parts {
+    1 <= part.first_desk <= part.last_desk <= @desks
+      and part.voices.size == @splits.size
+      and every passage, split in @splits { 1 <= part.voices[passage] <= split }
+  }
+
+  // Each desk gets exactly one part.
+  claim every desk in 1..=@desks { @parts.count(part => part.is_on(desk)) == 1 }
+
+  // Every written voice is read.
+  claim every passage, split in @splits {
+    every voice in 1..=split {
+      any part in @parts { part.voices[passage] == voice }
+    }
+  }
+
+  // Whoever sits between two desks that read the same voice reads it too.
+  claim every passage in 0..@splits.size {
+    every front in @parts {
+      every back in @parts {
+        every between in @parts {
+          if front.first_desk <= between.first_desk <= back.first_desk
+              and front.voices[passage] == back.voices[passage] {
+            between.voices[passage] == front.voices[passage]
+          }
+        }
+      }
+    }
+  }
+
+  // No two parts are the same.
+  claim every later in 0..@parts.size {
+    every earlier in 0..later { @parts[earlier].voices != @parts[later].voices }
+  }
+
+// Returns none if some passage has more voices than there are desks to read them.
+pub fn Plan.of(desks: Size, splits: [Size]) -> Plan? {
+  require every split in splits { split >= 1 }
+  claim (result is none) == any split in splits { split > desks }
+  claim if result is some(plan) { plan.desks == desks and plan.splits == splits }
+
+  if splits.any(split => split > desks) { return none }
+
+  var parts = List<Part>(), seated: Size = 0
+  while seated < desks {
+    invariant seated <= desks
+    invariant every part in parts { part.last_desk <= seated and part.is_run(desks, splits) }
+    invariant every desk in 1..=desks {
+      parts.count(part => part.is_on(desk)) == if desk <= seated { 1 } else { 0 }
+    }
+
+    invariant every passage, split in splits {
+      every voice in 1..seated_voice(seated + 1, desks, split) {
+        any part in parts { part.voices[passage] == voice }
+      }
+    }
+
+    invariant every later in 0..parts.size {
+      every earlier in 0..later { parts[earlier].last_desk < parts[later].first_desk }
+    }
+
+    part = part_from(seated + 1, desks, splits)
+    seated = part.last_desk
+    parts.push(part)
+  }
+
+  prove every split in splits {
+    every front in 1..=desks {
+      every back in front..=desks {
+        seated_voice(front, desks, split) <= seated_voice(back, desks, split)
+      }
+    }
+  } by {
+    seating.voices_are_in_order(front, back, desks, split)
+  }
+
+  Plan { desks, splits, parts }
+}
+
+// Returns the part for this desk. It's shared by the desks behind, until one of them reads another
+// voice in some passage.
+fn part_from(first_desk: Size, desks: Size, splits: [Size]) -> Part {
+  require 1 <= first_desk <= desks, every split in splits { 1 <= split <= desks }
+  claim result.first_desk == first_desk and result.is_run(desks, splits)
+
+  var voices = List<Size>(), last_desk = desks
+  for done, split in splits {
+    invariant voices.size == done and first_desk <= last_desk <= desks
+    invariant every passage in 0..done {
+      1 <= voices[passage] <= splits[passage]
+        and seated_voice(first_desk, desks, splits[passage]) == voices[passage]
+        and seated_voice(last_desk + 1, desks, splits[passage]) <= voices[passage] + 1
+    }
+
+    invariant last_desk == desks or any passage in 0..done {
+      seated_voice(last_desk + 1, desks, splits[passage]) > voices[passage]
+    }
+
+    voice = seating.voice_at(first_desk, desks, split)
+    voices.push(voice)
+    last_desk = min(last_desk, seating.last_desk_on(voice, desks, split))
+  }
+
+  Part { first_desk, last_desk, voices }
+}
