@@ -5,6 +5,8 @@ import ./seating { seated_voice }
 // they read in each passage.
 pub data Part { first_desk: Size, last_desk: Size, voices: List<Size> }
 
+pub fn Part.desk_count(self) -> Int { @last_desk - @first_desk + 1 }
+
 spec fn Part.is_on(self, desk: Int) -> Bool { @first_desk <= desk <= @last_desk }
 
 // The part's desks all read its voices, and the next desk doesn't, though it skips no voice.
@@ -21,11 +23,14 @@ spec fn Part.is_run(self, desks: Int, splits: [Size]) -> Bool {
     })
 }
 
-// `splits` has the number of written voices in each passage. The parts are in seating order.
+// `splits` has the number of written voices in each passage. The parts are in seating order, and
+// `copies` says how many to print of each.
 pub type Plan {
   pub readonly desks: Size,
+  pub readonly spares: Size,
   pub readonly splits: List<Size>,
   pub readonly parts: List<Part>,
+  pub readonly copies: List<Int>,
 }
   // Every part is for desks that exist, and has one of the written voices for every passage.
   claim every part in @parts {
@@ -63,17 +68,24 @@ pub type Plan {
     every earlier in 0..later { @parts[earlier].voices != @parts[later].voices }
   }
 
-// Returns none if some passage has more voices than there are desks to read them.
-pub fn Plan.of(desks: Size, splits: [Size]) -> Plan? {
-  require every split in splits { split >= 1 }
-  claim (result is none) == any split in splits { split > desks }
-  claim if result is some(plan) { plan.desks == desks and plan.splits == splits }
+  // The copies add up to the desks and the spares, and there's one for each desk of each part.
+  claim @copies.sum() == @desks + @spares
+  claim @copies.size == @parts.size
+    and every index, part in @parts { @copies[index] > part.last_desk - part.first_desk }
 
-  if splits.any(split => split > desks) { return none }
+// Returns none if there are no desks, or some passage has more voices than there are desks.
+pub fn Plan.of(desks: Size, spares: Size, splits: [Size]) -> Plan? {
+  require every split in splits { split >= 1 }
+  claim (result is none) == (desks == 0 or any split in splits { split > desks })
+  claim if result is some(plan) {
+    plan.desks == desks and plan.spares == spares and plan.splits == splits
+  }
+
+  if desks == 0 or splits.any(split => split > desks) { return none }
 
   var parts = List<Part>(), seated: Size = 0
   while seated < desks {
-    invariant seated <= desks
+    invariant seated <= desks and parts.sum(part => part.desk_count()) == seated
     invariant every part in parts { part.last_desk <= seated and part.is_run(desks, splits) }
     invariant every desk in 1..=desks {
       parts.count(part => part.is_on(desk)) == if desk <= seated { 1 } else { 0 }
@@ -104,7 +116,28 @@ pub fn Plan.of(desks: Size, splits: [Size]) -> Plan? {
     seating.voices_are_in_order(front, back, desks, split)
   }
 
-  Plan { desks, splits, parts }
+  copies = count_copies(parts, spares)
+  Plan { desks, spares, splits, parts, copies }
+}
+
+// Deals the spares to the parts in turn from the front, so that as many parts as possible have one.
+fn count_copies(parts: [Part], spares: Size) -> List<Int> {
+  require parts.size > 0
+  claim result.sum() == parts.sum(part => part.desk_count()) + spares
+  claim result.size == parts.size
+    and every index, part in parts { result[index] >= part.desk_count() }
+
+  var copies = List<Int>()
+  rounds = spares / parts.size
+  left_over = spares % parts.size
+  for done, part in parts {
+    invariant copies.sum()
+      == parts[..done].sum(dealt => dealt.desk_count()) + done * rounds + min(done, left_over)
+
+    copies.push(part.desk_count() + rounds + if done < left_over { 1 } else { 0 })
+  }
+
+  copies
 }
 
 // Returns the part for this desk. It's shared by the desks behind, until one of them reads another

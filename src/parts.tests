@@ -1,8 +1,8 @@
 type Desks = Int where 1 <= it <= 24
 type Split = Int where 1 <= it <= 8
 
-fn planned(desks: Size, splits: [Size]) -> Plan {
-  Plan.of(desks, splits) else panic("there are enough desks")
+fn planned(desks: Size, splits: [Size], spares: Size = 0) -> Plan {
+  Plan.of(desks, spares, splits) else panic("there are enough desks")
 }
 
 test "a section that never divides has one part" {
@@ -20,8 +20,17 @@ test "a split in two and a split in three make four parts" {
 }
 
 test "more voices than desks can't be planned" {
-  expect Plan.of(2, [2, 3]) is none
-  expect Plan.of(0, [1]) is none
+  expect Plan.of(2, 0, [2, 3]) is none
+  expect Plan.of(0, 0, [1]) is none
+  expect Plan.of(0, 1, []) is none
+}
+
+test "spares go to the parts in turn, from the front" {
+  expect planned(6, [2, 3]).copies == [2, 1, 1, 2]
+  expect planned(6, [2, 3], spares: 1).copies == [3, 1, 1, 2]
+  expect planned(6, [2, 3], spares: 4).copies == [3, 2, 2, 3]
+  expect planned(6, [2, 3], spares: 6).copies == [4, 3, 2, 3]
+  expect planned(1 << 56, [], spares: 1 << 56).copies == [1 << 57]
 }
 
 test "the work doesn't grow with the number of desks" {
@@ -33,9 +42,9 @@ fn model_voice(desk: Int, desks: Int, split: Int) -> Int {
   List.filled_by(split, cut => cut * desks).count(cut => cut <= (desk - 1) * split)
 }
 
-test "matches a model that goes desk by desk" (desks: Desks, drawn: List<Split>) {
+test "matches a model that goes desk by desk" (desks: Desks, spares: u8, drawn: List<Split>) {
   splits = drawn.map(split => Size(split))
-  plan = Plan.of(desks, splits) else {
+  plan = Plan.of(desks, spares, splits) else {
     expect drawn.any(split => split > desks)
     return
   }
@@ -49,4 +58,5 @@ test "matches a model that goes desk by desk" (desks: Desks, drawn: List<Split>)
   }
 
   expect plan.parts.size == distinct.size
+  expect plan.copies.sum() == desks + spares
 }
