@@ -1,0 +1,68 @@
+"""Tells which string sections read a staff, by its name in English, Italian, German or French."""
+import re
+import unicodedata
+
+from musicxml import BadScore
+
+FAMILY_NAMES = {
+    "violin": r"violin(s|o|i|e|en)?|violons?|geigen?|vlns?|vl|vn[io]?",
+    "viola": r"violas?|violen?|bratschen?|vlas?|vle|va",
+    "cello": r"(violon)?cell(os?|i|es?)?|vcs?|vlc|vcl",
+    "bass": r"([ck]ontr[ae]b|(double|string) ?)b?ass(es?|o|i)?|violone|cb|kb|db",
+}
+FAMILY_SOUNDS = {"violin": "strings.violin", "viola": "strings.viola", "cello": "strings.cello", "bass": "strings.contrabass"}
+
+# Singers have these names too, so they only count just below one of the listed families.
+SHARED_NAMES = {"viola": (r"altos?", {"violin", "viola"}), "bass": (r"bass(es?|o|i)?", {"cello", "bass"})}
+
+NOT_A_SECTION = (
+    r"sol[oi]|soloist|principale|concertante|amore|gamba|[ck]larinet\w*|cl|trombon\w*|posaunen?|tbn|tuba"
+    r"|sax\w*|flutes?|oboes?|drums?|guitars?"
+)
+FIRST = r"(1|i|first|prim[oi]|erste|premiers?)( ?[a-h]| st)?"
+SECOND = r"(2|ii|seconds?|second[oi]|zweite)( ?[a-h]| nd)?"
+AND = r"and|e|und|et"
+
+
+def sections_of(staves):
+    """Returns the names of the sections that read each staff. The staves are in score order."""
+    owners, above = [], []
+    for staff in staves:
+        name = plain_words(staff.name)
+        above = families_of(name, staff.sound, above)
+        sections = [family for family in above if family != "violin"]
+        owners.append(violin_sections(name, staff) + sections if "violin" in above else sections)
+    return owners
+
+
+def plain_words(text):
+    """Returns lower-case words and numbers with one space between them, and no accents or punctuation."""
+    letters = "".join(c for c in unicodedata.normalize("NFKD", text.casefold()) if not unicodedata.combining(c))
+    return " ".join(re.findall(r"[^\W\d_]+|[0-9]+", re.sub(r"[&+/,]", " and ", letters)))
+
+
+def has(words, pattern):
+    return re.search(rf"\b({pattern})\b", words)
+
+
+def families_of(name, sound, above):
+    if has(name, NOT_A_SECTION) or sound.startswith(("voice.", "wind.", "brass.", "drum.", "keyboard.")):
+        return []
+    found = {family for family, pattern in FAMILY_NAMES.items() if has(name, pattern)}
+    for family, (pattern, neighbors) in SHARED_NAMES.items():
+        if has(name, pattern) and neighbors & {*above, *found}:
+            found.add(family)
+    return [family for family in FAMILY_NAMES if family in found or not found and sound == FAMILY_SOUNDS[family]]
+
+
+def violin_sections(name, staff):
+    """The first number in the name decides, since "Violin I 2" is a staff of the first violins."""
+    number = has(name, f"{FIRST}|{SECOND}|[0-9]+|iii|iv")
+    rest = name[number.start():] if number else ""
+    if re.match(rf"{FIRST} ({AND}) (({FAMILY_NAMES['violin']}) )?{SECOND}\b", rest):
+        return ["violin1", "violin2"]
+    if re.match(rf"{FIRST}\b", rest):
+        return ["violin1"]
+    if re.match(rf"{SECOND}\b", rest):
+        return ["violin2"]
+    raise BadScore(f'the staff "{staff.name}" has to be named as Violin I, Violin II or a solo')

@@ -1,0 +1,64 @@
+"""The Python side of library.stet: finds a work's files, and reports what's in them."""
+import os
+import re
+from pathlib import Path
+
+import instruments
+import musicxml
+from stet import Movement, Section, Staff, Unreadable
+
+SCORE_SUFFIXES = {".musicxml", ".mxl", ".xml"}
+
+
+class Library:
+    def __init__(self, folder):
+        self.folder = Path(folder)
+
+    @staticmethod
+    def open(folder):
+        try:
+            os.listdir(folder)
+        except OSError as error:
+            raise Unreadable(error.strerror.lower())
+        return Library(folder)
+
+    def movements(self, work):
+        name = Path(work)
+        if not name.parts or name.is_absolute() or ".." in name.parts or "\0" in work:
+            raise Unreadable("that isn't a name inside the library")
+        try:
+            return [read_movement(file) for file in movement_files(self.folder / name)]
+        except OSError as error:
+            raise Unreadable(error.strerror.lower())
+
+
+def movement_files(path):
+    if not path.is_dir():
+        return [path]
+    files = [file for file in path.iterdir() if file.suffix.lower() in SCORE_SUFFIXES and file.name[0] != "."]
+    if not files:
+        raise Unreadable("its folder has no MusicXML files")
+    return sorted(files, key=movement_order)
+
+
+def movement_order(file):
+    """Compares the numbers in names by value, so that movement 10 comes after movement 9."""
+    pieces = re.split(r"([0-9]+)", file.stem.casefold())
+    return [int(piece) if index % 2 else piece for index, piece in enumerate(pieces)], file.name
+
+
+def read_movement(file):
+    try:
+        staves = musicxml.read_staves(file)
+        owners = instruments.sections_of(staves)
+    except musicxml.BadScore as error:
+        raise Unreadable(as_text(f"{file.name}: {error}"))
+    return Movement(
+        as_text(file.stem),
+        [Staff(staff.name, [Section(name) for name in sections]) for staff, sections in zip(staves, owners)],
+    )
+
+
+def as_text(name):
+    """A file's name may not be UTF-8, and Stet's text has to be."""
+    return name.encode(errors="replace").decode()

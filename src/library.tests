@@ -1,0 +1,36 @@
+// These tests call the real Python code, in its sandbox. test/reader.py tries its finer points.
+
+fn samples() -> Library { Library.open(grants.readable("testdata/scores")) }
+
+test "a file is a work of one movement" {
+  [movement] = samples().movements("air.musicxml") else panic("there's one movement")
+  expect movement.name == "air"
+  expect movement.staves == [
+    Staff { name: "Oboe", sections: [] },
+    Staff { name: "Violini I", sections: [:violin1] },
+    Staff { name: "Violini II", sections: [:violin2] },
+    Staff { name: "Viole", sections: [:viola] },
+    Staff { name: "Violoncelli", sections: [:cello] },
+  ]
+}
+
+test "a folder is a work of several movements" {
+  expect samples().movements("serenade").map(movement => movement.name) == ["1-prelude", "2-elegy"]
+}
+
+test "a missing or damaged score is unreadable" {
+  expect samples().movements("lost.mxl") fails Unreadable {
+    reason: "lost.mxl: no such file or directory",
+  }
+
+  expect samples().movements("torn.musicxml") fails Unreadable {
+    reason: "torn.musicxml: it isn't valid XML (no element found: line 2, column 0)",
+  }
+}
+
+test "a work's name can't leave the library" {
+  expect samples()
+    .movements(each("../scores/air.musicxml", "/usr", "", ".", "a\0b")) fails Unreadable {
+      reason: "that isn't a name inside the library",
+    }
+}

@@ -1,0 +1,1 @@
+<score-partwise version="4.0"><part-list>
