@@ -3,9 +3,10 @@ import os
 import re
 from pathlib import Path
 
+import divisi
 import instruments
 import musicxml
-from stet import Movement, Section, Staff, Unreadable
+from stet import Movement, Passage, Section, Staff, Unreadable
 
 SCORE_SUFFIXES = {".musicxml", ".mxl", ".xml"}
 
@@ -51,11 +52,13 @@ def read_movement(file):
     try:
         staves = musicxml.read_staves(file)
         owners = instruments.sections_of(staves)
+        passages = [Passage(Section(name), *rest) for name, *rest in divisi.passages(staves, owners)]
     except musicxml.BadScore as error:
         raise Unreadable(as_text(f"{file.name}: {error}"))
     return Movement(
         as_text(file.stem),
         [Staff(staff.name, [Section(name) for name in sections]) for staff, sections in zip(staves, owners)],
+        passages,
     )
 
 

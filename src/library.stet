@@ -6,7 +6,12 @@ import ./sections { Section }
 // "Violoncello e Basso" belongs to two.
 pub data Staff { name: Text, sections: List<Section> }
 
-pub data Movement { name: Text, staves: List<Staff> }
+// A run of bars in which a section has the same number of written voices. Bar numbers are as the
+// score writes them, such as "12a".
+pub data Passage { section: Section, first_bar: Text, last_bar: Text, voices: Size }
+
+// Each section's passages are in the order of their bars.
+pub data Movement { name: Text, staves: List<Staff>, passages: List<Passage> }
 
 pub data Unreadable { reason: Text }
 
@@ -18,4 +23,9 @@ pub port Scores {
 
   // `work` names a score file, or a folder that has one for each movement.
   Library.movements(self, work: Str) readonly -> List<Movement> fails Unreadable
+    guarded claim if succeeds {
+      every movement in result {
+        every passage in movement.passages { passage.voices >= 1 }
+      }
+    }
 }

@@ -18,6 +18,17 @@ test "a folder is a work of several movements" {
   expect samples().movements("serenade").map(movement => movement.name) == ["1-prelude", "2-elegy"]
 }
 
+test "each section's splits are reported, and the oboes' aren't" {
+  expect samples().movements("air.musicxml")[0].passages
+    == [Passage { section: :cello, first_bar: "1", last_bar: "1", voices: 3 }]
+
+  // Bar 2 has two voices on the staff of the cellos and basses, which is one for each.
+  expect samples().movements("serenade")[0].passages == [
+    Passage { section: :violin1, first_bar: "2", last_bar: "3", voices: 2 },
+    Passage { section: :viola, first_bar: "3", last_bar: "3", voices: 2 },
+  ]
+}
+
 test "a missing or damaged score is unreadable" {
   expect samples().movements("lost.mxl") fails Unreadable {
     reason: "lost.mxl: no such file or directory",

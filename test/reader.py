@@ -11,6 +11,7 @@ sys.dont_write_bytecode = True
 PROJECT = Path(__file__).resolve().parent.parent
 sys.path.insert(0, str(PROJECT / "src"))
 
+import divisi
 import instruments
 import musicxml
 from musicxml import BadScore, Staff
@@ -82,6 +83,82 @@ class Files(unittest.TestCase):
     def test_other_documents_are_refused(self):
         for text in ["<html/>", "<score-timewise/>", '<score-partwise><part id="a"/></score-partwise>']:
             self.assertRaises(BadScore, musicxml.staves_of, ElementTree.fromstring(text))
+
+
+def note(extra="", length=4):
+    return f"<note>{extra}<duration>{length}</duration></note>"
+
+
+def chord(size):
+    return note() + note("<chord/>") * (size - 1)
+
+
+def layers(*voices):
+    return "<backup><duration>4</duration></backup>".join(voices)
+
+
+def mark(words, staff=1):
+    return f"<direction><direction-type><words>{words}</words></direction-type><staff>{staff}</staff></direction>"
+
+
+def staff(name, *bars):
+    return Staff(name, "", [ElementTree.fromstring(f'<measure number="{n}">{bar}</measure>') for n, bar in enumerate(bars, 1)])
+
+
+def passages(*staves):
+    return [" ".join(map(str, found)) for found in divisi.passages(staves, instruments.sections_of(staves))]
+
+
+NOTE, REST, LOWER = note(), note("<rest/>"), note("<staff>2</staff>")
+TWO, THREE = layers(NOTE, NOTE), layers(NOTE, NOTE, NOTE)
+
+
+class Voices(unittest.TestCase):
+    def test_one_bar(self):
+        for voices, bar in [
+            (1, note("<voice>1</voice>", 2) + note("<voice>2</voice>", 2)),
+            (1, layers(NOTE, note("<cue/>"))),
+            (1, layers(NOTE, REST.replace("<note>", '<note print-object="no">'))),
+            (1, layers(REST, REST)),
+            (1, "<note><grace/></note>" + NOTE),
+            (1, chord(3)),
+            (1, chord(2) + mark("div.") + NOTE),
+            (1, mark("div.") + NOTE + note("<chord/><notehead>diamond</notehead>")),
+            (1, mark("div.") + layers(NOTE, note("<staff>2</staff><rest/>"))),
+            (1, mark("div.", staff=2) + chord(2)),
+            (2, layers(NOTE, REST)),
+            (2, layers(NOTE, "<forward><duration>3.5</duration></forward>" + note(length=0.5))),
+            (2, layers(NOTE, LOWER)),
+            (2, layers(REST, LOWER)),
+            (2, mark("div. a 2") + chord(4)),
+            (2, mark("div. à 2") + layers(chord(2), chord(2))),
+            (3, mark("pizz., Divisi") + chord(3)),
+            (3, mark("geteilt") + layers(chord(2), NOTE)),
+            (3, layers(NOTE, NOTE, LOWER)),
+        ]:
+            self.assertEqual(passages(staff("Viola", bar)), [f"viola 1 1 {voices}"] if voices > 1 else [], bar)
+
+    def test_a_passage_ends_where_the_count_changes(self):
+        viola = staff("Viola", TWO, TWO, THREE, NOTE, TWO)
+        self.assertEqual(passages(viola), ["viola 1 2 2", "viola 3 3 3", "viola 5 5 2"])
+
+    def test_a_div_mark_lasts_until_it_is_canceled(self):
+        for cancel in ["unis.", "non div.", "non-divisi", "nicht geteilt", "zus."]:
+            viola = staff("Viola", NOTE + mark("div."), chord(2), mark("tutti") + chord(2), mark(cancel) + chord(2), chord(2))
+            self.assertEqual(passages(viola), ["viola 2 3 2"], cancel)
+
+    def test_a_sections_staves_add_up(self):
+        upper, lower = staff("Violin Ia", NOTE, TWO, NOTE), staff("Violin Ib", NOTE, NOTE, REST)
+        self.assertEqual(passages(upper, lower, staff("Solo Violin", TWO, TWO, TWO)), ["violin1 1 1 2", "violin1 2 2 3"])
+
+    def test_a_shared_staff_is_one_voice_for_each_section(self):
+        self.assertEqual(passages(staff("Cello", NOTE, REST), staff("Cello & Bass", TWO, REST)), ["cello 1 1 2"])
+        self.assertRaises(BadScore, passages, staff("Cello & Bass", THREE))
+
+    def test_damaged_music_is_refused(self):
+        for bar in ["<note/>", note(length=-1), note(length="1.2.3"), note(length="1e999999999"), note("<staff>x</staff>")]:
+            self.assertRaises(BadScore, passages, staff("Viola", bar))
+        self.assertRaises(BadScore, passages, staff("Viola", NOTE), staff("Cello", NOTE, TWO))
 
 
 unittest.main()

@@ -1,0 +1,136 @@
+"""Finds the bars in which a string section is written in several voices."""
+import math
+import re
+from fractions import Fraction
+from itertools import groupby
+from typing import NamedTuple
+
+from instruments import has, plain_words
+from musicxml import BadScore
+
+UNITE = r"(non|no|nicht|sans) (div\w*|get|geteilt)|unis\w*|unit[ie]|zus|zusammen"
+DIVIDE = r"div|divis(i|e|es|ees)|divided|get|geteilt"
+
+
+class Chord(NamedTuple):
+    """A note, a chord or a rest. `notes` has a Bool for each printed one, which is false for a rest."""
+
+    start: Fraction
+    end: Fraction
+    notes: list
+
+
+def passages(staves, owners):
+    """Yields (section, first bar, last bar, voices) for each run of bars with the same split."""
+    strings = [(staff, sections) for staff, sections in zip(staves, owners) if sections]
+    if len({len(staff.bars) for staff, _ in strings}) > 1:
+        raise BadScore("its string staves have different numbers of bars")
+
+    lines = {}
+    for staff, sections in strings:
+        own_lines = count_voices(staff) if len(sections) == 1 else [count_shared(staff, len(sections))]
+        for section in sections:
+            lines.setdefault(section, []).extend(own_lines)
+
+    for section, section_lines in lines.items():
+        numbered = zip(bar_numbers(strings[0][0]), map(written_voices, zip(*section_lines)))
+        for voices, run in groupby(numbered, key=lambda bar: bar[1]):
+            if voices > 1:
+                numbers = [number for number, _ in run]
+                yield section, numbers[0], numbers[-1], voices
+
+
+def bar_numbers(staff):
+    return [bar.get("number") or str(position) for position, bar in enumerate(staff.bars, 1)]
+
+
+def written_voices(counts):
+    """Adds up one bar of a section's staves. A silent staff is unused, unless one below it plays."""
+    used = max((at + 1 for at, count in enumerate(counts) if count), default=0)
+    return sum(max(count, 1) for count in counts[:used])
+
+
+def count_shared(staff, section_count):
+    """Two voices on a staff of two sections are one for each. With more, nothing says which section divides."""
+    counts = [written_voices(bar) for bar in zip(*count_voices(staff))]
+    for number, count in zip(bar_numbers(staff), counts):
+        if count > section_count:
+            raise BadScore(f'bar {number} of the shared staff "{staff.name}" divides, so each section needs its own staff')
+    return [min(count, 1) for count in counts]
+
+
+def count_voices(staff):
+    """Returns a list for each five-line staff, top first, of its voices in each bar. A silent bar has 0."""
+    bars = [read_bar(bar, number, staff) for bar, number in zip(staff.bars, bar_numbers(staff))]
+    lines = []
+    for line in sorted({line for chords, _ in bars for line in chords}):
+        counts, limit = [], 1
+        for chords, marks in bars:
+            limits = [(-math.inf, limit), *sorted(marks.get(line, []), key=lambda mark: mark[0])]
+            counts.append(most_at_once(chords.get(line, []), limits))
+            limit = limits[-1][1]
+        lines.append(counts)
+    return lines
+
+
+def most_at_once(chords, limits):
+    """`limits` says, from each time on, how many voices the chords may stand for. It's 1 for double stops."""
+    if not any(any(chord.notes) for chord in chords):
+        return 0
+    most = 0
+    for now in {chord.start for chord in chords}:
+        held = [len(chord.notes) for chord in chords if chord.start <= now < chord.end and chord.notes]
+        limit = [limit for start, limit in limits if start <= now][-1]
+        most = max(most, len(held), min(sum(held), limit))
+    return most
+
+
+def read_bar(bar, number, staff):
+    """Returns a bar's chords and its div. and unis. marks, each by the number of their staff."""
+    chords, marks, now, chord = {}, {}, 0, None
+    try:
+        for element in bar:
+            if element.tag == "backup":
+                now -= duration(element)
+            elif element.tag == "forward":
+                now += duration(element)
+            elif element.tag == "direction" and (limit := chord_limit(element)):
+                marks.setdefault(int(element.findtext("staff", "1")), []).append((now, limit))
+            elif element.tag == "note" and element.find("grace") is None:
+                if chord is None or element.find("chord") is None:
+                    chord = Chord(now, now + duration(element), [])
+                    chords.setdefault(int(element.findtext("staff", "1")), []).append(chord)
+                    now = chord.end
+                if is_written(element):
+                    chord.notes.append(element.find("rest") is None)
+    except ValueError:
+        raise BadScore(f'bar {number} of "{staff.name}" has a bad duration or staff number')
+    return chords, marks
+
+
+def is_written(note):
+    """Leaves out cues, hidden notes, and the pitches that only show where to touch a harmonic or how it sounds."""
+    harmonic = note.find("notations/technical/harmonic")
+    return not (
+        note.get("print-object") == "no"
+        or note.find("cue") is not None
+        or note.find("chord") is not None
+        and (note.findtext("notehead") == "diamond" or harmonic is not None and harmonic.find("sounding-pitch") is not None)
+    )
+
+
+def duration(element):
+    text = element.findtext("duration", "").strip()
+    if not re.fullmatch(r"\+?[0-9.]+", text):
+        raise ValueError(text)
+    return int(text) if text.isdigit() else Fraction(text)
+
+
+def chord_limit(direction):
+    """Returns how many voices a chord may stand for after this direction, or None if it doesn't say."""
+    words = plain_words(" ".join(text.text or "" for text in direction.findall("direction-type/words")))
+    if has(words, UNITE):
+        return 1
+    if split := re.search(rf"\b(?:{DIVIDE}) (?:a|in|en|by|par) (?P<voices>[1-9][0-9]?)\b", words):
+        return int(split["voices"])
+    return math.inf if has(words, DIVIDE) else None
