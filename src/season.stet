@@ -1,0 +1,39 @@
+// The season's program, as the librarian enters it.
+import json { Json }
+import ./sections { Section }
+
+// A number of desks or of spares for each section.
+pub data Counts is Json {
+  violin1: Size = 0,
+  violin2: Size = 0,
+  viola: Size = 0,
+  cello: Size = 0,
+  bass: Size = 0,
+}
+
+pub fn Counts.in_section(self, section: Section) -> Size {
+  match section {
+    :violin1 => @violin1
+    :violin2 => @violin2
+    :viola => @viola
+    :cello => @cello
+    :bass => @bass
+  }
+}
+
+// Each work is the name of a file or a folder in the library.
+pub data Concert is Json {
+  name: Text,
+  desks: Counts,
+  spares: Counts = Counts {},
+  works: List<Text>,
+} where has_desks_for_spares(desks, spares), "has spares for a section with no desks"
+
+fn has_desks_for_spares(desks: Counts, spares: Counts) -> Bool {
+  Section.all.all(section => desks.in_section(section) > 0 or spares.in_section(section) == 0)
+}
+
+pub data Season is Json { concerts: List<Concert> }
+
+// This is strict, since a misspelled section would otherwise get no desks or no spares.
+pub fn Season.parse(source: [u8]) -> Season { json.decode_strict<Season>(source) }
