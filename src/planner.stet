@@ -90,3 +90,7 @@ fn staff_names(movements: [Movement], is_wanted: fn([Section]) -> Bool) -> List<
 
   names.keys()
 }
+
+pub type Outcome = planned(WorkPlan) | not_planned(reason: Text)
+pub data Entry { work: Text, outcome: Outcome }
+pub data ConcertPlan { name: Text, entries: List<Entry> }
