@@ -16,8 +16,25 @@ pub fn desk_chart(concerts: [ConcertPlan]) -> Text {
   document("DESK CHART", introduction, concerts, chart_of_work)
 }
 
+// Returns a line for each work or section that has no plan.
+pub fn problems(concerts: [ConcertPlan]) -> List<Text> {
+  var lines = List<Text>()
+  for concert in concerts {
+    for entry in concert.entries {
+      reasons: List<Text> = match entry.outcome {
+        :planned(work) => work.sections.filter(section => section.plan is none).map(shortage)
+        :not_planned(reason) => [reason]
+      }
+
+      for reason in reasons { lines.push("{concert.name}: {entry.work}: {reason}") }
+    }
+  }
+
+  lines
+}
+
 // Says why a section has no plan.
-pub fn shortage(section: SectionPlan) -> Text {
+fn shortage(section: SectionPlan) -> Text {
   title = section.section.title
   widest = section.divisi.max_by(divisi => divisi.passage.voices)
     else return "{title} plays, but has no desks"
