@@ -3,11 +3,11 @@
 // Exits with 1 if some work or section couldn't be planned, with 2 if the run couldn't start, and
 // with 3 if the documents couldn't be written.
 import cli
-import grants
 import io
 import system
 import ./library { Library }
 import ./planner { ConcertPlan, Entry, Outcome }
+import ./reading
 import ./report
 import ./season { Concert, Season }
 
@@ -28,7 +28,7 @@ fn plan_concert(scores: Library, concert: Concert) -> ConcertPlan {
 }
 
 fn read_and_plan(scores: Library, concert: Concert, work: Str) -> Outcome {
-  movements = scores.movements(work) catch e { return :not_planned(e.reason) }
+  movements = reading.read_work(scores, work) catch e { return :not_planned(e.reason) }
   plan = planner.plan_work(concert, movements) else return :not_planned("it has no string staves")
   :planned(plan)
 }
@@ -50,7 +50,7 @@ fn main() -> u8 {
   options = cli.read<Options>("divisi") catch e { return cli.report(e) }
   source = io.read(options.season.path()) catch e { return complain(2, "{e}") }
   program = Season.parse(source) catch e { return complain(2, "{options.season.text()}: {e}") }
-  scores = Library.open(grants.readable(options.library.path())) catch e {
+  scores = reading.open_library(options.library.path()) catch e {
     return complain(2, "{options.library.text()}: {e.reason}")
   }
 

@@ -1,0 +1,30 @@
+// Reads works through the library, and carries on if it crashes.
+import grants
+import reopen
+import runtime
+import tasks
+import ./library { Library, Movement, Unreadable }
+
+// A crash may have had nothing to do with the score, so a work gets a second try.
+const tries = 2
+
+// The handle lasts for the whole run, since it's opened again after each crash.
+pub fn open_library(folder: Path) -> Library {
+  reopen.after_crash(() => Library.open(grants.readable(folder)))
+}
+
+// A crash, an exception in Python and an answer that breaks the port's claim are all panics here.
+// Each call is isolated, so that they end only that call.
+pub fn read_work(scores: Library, work: Str) -> List<Movement> {
+  for _ in 0..tries {
+    return tasks.isolated(() => scores.movements(work)) catch tasks.StopReport(_) {
+      if runtime.last_stop()?.kind == "Ensures" {
+        fail Unreadable { reason: "the library reported a passage with no voices" }
+      }
+
+      continue
+    }
+  }
+
+  fail Unreadable { reason: "the library crashed each time that it read this work" }
+}
