@@ -1,0 +1,89 @@
+#!/usr/bin/env python3
+"""Plans a season with a long symphony, and checks the rules on the two documents that come out.
+
+It starts in an empty folder. Its argument is the number of concerts, each of which plays the symphony.
+"""
+import json
+import os
+import random
+import re
+import subprocess
+import sys
+import zipfile
+from itertools import groupby
+from pathlib import Path
+
+CONCERTS = int(sys.argv[1]) if sys.argv[1:] else 3
+MOVEMENTS, BARS = 12, 200
+SECTIONS = {"violin1": "Violin I", "violin2": "Violin II", "viola": "Viola", "cello": "Cello", "bass": "Double bass"}
+VOICE = "<note><pitch><step>C</step><octave>4</octave></pitch><duration>1</duration></note>" * 4
+rng = random.Random(1)
+
+
+def part(number, counts):
+    bars = ("<backup><duration>4</duration></backup>".join([VOICE] * count) for count in counts)
+    return f'<part id="P{number}">' + "".join(f'<measure number="{n}">{bar}</measure>' for n, bar in enumerate(bars, 1)) + "</part>"
+
+
+def write_symphony():
+    """Returns each section's (movement, bar, voices) for every bar in which it divides."""
+    written = {title: [] for title in SECTIONS.values()}
+    names = [f"Horn {number}" for number in range(15)] + list(written)
+    os.makedirs("scores/symphony")
+    for movement in range(1, MOVEMENTS + 1):
+        text = "<score-partwise><part-list>"
+        text += "".join(f'<score-part id="P{n}"><part-name>{name}</part-name></score-part>' for n, name in enumerate(names))
+        text += "</part-list>"
+        for number, name in enumerate(names):
+            counts = rng.choices([1, 1, 1, 1, 2, 2, 3, 4, 5] if name in written else [1], k=BARS)
+            text += part(number, counts)
+            if name in written:
+                written[name] += [(movement, bar, count) for bar, count in enumerate(counts, 1) if count > 1]
+        with zipfile.ZipFile(f"scores/symphony/{movement}.mxl", "w", zipfile.ZIP_DEFLATED) as archive:
+            archive.writestr("META-INF/container.xml", '<container><rootfiles><rootfile full-path="a.xml"/></rootfiles></container>')
+            archive.writestr("a.xml", text + "</score-partwise>")
+    return written
+
+
+def span(text):
+    ends = text.split("-")
+    return range(int(ends[0]), int(ends[-1]) + 1)
+
+
+def check_section(chart, print_list, title, desks, spares, written):
+    heading, desk_row, part_row, *rows = chart.strip().splitlines()
+    assert heading.startswith(f"{title}, {desks} desks")
+    spans = [span(text) for text in desk_row.split()[1:]]
+    assert [desk for found in spans for desk in found] == list(range(1, desks + 1))
+
+    charted, readings = [], []
+    for movement, _, bars, _, count, *voices in map(str.split, rows):
+        charted += [(int(movement), bar, int(count)) for bar in span(bars)]
+        assert [int(voice) for voice, _ in groupby(voices)] == list(range(1, int(count) + 1))
+        readings.append(voices)
+    assert charted == written
+    assert len(set(zip(*readings))) == len(spans)
+
+    listed = [row.split() for row in re.findall(rf"^{title}  +(.*)", print_list, re.MULTILINE)]
+    assert [(label, span(text)) for label, text, _, _ in listed] == list(zip(part_row.split()[1:], spans))
+    assert all(int(copies) == len(span(text)) + int(extra) for _, text, extra, copies in listed)
+    assert sum(int(copies) for *_, copies in listed) == desks + spares
+
+
+written = write_symphony()
+concerts = [
+    {
+        "name": f"Concert {number}",
+        "desks": {section: rng.randint(5, 12) for section in SECTIONS},
+        "spares": {section: rng.randint(0, 12) for section in SECTIONS},
+        "works": ["symphony"],
+    }
+    for number in range(CONCERTS)
+]
+Path("season.json").write_text(json.dumps({"concerts": concerts}))
+subprocess.run([os.environ["PROGRAM"], "season.json", "--library", "scores", "--out", "plan"], check=True)
+
+charts, lists = (Path(f"plan/{name}.txt").read_text().split("-- symphony --\n")[1:] for name in ["desk-chart", "print-list"])
+for concert, chart, print_list in zip(concerts, charts, lists, strict=True):
+    for (section, title), table in zip(SECTIONS.items(), chart.split("\n== ")[0].split("\n\n"), strict=True):
+        check_section(table, print_list, title, concert["desks"][section], concert["spares"][section], written[title])
