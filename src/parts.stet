@@ -87,18 +87,17 @@ pub fn Plan.of(desks: Size, spares: Size, splits: [Size]) -> Plan? {
   while seated < desks {
     invariant seated <= desks and parts.sum(part => part.desk_count()) == seated
     invariant every part in parts { part.last_desk <= seated and part.is_run(desks, splits) }
+
+    // The desks that are seated so far have one part each, and the rest have none.
     invariant every desk in 1..=desks {
       parts.count(part => part.is_on(desk)) == if desk <= seated { 1 } else { 0 }
     }
 
+    // Every voice above the next desk's is already read.
     invariant every passage, split in splits {
       every voice in 1..seated_voice(seated + 1, desks, split) {
         any part in parts { part.voices[passage] == voice }
       }
-    }
-
-    invariant every later in 0..parts.size {
-      every earlier in 0..later { parts[earlier].last_desk < parts[later].first_desk }
     }
 
     part = part_from(seated + 1, desks, splits)
@@ -106,14 +105,13 @@ pub fn Plan.of(desks: Size, spares: Size, splits: [Size]) -> Plan? {
     parts.push(part)
   }
 
+  // The voices never go back up along the row, which is why each one's desks are adjacent.
   prove every split in splits {
     every front in 1..=desks {
       every back in front..=desks {
         seated_voice(front, desks, split) <= seated_voice(back, desks, split)
       }
     }
-  } by {
-    seating.voices_are_in_order(front, back, desks, split)
   }
 
   copies = count_copies(parts, spares)

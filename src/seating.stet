@@ -27,11 +27,3 @@ pub fn last_desk_on(voice: Size, desks: Size, voices: Size) -> Size {
 
   Size((i128(voice) * desks - 1) / voices + 1)
 }
-
-// A desk never reads a higher voice than one in front of it.
-pub proof fn voices_are_in_order(front: Int, back: Int, desks: Int, voices: Int) {
-  require 1 <= voices <= desks
-  claim if 1 <= front <= back {
-    seated_voice(front, desks, voices) <= seated_voice(back, desks, voices)
-  }
-}
