@@ -4,6 +4,7 @@
 - **Which library, and which files?** The spec names neither. The library is written here, in Python, and reads MusicXML, which every notation program exports.
 - **What if a passage has more voices than the section has desks?** A desk reads one voice, so no plan can cover them. That section gets no parts for that work, both documents say why, and the rest of the season is planned. The two players at a desk are never split.
 - **Does a section that is silent in a work get parts?** The spec gives every desk a part, so each gets a tacet sheet, and the spares are tacet sheets too.
+- **Is a solo staff one of the section's voices?** It's taken not to be, since it may be a guest soloist's. The print list names it, so that the librarian can add a leader's solo to the front desk's part.
 
 ## Rules that must always hold
 1. Each desk gets exactly one part of each work.
@@ -12,3 +13,26 @@
 4. A section's copies add up to its desks plus the spares that were asked for.
 5. No two of a section's parts are the same.
 6. A crash of the library costs at most the work that it was reading, and a work that couldn't be planned is never left out silently.
+
+## Other rules
+Planning
+- A passage's voices go from the top one at the front to the lowest at the back, and their shares differ by at most one desk.
+- A part covers all of a work's movements. A work that's in two concerts is planned and printed for each.
+- Spares are per section and per work. They're dealt to the parts in turn, starting at the front.
+- A section with no desks is left out of a work in which it doesn't play. Asking for spares for a section with no desks is an error in the season file, and so is an unknown field.
+- A work with no string staves is NOT PLANNED.
+
+Reading scores
+- Only partwise MusicXML is read. One unreadable movement makes its whole work NOT PLANNED.
+- Movements are named by their files, and are in the order of those names, with numbers compared by value.
+- A staff that's named as a solo belongs to no section. A viola, cello or bass soloist's staff has to say so, or it counts as one of the section's voices.
+- A work is NOT PLANNED if a violin staff isn't named as I, II or a solo.
+- "Bass" and "Alto" are strings only just below the cellos or the violins, or if the score gives them a string sound.
+- A bar's voices are the most that are written at once, added up over the section's staves. Cues, grace notes and hidden notes don't count. A printed rest counts while another voice on its staff plays.
+- A silent staff counts as a voice only if a lower staff of the section plays. So a bar in which only the top staff plays is unison.
+- A chord is a double stop, except from a "div." mark until "unis." or "non div.". After "div. a 2", chords make at most two voices.
+- A passage is a run of whole bars with the same number of voices.
+- A staff that two sections share is one voice for each. If it has more than two voices, the work is NOT PLANNED.
+
+Saving
+- Each run replaces both documents. If it's cut off while saving, the chart may be missing, but it never stands beside another run's print list.
