@@ -26,6 +26,50 @@ spec fn all_have_voices(movements: [Movement]) -> Bool {
   }
 }
 
+spec fn has_staff(section: Section, movements: [Movement]) -> Bool {
+  any movement in movements {
+    any staff in movement.staves { staff.sections.has(section) }
+  }
+}
+
+spec fn plays(section: Section, movements: [Movement]) -> Bool {
+  has_staff(section, movements) or any movement in movements {
+    any passage in movement.passages { passage.section == section }
+  }
+}
+
+// It has all of the section's passages and no others, each with the name of its own movement.
+spec fn SectionPlan.lists_passages_of(self, movements: [Movement]) -> Bool {
+  (every movement in movements {
+    every passage in movement.passages {
+      if passage.section == @section {
+        any divisi in @divisi {
+          divisi.movement == movement.name and divisi.passage == passage
+        }
+      }
+    }
+  })
+    and (every divisi in @divisi {
+      divisi.passage.section == @section and any movement in movements {
+        movement.name == divisi.movement and movement.passages.has(divisi.passage)
+      }
+    })
+    and @divisi.size
+      == movements.sum(movement => movement.passages.count(passage => passage.section == @section))
+}
+
+// Its plan is for this concert's desks and spares and for the listed passages, and is only missing
+// if there are too few desks.
+spec fn SectionPlan.is_seated_for(self, concert: Concert) -> Bool {
+  @desks == concert.desks.in_section(@section)
+    and (@plan is none) == (@desks == 0 or any divisi in @divisi { divisi.passage.voices > @desks })
+    and if @plan is some(plan) {
+      plan.desks == @desks
+        and plan.spares == concert.spares.in_section(@section)
+        and plan.splits == @divisi.map(divisi => divisi.passage.voices)
+    }
+}
+
 // Returns none if the work has no string staves, which may mean that their names weren't
 // understood.
 pub fn plan_work(concert: Concert, movements: [Movement]) -> WorkPlan? {
@@ -41,24 +85,10 @@ pub fn plan_work(concert: Concert, movements: [Movement]) -> WorkPlan? {
 fn plan_section(section: Section, concert: Concert, movements: [Movement]) -> SectionPlan {
   proved require all_have_voices(movements)
 
-  // The plan is for this section's desks and spares, and for every passage in which it divides.
-  claim every movement in movements {
-    every passage in movement.passages {
-      if passage.section == section {
-        any divisi in result.divisi { divisi.passage == passage }
-      }
-    }
-  }
-
-  claim if result.plan is some(plan) {
-    plan.desks == concert.desks.in_section(section)
-      and plan.spares == concert.spares.in_section(section)
-      and plan.splits == result.divisi.map(divisi => divisi.passage.voices)
-  }
-
-  claim (result.plan is none)
-    == (concert.desks.in_section(section) == 0
-      or any divisi in result.divisi { divisi.passage.voices > concert.desks.in_section(section) })
+  claim result.section == section
+  claim result.lists_passages_of(movements)
+  claim result.is_seated_for(concert)
+  claim result.is_tacet() == not plays(section, movements)
 
   desks = concert.desks.in_section(section)
   found = divisi_of(section, movements)
@@ -73,6 +103,9 @@ fn plan_section(section: Section, concert: Concert, movements: [Movement]) -> Se
 }
 
 fn divisi_of(section: Section, movements: [Movement]) -> List<Divisi> {
+  claim result.size
+    == movements.sum(movement => movement.passages.count(passage => passage.section == section))
+
   movements.flat_map(movement => {
     movement.passages
       .filter(passage => passage.section == section)
@@ -81,9 +114,21 @@ fn divisi_of(section: Section, movements: [Movement]) -> List<Divisi> {
 }
 
 fn staff_names(movements: [Movement], is_wanted: fn([Section]) -> Bool) -> List<Text> {
+  claim result.is_empty() == not any movement in movements {
+    any staff in movement.staves { is_wanted(staff.sections) }
+  }
+
   var names = Set<Text>()
-  for movement in movements {
-    for staff in movement.staves {
+  for done, movement in movements {
+    invariant (names.size > 0) == any earlier in movements[..done] {
+      any staff in earlier.staves { is_wanted(staff.sections) }
+    }
+
+    spec had_names = names.size > 0
+    for seen, staff in movement.staves {
+      invariant (names.size > 0)
+        == (had_names or any above in movement.staves[..seen] { is_wanted(above.sections) })
+
       if is_wanted(staff.sections) { names.add(staff.name) }
     }
   }
