@@ -40,6 +40,7 @@ spec fn plays(section: Section, movements: [Movement]) -> Bool {
 
 // It has all of the section's passages and no others, each with the name of its own movement.
 spec fn SectionPlan.lists_passages_of(self, movements: [Movement]) -> Bool {
+  opaque
   (every movement in movements {
     every passage in movement.passages {
       if passage.section == @section {
@@ -70,15 +71,80 @@ spec fn SectionPlan.is_seated_for(self, concert: Concert) -> Bool {
     }
 }
 
+spec fn SectionPlan.has_readers_for(self, movement: Str, passage: Passage) -> Bool {
+  @plan is some(plan) and any index, divisi in @divisi {
+    divisi.movement == movement
+      and divisi.passage == passage
+      and every voice in 1..=passage.voices {
+        any part in plan.parts { part.voices.get(index) == voice }
+      }
+  }
+}
+
 // Returns none if the work has no string staves, which may mean that their names weren't
 // understood.
 pub fn plan_work(concert: Concert, movements: [Movement]) -> WorkPlan? {
   proved require all_have_voices(movements)
+  claim (result is none) == every section: Section { not plays(section, movements) }
+
+  // Each section that plays or has desks is there once, and no other is.
+  claim if result is some(work) {
+    every section: Section {
+      work.sections.count(listed => listed.section == section)
+        == if plays(section, movements) or concert.desks.in_section(section) > 0 { 1 } else { 0 }
+    }
+  }
+
+  claim if result is some(work) {
+    every listed in work.sections {
+      listed.lists_passages_of(movements)
+        and listed.is_seated_for(concert)
+        and listed.is_tacet() == not plays(listed.section, movements)
+    }
+  }
+
+  // The harm to rule out: a voice that the library reported has no reader, and nothing says so.
+  claim every movement in movements {
+    every passage in movement.passages {
+      result is some(work) and any listed in work.sections {
+        listed.section == passage.section
+          and (listed.plan is none or listed.has_readers_for(movement.name, passage))
+      }
+    }
+  }
 
   var sections = Section.all.map(section => plan_section(section, concert, movements))
+  spec five = sections
+  prove five.size == 5 and every index, listed in five { listed.section == Section.all[index] }
+  prove every listed in five {
+    listed.lists_passages_of(movements)
+      and listed.is_seated_for(concert)
+      and listed.is_tacet() == not plays(listed.section, movements)
+  }
+
   if sections.all(section => section.is_tacet()) { return none }
 
   sections.retain(section => section.desks > 0 or not section.is_tacet())
+  prove every listed in sections { five.has(listed) }
+  prove every section: Section { five[Int(section)].section == section }
+  prove every section: Section {
+    sections.count(listed => listed.section == section) == five.count(
+      listed => listed.section == section and (listed.desks > 0 or not listed.is_tacet())
+    )
+  }
+
+  prove every section: Section {
+    sections.count(listed => listed.section == section)
+      == if five[Int(section)].desks > 0 or not five[Int(section)].is_tacet() { 1 } else { 0 }
+  }
+
+  prove every movement in movements {
+    every passage in movement.passages {
+      own = five[Int(passage.section)]
+      sections.has(own) and (own.plan is none or own.has_readers_for(movement.name, passage))
+    }
+  }
+
   WorkPlan { sections, other_staves: staff_names(movements, readers => readers.is_empty()) }
 }
 
@@ -89,6 +155,13 @@ fn plan_section(section: Section, concert: Concert, movements: [Movement]) -> Se
   claim result.lists_passages_of(movements)
   claim result.is_seated_for(concert)
   claim result.is_tacet() == not plays(section, movements)
+  claim every movement in movements {
+    every passage in movement.passages {
+      if passage.section == section and result.plan is not none {
+        result.has_readers_for(movement.name, passage)
+      }
+    }
+  }
 
   desks = concert.desks.in_section(section)
   found = divisi_of(section, movements)

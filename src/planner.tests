@@ -45,3 +45,61 @@ test "a work without strings isn't planned" {
   fanfare = Movement { name: "I", staves: [Staff { name: "Horn", sections: [] }], passages: [] }
   expect plan_work(concert(Counts { viola: 3 }), [fanfare]) is none
 }
+
+type Few = Int where 0 <= it <= 3
+type Written = own_staff(Section) | other_staff | passage(Section, Few)
+
+// The claims leave out the order of the sections and passages, and the names of the staves.
+test "sections, staves and passages keep their order" (
+  desks: [Few; 5],
+  drawn: List<List<Written>>,
+) {
+  var movements = List<Movement>(), other_staves = List<Text>()
+  var staves = List.filled(5, List<Text>()), places = List.filled(5, List<Text>())
+  for number, items in drawn {
+    var next = Movement { name: "{number}", staves: [], passages: [] }
+    for at, item in items {
+      label = "{at}"  // It comes up again in later movements, as a staff's name or a bar's does.
+      match item {
+        :own_staff(section) => {
+          next.staves.push(Staff { name: label, sections: [section] })
+          _ = staves[Int(section)].push_unique(label)
+        }
+        :other_staff => {
+          next.staves.push(Staff { name: label, sections: [] })
+          _ = other_staves.push_unique(label)
+        }
+        :passage(section, more) => {
+          voices = Size(more + 1)
+          next.passages.push(Passage { section, first_bar: label, last_bar: label, voices })
+          places[Int(section)].push("{number} {label}")
+        }
+      }
+    }
+
+    movements.push(next)
+  }
+
+  counts = Counts {
+    violin1: desks[0],
+    violin2: desks[1],
+    viola: desks[2],
+    cello: desks[3],
+    bass: desks[4],
+  }
+
+  playing = Section.all.filter(section => staves[Int(section)].size + places[Int(section)].size > 0)
+  work = plan_work(concert(counts), movements) else {
+    expect playing.is_empty()
+    return
+  }
+
+  expect work.other_staves == other_staves
+  expect work.sections.map(listed => listed.section)
+    == Section.all.filter(section => playing.has(section) or desks[Int(section)] > 0)
+  for listed in work.sections {
+    expect listed.staves == staves[Int(listed.section)]
+    expect listed.divisi.map(divisi => "{divisi.movement} {divisi.passage.first_bar}")
+      == places[Int(listed.section)]
+  }
+}
