@@ -23,11 +23,29 @@ Options is cli.Cli {
 }
 
 fn plan_concert(scores: Library, concert: Concert) -> ConcertPlan {
+  // Whatever the library does, each work has an entry, in the order of the program.
+  claim result.name == concert.name and result.entries.map(entry => entry.work) == concert.works
+
   entries = concert.works.map(work => Entry { work, outcome: read_and_plan(scores, concert, work) })
   ConcertPlan { name: concert.name, entries }
 }
 
 fn read_and_plan(scores: Library, concert: Concert, work: Str) -> Outcome {
+  claim before reading.read_work(_, name) { name == work }
+
+  // A work that was read gets its plan for this concert, and no other work gets one.
+  claim if result is :planned(plan) {
+    any reading.read_work(_, _) returned movements { planner.plan_work(concert, movements) == plan }
+  }
+
+  claim if result is :not_planned(_) {
+    every reading.read_work(_, _) returned movements {
+      planner.plan_work(concert, movements) is none
+    }
+  }
+
+  claim reading.read_work called
+
   movements = reading.read_work(scores, work) catch e { return :not_planned(e.reason) }
   plan = planner.plan_work(concert, movements) else return :not_planned("it has no string staves")
   :planned(plan)
@@ -47,6 +65,23 @@ fn complain(exit_code: u8, message: Str) -> u8 {
 }
 
 fn main() -> u8 {
+  // What's saved has every concert and work in the season file.
+  claim before save_documents(_, saved) {
+    any Season.parse(_) returned parsed {
+      saved.size == parsed.concerts.size and every index, concert in parsed.concerts {
+        saved[index].name == concert.name
+          and saved[index].entries.map(entry => entry.work) == concert.works
+      }
+    }
+  }
+
+  // Apart from --help, exit code 0 means that the documents were saved with nothing unplanned.
+  claim if result == 0 {
+    after cli.read<Options>(_, _, _, _, _) returned _ {
+      any save_documents(_, saved) returned _ { report.problems(saved).is_empty() }
+    }
+  }
+
   options = cli.read<Options>("divisi") catch e { return cli.report(e) }
   source = io.read(options.season.path()) catch e { return complain(2, "{e}") }
   program = Season.parse(source) catch e { return complain(2, "{options.season.text()}: {e}") }

@@ -3,7 +3,7 @@ import printf
 import unicode
 import ./library { Passage }
 import ./parts { Part, Plan }
-import ./planner { ConcertPlan, SectionPlan, WorkPlan }
+import ./planner { ConcertPlan, Outcome, SectionPlan, WorkPlan }
 
 pub fn print_list(concerts: [ConcertPlan]) -> Text {
   introduction = "The desk chart says which voices go in each part. Copies include the spares."
@@ -16,8 +16,18 @@ pub fn desk_chart(concerts: [ConcertPlan]) -> Text {
   document("DESK CHART", introduction, concerts, chart_of_work)
 }
 
+spec fn unplanned_count(outcome: Outcome) -> Int {
+  match outcome {
+    :planned(work) => work.sections.count(section => section.plan is none)
+    :not_planned(_) => 1
+  }
+}
+
 // Returns a line for each work or section that has no plan.
 pub fn problems(concerts: [ConcertPlan]) -> List<Text> {
+  claim result.size
+    == concerts.sum(concert => concert.entries.sum(entry => unplanned_count(entry.outcome)))
+
   var lines = List<Text>()
   for concert in concerts {
     for entry in concert.entries {
