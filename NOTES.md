@@ -30,7 +30,7 @@ Reading scores
 - "Bass" and "Alto" are strings only just below the cellos or the violins, or if the score gives them a string sound.
 - A bar's voices are the most that are written at once, added up over the section's staves. Cues, grace notes and hidden notes don't count. A printed rest counts while another voice on its staff plays.
 - A silent staff counts as a voice only if a lower staff of the section plays. So a bar in which only the top staff plays is unison.
-- A chord is a double stop, except from a "div." mark until "unis." or "non div.". After "div. a 2", chords make at most two voices.
+- A chord is a double stop, except from a "div." mark until "unis." or "non div.". After "div. a 2", chords make at most two voices. A mark over a held chord counts from its own beat.
 - A passage is a run of whole bars with the same number of voices.
 - A staff that two sections share is one voice for each. If it has more than two voices, the work is NOT PLANNED.
 

@@ -75,13 +75,12 @@ def count_voices(staff):
 
 def most_at_once(chords, limits):
     """`limits` says, from each time on, how many voices the chords may stand for. It's 1 for double stops."""
-    if not any(any(chord.notes) for chord in chords):
-        return 0
     most = 0
-    for now in {chord.start for chord in chords}:
-        held = [len(chord.notes) for chord in chords if chord.start <= now < chord.end and chord.notes]
-        limit = [limit for start, limit in limits if start <= now][-1]
-        most = max(most, len(held), min(sum(held), limit))
+    for now in {chord.start for chord in chords} | {start for start, _ in limits[1:]}:
+        held = [chord.notes for chord in chords if chord.start <= now < chord.end and chord.notes]
+        if any(map(any, held)):
+            limit = [limit for start, limit in limits if start <= now][-1]
+            most = max(most, len(held), min(sum(map(len, held)), limit))
     return most
 
 

@@ -6,16 +6,16 @@ It starts in an empty folder. Its argument is the number of concerts, each of wh
 import json
 import os
 import random
-import re
 import subprocess
 import sys
 import zipfile
-from itertools import groupby
 from pathlib import Path
+
+sys.dont_write_bytecode = True
+from documents import SECTIONS, check_section
 
 CONCERTS = int(sys.argv[1]) if sys.argv[1:] else 3
 MOVEMENTS, BARS = 12, 200
-SECTIONS = {"violin1": "Violin I", "violin2": "Violin II", "viola": "Viola", "cello": "Cello", "bass": "Double bass"}
 VOICE = "<note><pitch><step>C</step><octave>4</octave></pitch><duration>1</duration></note>" * 4
 rng = random.Random(1)
 
@@ -43,31 +43,6 @@ def write_symphony():
             archive.writestr("META-INF/container.xml", '<container><rootfiles><rootfile full-path="a.xml"/></rootfiles></container>')
             archive.writestr("a.xml", text + "</score-partwise>")
     return written
-
-
-def span(text):
-    ends = text.split("-")
-    return range(int(ends[0]), int(ends[-1]) + 1)
-
-
-def check_section(chart, print_list, title, desks, spares, written):
-    heading, desk_row, part_row, *rows = chart.strip().splitlines()
-    assert heading.startswith(f"{title}, {desks} desks")
-    spans = [span(text) for text in desk_row.split()[1:]]
-    assert [desk for found in spans for desk in found] == list(range(1, desks + 1))
-
-    charted, readings = [], []
-    for movement, _, bars, _, count, *voices in map(str.split, rows):
-        charted += [(int(movement), bar, int(count)) for bar in span(bars)]
-        assert [int(voice) for voice, _ in groupby(voices)] == list(range(1, int(count) + 1))
-        readings.append(voices)
-    assert charted == written
-    assert len(set(zip(*readings))) == len(spans)
-
-    listed = [row.split() for row in re.findall(rf"^{title}  +(.*)", print_list, re.MULTILINE)]
-    assert [(label, span(text)) for label, text, _, _ in listed] == list(zip(part_row.split()[1:], spans))
-    assert all(int(copies) == len(span(text)) + int(extra) for _, text, extra, copies in listed)
-    assert sum(int(copies) for *_, copies in listed) == desks + spares
 
 
 written = write_symphony()

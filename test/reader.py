@@ -126,7 +126,9 @@ class Voices(unittest.TestCase):
             (1, mark("div.") + NOTE + note("<chord/><notehead>diamond</notehead>")),
             (1, mark("div.") + layers(NOTE, note("<staff>2</staff><rest/>"))),
             (1, mark("div.", staff=2) + chord(2)),
+            (1, layers(note("<rest/>", 2) + note(length=2), note("<rest/>", 2))),
             (2, layers(NOTE, REST)),
+            (2, layers(chord(2), "<forward><duration>2</duration></forward>" + mark("div."))),
             (2, layers(NOTE, "<forward><duration>3.5</duration></forward>" + note(length=0.5))),
             (2, layers(NOTE, LOWER)),
             (2, layers(REST, LOWER)),
