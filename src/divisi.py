@@ -11,6 +11,9 @@ from musicxml import BadScore
 UNITE = r"(non|no|nicht|sans) (div\w*|get|geteilt)|unis\w*|unit[ie]|zus|zusammen"
 DIVIDE = r"div|divis(i|e|es|ees)|divided|get|geteilt"
 
+# Every staff down to the lowest is counted, so a damaged number mustn't stand for millions of them.
+MAX_STAVES = 99
+
 
 class Chord(NamedTuple):
     """A note, a chord or a rest. `notes` has a Bool for each printed one, which is false for a rest."""
@@ -63,7 +66,7 @@ def count_voices(staff):
     """Returns a list for each five-line staff, top first, of its voices in each bar. A silent bar has 0."""
     bars = [read_bar(bar, number, staff) for bar, number in zip(staff.bars, bar_numbers(staff))]
     lines = []
-    for line in sorted({line for chords, _ in bars for line in chords}):
+    for line in range(1, max((line for chords, _ in bars for line in chords), default=1) + 1):
         counts, limit = [], 1
         for chords, marks in bars:
             limits = [(-math.inf, limit), *sorted(marks.get(line, []), key=lambda mark: mark[0])]
@@ -93,12 +96,14 @@ def read_bar(bar, number, staff):
                 now -= duration(element)
             elif element.tag == "forward":
                 now += duration(element)
+            elif element.tag == "attributes":
+                chords.setdefault(staff_number(element, "staves"), [])  # The lowest staff may have no notes.
             elif element.tag == "direction" and (limit := chord_limit(element)):
-                marks.setdefault(int(element.findtext("staff", "1")), []).append((now, limit))
+                marks.setdefault(staff_number(element, "staff"), []).append((now, limit))
             elif element.tag == "note" and element.find("grace") is None:
                 if chord is None or element.find("chord") is None:
                     chord = Chord(now, now + duration(element), [])
-                    chords.setdefault(int(element.findtext("staff", "1")), []).append(chord)
+                    chords.setdefault(staff_number(element, "staff"), []).append(chord)
                     now = chord.end
                 if is_written(element):
                     chord.notes.append(element.find("rest") is None)
@@ -116,6 +121,13 @@ def is_written(note):
         or note.find("chord") is not None
         and (note.findtext("notehead") == "diamond" or harmonic is not None and harmonic.find("sounding-pitch") is not None)
     )
+
+
+def staff_number(element, tag):
+    number = int(element.findtext(tag, "1"))
+    if not 1 <= number <= MAX_STAVES:
+        raise ValueError(number)
+    return number
 
 
 def duration(element):

@@ -9,13 +9,14 @@ import os
 import random
 import subprocess
 import sys
+from collections import Counter
 from pathlib import Path
 from typing import NamedTuple
 
 sys.dont_write_bytecode = True
-from documents import check_section
+from documents import SECTIONS, check_copies, check_section
 
-SEED, WORKS = map(int, sys.argv[1:] or [1, 1500])
+SEED, WORKS = map(int, sys.argv[1:] or [1, 1000])
 BEATS = 4
 ANY = 1000
 
@@ -23,6 +24,13 @@ ANY = 1000
 MARKS = {
     "div.": ANY, "pizz., Divisi": ANY, "geteilt": ANY, "div. a 2": 2, "div. in 3": 3, "Divisés à 4": 4,
     "unis.": 1, "non div.": 1, "zus.": 1, "tutti": None, "dolce": None,
+}
+
+# The sections that read a staff of each name.
+READERS = {
+    "Violin I": ["violin1"], "Violin Ib": ["violin1"], "Violin II": ["violin2"], "Viola": ["viola"], "Viole": ["viola"],
+    "Cello": ["cello"], "Double Bass": ["bass"], "Violins I and II": ["violin1", "violin2"],
+    "Violoncello e Basso": ["cello", "bass"], "Solo Violin": [], "Oboe": [],
 }
 rng = random.Random(SEED)
 
@@ -42,6 +50,13 @@ class Bar(NamedTuple):
     marks: dict
 
 
+class Instrument(NamedTuple):
+    """A name in the score, with a list of bars for each of its five-line staves, top first."""
+
+    name: str
+    staves: list
+
+
 # Drawing
 
 def draw_layer():
@@ -50,10 +65,29 @@ def draw_layer():
     return [Event(rng.choice(kinds), range(start, end), rng.choice([1, 1, 2, 3])) for start, end in zip(cuts, cuts[1:])]
 
 
-def draw_bar():
-    layers = [draw_layer() for _ in range(rng.choice([0, 1, 1, 1, 2, 2, 3]))]
+def draw_bar(layer_counts):
+    layers = [draw_layer() for _ in range(rng.choice(layer_counts))]
     beats = rng.sample(range(BEATS + 1), rng.choice([0, 0, 1, 2]))
     return Bar(layers, {beat: rng.choice(list(MARKS)) for beat in beats})
+
+
+def draw_staff(bars):
+    """Some staves are empty all through, and some are thin enough for two sections to share."""
+    layer_counts = rng.choice([[0], [0, 1], [1], [0, 1, 1, 1, 2, 2, 3], [0, 1, 1, 1, 2, 2, 3]])
+    return [draw_bar(layer_counts) for _ in range(bars)]
+
+
+def draw_movement():
+    bars = rng.randint(1, 5)
+    names = rng.choices(list(READERS), k=rng.randint(1, 5))
+    return [Instrument(name, [draw_staff(bars) for _ in range(rng.choice([1, 1, 1, 2, 3]))]) for name in names]
+
+
+def draw_concert(number):
+    """Most sections have desks enough, so that their voices are charted."""
+    desks = {section: rng.choice([0, 1, 2, 3, 8, 9, 12, 13, 20]) for section in SECTIONS}
+    spares = {section: rng.randrange(7) for section in SECTIONS if desks[section]}
+    return {"name": f"Concert {number}", "desks": desks, "spares": spares, "works": [str(number)]}
 
 
 # The model
@@ -78,6 +112,35 @@ def voices_by_bar(staff):
             limit = MARKS.get(bar.marks.get(beat)) or limit
             counts[-1] = max(counts[-1], voices_on_beat(bar, beat, limit))
     return counts
+
+
+def added_up(staves):
+    """Returns the voices in each bar, from each staff's own counts."""
+    totals = []
+    for bar in range(len(staves[0])):
+        column = [counts[bar] for counts in staves]
+        silent = [at for at, count in enumerate(column) if count == 0 and any(column[at + 1:])]
+        totals.append(sum(column) + len(silent))
+    return totals
+
+
+def divided_bars(work):
+    """Returns (movement, bar, voices) for each section that has a staff, or None if a shared staff divides."""
+    written = {}
+    for number, movement in enumerate(work, 1):
+        staves = {}
+        for instrument in movement:
+            counts = [voices_by_bar(staff) for staff in instrument.staves]
+            if len(READERS[instrument.name]) == 2:
+                if max(added_up(counts)) > 2:
+                    return None
+                counts = [[1 if voices else 0 for voices in added_up(counts)]]
+            for section in READERS[instrument.name]:
+                staves[section] = staves.get(section, []) + counts
+        for section, counts in staves.items():
+            bars = [(number, bar, voices) for bar, voices in enumerate(added_up(counts), 1) if voices > 1]
+            written[section] = written.get(section, []) + bars
+    return written
 
 
 # Writing MusicXML, in any of the ways that mean the same
@@ -122,30 +185,79 @@ def passes_of(bar, unit, staff_tag):
     return passes + [move("forward", beat) + direction(words) + move("backup", beat) for beat, words in marks.items()]
 
 
-def score_xml(staff):
+def measures_xml(instrument):
     unit, music = rng.choice([1, 3, 480, 0.25]), ""
-    for number, bar in enumerate(staff, 1):
-        passes = passes_of(bar, unit, rng.choice(["", "<staff>1</staff>"]))
+    for number, bars in enumerate(zip(*instrument.staves), 1):
+        tags = [rng.choice(["", "<staff>1</staff>"]), "<staff>2</staff>", "<staff>3</staff>"]
+        passes = [piece for bar, tag in zip(bars, tags) for piece in passes_of(bar, unit, tag)]
         rng.shuffle(passes)
+        if number == 1 and len(bars) > 1:
+            passes.insert(0, f"<attributes><staves>{len(bars)}</staves></attributes>")
         music += f'<measure number="{number}">{"".join(passes)}</measure>\n'
-    names = '<score-part id="P1"><part-name>Viola</part-name></score-part>'
-    return f'<score-partwise><part-list>{names}</part-list>\n<part id="P1">\n{music}</part></score-partwise>'
+    return music
 
 
-works = [[draw_bar() for _ in range(rng.randint(1, 5))] for _ in range(WORKS)]
-for number, staff in enumerate(works):
+def score_xml(movement):
+    names = "".join(f'<score-part id="P{n}"><part-name>{each.name}</part-name></score-part>' for n, each in enumerate(movement))
+    music = "".join(f'<part id="P{n}">\n{measures_xml(each)}</part>\n' for n, each in enumerate(movement))
+    return f"<score-partwise><part-list>{names}</part-list>\n{music}</score-partwise>"
+
+
+# Comparing
+
+def check_work(concert, written, chart, print_list):
+    """Returns a word for what came of the work, or of each of its sections."""
+    if not written:
+        reason = "needs its own staff" if written is None else "it has no string staves"
+        assert chart == print_list and chart.startswith("NOT PLANNED: ") and chart.endswith(f"{reason}\n")
+        return ["shared staff" if written is None else "no strings"]
+
+    outcomes = []
+    listed = [section for section in SECTIONS if section in written or concert["desks"][section]]
+    for section, table in zip(listed, chart.rstrip().split("\n\n"), strict=True):
+        title, desks, spares = SECTIONS[section], concert["desks"][section], concert["spares"].get(section)
+        if section not in written:
+            assert table.startswith(f"{title}, {desks} desk") and table.endswith(": tacet")
+            check_copies(print_list, title, [("tacet", range(1, desks + 1))], desks + spares)
+            outcomes.append("tacet")
+        elif desks < max((voices for _, _, voices in written[section]), default=1):
+            assert table.startswith(f"NOT PLANNED: {title} ") and table in print_list.splitlines()
+            check_copies(print_list, title, [], 0)
+            outcomes.append("too few desks")
+        else:
+            check_section(table, print_list, title, desks, spares, written[section])
+            outcomes.append("divisi" if written[section] else "unison")
+    return outcomes
+
+
+def entries(document):
+    """Each concert has one work. Returns what a document says below each work's name."""
+    concerts = Path(f"plan/{document}.txt").read_text().split("\n== ")[1:]
+    return [concert.partition(" --\n")[2] for concert in concerts]
+
+
+works = [[draw_movement() for _ in range(rng.choice([1, 1, 2]))] for _ in range(WORKS)]
+for number, work in enumerate(works):
     os.makedirs(f"scores/{number}")
-    Path(f"scores/{number}/1.xml").write_text(score_xml(staff), encoding="utf-8")
+    for position, movement in enumerate(work, 1):
+        Path(f"scores/{number}/{position}.xml").write_text(score_xml(movement), encoding="utf-8")
 
-concert = {"name": "Gala", "desks": {"viola": 9}, "works": [str(number) for number in range(WORKS)]}
-Path("season.json").write_text(json.dumps({"concerts": [concert]}))
-subprocess.run([os.environ["PROGRAM"], "season.json", "--library", "scores", "--out", "plan"], check=True)
+concerts = [draw_concert(number) for number in range(WORKS)]
+Path("season.json").write_text(json.dumps({"concerts": concerts}))
+command = [os.environ["PROGRAM"], "season.json", "--library", "scores", "--out", "plan"]
+run = subprocess.run(command, stderr=subprocess.PIPE, text=True)
+assert run.returncode == 1, run.stderr
 
-charts, lists = (Path(f"plan/{name}.txt").read_text().split("\n-- ")[1:] for name in ["desk-chart", "print-list"])
-for number, (staff, chart, print_list) in enumerate(zip(works, charts, lists, strict=True)):
-    written = [(1, bar, voices) for bar, voices in enumerate(voices_by_bar(staff), 1) if voices > 1]
+seen = Counter()
+for work, concert, chart, print_list in zip(works, concerts, entries("desk-chart"), entries("print-list"), strict=True):
+    written = divided_bars(work)
     try:
-        check_section(chart.partition("\n")[2], print_list, "Viola", 9, 0, written)
-    except AssertionError as error:
-        error.add_note(f"Work {number} of seed {SEED}: {staff}\nThe model has {written}\n{chart}")
+        seen.update(check_work(concert, written, chart, print_list))
+    except (AssertionError, ValueError) as error:
+        error.add_note(f"Seed {SEED}, {concert}\n{work}\nThe model has {written}\n{chart}\n{print_list}")
         raise
+
+# Each missing plan has its line on standard error, and the drawing reached every kind of outcome.
+complaints = [line for line in run.stderr.splitlines() if line.startswith("divisi:")]
+assert len(complaints) == seen["shared staff"] + seen["no strings"] + seen["too few desks"]
+assert len(seen) == 6, seen

@@ -157,9 +157,19 @@ class Voices(unittest.TestCase):
         self.assertEqual(passages(staff("Cello", NOTE, REST), staff("Cello & Bass", TWO, REST)), ["cello 1 1 2"])
         self.assertRaises(BadScore, passages, staff("Cello & Bass", THREE))
 
+    def test_a_staff_with_nothing_on_it_is_silent(self):
+        self.assertEqual(passages(staff("Cello", TWO, NOTE), staff("Cello & Bass", "", "")), ["cello 1 1 2"])
+        self.assertEqual(passages(staff("Viola 1", ""), staff("Viola 2", NOTE)), ["viola 1 1 2"])
+        self.assertEqual(passages(staff("Viola", LOWER)), ["viola 1 1 2"])
+        two_staves = staff("Viola 1", "<attributes><staves>2</staves></attributes>" + NOTE)
+        self.assertEqual(passages(two_staves, staff("Viola 2", NOTE)), ["viola 1 1 3"])
+
     def test_damaged_music_is_refused(self):
         for bar in ["<note/>", note(length=-1), note(length="1.2.3"), note(length="1e999999999"), note("<staff>x</staff>")]:
             self.assertRaises(BadScore, passages, staff("Viola", bar))
+        for number in [0, -1, 100, 10**12]:
+            for bar in [note(f"<staff>{number}</staff>"), f"<attributes><staves>{number}</staves></attributes>"]:
+                self.assertRaises(BadScore, passages, staff("Viola", bar))
         self.assertRaises(BadScore, passages, staff("Viola", NOTE), staff("Cello", NOTE, TWO))
 
 
