@@ -29,6 +29,7 @@ Reading scores
 - A work is NOT PLANNED if a violin staff isn't named as I, II or a solo.
 - "Bass" and "Alto" are strings only just below the cellos or the violins, or if the score gives them a string sound.
 - A bar's voices are the most that are written at once, added up over the section's staves. Cues, grace notes and hidden notes don't count. A printed rest counts while another voice on its staff plays.
+- A voice that a file starts before the bar line is taken to start on it.
 - A silent staff counts as a voice only if a lower staff of the section plays. So a bar in which only the top staff plays is unison. An empty staff is silent, as one with rests is.
 - A chord is a double stop, except from a "div." mark until "unis." or "non div.". After "div. a 2", chords make at most two voices. A mark over a held chord counts from its own beat.
 - A work is NOT PLANNED if a string part has a duration that isn't a number, or a staff that's numbered outside 1 to 99.

@@ -93,7 +93,7 @@ def read_bar(bar, number, staff):
     try:
         for element in bar:
             if element.tag == "backup":
-                now -= duration(element)
+                now = max(now - duration(element), 0)  # Going past the bar line would pull the voices apart.
             elif element.tag == "forward":
                 now += duration(element)
             elif element.tag == "attributes":

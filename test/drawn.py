@@ -181,7 +181,7 @@ def passes_of(bar, unit, staff_tag):
             if event.beats.start in marks and rng.random() < 0.5:
                 text += direction(marks.pop(event.beats.start))
             text += event_xml(event, unit, staff_tag)
-        passes.append(text + move("backup", BEATS))
+        passes.append(text + move("backup", rng.choice([BEATS] * 9 + [BEATS + 2])))
     return passes + [move("forward", beat) + direction(words) + move("backup", beat) for beat, words in marks.items()]
 
 

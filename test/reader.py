@@ -130,6 +130,7 @@ class Voices(unittest.TestCase):
             (2, layers(NOTE, REST)),
             (2, layers(chord(2), "<forward><duration>2</duration></forward>" + mark("div."))),
             (2, layers(NOTE, "<forward><duration>3.5</duration></forward>" + note(length=0.5))),
+            (2, layers(note(length=1), note(length=1))),  # The backup is longer than this pickup bar.
             (2, layers(NOTE, LOWER)),
             (2, layers(REST, LOWER)),
             (2, mark("div. a 2") + chord(4)),
