@@ -1,0 +1,112 @@
+#!/usr/bin/env python3
+"""Crashes the library while it's being opened. It starts in an empty folder.
+
+Opening is over too soon for crash.py to kill it from outside. So this runs a copy of the built program,
+whose library.py asks for its fate before each step. The fates wait in named pipes, one for each step,
+since the sandbox can't write a file and what's in memory is lost in a crash.
+"""
+import json
+import os
+import re
+import shutil
+import subprocess
+from itertools import product
+from pathlib import Path
+
+AIR = Path(__file__).resolve().parent.parent / "testdata/scores/air.musicxml"
+WORKS = ["a.xml", "b.xml", "c.xml"]
+STEPS = ["load", "open", "read"]
+CRASHED = "the library crashed each time that it read this work"
+
+# A fate is "x" to be killed, "e" to raise an exception, or "." to go on, as a step does once its pipe is empty.
+SABOTAGE = """
+import signal, sys
+
+def meet_fate(step):
+    with open(os.open(f"{FATES}/{step}", os.O_RDONLY | os.O_NONBLOCK), "rb", buffering=0) as pipe:
+        fate = (pipe.read(1) or b".").decode()
+    print(f"fate {step} {fate}", file=sys.stderr, flush=True)
+    if fate == "x":
+        os.kill(os.getpid(), signal.SIGKILL)
+    if fate == "e":
+        raise RuntimeError("sabotage")
+
+def sabotaged(step, function):
+    return lambda *arguments: meet_fate(step) or function(*arguments)
+
+Library.open = staticmethod(sabotaged("open", Library.open))
+Library.movements = sabotaged("read", Library.movements)
+meet_fate("load")
+"""
+
+
+def set_up():
+    os.makedirs("scores/fates")
+    for work in WORKS:
+        shutil.copyfile(AIR, f"scores/{work}")
+    for step in STEPS:
+        os.mkfifo(f"scores/fates/{step}")
+    desks = {"violin1": 6, "violin2": 5, "viola": 4, "cello": 3}
+    Path("season.json").write_text(json.dumps({"concerts": [{"name": "Gala", "desks": desks, "works": WORKS}]}))
+
+    shutil.copy(os.environ["PROGRAM"], "main")
+    shutil.copytree(os.environ["PROGRAM"] + ".foreign", "main.foreign")
+    [glue] = Path("main.foreign").glob("src.library*/**/library.py")
+    shutil.rmtree(glue.parent / "__pycache__", ignore_errors=True)
+    glue.write_text(f"{glue.read_text()}\nFATES = {os.path.abspath('scores/fates')!r}\n{SABOTAGE}")
+
+
+def entries(document):
+    return Path(f"plan/{document}.txt").read_text().split("\n-- ")[1:]
+
+
+def run(**fates):
+    """Returns the exit code, the program's own messages, and the fates that each step met."""
+    pipes = {step: os.open(f"scores/fates/{step}", os.O_RDWR) for step in STEPS}
+    for step, text in fates.items():
+        os.write(pipes[step], text.encode())
+    command = ["./main", "season.json", "--library", "scores", "--out", "plan"]
+    done = subprocess.run(command, stderr=subprocess.PIPE, text=True, timeout=60)
+    for pipe in pipes.values():
+        os.close(pipe)
+
+    messages = [line for line in done.stderr.splitlines() if line.startswith("divisi:")]
+    return done.returncode, messages, {step: "".join(re.findall(rf"fate {step} (.)", done.stderr)) for step in STEPS}
+
+
+def lost_works(**fates):
+    """Checks that each work is either planned as usual or reported, and returns the reported ones."""
+    shutil.rmtree("plan")
+    code, messages, met = run(**fates)
+    lost = [work for work in WORKS if f"divisi: Gala: {work}: {CRASHED}" in messages]
+    assert (code, len(messages)) == (1 if lost else 0, len(lost)), (fates, code, messages)
+    for document, usual_entries in usual.items():
+        assert entries(document) == [
+            f"{work} --\nNOT PLANNED: {CRASHED}\n" if work in lost else entry for work, entry in zip(WORKS, usual_entries)
+        ], fates
+
+    # Whatever was read is planned, and it takes two crashes to lose a work.
+    assert len(lost) == len(WORKS) - met["read"].count("."), (fates, met)
+    assert 2 * len(lost) <= sum(fate != "." for text in met.values() for fate in text), (fates, met)
+    return lost
+
+
+set_up()
+
+# The whole season is read through one handle.
+assert run() == (0, [], {"load": ".", "open": ".", "read": "..."})
+usual = {document: entries(document) for document in ["print-list", "desk-chart"]}
+assert not any("NOT PLANNED" in entry for entry in usual["print-list"])
+
+# The library crashes on the second work, and then again as it's loaded or opened.
+assert lost_works(read=".x", open=".x") == []
+assert lost_works(read=".x", open=".xx") == ["b.xml"]
+assert lost_works(read=".x", open=".e") == ["b.xml"]
+assert lost_works(read=".x", load=".x") == ["b.xml"]
+
+# If it never opens again, what was read before is still saved.
+assert lost_works(read=".x", open="." + "x" * 50) == ["b.xml", "c.xml"]
+assert lost_works(read=".x", load="." + "x" * 50) == ["b.xml", "c.xml"]
+
+for read, reopen, reload in product(["xx", "..x", "x.x.x", "e.x"], ["x", ".e", "xxx"], ["", ".x"]):
+    lost_works(read=read, open="." + reopen, load="." + reload)
