@@ -5,6 +5,7 @@
 - **What if a passage has more voices than the section has desks?** A desk reads one voice, so no plan can cover them. That section gets no parts for that work, both documents say why, and the rest of the season is planned. The two players at a desk are never split.
 - **Does a section that is silent in a work get parts?** The spec gives every desk a part, so each gets a tacet sheet, and the spares are tacet sheets too.
 - **Is a solo staff one of the section's voices?** It's taken not to be, since it may be a guest soloist's. The print list names it, so that the librarian can add a leader's solo to the front desk's part.
+- **Does "crashes partway" include the moment that the library starts?** It's taken not to. Stet can't catch a crash while the library first loads, or in the call that makes a `reopen` handle, which therefore does nothing else. Such a crash is the one case that rule 6 doesn't survive: the run stops with an error before any work is read, and leaves the last documents alone.
 
 ## Rules that must always hold
 1. Each desk gets exactly one part of each work.
@@ -35,6 +36,10 @@ Reading scores
 - A work is NOT PLANNED if a string part has a duration that isn't a number, or a staff that's numbered outside 1 to 99.
 - A passage is a run of whole bars with the same number of voices.
 - A staff that two sections share is one voice for each. If it has more than two voices, the work is NOT PLANNED.
+
+Crashes
+- Opening the library's folder gets a second try, as a work does. After a second crash the run doesn't start.
+- If the library can't be started again after a crash, that uses up one of the current work's two tries.
 
 Saving
 - Each run replaces both documents. If it's cut off while saving, the chart may be missing, but it never stands beside another run's print list.

@@ -17,11 +17,13 @@ class Library:
 
     @staticmethod
     def open(folder):
+        return Library(folder)
+
+    def check_folder(self):
         try:
-            os.listdir(folder)
+            os.listdir(self.folder)
         except OSError as error:
             raise Unreadable(error.strerror.lower())
-        return Library(folder)
 
     def movements(self, work):
         name = Path(work)

@@ -19,7 +19,10 @@ pub data Unreadable { reason: Text }
 pub foreign type Library
 
 pub port Scores {
-  Library.open(folder: grants.Readable) -> Library fails Unreadable
+  // This only notes the folder, and has to stay that simple: see reading.open_library.
+  Library.open(folder: grants.Readable) -> Library
+
+  Library.check_folder(self) readonly fails Unreadable
 
   // `work` names a score file, or a folder that has one for each movement.
   Library.movements(self, work: Str) readonly -> List<Movement> fails Unreadable

@@ -5,12 +5,21 @@ import runtime
 import tasks
 import ./library { Library, Movement, Unreadable }
 
-// A crash may have had nothing to do with the score, so a work gets a second try.
+// A crash may have had nothing to do with what was asked, so each call gets a second try.
 const tries = 2
 
 // The handle lasts for the whole run, since it's opened again after each crash.
+//
+// Only main's own task may make such a handle, and there a crash ends the program. So making it
+// does no work, and the folder is first looked at in a call that can be isolated.
 pub fn open_library(folder: Path) -> Library {
-  reopen.after_crash(() => Library.open(grants.readable(folder)))
+  scores = reopen.after_crash(() => Library.open(grants.readable(folder)))
+  for _ in 0..tries {
+    tasks.isolated(() => scores.check_folder()) catch tasks.StopReport(_) { continue }
+    return scores
+  }
+
+  fail Unreadable { reason: "the library crashed each time that it opened this folder" }
 }
 
 // A crash, an exception in Python and an answer that breaks the port's claim are all panics here.

@@ -15,7 +15,7 @@ from pathlib import Path
 
 AIR = Path(__file__).resolve().parent.parent / "testdata/scores/air.musicxml"
 WORKS = ["a.xml", "b.xml", "c.xml"]
-STEPS = ["load", "open", "read"]
+STEPS = ["load", "open", "check", "read"]
 CRASHED = "the library crashed each time that it read this work"
 
 # A fate is "x" to be killed, "e" to raise an exception, or "." to go on, as a step does once its pipe is empty.
@@ -35,6 +35,7 @@ def sabotaged(step, function):
     return lambda *arguments: meet_fate(step) or function(*arguments)
 
 Library.open = staticmethod(sabotaged("open", Library.open))
+Library.check_folder = sabotaged("check", Library.check_folder)
 Library.movements = sabotaged("read", Library.movements)
 meet_fate("load")
 """
@@ -91,12 +92,33 @@ def lost_works(**fates):
     return lost
 
 
+def failed_start(**fates):
+    """Checks that the last run's documents are left alone, and returns the exit code and the messages."""
+    for document in usual:
+        Path(f"plan/{document}.txt").write_text("old")
+    code, messages, met = run(**fates)
+    assert met["read"] == "" and [file.read_text() for file in Path("plan").iterdir()] == ["old", "old"], fates
+    return code, messages
+
+
 set_up()
 
 # The whole season is read through one handle.
-assert run() == (0, [], {"load": ".", "open": ".", "read": "..."})
+assert run() == (0, [], {"load": ".", "open": ".", "check": ".", "read": "..."})
 usual = {document: entries(document) for document in ["print-list", "desk-chart"]}
 assert not any("NOT PLANNED" in entry for entry in usual["print-list"])
+
+# At the start, one crash as the folder is opened costs nothing, and doesn't use up the first work's tries.
+assert lost_works(check="x") == []
+assert lost_works(check="e") == []
+assert lost_works(check="x", read="x") == []
+assert lost_works(check="x", open=".x") == []
+for fates in [{"check": "xx"}, {"check": "ex"}, {"check": "x", "load": ".x"}]:
+    assert failed_start(**fates) == (2, ["divisi: scores: the library crashed each time that it opened this folder"])
+
+# Until there's a handle, Stet can't catch a crash. The runtime stops the run, with its own message.
+assert failed_start(load="x") == (2, [])
+assert failed_start(open="x") == (101, [])
 
 # The library crashes on the second work, and then again as it's loaded or opened.
 assert lost_works(read=".x", open=".x") == []
