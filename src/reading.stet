@@ -3,7 +3,7 @@ import grants
 import reopen
 import runtime
 import tasks
-import ./library { Library, Movement, Unreadable }
+import ./library { Library, Movement, Scores, Unreadable }
 
 // A crash may have had nothing to do with what was asked, so each call gets a second try.
 const tries = 2
@@ -25,6 +25,10 @@ pub fn open_library(folder: Path) -> Library {
 // A crash, an exception in Python and an answer that breaks the port's claim are all panics here.
 // Each call is isolated, so that they end only that call.
 pub fn read_work(scores: Library, work: Str) -> List<Movement> {
+  claim if succeeds {
+    any Scores.movements(_, name) returned movements { name == work and movements == result }
+  }
+
   for _ in 0..tries {
     return tasks.isolated(() => scores.movements(work)) catch tasks.StopReport(_) {
       if runtime.last_stop()?.kind == "Ensures" {

@@ -1,6 +1,6 @@
 // test/crash.py kills the library's real process.
 import sim
-import ./library { Passage, Scores }
+import ./library { Passage }
 
 test "a passage with no voices is refused, and the handle still works" {
   sim.allow_panics(1)
