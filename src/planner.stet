@@ -114,9 +114,8 @@ pub fn plan_work(concert: Concert, movements: [Movement]) -> WorkPlan? {
   }
 
   var sections = Section.all.map(section => plan_section(section, concert, movements))
-  spec five = sections
-  prove five.size == 5 and every index, listed in five { listed.section == Section.all[index] }
-  prove every listed in five {
+  spec all_five = sections
+  prove every listed in all_five {
     listed.lists_passages_of(movements)
       and listed.is_seated_for(concert)
       and listed.is_tacet() == not plays(listed.section, movements)
@@ -125,22 +124,10 @@ pub fn plan_work(concert: Concert, movements: [Movement]) -> WorkPlan? {
   if sections.all(section => section.is_tacet()) { return none }
 
   sections.retain(section => section.desks > 0 or not section.is_tacet())
-  prove every listed in sections { five.has(listed) }
-  prove every section: Section { five[Int(section)].section == section }
-  prove every section: Section {
-    sections.count(listed => listed.section == section) == five.count(
-      listed => listed.section == section and (listed.desks > 0 or not listed.is_tacet())
-    )
-  }
-
-  prove every section: Section {
-    sections.count(listed => listed.section == section)
-      == if five[Int(section)].desks > 0 or not five[Int(section)].is_tacet() { 1 } else { 0 }
-  }
-
+  proof kept_once(all_five, section => section.desks > 0 or not section.is_tacet())
   prove every movement in movements {
     every passage in movement.passages {
-      own = five[Int(passage.section)]
+      own = all_five[Int(passage.section)]
       sections.has(own) and (own.plan is none or own.has_readers_for(movement.name, passage))
     }
   }
@@ -148,9 +135,23 @@ pub fn plan_work(concert: Concert, movements: [Movement]) -> WorkPlan? {
   WorkPlan { sections, other_staves: staff_names(movements, readers => readers.is_empty()) }
 }
 
+// If a list has a plan for each section in order, a filter leaves each section once or not at all.
+proof fn kept_once(plans: [SectionPlan], is_kept: fn(SectionPlan) -> Bool) {
+  require plans.size == 5, every index, listed in plans { listed.section == Section.all[index] }
+  claim every section: Section { plans[Int(section)].section == section }
+  claim every section: Section {
+    plans.filter(is_kept).count(listed => listed.section == section)
+      == if is_kept(plans[Int(section)]) { 1 } else { 0 }
+  }
+
+  prove every section: Section {
+    plans.filter(is_kept).count(listed => listed.section == section)
+      == plans.count(listed => listed.section == section and is_kept(listed))
+  }
+}
+
 fn plan_section(section: Section, concert: Concert, movements: [Movement]) -> SectionPlan {
   proved require all_have_voices(movements)
-
   claim result.section == section
   claim result.lists_passages_of(movements)
   claim result.is_seated_for(concert)
