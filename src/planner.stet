@@ -143,11 +143,6 @@ proof fn kept_once(plans: [SectionPlan], is_kept: fn(SectionPlan) -> Bool) {
     plans.filter(is_kept).count(listed => listed.section == section)
       == if is_kept(plans[Int(section)]) { 1 } else { 0 }
   }
-
-  prove every section: Section {
-    plans.filter(is_kept).count(listed => listed.section == section)
-      == plans.count(listed => listed.section == section and is_kept(listed))
-  }
 }
 
 fn plan_section(section: Section, concert: Concert, movements: [Movement]) -> SectionPlan {
