@@ -31,21 +31,36 @@ A work is a file in the library folder (.musicxml, .xml or .mxl), or a folder th
 |-|-|
 | 0 | Everything was planned. |
 | 1 | A score couldn't be read, or a section has too few desks. Both documents say NOT PLANNED there, and have the rest of the season. |
-| 2 | The command line, the season file or the library folder is wrong. Nothing was written. |
+| 2 | The command line, the season file or the library folder is wrong, or the library couldn't start. Nothing was written. |
 | 3 | The documents couldn't be written. |
 
-If the library crashes, it's started again and the work gets a second try. After a second crash that work is NOT PLANNED, and the run goes on.
+If the library crashes, it's started again and the work gets a second try. After a second crash that work is NOT PLANNED, and the run goes on. Opening the folder gets a second try too. A crash before that, as the library first starts, stops the run with exit code 2 or 101 and writes nothing, so run it again.
 
 ## What's proved
-For any numbers of desks and spares, and any passages that the library reports, a section's plan keeps these rules (src/parts.stet and src/planner.stet):
+For any numbers of desks and spares, and any passages that the library reports, a section's plan keeps these rules (src/parts.stet):
 - Each desk gets exactly one part, and no two parts are the same.
 - In every reported passage, every voice is read by at least one desk.
 - Desks that read the same voice are adjacent.
 - The copies add up to the desks plus the spares, and each part has a copy for each of its desks.
-- A section is left without a plan only if it has no desks, or fewer desks than some passage has voices.
+
+A work's plan keeps these (src/planner.stet):
+- Each section that plays or has desks is in it once, and no other is. A section is tacet exactly when the library reports no staff or passage for it.
+- A section has all of its reported passages and no others, each with its own movement's name.
+- A section is planned for the concert's desks and spares. It's left without a plan only if it has no desks, or fewer desks than some passage has voices.
+- A work that was read is left without a plan only if no string section plays in it.
+
+And a run keeps these (src/main.stet, src/reading.stet and src/report.stet):
+- The plans that go to be saved have an entry for every concert and work that was read from the season file, in order.
+- A work is planned from the library's answer for that work.
+- Apart from `--help`, exit code 0 means that saving succeeded, and that every work and section has a plan.
+
+The proofs start at what the library and the season file's parser return, and stop at the plans, before they're laid out as text. They say nothing about a run that ends in a panic.
 
 ## What's checked as it runs
 Every passage that the library reports has at least one voice. Otherwise that work is NOT PLANNED.
 
 ## What's only tested
-Finding the staves, passages and voices in a score is only tested, and on made-up scores. So are reading the season file, choosing which sections to list, sharing the voices and spares evenly, laying out and saving the two documents, and recovering from a crash.
+- **Counting a score's voices and passages.** test/drawn.py runs the program on 1,000 drawn works, with chords, div. marks, rests, cues and several or shared staves, and compares both documents with a plain model of NOTES.md. All the scores are made up, so a convention that NOTES.md doesn't know would be missed by both.
+- **Matching staves to sections, and reading the files,** on hand-picked names and damaged files (test/reader.py).
+- **Recovering from a crash.** test/crash.py kills the library as it reads. test/opening.py crashes it as it loads, opens and reads, at the start and after an earlier crash.
+- Reading the season file and looking up a section's counts in it, putting each work's plan under its own name and concert, the order of sections and passages, the names of the staves, sharing the voices and spares evenly, and laying out and saving the two documents.
