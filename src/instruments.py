@@ -56,10 +56,10 @@ def families_of(name, sound, above):
 
 
 def violin_sections(name, staff):
-    """The first number in the name decides, since "Violin I 2" is a staff of the first violins."""
+    """The first number in the name decides, since "Violin I 2" is a staff of the first violins. "I-II" is both."""
     number = has(name, f"{FIRST}|{SECOND}|[0-9]+|iii|iv")
     rest = name[number.start():] if number else ""
-    if re.match(rf"{FIRST} ({AND}) (({FAMILY_NAMES['violin']}) )?{SECOND}\b", rest):
+    if re.match(rf"{FIRST} ({AND}) (({FAMILY_NAMES['violin']}) )?{SECOND}\b|i ii\b", rest):
         return ["violin1", "violin2"]
     if re.match(rf"{FIRST}\b", rest):
         return ["violin1"]

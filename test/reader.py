@@ -29,7 +29,7 @@ class Names(unittest.TestCase):
             "viola": ["Viola", "Viole", "Bratschen", "Violas (outside)", "Viola 2"],
             "cello": ["Cello", "Violoncelles", "Violoncelli", "Vc."],
             "bass": ["Double Bass", "Contrabasses", "Contrabbassi", "Kontrabässe", "Kontrabaß", "Contrebasses", "String Bass"],
-            "violin1 violin2": ["Violins I & II", "Violino I e II", "Violin 1, Violin 2"],
+            "violin1 violin2": ["Violins I & II", "Violino I e II", "Violin 1, Violin 2", "Violini I-II", "Violino I. II."],
             "cello bass": ["Violoncello e Basso", "Cello/Bass", "Vc. & Cb."],
             "": ["Solo Violin", "Viola d'amore", "Contrabass Clarinet", "Contrabassoon", "Bass Trombone", "Flute I", "Bass"],
         }.items():
