@@ -46,6 +46,10 @@ class Names(unittest.TestCase):
         self.assertEqual(sections("Cello", "Bass", sound="voice.bass")[1], "")
         self.assertEqual(sections("Альты", sound="strings.viola"), ["viola"])
 
+    def test_a_staff_shared_with_a_wind_is_still_the_strings(self):
+        self.assertEqual(sections("Viola e Oboe", "Cello, Bass & Tuba"), ["viola", "cello bass"])
+        self.assertRaises(BadScore, sections, "Violino I e Oboe I")
+
     def test_a_violin_staff_of_no_known_section_is_refused(self):
         for name in ["Violin", "Violins", "Violin III", "Violin 3 1", "Violin 12"]:
             self.assertRaises(BadScore, sections, name)
