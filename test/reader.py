@@ -4,6 +4,8 @@ import sys
 import tempfile
 import unittest
 import zipfile
+from contextlib import suppress
+from itertools import product
 from pathlib import Path
 from xml.etree import ElementTree
 
@@ -53,6 +55,36 @@ class Names(unittest.TestCase):
     def test_a_violin_staff_of_no_known_section_is_refused(self):
         for name in ["Violin", "Violins", "Violin III", "Violin 3 1", "Violin 12"]:
             self.assertRaises(BadScore, sections, name)
+
+
+class CombinedNames(unittest.TestCase):
+    """Builds names from pieces whose meaning is known, and tries every combination."""
+
+    LOWER_STRINGS = {
+        "Viola": "viola", "Bratschen": "viola", "Violoncelli": "cello", "Vc.": "cello",
+        "Double Bass": "bass", "Contrabbasso": "bass", "Kb.": "bass", "Violoncello e Basso": "cello bass",
+    }
+    OTHERS = [
+        "Flute", "Flauto", "Flöte", "Flûtes", "Piccolo", "Recorder", "Oboe", "Oboi", "Hautbois",
+        "Clarinet", "Clarinetto", "Klarinette", "Bassoon", "Fagotto", "Fagott", "Basson", "Saxophone",
+        "Horn", "Hörner", "Corni", "Cor", "Trumpet", "Tromba", "Trompete", "Trompette", "Cornet",
+        "Trombone", "Posaune", "Tuba", "Timpani", "Pauken", "Timbales", "Drum", "Guitar",
+    ]
+
+    def with_others(self, name):
+        for other, number, joint in product(self.OTHERS, ["", " II", " 1 & 2"], [" e ", " & ", ", ", "/", " und "]):
+            yield from [name + joint + other + number, other + number + joint + name]
+
+    def test_no_section_loses_a_staff_to_another_instrument(self):
+        for own_name, expected in self.LOWER_STRINGS.items():
+            for name in self.with_others(own_name):
+                self.assertEqual(sections(name), [expected], name)
+
+    def test_another_instruments_number_is_never_taken_for_the_violins(self):
+        for own_name, expected in {"Violino I": "violin1", "2nd Violins": "violin2"}.items():
+            for name in self.with_others(own_name):
+                with suppress(BadScore):
+                    self.assertEqual(sections(name), [expected], name)
 
 
 class Files(unittest.TestCase):
