@@ -27,7 +27,8 @@ Reading scores
 - Only partwise MusicXML is read. One unreadable movement makes its whole work NOT PLANNED.
 - Movements are named by their files, and are in the order of those names, with numbers compared by value.
 - A staff that's named as a solo belongs to no section. A viola, cello or bass soloist's staff has to say so, or it counts as one of the section's voices.
-- A work is NOT PLANNED if a violin staff isn't named as I, II or a solo.
+- A work is NOT PLANNED if a violin staff isn't named as I, II or a solo, or if it also names a wind, as "Violino I e Oboe I" does.
+- Any other string staff that also names a wind, such as "Violoncello e Fagotto", is the string section's, with all of its voices.
 - "Violins I-II" is a staff of both sections, but "Violin I 2" and "Violin 1-2" are the first violins' second staff.
 - "Bass" and "Alto" are strings only just below the cellos or the violins, or if the score gives them a string sound.
 - A bar's voices are the most that are written at once, added up over the section's staves. Cues, grace notes and hidden notes don't count. A printed rest counts while another voice on its staff plays.

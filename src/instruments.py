@@ -15,9 +15,11 @@ FAMILY_SOUNDS = {"violin": "strings.violin", "viola": "strings.viola", "cello": 
 # Singers have these names too, so they only count just below one of the listed families.
 SHARED_NAMES = {"viola": (r"altos?", {"violin", "viola"}), "bass": (r"bass(es?|o|i)?", {"cello", "bass"})}
 
-NOT_A_SECTION = (
-    r"sol[oi]|soloist|principale|concertante|amore|gamba|[ck]larinet\w*|cl|trombon\w*|posaunen?|tbn|tuba"
-    r"|sax\w*|flutes?|oboes?|drums?|guitars?"
+SOLO = r"sol[oi]|soloist|principale|concertante|amore|gamba"
+OTHER_INSTRUMENTS = (
+    r"flutes?|flaut[oi]|floten?|piccol[oi]|recorders?|obo(e[sn]?|i)|hautbois|[ck]larinet\w*|cl|sax\w*"
+    r"|bassoo?ns?|fagott\w*|horn(s|er)?|corn[oi]|cors?|cornet\w*|trumpets?|tromb[ae]|trompet\w*"
+    r"|trombon\w*|posaunen?|tbn|tuba|timpani|pauken|timbales|drums?|guitars?"
 )
 FIRST = r"(1|i|first|prim[oi]|erste|premiers?)( ?[a-h]| st)?"
 SECOND = r"(2|ii|seconds?|second[oi]|zweite)( ?[a-h]| nd)?"
@@ -46,17 +48,27 @@ def has(words, pattern):
 
 
 def families_of(name, sound, above):
-    if has(name, NOT_A_SECTION) or sound.startswith(("voice.", "wind.", "brass.", "drum.", "keyboard.")):
+    if has(name, SOLO) or sound.startswith(("voice.", "wind.", "brass.", "drum.", "keyboard.")):
         return []
-    found = {family for family, pattern in FAMILY_NAMES.items() if has(name, pattern)}
+    words = " and ".join(piece for piece in re.split(rf" (?:{AND}) ", name) if not is_other_instrument(piece))
+    found = {family for family, pattern in FAMILY_NAMES.items() if has(words, pattern)}
     for family, (pattern, neighbors) in SHARED_NAMES.items():
-        if has(name, pattern) and neighbors & {*above, *found}:
+        if has(words, pattern) and neighbors & {*above, *found}:
             found.add(family)
-    return [family for family in FAMILY_NAMES if family in found or not found and sound == FAMILY_SOUNDS[family]]
+    if not found and not has(name, OTHER_INSTRUMENTS):
+        found = {family for family in FAMILY_SOUNDS if sound == FAMILY_SOUNDS[family]}
+    return [family for family in FAMILY_NAMES if family in found]
+
+
+def is_other_instrument(words):
+    """A bass's names may only give another instrument's size, as in "Contrabass Clarinet". A cello's can't."""
+    return has(words, OTHER_INSTRUMENTS) and not any(has(words, FAMILY_NAMES[family]) for family in ["violin", "viola", "cello"])
 
 
 def violin_sections(name, staff):
     """The first number in the name decides, since "Violin I 2" is a staff of the first violins. "I-II" is both."""
+    if has(name, OTHER_INSTRUMENTS):  # A number might be that instrument's.
+        raise BadScore(f'the staff "{staff.name}" names violins and another instrument, so it has to be named for one of them')
     number = has(name, f"{FIRST}|{SECOND}|[0-9]+|iii|iv")
     rest = name[number.start():] if number else ""
     if re.match(rf"{FIRST} ({AND}) (({FAMILY_NAMES['violin']}) )?{SECOND}\b|i ii\b", rest):
