@@ -133,8 +133,8 @@ def layers(*voices):
     return "<backup><duration>4</duration></backup>".join(voices)
 
 
-def mark(words, staff=1):
-    return f"<direction><direction-type><words>{words}</words></direction-type><staff>{staff}</staff></direction>"
+def mark(words, staff=1, extra=""):
+    return f"<direction><direction-type><words>{words}</words></direction-type>{extra}<staff>{staff}</staff></direction>"
 
 
 def staff(name, *bars):
@@ -185,6 +185,12 @@ class Voices(unittest.TestCase):
         for cancel in ["unis.", "non div.", "non-divisi", "nicht geteilt", "zus."]:
             viola = staff("Viola", NOTE + mark("div."), chord(2), mark("tutti") + chord(2), mark(cancel) + chord(2), chord(2))
             self.assertEqual(passages(viola), ["viola 2 3 2"], cancel)
+
+    def test_a_mark_counts_from_where_its_offset_puts_it(self):
+        late_unis = staff("Viola", mark("div.") + chord(2), mark("unis.", extra="<offset>3</offset>") + chord(2), chord(2))
+        self.assertEqual(passages(late_unis), ["viola 1 2 2"])
+        early_div = staff("Viola", chord(2) + mark("div.", extra="<offset>-4</offset>"))
+        self.assertEqual(passages(early_div), ["viola 1 1 2"])
 
     def test_a_sections_staves_add_up(self):
         upper, lower = staff("Violin Ia", NOTE, TWO, NOTE), staff("Violin Ib", NOTE, NOTE, REST)
