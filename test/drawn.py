@@ -171,18 +171,22 @@ def passes_of(bar, unit, staff_tag):
     def move(tag, beats):
         return f"<{tag}><duration>{beats * unit}</duration></{tag}>" if beats else ""
 
-    def direction(words):
-        return f"<direction><direction-type><words>{words}</words></direction-type>{staff_tag}</direction>"
+    def direction(beat, written_at):
+        offset = f"<offset>{(beat - written_at) * unit}</offset>" if beat != written_at else ""
+        return f"<direction><direction-type><words>{marks.pop(beat)}</words></direction-type>{offset}{staff_tag}</direction>"
 
     marks, passes = dict(bar.marks), []
     for layer in bar.layers:
         text = ""
         for event in layer:
             if event.beats.start in marks and rng.random() < 0.5:
-                text += direction(marks.pop(event.beats.start))
+                text += direction(event.beats.start, event.beats.start)
             text += event_xml(event, unit, staff_tag)
         passes.append(text + move("backup", rng.choice([BEATS] * 9 + [BEATS + 2])))
-    return passes + [move("forward", beat) + direction(words) + move("backup", beat) for beat, words in marks.items()]
+    for beat in list(marks):
+        written_at = rng.choice([beat, rng.randrange(BEATS + 1)])
+        passes.append(move("forward", written_at) + direction(beat, written_at) + move("backup", written_at))
+    return passes
 
 
 def measures_xml(instrument):
