@@ -99,7 +99,7 @@ def read_bar(bar, number, staff):
             elif element.tag == "attributes":
                 chords.setdefault(staff_number(element, "staves"), [])  # The lowest staff may have no notes.
             elif element.tag == "direction" and (limit := chord_limit(element)):
-                marks.setdefault(staff_number(element, "staff"), []).append((now, limit))
+                marks.setdefault(staff_number(element, "staff"), []).append((now + offset(element), limit))
             elif element.tag == "note" and element.find("grace") is None:
                 if chord is None or element.find("chord") is None:
                     chord = Chord(now, now + duration(element), [])
@@ -108,7 +108,7 @@ def read_bar(bar, number, staff):
                 if is_written(element):
                     chord.notes.append(element.find("rest") is None)
     except ValueError:
-        raise BadScore(f'bar {number} of "{staff.name}" has a bad duration or staff number')
+        raise BadScore(f'bar {number} of "{staff.name}" has a bad duration, offset or staff number')
     return chords, marks
 
 
@@ -131,8 +131,19 @@ def staff_number(element, tag):
 
 
 def duration(element):
-    text = element.findtext("duration", "").strip()
-    if not re.fullmatch(r"\+?[0-9.]+", text):
+    length = decimal(element.findtext("duration", "").strip())
+    if length < 0:
+        raise ValueError(length)
+    return length
+
+
+def offset(direction):
+    """How far along the bar a direction is printed from its place in the file."""
+    return decimal(direction.findtext("offset", "0").strip())
+
+
+def decimal(text):
+    if not re.fullmatch(r"[+-]?[0-9.]+", text):
         raise ValueError(text)
     return int(text) if text.isdigit() else Fraction(text)
 

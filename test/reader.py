@@ -210,6 +210,7 @@ class Voices(unittest.TestCase):
     def test_damaged_music_is_refused(self):
         for bar in ["<note/>", note(length=-1), note(length="1.2.3"), note(length="1e999999999"), note("<staff>x</staff>")]:
             self.assertRaises(BadScore, passages, staff("Viola", bar))
+        self.assertRaises(BadScore, passages, staff("Viola", mark("div.", extra="<offset>x</offset>") + NOTE))
         for number in [0, -1, 100, 10**12]:
             for bar in [note(f"<staff>{number}</staff>"), f"<attributes><staves>{number}</staves></attributes>"]:
                 self.assertRaises(BadScore, passages, staff("Viola", bar))
