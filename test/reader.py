@@ -192,6 +192,11 @@ class Voices(unittest.TestCase):
         early_div = staff("Viola", chord(2) + mark("div.", extra="<offset>-4</offset>"))
         self.assertEqual(passages(early_div), ["viola 1 1 2"])
 
+    def test_divided_harmonics_are_a_voice_each(self):
+        diamond = "<notehead>diamond</notehead>"
+        self.assertEqual(passages(staff("Viola", mark("div.") + note(diamond) + note("<chord/>" + diamond))), ["viola 1 1 2"])
+        self.assertEqual(passages(staff("Viola", mark("div.") + note(diamond) + note("<chord/>"))), [])
+
     def test_a_sections_staves_add_up(self):
         upper, lower = staff("Violin Ia", NOTE, TWO, NOTE), staff("Violin Ib", NOTE, NOTE, REST)
         self.assertEqual(passages(upper, lower, staff("Solo Violin", TWO, TWO, TWO)), ["violin1 1 1 2", "violin1 2 2 3"])
