@@ -145,6 +145,13 @@ def divided_bars(work):
 
 # Writing MusicXML, in any of the ways that mean the same
 
+STOPPED, TOUCHED = "", "<notehead>diamond</notehead>"
+SOUNDING = "<notations><technical><harmonic><sounding-pitch/></harmonic></technical></notations>"
+
+# The noteheads that one harmonic may be written with.
+HARMONICS = [[TOUCHED], [SOUNDING], [TOUCHED, SOUNDING], [STOPPED, TOUCHED], [STOPPED, SOUNDING], [STOPPED, TOUCHED, SOUNDING]]
+
+
 def event_xml(event, unit, staff_tag):
     duration = f"<duration>{len(event.beats) * unit}</duration>"
     if event.kind == "gap":
@@ -158,12 +165,11 @@ def event_xml(event, unit, staff_tag):
         return note("<rest/>")
     pitch = "<pitch><step>C</step><octave>4</octave></pitch>"
     grace = f"<note><grace/>{pitch}{staff_tag}</note><note><grace/><chord/>{pitch}{staff_tag}</note>"
-    harmonic = rng.choice([
-        "<notehead>diamond</notehead>",
-        "<notations><technical><harmonic><sounding-pitch/></harmonic></technical></notations>",
-    ])
-    chord = note(pitch) + note("<chord/>" + pitch) * (event.pitches - 1)
-    return grace * (rng.random() < 0.1) + chord + note("<chord/>" + pitch, harmonic) * (rng.random() < 0.1)
+    heads = rng.choice(HARMONICS if rng.random() < 0.3 else [[STOPPED]]) * event.pitches
+    heads += [rng.choice([TOUCHED, SOUNDING])] * (set(heads) == {STOPPED} and rng.random() < 0.1)  # Just one is a harmonic.
+    rng.shuffle(heads)
+    chord = "".join(note("<chord/>" * (at > 0) + pitch, head) for at, head in enumerate(heads))
+    return grace * (rng.random() < 0.1) + chord
 
 
 def passes_of(bar, unit, staff_tag):
