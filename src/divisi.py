@@ -1,6 +1,7 @@
 """Finds the bars in which a string section is written in several voices."""
 import math
 import re
+from collections import Counter
 from fractions import Fraction
 from itertools import groupby
 from typing import NamedTuple
@@ -16,11 +17,18 @@ MAX_STAVES = 99
 
 
 class Chord(NamedTuple):
-    """A note, a chord or a rest. `notes` has a Bool for each printed one, which is false for a rest."""
+    """A note, a chord or a rest. `heads` counts its printed noteheads of each kind."""
 
     start: Fraction
     end: Fraction
-    notes: list
+    heads: Counter
+
+    def is_played(self):
+        return any(kind != "rest" for kind in self.heads)
+
+    def size(self):
+        """A harmonic is one note, though it may have a head of each kind."""
+        return max(self.heads.values())
 
 
 def passages(staves, owners):
@@ -80,10 +88,10 @@ def most_at_once(chords, limits):
     """`limits` says, from each time on, how many voices the chords may stand for. It's 1 for double stops."""
     most = 0
     for now in {chord.start for chord in chords} | {start for start, _ in limits[1:]}:
-        held = [chord.notes for chord in chords if chord.start <= now < chord.end and chord.notes]
-        if any(map(any, held)):
+        held = [chord for chord in chords if chord.start <= now < chord.end and chord.heads]
+        if any(chord.is_played() for chord in held):
             limit = [limit for start, limit in limits if start <= now][-1]
-            most = max(most, len(held), min(sum(map(len, held)), limit))
+            most = max(most, len(held), min(sum(chord.size() for chord in held), limit))
     return most
 
 
@@ -102,25 +110,28 @@ def read_bar(bar, number, staff):
                 marks.setdefault(staff_number(element, "staff"), []).append((now + offset(element), limit))
             elif element.tag == "note" and element.find("grace") is None:
                 if chord is None or element.find("chord") is None:
-                    chord = Chord(now, now + duration(element), [])
+                    chord = Chord(now, now + duration(element), Counter())
                     chords.setdefault(staff_number(element, "staff"), []).append(chord)
                     now = chord.end
                 if is_written(element):
-                    chord.notes.append(element.find("rest") is None)
+                    chord.heads[head_kind(element)] += 1
     except ValueError:
         raise BadScore(f'bar {number} of "{staff.name}" has a bad duration, offset or staff number')
     return chords, marks
 
 
 def is_written(note):
-    """Leaves out cues, hidden notes, and the pitches that only show where to touch a harmonic or how it sounds."""
-    harmonic = note.find("notations/technical/harmonic")
-    return not (
-        note.get("print-object") == "no"
-        or note.find("cue") is not None
-        or note.find("chord") is not None
-        and (note.findtext("notehead") == "diamond" or harmonic is not None and harmonic.find("sounding-pitch") is not None)
-    )
+    """Leaves out cues and hidden notes."""
+    return note.get("print-object") != "no" and note.find("cue") is None
+
+
+def head_kind(note):
+    """A harmonic may show where to stop the string, where to touch it, and how it sounds."""
+    if note.find("rest") is not None:
+        return "rest"
+    if note.findtext("notehead") == "diamond":
+        return "touched"
+    return "stopped" if note.find("notations/technical/harmonic/sounding-pitch") is None else "sounding"
 
 
 def staff_number(element, tag):
