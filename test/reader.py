@@ -173,6 +173,9 @@ class Voices(unittest.TestCase):
             (2, mark("div. à 2") + layers(chord(2), chord(2))),
             (3, mark("pizz., Divisi") + chord(3)),
             (3, mark("geteilt") + layers(chord(2), NOTE)),
+            (3, mark("divis.") + chord(3)),
+            (3, mark("getheilt") + chord(3)),
+            (1, mark("senza div.") + chord(3)),
             (3, layers(NOTE, NOTE, LOWER)),
         ]:
             self.assertEqual(passages(staff("Viola", bar)), [f"viola 1 1 {voices}"] if voices > 1 else [], bar)
