@@ -189,6 +189,19 @@ class Voices(unittest.TestCase):
             viola = staff("Viola", NOTE + mark("div."), chord(2), mark("tutti") + chord(2), mark(cancel) + chord(2), chord(2))
             self.assertEqual(passages(viola), ["viola 2 3 2"], cancel)
 
+    def test_every_wording_of_a_mark(self):
+        """Each word divides, takes a number of voices, and is canceled by its language's negatives."""
+        for words, counted, negatives in [
+            (["div.", "divis.", "divisi", "divise", "diviso", "divisa"], "a", ["non ", "senza "]),
+            (["div.", "divisi", "divide", "divided"], "in", ["no ", "not ", "non-"]),
+            (["div.", "divisé", "divisés", "divisée", "divisées"], "en", ["non ", "sans ", "pas "]),
+            (["get.", "geteilt", "geth.", "getheilt"], "in", ["nicht ", "un"]),
+        ]:
+            for word, case, before in product(words, [str.lower, str.title, str.upper], ["", "pizz. ", "arco, "]):
+                for text, voices in [(word, 4), (f"{word} {counted} 3", 3), *((no + word, 1) for no in negatives)]:
+                    viola = staff("Viola", mark("div. a 2") + mark(before + case(text)) + chord(4))
+                    self.assertEqual(passages(viola), [f"viola 1 1 {voices}"] if voices > 1 else [], case(text))
+
     def test_a_mark_counts_from_where_its_offset_puts_it(self):
         late_unis = staff("Viola", mark("div.") + chord(2), mark("unis.", extra="<offset>3</offset>") + chord(2), chord(2))
         self.assertEqual(passages(late_unis), ["viola 1 2 2"])
