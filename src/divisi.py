@@ -9,8 +9,8 @@ from typing import NamedTuple
 from instruments import has, plain_words
 from musicxml import BadScore
 
-UNITE = r"(non|no|nicht|sans) (div\w*|get|geteilt)|unis\w*|unit[ie]|zus|zusammen"
-DIVIDE = r"div|divis(i|e|es|ees)|divided|get|geteilt"
+DIVIDE = r"div|divis([aio]|ee?s?)?|divided?|geth?(eilt)?"
+UNITE = rf"(non|no|not|nicht|sans|pas|senza) (div\w*|{DIVIDE})|ungeth?(eilt)?|unis\w*|unit[ie]|zus|zusammen"
 
 # Every staff down to the lowest is counted, so a damaged number mustn't stand for millions of them.
 MAX_STAVES = 99
