@@ -44,6 +44,11 @@ class Names(unittest.TestCase):
             ["violin2", "viola", "", "", "", "", "cello", "bass"],
         )
 
+    def test_what_only_resembles_a_string_is_left_out(self):
+        self.assertEqual(sections("Violino II", "Viola", "Alto"), ["violin2", "viola", ""])
+        self.assertEqual(sections("Cello", "Double Bass", "Bass"), ["cello", "bass", ""])
+        self.assertEqual(sections("Picc. in Db", "Cello", "Electric Bass"), ["", "cello", ""])
+
     def test_the_sound_settles_what_the_name_leaves_open(self):
         self.assertEqual(sections("Cello", "Bass", sound="voice.bass")[1], "")
         self.assertEqual(sections("Альты", sound="strings.viola"), ["viola"])
