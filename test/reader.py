@@ -76,6 +76,26 @@ class CombinedNames(unittest.TestCase):
         "Trombone", "Posaune", "Tuba", "Timpani", "Pauken", "Timbales", "Drum", "Guitar",
     ]
 
+    STRINGS = [
+        {"Violin I": "violin1", "Violin II": "violin2", "Viola": "viola", "Cello": "cello", "Double Bass": "bass"},
+        {"Violine II": "violin2", "Bratsche 1": "viola", "Alto 2": "viola", "Vc.": "cello", "Kb. I": "bass", "Bass II": "bass"},
+        {"Violons II": "violin2", "Altos": "viola", "ALTOS": "viola", "Violoncelles": "cello", "Basses": "bass", "BASSES": "bass"},
+    ]
+
+    def test_another_instrument_is_in_no_section_wherever_it_stands(self):
+        forms = ["{}", "Alto {}", "{} alto", "Bass {} 2", "{} basso", "Contrabass {}", "Cb. {}", "{} in Db", "Db {}"]
+        names = [form.format(other) for form, other in product(forms, self.OTHERS)] + ["Hn. in Db", "Electric Bass"]
+        for strings, name in product(self.STRINGS, names):
+            for count in range(len(strings) + 1):
+                self.assertEqual(sections(*list(strings)[:count], name), [*list(strings.values())[:count], ""], name)
+
+    def test_a_singer_below_the_section_of_that_name_is_in_no_section(self):
+        for (above, singer), label in product(
+            [*product(["Viola", "Viole 2", "Bratschen"], ["Alto", "Altos"]), *product(["Double Bass", "Kb. 2"], ["Bass", "Bassi"])],
+            ["", " 1", " I"],
+        ):
+            self.assertEqual(sections(above, singer + label, singer + " 2")[1:], ["", ""], (above, singer + label))
+
     def with_others(self, name):
         for other, number, joint in product(self.OTHERS, ["", " II", " 1 & 2"], [" e ", " & ", ", ", "/", " und "]):
             yield from [name + joint + other + number, other + number + joint + name]
