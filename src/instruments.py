@@ -12,14 +12,15 @@ FAMILY_NAMES = {
 }
 FAMILY_SOUNDS = {"violin": "strings.violin", "viola": "strings.viola", "cello": "strings.cello", "bass": "strings.contrabass"}
 
-# Singers have these names too, so they only count just below one of the listed families.
-SHARED_NAMES = {"viola": (r"altos?", {"violin", "viola"}), "bass": (r"bass(es?|o|i)?", {"cello", "bass"})}
+# Singers have these names too, so they only count just below the listed family, or as a further staff of their own.
+SHARED_NAMES = {"viola": (r"altos?", "violin"), "bass": (r"bass(es?|o|i)?", "cello")}
+FURTHER_STAFF = r"[2-9]|ii|iii|iv|b|div\w*"
 
 SOLO = r"sol[oi]|soloist|principale|concertante|amore|gamba"
 OTHER_INSTRUMENTS = (
     r"flutes?|flaut[oi]|floten?|piccol[oi]|recorders?|obo(e[sn]?|i)|hautbois|[ck]larinet\w*|cl|sax\w*"
     r"|bassoo?ns?|fagott\w*|horn(s|er)?|corn[oi]|cors?|cornet\w*|trumpets?|tromb[ae]|trompet\w*"
-    r"|trombon\w*|posaunen?|tbn|tuba|timpani|pauken|timbales|drums?|guitars?"
+    r"|trombon\w*|posaunen?|tbn|tuba|timpani|pauken|timbales|drums?|guitars?|electric|in db"
 )
 FIRST = r"(1|i|first|prim[oi]|erste|premiers?)( ?[a-h]| st)?"
 SECOND = r"(2|ii|seconds?|second[oi]|zweite)( ?[a-h]| nd)?"
@@ -28,10 +29,10 @@ AND = r"and|e|und|et"
 
 def sections_of(staves):
     """Returns the names of the sections that read each staff. The staves are in score order."""
-    owners, above = [], []
+    owners, above, name_above = [], [], ""
     for staff in staves:
         name = plain_words(staff.name)
-        above = families_of(name, staff.sound, above)
+        above, name_above = families_of(name, staff.sound, above, name_above), name
         sections = [family for family in above if family != "violin"]
         owners.append(violin_sections(name, staff) + sections if "violin" in above else sections)
     return owners
@@ -47,13 +48,15 @@ def has(words, pattern):
     return re.search(rf"\b({pattern})\b", words)
 
 
-def families_of(name, sound, above):
+def families_of(name, sound, above, name_above):
     if has(name, SOLO) or sound.startswith(("voice.", "wind.", "brass.", "drum.", "keyboard.")):
         return []
     words = " and ".join(piece for piece in re.split(rf" (?:{AND}) ", name) if not is_other_instrument(piece))
     found = {family for family, pattern in FAMILY_NAMES.items() if has(words, pattern)}
-    for family, (pattern, neighbors) in SHARED_NAMES.items():
-        if has(words, pattern) and neighbors & {*above, *found}:
+    for family, (pattern, neighbor) in SHARED_NAMES.items():
+        # "Altos" below "Altos" is a further staff, and so is "Alto 2" below "Viola". A plain "Alto" there sings.
+        is_further = family in above and (has(words, FURTHER_STAFF) or not has(name_above, FAMILY_NAMES[family]))
+        if has(words, pattern) and (neighbor in {*above, *found} or is_further):
             found.add(family)
     if not found and not has(name, OTHER_INSTRUMENTS):
         found = {family for family in FAMILY_SOUNDS if sound == FAMILY_SOUNDS[family]}
