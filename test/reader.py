@@ -26,7 +26,7 @@ def sections(*names, sound=""):
 class Names(unittest.TestCase):
     def test_usual_names(self):
         for expected, names in {
-            "violin1": ["Violin I", "Violins 1", "1st Violins", "1. Violine", "Vln. Ib", "Violin I 2", "Violin I 1 & 2", "1ers Violons"],
+            "violin1": ["Violin I", "Violins 1", "1st Violins", "1. Violine", "Vln. Ib", "Violin I 2", "Violin I 1 & 2", "1ers Violons", "Violin I/2"],
             "violin2": ["Violino II", "Second Violins", "Violin 2a", "Violin II 1", "Vl.II", "Violini secondi"],
             "viola": ["Viola", "Viole", "Bratschen", "Violas (outside)", "Viola 2"],
             "cello": ["Cello", "Violoncelles", "Violoncelli", "Vc."],
