@@ -31,7 +31,7 @@ class Names(unittest.TestCase):
             "viola": ["Viola", "Viole", "Bratschen", "Violas (outside)", "Viola 2"],
             "cello": ["Cello", "Violoncelles", "Violoncelli", "Vc."],
             "bass": ["Double Bass", "Contrabasses", "Contrabbassi", "Kontrabässe", "Kontrabaß", "Contrebasses", "String Bass"],
-            "violin1 violin2": ["Violins I & II", "Violino I e II", "Violin 1, Violin 2", "Violini I-II", "Violino I. II."],
+            "violin1 violin2": ["Violins I & II", "Violino I e II", "Violin 1, Violin 2", "Violini I-II", "Violino I. II.", "Vl. I/II", "Vl. 1/2"],
             "cello bass": ["Violoncello e Basso", "Cello/Bass", "Vc. & Cb."],
             "": ["Solo Violin", "Viola d'amore", "Contrabass Clarinet", "Contrabassoon", "Bass Trombone", "Flute I", "Bass"],
         }.items():
@@ -104,6 +104,16 @@ class CombinedNames(unittest.TestCase):
         for own_name, expected in self.LOWER_STRINGS.items():
             for name in self.with_others(own_name):
                 self.assertEqual(sections(name), [expected], name)
+
+    def test_a_staffs_own_number_never_changes_its_section(self):
+        for (numeral, expected), word, joint, label in product(
+            {"I": "violin1", "II": "violin2", "i": "violin1"}.items(),
+            ["Violin", "Vl.", "Violini"],
+            [" ", "/", " / ", ", ", ",", "., ", "-", ".", ": ", " ("],
+            ["1", "2", "3", "2a", "2nd desk", "2. Pult", "1 & 2"],
+        ):
+            name = f"{word} {numeral}{joint}{label}"
+            self.assertEqual(sections(name), [expected], name)
 
     def test_another_instruments_number_is_never_taken_for_the_violins(self):
         for own_name, expected in {"Violino I": "violin1", "2nd Violins": "violin2"}.items():
