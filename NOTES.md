@@ -29,7 +29,7 @@ Reading scores
 - A staff that's named as a solo belongs to no section. A viola, cello or bass soloist's staff has to say so, or it counts as one of the section's voices.
 - A work is NOT PLANNED if a violin staff isn't named as I, II or a solo, or if it also names a wind, as "Violino I e Oboe I" does.
 - Any other string staff that also names a wind, such as "Violoncello e Fagotto", is the string section's, with all of its voices.
-- "Violins I-II" is a staff of both sections, but "Violin I 2" and "Violin 1-2" are the first violins' second staff.
+- "Violins I-II" and "Violins 1/2" are staves of both sections, but "Violin I 2", "Violin I/2" and "Violin 1-2" are the first violins' second staff.
 - "Bass" and "Alto" are strings only just below the cellos or the violins, or if the score gives them a string sound. A further staff counts too, such as "Altos" below "Altos", or "Bass 2" below "Double Bass".
 - A bar's voices are the most that are written at once, added up over the section's staves. Cues, grace notes and hidden notes don't count. A printed rest counts while another voice on its staff plays.
 - A voice that a file starts before the bar line is taken to start on it.

@@ -26,12 +26,15 @@ FIRST = r"(1|i|first|prim[oi]|erste|premiers?)( ?[a-h]| st)?"
 SECOND = r"(2|ii|seconds?|second[oi]|zweite)( ?[a-h]| nd)?"
 AND = r"and|e|und|et"
 
+# A slash or a comma usually means "and". In "Violin I/2" it only sets off the staff's own number.
+OWN_NUMBER_JOINT = re.compile(r"\b(i)[. ]*[/,] *(?=[0-9])", re.IGNORECASE)
+
 
 def sections_of(staves):
     """Returns the names of the sections that read each staff. The staves are in score order."""
     owners, above, name_above = [], [], ""
     for staff in staves:
-        name = plain_words(staff.name)
+        name = plain_words(OWN_NUMBER_JOINT.sub(r"\1 ", staff.name))
         above, name_above = families_of(name, staff.sound, above, name_above), name
         sections = [family for family in above if family != "violin"]
         owners.append(violin_sections(name, staff) + sections if "violin" in above else sections)
