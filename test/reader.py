@@ -122,6 +122,24 @@ class CombinedNames(unittest.TestCase):
                     self.assertEqual(sections(name), [expected], name)
 
 
+def grouped_names(entries):
+    """Returns the names that are read from a score. An entry is a staff's name, or a group's name and entries."""
+    ids = []
+
+    def listed(entry, depth):
+        if isinstance(entry, str):
+            ids.append(f"P{len(ids)}")
+            return f'<score-part id="{ids[-1]}"><part-name>{entry}</part-name></score-part>'
+        name, inner = entry
+        start = f'<part-group type="start" number="{depth}"><group-name>{name}</group-name></part-group>'
+        return start + "".join(listed(each, depth + 1) for each in inner) + f'<part-group type="stop" number="{depth}"/>'
+
+    part_list = "".join(listed(entry, 1) for entry in entries)
+    parts = "".join(f'<part id="{id}"/>' for id in ids)
+    score = ElementTree.fromstring(f"<score-partwise><part-list>{part_list}</part-list>{parts}</score-partwise>")
+    return [staff.name for staff in musicxml.staves_of(score)]
+
+
 class Files(unittest.TestCase):
     def setUp(self):
         self.archive = Path(self.enterContext(tempfile.TemporaryDirectory())) / "air.mxl"
@@ -150,6 +168,9 @@ class Files(unittest.TestCase):
             <score-part id="c"><part-name/></score-part>
             </part-list><part id="a"/><part id="b"/><part id="c"/></score-partwise>""")
         self.assertEqual([staff.name for staff in musicxml.staves_of(score)], ["Violins I", "Violins II", "(no name)"])
+
+    def test_a_group_with_a_bare_label_takes_the_outer_groups_name(self):
+        self.assertEqual(grouped_names([("Violins", [("I", ["1", "2"]), "II"])]), ["Violins I 1", "Violins I 2", "Violins II"])
 
     def test_other_documents_are_refused(self):
         for text in ["<html/>", "<score-timewise/>", '<score-partwise><part id="a"/></score-partwise>']:
