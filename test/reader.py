@@ -172,6 +172,13 @@ class Files(unittest.TestCase):
     def test_a_group_with_a_bare_label_takes_the_outer_groups_name(self):
         self.assertEqual(grouped_names([("Violins", [("I", ["1", "2"]), "II"])]), ["Violins I 1", "Violins I 2", "Violins II"])
 
+    def test_a_name_is_the_same_however_its_spread_over_groups(self):
+        for joints in product([" ", "|", "||"], repeat=2):  # "|" starts a group, and "||" adds one with no name.
+            *groups, entry = "Strings|Violins{}II{}b".format(*joints).split("|")
+            for group in reversed(groups):
+                entry = (group, [entry])
+            self.assertEqual(grouped_names([entry, "Viola"]), ["Violins II b", "Viola"], entry)
+
     def test_other_documents_are_refused(self):
         for text in ["<html/>", "<score-timewise/>", '<score-partwise><part id="a"/></score-partwise>']:
             self.assertRaises(BadScore, musicxml.staves_of, ElementTree.fromstring(text))
