@@ -26,6 +26,7 @@ Planning
 Reading scores
 - Only partwise MusicXML is read. One unreadable movement makes its whole work NOT PLANNED.
 - Movements are named by their files, and are in the order of those names, with numbers compared by value.
+- A staff or a group that's named only by a label, such as "II" or "b", takes the name of the group around it too.
 - A staff that's named as a solo belongs to no section. A viola, cello or bass soloist's staff has to say so, or it counts as one of the section's voices.
 - A work is NOT PLANNED if a violin staff isn't named as I, II or a solo, or if it also names a wind, as "Violino I e Oboe I" does.
 - Any other string staff that also names a wind, such as "Violoncello e Fagotto", is the string section's, with all of its voices.

@@ -58,8 +58,10 @@ def staves_of(score):
                 open_groups[entry.get("number", "1")] = group
         elif entry.tag == "score-part":
             name = text_of(entry, "part-name")
-            if open_groups and BARE_LABEL.fullmatch(name):
-                name = f"{list(open_groups.values())[-1]} {name}".strip()
+            is_bare = BARE_LABEL.fullmatch(name)
+            for group in reversed(open_groups.values()):
+                if is_bare:
+                    name, is_bare = f"{group} {name}".strip(), BARE_LABEL.fullmatch(group)
             name = name or text_of(entry, "score-instrument/instrument-name") or "(no name)"
             staves.append(Staff(name, text_of(entry, "score-instrument/instrument-sound"), music[entry.get("id")]))
     return staves
