@@ -200,8 +200,9 @@ def mark(words, staff=1, extra=""):
     return f"<direction><direction-type><words>{words}</words></direction-type>{extra}<staff>{staff}</staff></direction>"
 
 
-def staff(name, *bars):
-    return Staff(name, "", [ElementTree.fromstring(f'<measure number="{n}">{bar}</measure>') for n, bar in enumerate(bars, 1)])
+def staff(name, *bars, numbers=None):
+    numbered = zip(numbers or range(1, len(bars) + 1), bars)
+    return Staff(name, "", [ElementTree.fromstring(f'<measure number="{n}">{bar}</measure>') for n, bar in numbered])
 
 
 def passages(*staves):
@@ -246,6 +247,10 @@ class Voices(unittest.TestCase):
     def test_a_passage_ends_where_the_count_changes(self):
         viola = staff("Viola", TWO, TWO, THREE, NOTE, TWO)
         self.assertEqual(passages(viola), ["viola 1 2 2", "viola 3 3 3", "viola 5 5 2"])
+
+    def test_a_passage_ends_where_the_bar_numbers_start_again(self):
+        viola = staff("Viola", NOTE, TWO, TWO, TWO, TWO, numbers=[1, 2, 3, 1, 2])
+        self.assertEqual(passages(viola), ["viola 2 3 2", "viola 1 2 2"])
 
     def test_a_div_mark_lasts_until_it_is_canceled(self):
         for cancel in ["unis.", "non div.", "non-divisi", "nicht geteilt", "zus."]:
