@@ -251,6 +251,18 @@ class Voices(unittest.TestCase):
     def test_a_passage_ends_where_the_bar_numbers_start_again(self):
         viola = staff("Viola", NOTE, TWO, TWO, TWO, TWO, numbers=[1, 2, 3, 1, 2])
         self.assertEqual(passages(viola), ["viola 2 3 2", "viola 1 2 2"])
+        self.assertEqual(passages(staff("Viola", *[TWO] * 5, numbers=["8", "9a", "X1", "9b", "10"])), ["viola 8 10 2"])
+
+    def test_two_movements_in_one_file_have_the_passages_that_they_have_apart(self):
+        movements = [["1", "2"], ["0", "1", "2"], ["1", "9a", "9b", "10"], ["1", "2", "X1"]]
+        for first, second in product(movements, repeat=2):
+            for bars in product([NOTE, TWO], repeat=len(first + second)):
+                expected = [
+                    found
+                    for numbers, music in [(first, bars[:len(first)]), (second, bars[len(first):])]
+                    for found in passages(staff("Viola", *music, numbers=numbers))
+                ]
+                self.assertEqual(passages(staff("Viola", *bars, numbers=first + second)), expected)
 
     def test_a_div_mark_lasts_until_it_is_canceled(self):
         for cancel in ["unis.", "non div.", "non-divisi", "nicht geteilt", "zus."]:
