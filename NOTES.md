@@ -38,7 +38,7 @@ Reading scores
 - A chord is a double stop, except from a "div." mark until "unis." or "non div.". After "div. a 2", chords make at most two voices. A mark over a held chord counts from its own beat.
 - A harmonic is one note, though it may show a stopped, a touched and a sounding pitch. So a plain note under one diamond is one voice, and two diamonds can be two.
 - A work is NOT PLANNED if a string part has a duration or a mark's offset that isn't a number, or a staff that's numbered outside 1 to 99.
-- A passage is a run of whole bars with the same number of voices.
+- A passage is a run of whole bars with the same number of voices. It ends where the bar numbers go back.
 - A staff that two sections share is one voice for each. If it has more than two voices, the work is NOT PLANNED.
 
 Crashes

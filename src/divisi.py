@@ -44,15 +44,26 @@ def passages(staves, owners):
             lines.setdefault(section, []).extend(own_lines)
 
     for section, section_lines in lines.items():
-        numbered = zip(bar_numbers(strings[0][0]), map(written_voices, zip(*section_lines)))
-        for voices, run in groupby(numbered, key=lambda bar: bar[1]):
+        numbers = bar_numbers(strings[0][0])
+        bars = zip(numbers, restarts(numbers), map(written_voices, zip(*section_lines)))
+        for (_, voices), run in groupby(bars, key=lambda bar: bar[1:]):
             if voices > 1:
-                numbers = [number for number, _ in run]
-                yield section, numbers[0], numbers[-1], voices
+                in_run = [number for number, *_ in run]
+                yield section, in_run[0], in_run[-1], voices
 
 
 def bar_numbers(staff):
     return [bar.get("number") or str(position) for position, bar in enumerate(staff.bars, 1)]
+
+
+def restarts(numbers):
+    """Yields, for each bar, how often the numbers have gone back so far. One such as "X1" is outside the count."""
+    count, last = 0, 0
+    for number in numbers:
+        if digits := re.match(r"[0-9]{1,9}", number):
+            value = int(digits[0])
+            count, last = count + (value < last), value
+        yield count
 
 
 def written_voices(counts):
