@@ -40,6 +40,15 @@ test "what can't be planned is reported, and the rest is still written" with sce
   })
 }
 
+test "a section with only rests is tacet, and needs no desks" with scenarios {
+  with_tool(() => {
+    write_file("season", season_of(0, ["lullaby.musicxml"]))
+    expect run_command("season {folders}") == CommandResult {}
+    expect saved("desk-chart")
+      .ends_with("Every desk reads part A.\n\nDouble bass, 2 desks: tacet\n")
+  })
+}
+
 test "a run that can't start leaves the last documents alone" with scenarios {
   with_tool(() => {
     write_file("plan/desk-chart.txt", "old")
