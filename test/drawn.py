@@ -124,6 +124,15 @@ def added_up(staves):
     return totals
 
 
+def playing_sections(work):
+    return {
+        section
+        for movement in work for instrument in movement for section in READERS[instrument.name]
+        for staff in instrument.staves for bar in staff for layer in bar.layers
+        if any(event.kind.endswith("note") for event in layer)
+    }
+
+
 def divided_bars(work):
     """Returns (movement, bar, voices) for each section that has a staff, or None if a shared staff divides."""
     written = {}
@@ -215,7 +224,7 @@ def score_xml(movement):
 
 # Comparing
 
-def check_work(concert, written, chart, print_list):
+def check_work(concert, playing, written, chart, print_list):
     """Returns a word for what came of the work, or of each of its sections."""
     if not written:
         reason = "needs its own staff" if written is None else "it has no string staves"
@@ -223,10 +232,10 @@ def check_work(concert, written, chart, print_list):
         return ["shared staff" if written is None else "no strings"]
 
     outcomes = []
-    listed = [section for section in SECTIONS if section in written or concert["desks"][section]]
-    for section, table in zip(listed, chart.rstrip().split("\n\n"), strict=True):
+    listed = [section for section in SECTIONS if section in playing or concert["desks"][section]]
+    for section, table in zip(listed, filter(None, chart.rstrip().split("\n\n")), strict=True):
         title, desks, spares = SECTIONS[section], concert["desks"][section], concert["spares"].get(section)
-        if section not in written:
+        if section not in playing:
             assert table.startswith(f"{title}, {desks} desk") and table.endswith(": tacet")
             check_copies(print_list, title, [("tacet", range(1, desks + 1))], desks + spares)
             outcomes.append("tacet")
@@ -262,7 +271,7 @@ seen = Counter()
 for work, concert, chart, print_list in zip(works, concerts, entries("desk-chart"), entries("print-list"), strict=True):
     written = divided_bars(work)
     try:
-        seen.update(check_work(concert, written, chart, print_list))
+        seen.update(check_work(concert, playing_sections(work), written, chart, print_list))
     except (AssertionError, ValueError) as error:
         error.add_note(f"Seed {SEED}, {concert}\n{work}\nThe model has {written}\n{chart}\n{print_list}")
         raise
