@@ -21,6 +21,7 @@ Planning
 - A part covers all of a work's movements. A work that's in two concerts is planned and printed for each.
 - Spares are per section and per work. They're dealt to the parts in turn, starting at the front.
 - A section with no desks is left out of a work in which it doesn't play. Asking for spares for a section with no desks is an error in the season file, and so is an unknown field.
+- A section is silent in a work if it has no staff, or only rests, cues and grace notes.
 - A work with no string staves is NOT PLANNED.
 
 Reading scores

@@ -44,10 +44,10 @@ For any numbers of desks and spares, and any passages that the library reports, 
 - The copies add up to the desks plus the spares, and each part has a copy for each of its desks.
 
 A work's plan keeps these (src/planner.stet):
-- Each section that plays or has desks is in it once, and no other is. A section is tacet exactly when the library reports no staff or passage for it.
+- Each section that plays or has desks is in it once, and no other is. A section is tacet exactly when the library reports no notes or passage for it.
 - A section has all of its reported passages and no others, each with its own movement's name.
 - A section is planned for the concert's desks and spares. It's left without a plan only if it has no desks, or fewer desks than some passage has voices.
-- A work that was read is left without a plan only if no string section plays in it.
+- A work that was read is left without a plan only if the library reports no string staff or passage in it.
 
 And a run keeps these (src/main.stet, src/reading.stet and src/report.stet):
 - The plans that go to be saved have an entry for every concert and work that was read from the season file, in order.

@@ -52,6 +52,12 @@ def passages(staves, owners):
                 yield section, in_run[0], in_run[-1], voices
 
 
+def is_silent(staff):
+    """Hidden notes are played, since they may stand for a graphic. Grace notes alone may belong to a cue."""
+    notes = (note for bar in staff.bars for note in bar.findall("note"))
+    return all(any(note.find(tag) is not None for tag in ["rest", "cue", "grace"]) for note in notes)
+
+
 def bar_numbers(staff):
     return [bar.get("number") or str(position) for position, bar in enumerate(staff.bars, 1)]
 

@@ -3,8 +3,8 @@ import grants
 import ./sections { Section }
 
 // A named staff, or several under one name. Most belong to no string section, and a staff such as
-// "Violoncello e Basso" belongs to two.
-pub data Staff { name: Text, sections: List<Section> }
+// "Violoncello e Basso" belongs to two. It's silent if it has nothing to play in this movement.
+pub data Staff { name: Text, sections: List<Section>, is_silent: Bool = false }
 
 // A run of bars in which a section has the same number of written voices. Bar numbers are as the
 // score writes them, such as "12a".

@@ -10,12 +10,11 @@ pub data Divisi { movement: Text, passage: Passage }
 pub data SectionPlan {
   section: Section,
   desks: Size,
+  is_tacet: Bool,
   staves: List<Text>,
   divisi: List<Divisi>,
   plan: Plan?,
 }
-
-pub fn SectionPlan.is_tacet(self) -> Bool { @staves.is_empty() and @divisi.is_empty() }
 
 // `other_staves` are those that no string section reads.
 pub data WorkPlan { sections: List<SectionPlan>, other_staves: List<Text> }
@@ -32,9 +31,19 @@ spec fn has_staff(section: Section, movements: [Movement]) -> Bool {
   }
 }
 
-spec fn plays(section: Section, movements: [Movement]) -> Bool {
-  has_staff(section, movements) or any movement in movements {
+spec fn divides(section: Section, movements: [Movement]) -> Bool {
+  any movement in movements {
     any passage in movement.passages { passage.section == section }
+  }
+}
+
+spec fn is_in_score(section: Section, movements: [Movement]) -> Bool {
+  has_staff(section, movements) or divides(section, movements)
+}
+
+spec fn plays(section: Section, movements: [Movement]) -> Bool {
+  divides(section, movements) or any movement in movements {
+    any staff in movement.staves { staff.sections.has(section) and not staff.is_silent }
   }
 }
 
@@ -85,7 +94,7 @@ spec fn SectionPlan.has_readers_for(self, movement: Str, passage: Passage) -> Bo
 // understood.
 pub fn plan_work(concert: Concert, movements: [Movement]) -> WorkPlan? {
   proved require all_have_voices(movements)
-  claim (result is none) == every section: Section { not plays(section, movements) }
+  claim (result is none) == every section: Section { not is_in_score(section, movements) }
 
   // Each section that plays or has desks is there once, and no other is.
   claim if result is some(work) {
@@ -99,7 +108,7 @@ pub fn plan_work(concert: Concert, movements: [Movement]) -> WorkPlan? {
     every listed in work.sections {
       listed.lists_passages_of(movements)
         and listed.is_seated_for(concert)
-        and listed.is_tacet() == not plays(listed.section, movements)
+        and listed.is_tacet == not plays(listed.section, movements)
     }
   }
 
@@ -118,13 +127,15 @@ pub fn plan_work(concert: Concert, movements: [Movement]) -> WorkPlan? {
   prove every listed in all_five {
     listed.lists_passages_of(movements)
       and listed.is_seated_for(concert)
-      and listed.is_tacet() == not plays(listed.section, movements)
+      and listed.is_tacet == not plays(listed.section, movements)
   }
 
-  if sections.all(section => section.is_tacet()) { return none }
+  if sections.all(section => section.staves.is_empty() and section.divisi.is_empty()) {
+    return none
+  }
 
-  sections.retain(section => section.desks > 0 or not section.is_tacet())
-  proof kept_once(all_five, section => section.desks > 0 or not section.is_tacet())
+  sections.retain(section => section.desks > 0 or not section.is_tacet)
+  proof kept_once(all_five, section => section.desks > 0 or not section.is_tacet)
   prove every movement in movements {
     every passage in movement.passages {
       own = all_five[Int(passage.section)]
@@ -150,7 +161,9 @@ fn plan_section(section: Section, concert: Concert, movements: [Movement]) -> Se
   claim result.section == section
   claim result.lists_passages_of(movements)
   claim result.is_seated_for(concert)
-  claim result.is_tacet() == not plays(section, movements)
+  claim result.is_tacet == not plays(section, movements)
+  claim (result.staves.is_empty() and result.divisi.is_empty())
+    == not is_in_score(section, movements)
   claim every movement in movements {
     every passage in movement.passages {
       if passage.section == section and result.plan is not none {
@@ -162,9 +175,14 @@ fn plan_section(section: Section, concert: Concert, movements: [Movement]) -> Se
   desks = concert.desks.in_section(section)
   found = divisi_of(section, movements)
   splits = found.map(divisi => divisi.passage.voices)
+  has_notes = movements.any(movement => {
+    movement.staves.any(staff => staff.sections.has(section) and not staff.is_silent)
+  })
+
   SectionPlan {
     section,
     desks,
+    is_tacet: found.is_empty() and not has_notes,
     staves: staff_names(movements, readers => readers.has(section)),
     divisi: found,
     plan: Plan.of(desks, concert.spares.in_section(section), splits),

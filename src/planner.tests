@@ -33,12 +33,26 @@ test "a section's parts cover all of the movements" {
 
 test "a section that has desks and no staff is tacet" {
   bass = planned(Counts { viola: 3, cello: 1, bass: 2 }, Counts { bass: 1 }).sections[2]
-  expect bass.section == :bass and bass.is_tacet() and bass.plan?.copies == [3]
+  expect bass.section == :bass and bass.is_tacet and bass.plan?.copies == [3]
 }
 
 test "too few desks leave only that section without a plan" {
   expect planned(Counts { viola: 2, cello: 1 }).sections.map(s => s.plan is none) == [true, false]
   expect planned(Counts { viola: 3 }).sections.map(s => s.plan is none) == [false, true]
+}
+
+test "a section is tacet only if it's silent in every movement" {
+  silent = Movement {
+    name: "I",
+    staves: [Staff { name: "Celli", sections: [:cello], is_silent: true }],
+    passages: [],
+  }
+
+  gala = concert(Counts { viola: 2, cello: 1 })
+  alone = plan_work(gala, [silent]) else panic("it has a string staff")
+  expect alone.sections.map(section => section.is_tacet) == [true, true]
+  whole = plan_work(gala, [silent, movement("II", 2)]) else panic("it has string staves")
+  expect whole.sections.map(section => section.is_tacet) == [false, false]
 }
 
 test "a work without strings isn't planned" {

@@ -94,7 +94,7 @@ fn copy_rows(section: SectionPlan, plan: Plan) -> List<List<Text>> {
   var rows = List<List<Text>>()
   for index, part in plan.parts {
     copies = plan.copies[index]
-    label = if section.is_tacet() { "tacet" } else { part_label(index) }
+    label = if section.is_tacet { "tacet" } else { part_label(index) }
     rows.push([
       section.section.title,
       label,
@@ -116,7 +116,7 @@ fn chart_of_work(work: WorkPlan) -> Text { work.sections.map(chart_of_section).j
 fn chart_of_section(section: SectionPlan) -> Text {
   plan = section.plan else return not_planned(shortage(section))
   heading = "{section.section.title}, {plan.desks.with_noun("desk", "desks")}"
-  if section.is_tacet() { return "{heading}: tacet\n" }
+  if section.is_tacet { return "{heading}: tacet\n" }
 
   staves = line("{heading} (staves: {section.staves.join(", ")})")
   if section.divisi.is_empty() { return staves + "No divisi. Every desk reads part A.\n" }
