@@ -15,12 +15,12 @@ from pathlib import Path
 
 AIR = Path(__file__).resolve().parent.parent / "testdata/scores/air.musicxml"
 WORKS = ["a.xml", "b.xml", "c.xml"]
-STEPS = ["load", "open", "check", "read"]
+STEPS = ["load", "open", "check", "read", "exit"]
 CRASHED = "the library crashed each time that it read this work"
 
 # A fate is "x" to be killed, "e" to raise an exception, or "." to go on, as a step does once its pipe is empty.
 SABOTAGE = """
-import signal, sys
+import atexit, signal, sys
 
 def meet_fate(step):
     with open(os.open(f"{FATES}/{step}", os.O_RDONLY | os.O_NONBLOCK), "rb", buffering=0) as pipe:
@@ -37,6 +37,7 @@ def sabotaged(step, function):
 Library.open = staticmethod(sabotaged("open", Library.open))
 Library.check_folder = sabotaged("check", Library.check_folder)
 Library.movements = sabotaged("read", Library.movements)
+atexit.register(meet_fate, "exit")
 meet_fate("load")
 """
 
@@ -104,7 +105,8 @@ def failed_start(**fates):
 set_up()
 
 # The whole season is read through one handle.
-assert run() == (0, [], {"load": ".", "open": ".", "check": ".", "read": "..."})
+code, messages, met = run()
+assert (code, messages, [met[step] for step in ["load", "open", "check", "read"]]) == (0, [], [".", ".", ".", "..."])
 usual = {document: entries(document) for document in ["print-list", "desk-chart"]}
 assert not any("NOT PLANNED" in entry for entry in usual["print-list"])
 
@@ -125,6 +127,9 @@ assert lost_works(read=".x", open=".x") == []
 assert lost_works(read=".x", open=".xx") == ["b.xml"]
 assert lost_works(read=".x", open=".e") == ["b.xml"]
 assert lost_works(read=".x", load=".x") == ["b.xml"]
+
+# By the time that the library shuts down, everything has been read and saved.
+assert lost_works(exit="x") == []
 
 # If it never opens again, what was read before is still saved.
 assert lost_works(read=".x", open="." + "x" * 50) == ["b.xml", "c.xml"]
