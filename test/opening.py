@@ -1,5 +1,5 @@
 #!/usr/bin/env python3
-"""Crashes the library while it's being opened. It starts in an empty folder.
+"""Crashes the library as it's opened, read and shut down. It starts in an empty folder.
 
 Opening is over too soon for crash.py to kill it from outside. So this runs a copy of the built program,
 whose library.py asks for its fate before each step. The fates wait in named pipes, one for each step,
@@ -135,5 +135,7 @@ assert lost_works(exit="x") == []
 assert lost_works(read=".x", open="." + "x" * 50) == ["b.xml", "c.xml"]
 assert lost_works(read=".x", load="." + "x" * 50) == ["b.xml", "c.xml"]
 
+# The exit code follows from the documents alone, whatever happened before and however the library ends.
 for read, reopen, reload in product(["xx", "..x", "x.x.x", "e.x"], ["x", ".e", "xxx"], ["", ".x"]):
+    lost_works(read=read, open="." + reopen, load="." + reload, exit="x")
     lost_works(read=read, open="." + reopen, load="." + reload)
