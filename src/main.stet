@@ -5,6 +5,7 @@
 import cli
 import io
 import system
+import tasks
 import ./library { Library }
 import ./planner { ConcertPlan, Entry, Outcome }
 import ./reading
@@ -64,7 +65,20 @@ fn complain(exit_code: u8, message: Str) -> u8 {
   io.report(exit_code, "divisi: {system.unquoted_line(message)}")
 }
 
+// Returning from main would wait for the library to shut down, and a crash there would replace the
+// exit code. The library only reads, so it has nothing to finish.
 fn main() -> u8 {
+  // Apart from --help, which quits as it's read, the exit code is the one that run chose.
+  claim before tasks.Exit.quit(code) {
+    every cli.read<Options>(_, _, _, _, _) returned _ {
+      any run() returned chosen { code == chosen }
+    }
+  }
+
+  tasks.quit(run())
+}
+
+fn run() -> u8 {
   // What's saved has every concert and work in the season file.
   claim before save_documents(_, saved) {
     any Season.parse(_) returned parsed {
@@ -90,9 +104,9 @@ fn main() -> u8 {
   }
 
   concerts = program.concerts.map(concert => plan_concert(scores, concert))
-  var exit_code: u8 = 0
-  for problem in report.problems(concerts) { exit_code = complain(1, problem) }
+  problems = report.problems(concerts)
+  for problem in problems { _ = complain(1, problem) }
 
   save_documents(options.out.path(), concerts) catch e { return complain(3, "{e}") }
-  exit_code
+  if problems.is_empty() { 0 } else { 1 }
 }
