@@ -1,11 +1,17 @@
 # Notes
 
 ## Open questions
+- **Should a section be NOT PLANNED, and not tacet, when a staff may be its own?** Today it gets tacet sheets with exit code 0, and the print list names the staff. That happens with "Bassi" just below the violas, as in many Classical scores, with "Violin I (Solo e Tutti)", with "Viol. I", and with "outside" in a group named "Violin I". Refusing would be safer, but would also refuse a bass aria or a solo with winds.
 - **Which library, and which files?** The spec names neither. The library is written here, in Python, and reads MusicXML, which every notation program exports.
 - **What if a passage has more voices than the section has desks?** A desk reads one voice, so no plan can cover them. That section gets no parts for that work, both documents say why, and the rest of the season is planned. The two players at a desk are never split.
 - **Does a section that is silent in a work get parts?** The spec gives every desk a part, so each gets a tacet sheet, and the spares are tacet sheets too.
 - **Is a solo staff one of the section's voices?** It's taken not to be, since it may be a guest soloist's. The print list names it, so that the librarian can add a leader's solo to the front desk's part.
-- **Does "crashes partway" include the moment that the library starts?** It's taken not to. Stet can't catch a crash while the library first loads, or in the call that makes a `reopen` handle, which therefore does nothing else. Such a crash is the one case that rule 6 doesn't survive: the run stops with an error before any work is read, and leaves the last documents alone.
+- **Does "crashes partway" include the moment that the library starts?** It's taken not to. Stet can't catch a crash while the library first loads, or in the call that makes a `reopen` handle, which therefore does nothing else. Rule 6 doesn't survive such a crash: the run stops with an error before any work is read, and leaves the last documents alone. The run also stops, at any point, if the runtime's own process that starts the library is killed.
+- **Should a library that hangs count as a crash?** There's no time limit, so a read that never ends holds up the whole season.
+- **Should a work's folder be refused if it has more than its movements?** Subfolders and other kinds of file are skipped without a word, even if they hold movements. "1.xml" and "1.mxl" are both planned, under one name. The alternative is NOT PLANNED, which would also refuse a folder with "parts" or "old" inside.
+- **Should one file be split into movements where its bar numbers start again?** It's taken as one movement, so the chart's "bar 12" doesn't say which is meant, and a "div." carries on into the next.
+- **What does a silent staff mean?** The rule below guesses. A unison staff that rests above two divisi staves makes "in 3", with the front desks on the rests. Where the lowest of three staves rests, the bar is "in 2", and desks change lines for it.
+- **Should marks that need their context be understood?** A bare "a 3" after "div. a 2" is ignored, and "Vc. div., Cb. unis." on a shared staff is taken as "unis.". In both, a note of the chord has no reader, and nothing says so.
 
 ## Rules that must always hold
 1. Each desk gets exactly one part of each work.
@@ -26,18 +32,19 @@ Planning
 
 Reading scores
 - Only partwise MusicXML is read. One unreadable movement makes its whole work NOT PLANNED.
+- A link that leads out of the library folder isn't followed, so its work is NOT PLANNED.
 - Movements are named by their files, and are in the order of those names, with numbers compared by value.
 - A staff or a group that's named only by a label, such as "II" or "b", takes the name of the group around it too.
 - A staff that's named as a solo belongs to no section. A viola, cello or bass soloist's staff has to say so, or it counts as one of the section's voices.
 - A work is NOT PLANNED if a violin staff isn't named as I, II or a solo, or if it also names a wind, as "Violino I e Oboe I" does.
-- Any other string staff that also names a wind, such as "Violoncello e Fagotto", is the string section's, with all of its voices.
+- Any other string staff that also names a wind, such as "Violoncello e Fagotto", is the string section's, with all of its voices. So "Clarinet, Contrabass" is the basses', unless the score gives it a wind's sound.
 - "Violins I-II" and "Violins 1/2" are staves of both sections, but "Violin I 2", "Violin I/2" and "Violin 1-2" are the first violins' second staff.
 - "Bass" and "Alto" are strings only just below the cellos or the violins, or if the score gives them a string sound. A further staff counts too, such as "Altos" below "Altos", or "Bass 2" below "Double Bass".
 - A bar's voices are the most that are written at once, added up over the section's staves. Cues, grace notes and hidden notes don't count. A printed rest counts while another voice on its staff plays.
 - A voice that a file starts before the bar line is taken to start on it.
 - A silent staff counts as a voice only if a lower staff of the section plays. So a bar in which only the top staff plays is unison. An empty staff is silent, as one with rests is.
 - A chord is a double stop, except from a "div." mark until "unis." or "non div.". After "div. a 2", chords make at most two voices. A mark over a held chord counts from its own beat.
-- A harmonic is one note, though it may show a stopped, a touched and a sounding pitch. So a plain note under one diamond is one voice, and two diamonds can be two.
+- A harmonic is one note, though it may show a stopped, a touched and a sounding pitch. So a plain note with one diamond or one sounding pitch is one voice, and two diamonds can be two.
 - A work is NOT PLANNED if a string part has a duration or a mark's offset that isn't a number, or a staff that's numbered outside 1 to 99.
 - A passage is a run of whole bars with the same number of voices. It ends where the bar numbers go back.
 - A staff that two sections share is one voice for each. If it has more than two voices, the work is NOT PLANNED.
