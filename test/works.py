@@ -1,0 +1,74 @@
+#!/usr/bin/env python3
+"""Runs the built program on small works that are written out here, and reads both documents."""
+import json
+import os
+import subprocess
+import tempfile
+import unittest
+from pathlib import Path
+
+NOTE = "<note><pitch><step>C</step><octave>4</octave></pitch><duration>4</duration></note>"
+
+
+def score(staves):
+    """`staves` has the bars of each staff, by its name."""
+    names = "".join(f'<score-part id="P{n}"><part-name>{name}</part-name></score-part>' for n, name in enumerate(staves))
+    music = ""
+    for n, bars in enumerate(staves.values()):
+        measures = (f'<measure number="{number}">{bar}</measure>' for number, bar in enumerate(bars, 1))
+        music += f'<part id="P{n}">{"".join(measures)}</part>'
+    return f"<score-partwise><part-list>{names}</part-list>{music}</score-partwise>"
+
+
+def one_note_each(*names):
+    return score({name: [NOTE] for name in names})
+
+
+class Work(unittest.TestCase):
+    def plan(self, files, **desks):
+        """Plans the work that the first file belongs to. Returns the reasons for what's NOT PLANNED."""
+        folder = Path(self.enterContext(tempfile.TemporaryDirectory(dir=".")))
+        for name, text in files.items():
+            file = folder / "scores" / name
+            file.parent.mkdir(parents=True, exist_ok=True)
+            file.write_text(text, encoding="utf-8")
+        work = Path(next(iter(files))).parts[0]
+        (folder / "season.json").write_text(json.dumps({"concerts": [{"name": "Spring", "desks": desks, "works": [work]}]}))
+        command = [os.environ["PROGRAM"], "season.json", "--library", "scores", "--out", "plan"]
+        run = subprocess.run(command, cwd=folder, capture_output=True, text=True, timeout=60)
+
+        reasons = lines_after(f"divisi: Spring: {work}: ", run.stderr)
+        self.assertEqual((run.returncode, run.stdout), (1 if reasons else 0, ""), run.stderr)
+        self.chart, self.print_list = ((folder / f"plan/{name}.txt").read_text() for name in ["desk-chart", "print-list"])
+        for document in [self.chart, self.print_list]:
+            self.assertEqual(lines_after("NOT PLANNED: ", document), reasons)
+        return reasons
+
+
+def lines_after(prefix, text):
+    return [line.removeprefix(prefix) for line in text.splitlines() if line.startswith(prefix)]
+
+
+class DoubtfulStaves(Work):
+    def test_bassi_may_be_the_cellos_and_the_basses(self):
+        files = {"allegro.xml": one_note_each("Violino I", "Violino II", "Viola", "Bassi")}
+        self.assertEqual(self.plan(files, violin1=8, violin2=7, viola=6, cello=5, bass=4), [
+            "Cello has no staff in allegro (doubtful staves: Bassi)",
+            "Double bass has no staff in allegro (doubtful staves: Bassi)",
+        ])
+        self.assertEqual(self.chart.count("Every desk reads part A."), 3)
+        self.assertNotIn("tacet", self.chart + self.print_list)
+
+    def test_an_unknown_abbreviation_may_be_a_sections(self):
+        files = {"air.xml": one_note_each("Viol. I", "Viol. II", "Viola")}
+        self.assertEqual(self.plan(files, violin1=8, viola=6), ["Violin I has no staff in air (doubtful staves: Viol. I, Viol. II)"])
+
+    def test_one_movement_is_enough(self):
+        files = {
+            "suite/1.xml": one_note_each("Violin I", "Viola"),
+            "suite/2.xml": one_note_each("Flute", "Violin I (Solo e Tutti)", "Viola"),
+        }
+        self.assertEqual(self.plan(files, violin1=8, viola=6), ["Violin I has no staff in 2 (doubtful staves: Violin I (Solo e Tutti))"])
+
+
+unittest.main()
