@@ -60,7 +60,7 @@ The proofs start at what the library and the season file's parser return, and st
 Every passage that the library reports has at least one voice. Otherwise that work is NOT PLANNED.
 
 ## What's only tested
-- **Counting a score's voices and passages, and finding its silent staves.** test/drawn.py runs the program on 1,000 drawn works, with chords, harmonics, div. marks, rests, cues and several or shared staves, and compares both documents with a plain model of NOTES.md. All the scores are made up, so a convention that NOTES.md doesn't know would be missed by both.
+- **Counting a score's voices and passages, and finding its silent staves.** test/drawn.py runs the program on 1,500 drawn works, with chords, harmonics, div. marks, rests, cues and several or shared staves, and compares both documents with a plain model of NOTES.md. All the scores are made up, so a convention that NOTES.md doesn't know would be missed by both.
 - **Matching staves to sections, and reading the files,** on combinations of hand-picked names and on damaged files (test/reader.py).
 - **Recovering from a crash.** test/crash.py kills the library as it reads. test/opening.py crashes it as it loads, opens, reads and shuts down, at the start and after an earlier crash.
 - Reading the season file and looking up a section's counts in it, putting each work's plan under its own name and concert, the order of sections and passages, the names of the staves, sharing the voices and spares evenly, and laying out and saving the two documents.

@@ -59,7 +59,7 @@ def read_movement(file):
         raise Unreadable(as_text(f"{file.name}: {error}"))
     return Movement(
         as_text(file.stem),
-        [Staff(staff.name, list(map(Section, names)), divisi.is_silent(staff)) for staff, names in zip(staves, owners)],
+        [Staff(staff.name, list(map(Section, names)), divisi.is_silent(staff), False) for staff, names in zip(staves, owners)],
         passages,
     )
 

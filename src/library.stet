@@ -4,7 +4,13 @@ import ./sections { Section }
 
 // A named staff, or several under one name. Most belong to no string section, and a staff such as
 // "Violoncello e Basso" belongs to two. It's silent if it has nothing to play in this movement.
-pub data Staff { name: Text, sections: List<Section>, is_silent: Bool = false }
+// It's doubtful if it has notes here that may be meant for a section which isn't listed.
+pub data Staff {
+  name: Text,
+  sections: List<Section>,
+  is_silent: Bool = false,
+  is_doubtful: Bool = false,
+}
 
 // A run of bars in which a section has the same number of written voices. Bar numbers are as the
 // score writes them, such as "12a".

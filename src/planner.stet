@@ -47,6 +47,12 @@ spec fn plays(section: Section, movements: [Movement]) -> Bool {
   }
 }
 
+// The movement has no staff for the section, and has one that may be its own.
+spec fn is_in_doubt(section: Section, movement: Movement) -> Bool {
+  (every staff in movement.staves { not staff.sections.has(section) })
+    and any staff in movement.staves { staff.is_doubtful }
+}
+
 // It has all of the section's passages and no others, each with the name of its own movement.
 spec fn SectionPlan.lists_passages_of(self, movements: [Movement]) -> Bool {
   opaque
@@ -118,6 +124,16 @@ pub fn plan_work(concert: Concert, movements: [Movement]) -> WorkPlan? {
       result is some(work) and any listed in work.sections {
         listed.section == passage.section
           and (listed.plan is none or listed.has_readers_for(movement.name, passage))
+      }
+    }
+  }
+
+  // Another: players get tacet sheets, or parts that lack a movement, though it may have their
+  // music.
+  claim if result is some(work) {
+    every listed in work.sections {
+      every movement in movements {
+        if is_in_doubt(listed.section, movement) { listed.plan is none and not listed.is_tacet }
       }
     }
   }

@@ -16,7 +16,7 @@ from typing import NamedTuple
 sys.dont_write_bytecode = True
 from documents import SECTIONS, check_copies, check_section
 
-SEED, WORKS = map(int, sys.argv[1:] or [1, 1000])
+SEED, WORKS = map(int, sys.argv[1:] or [1, 1500])
 BEATS = 4
 ANY = 1000
 
@@ -30,8 +30,9 @@ MARKS = {
 READERS = {
     "Violin I": ["violin1"], "Violin Ib": ["violin1"], "Violin II": ["violin2"], "Viola": ["viola"], "Viole": ["viola"],
     "Cello": ["cello"], "Double Bass": ["bass"], "Violins I and II": ["violin1", "violin2"],
-    "Violoncello e Basso": ["cello", "bass"], "Solo Violin": [], "Oboe": [],
+    "Violoncello e Basso": ["cello", "bass"], "Solo Violin": [], "Viol. I": [], "Continuo": [], "Oboe": [], "Harp": [],
 }
+MAY_BE_STRINGS = ["Solo Violin", "Viol. I", "Continuo"]
 rng = random.Random(SEED)
 
 
@@ -124,13 +125,23 @@ def added_up(staves):
     return totals
 
 
+def has_notes(instrument):
+    return any(event.kind.endswith("note") for staff in instrument.staves for bar in staff for layer in bar.layers for event in layer)
+
+
 def playing_sections(work):
-    return {
-        section
-        for movement in work for instrument in movement for section in READERS[instrument.name]
-        for staff in instrument.staves for bar in staff for layer in bar.layers
-        if any(event.kind.endswith("note") for event in layer)
-    }
+    return {section for movement in work for instrument in movement if has_notes(instrument) for section in READERS[instrument.name]}
+
+
+def doubts_of(work):
+    """Returns why a section can't be planned, for each one whose music may be on a staff that nobody reads."""
+    doubts = {}
+    for number, movement in enumerate(work, 1):
+        doubtful = ", ".join(each.name for each in movement if each.name in MAY_BE_STRINGS and has_notes(each))
+        for section, title in SECTIONS.items():
+            if doubtful and not any(section in READERS[each.name] for each in movement):
+                doubts.setdefault(section, f"{title} has no staff in {number} (doubtful staves: {doubtful})")
+    return doubts
 
 
 def divided_bars(work):
@@ -224,7 +235,7 @@ def score_xml(movement):
 
 # Comparing
 
-def check_work(concert, playing, written, chart, print_list):
+def check_work(concert, playing, doubts, written, chart, print_list):
     """Returns a word for what came of the work, or of each of its sections."""
     if not written:
         reason = "needs its own staff" if written is None else "it has no string staves"
@@ -235,7 +246,11 @@ def check_work(concert, playing, written, chart, print_list):
     listed = [section for section in SECTIONS if section in playing or concert["desks"][section]]
     for section, table in zip(listed, filter(None, chart.rstrip().split("\n\n")), strict=True):
         title, desks, spares = SECTIONS[section], concert["desks"][section], concert["spares"].get(section)
-        if section not in playing:
+        if desks and section in doubts:
+            assert table == f"NOT PLANNED: {doubts[section]}" and table in print_list.splitlines()
+            check_copies(print_list, title, [], 0)
+            outcomes.append("doubtful")
+        elif section not in playing:
             assert table.startswith(f"{title}, {desks} desk") and table.endswith(": tacet")
             check_copies(print_list, title, [("tacet", range(1, desks + 1))], desks + spares)
             outcomes.append("tacet")
@@ -271,12 +286,12 @@ seen = Counter()
 for work, concert, chart, print_list in zip(works, concerts, entries("desk-chart"), entries("print-list"), strict=True):
     written = divided_bars(work)
     try:
-        seen.update(check_work(concert, playing_sections(work), written, chart, print_list))
+        seen.update(check_work(concert, playing_sections(work), doubts_of(work), written, chart, print_list))
     except (AssertionError, ValueError) as error:
         error.add_note(f"Seed {SEED}, {concert}\n{work}\nThe model has {written}\n{chart}\n{print_list}")
         raise
 
 # Each missing plan has its line on standard error, and the drawing reached every kind of outcome.
 complaints = [line for line in run.stderr.splitlines() if line.startswith("divisi:")]
-assert len(complaints) == seen["shared staff"] + seen["no strings"] + seen["too few desks"]
-assert len(seen) == 6, seen
+assert len(complaints) == seen["shared staff"] + seen["no strings"] + seen["doubtful"] + seen["too few desks"]
+assert len(seen) == 7, seen
