@@ -17,14 +17,35 @@ SHARED_NAMES = {"viola": (r"altos?", "violin"), "bass": (r"bass(es?|o|i)?", "cel
 FURTHER_STAFF = r"[2-9]|ii|iii|iv|b|div\w*"
 
 SOLO = r"sol[oi]|soloist|principale|concertante|amore|gamba"
-OTHER_INSTRUMENTS = (
+WINDS_AND_DRUMS = (
     r"flutes?|flaut[oi]|floten?|piccol[oi]|recorders?|obo(e[sn]?|i)|hautbois|[ck]larinet\w*|cl|sax\w*"
     r"|bassoo?ns?|fagott\w*|horn(s|er)?|corn[oi]|cors?|cornet\w*|trumpets?|tromb[ae]|trompet\w*"
-    r"|trombon\w*|posaunen?|tbn|tuba|timpani|pauken|timbales|drums?|guitars?|electric|in db"
+    r"|trombon\w*|posaunen?|tbn|tuba|timpani|pauken|timbales|drums?"
 )
+OTHER_INSTRUMENTS = rf"{WINDS_AND_DRUMS}|guitars?|electric|in db"
 FIRST = r"(1|i|first|prim[oi]|erste|premiers?)( ?[a-h]| st)?"
 SECOND = r"(2|ii|seconds?|second[oi]|zweite)( ?[a-h]| nd)?"
 AND = r"and|e|und|et"
+
+# A staff that's in no section is doubtful, unless it has one of these names or sounds.
+SINGERS = (
+    r"\w*sopran\w*|mezzo|contralt\w*|\w*tenor\w*|\w*bar[iy]ton\w*|voices?|vocals?|voc[ei]|voix|(sing|gesangs?)stimmen?"
+    r"|gesang|canto|chant|choirs?|chorus|cor[oi]|\w*chor|ch(oe|œ)urs?"
+)
+KNOWN_NAMES = "|".join([
+    SINGERS,
+    WINDS_AND_DRUMS,
+    r"\w*(floten?|[ck]larinet\w*|bassoo?ns?|fagott\w*|horn(s|er)?|trompeten?|posaunen?|tub(as?|en?))",  # Compounds too.
+    r"ottavino|hoboen?|heckelphone?|clarin[oi]|euphonium|(oph|of)icleide|cimbasso|serpent|winds?|woodwinds?|brass",
+    r"fl|picc|ob|clar|kl|klar|bsn|fg|fag|hns?|tpts?|trp|trb|tba|timp|pk|perc|hp|pf|pno|org|cemb",
+    r"percussion[eis]?|schlag(zeug|werk)|batteri[ae]|\w*trommeln?|tamb[ou]\w*|cassa|caisse|cymbale?s?|piatti|becken",
+    r"triang\w*|tam ?tam|gongs?|castanets|bells?|chimes|campan\w*|cloches|glocken\w*|(xylo|xilo|vibra)(ph|f)on\w*|marimba",
+    r"harps?|harpes?|harfen?|arp[ae]",
+    r"piano(s|forte)?|fortepiano|klavier|keyboards?|celest[ae]|harpsichord|(clavi)?cembalo|clavecin|organo?|orgel|orgue|harmonium",
+])
+KNOWN_SOUNDS = ("voice.", "wind.", "brass.", "drum.", "metal.", "wood.", "rattle.", "pitched-percussion.", "pluck.harp", "keyboard.")
+STRING_NAMES = "|".join([*FAMILY_NAMES.values(), r"viol\w*|strings?|archi|streicher|cordes"])
+CONTINUO = r"continuo|basse continue|generalbass|^b ?c$"
 
 # A slash or a comma usually means "and". In "Violin I/2" it only sets off the staff's own number.
 OWN_NUMBER_JOINT = re.compile(r"\b(i)[. ]*[/,] *(?=[0-9])", re.IGNORECASE)
@@ -39,6 +60,28 @@ def sections_of(staves):
         sections = [family for family in above if family != "violin"]
         owners.append(violin_sections(name, staff) + sections if "violin" in above else sections)
     return owners
+
+
+def may_be_strings(staff, sections):
+    """Whether the staff may have music for a section besides `sections`, which are known to read it."""
+    name = plain_words(staff.name)
+    if has(name, CONTINUO):  # Its sound is that of only one of its players.
+        return not sections or staff.sound in FAMILY_SOUNDS.values() and not has(name, STRING_NAMES)
+    if sections:
+        return False
+
+    # "Contrabass Clarinet" names no string, but "Fagotti e Bassi" and "Tenor Viol" may.
+    pieces = re.split(rf" (?:{AND}|con|col|with|mit|avec) ", name)
+    unknown = " and ".join(piece for piece in pieces if not has(piece, KNOWN_NAMES) or has(piece, r"viol\w*|cell[oi]"))
+    if has(unknown, STRING_NAMES) and has(name, SOLO):
+        return True
+    if staff.sound.startswith(KNOWN_SOUNDS):
+        return False
+    if has(unknown, STRING_NAMES):
+        return True
+    if any(has(unknown, pattern) for pattern, _ in SHARED_NAMES.values()):
+        return not has(name, SINGERS)  # "Tenor & Bass" is a choir's staff.
+    return not has(name, KNOWN_NAMES)
 
 
 def plain_words(text):

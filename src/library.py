@@ -57,11 +57,13 @@ def read_movement(file):
         passages = [Passage(Section(name), *rest) for name, *rest in divisi.passages(staves, owners)]
     except musicxml.BadScore as error:
         raise Unreadable(as_text(f"{file.name}: {error}"))
-    return Movement(
-        as_text(file.stem),
-        [Staff(staff.name, list(map(Section, names)), divisi.is_silent(staff), False) for staff, names in zip(staves, owners)],
-        passages,
-    )
+    return Movement(as_text(file.stem), list(map(report_staff, staves, owners)), passages)
+
+
+def report_staff(staff, sections):
+    is_silent = divisi.is_silent(staff)
+    is_doubtful = not is_silent and instruments.may_be_strings(staff, sections)
+    return Staff(staff.name, list(map(Section, sections)), is_silent, is_doubtful)
 
 
 def as_text(name):

@@ -122,6 +122,54 @@ class CombinedNames(unittest.TestCase):
                     self.assertEqual(sections(name), [expected], name)
 
 
+def is_doubtful(name, sound=""):
+    staves = [Staff(name, sound, [])]
+    return instruments.may_be_strings(staves[0], instruments.sections_of(staves)[0])
+
+
+class DoubtfulNames(unittest.TestCase):
+    SINGERS = ["Soprano", "Mezzo-soprano", "Contralto", "Tenore", "Ténors", "Baritone", "Voice", "Singstimme", "Coro", "Chœur"]
+    PLAYERS = [name for name in CombinedNames.OTHERS if name != "Guitar"] + [
+        "Fl.", "Picc.", "Hn.", "Cor anglais", "Englischhorn", "Bassklarinette", "Contrabassoon", "Kontrafagott", "Oboe d'amore",
+        "Euphonium", "Percussion", "Schlagzeug", "Gran Cassa", "Cymbals", "Triangle", "Glockenspiel", "Xylophone", "Tam-tam",
+        "Harp", "Arpa", "Harfe", "Piano", "Klavier", "Celesta", "Harpsichord", "Cembalo", "Organ", "Orgue",
+    ]
+    KNOWN_SOUNDS = [
+        "voice.bass", "wind.reed.oboe", "brass.tuba", "drum.timpani", "metal.triangle", "wood.castanets", "rattle.maraca",
+        "pitched-percussion.xylophone", "pluck.harp", "keyboard.harpsichord",
+    ]
+    UNREAD_STRINGS = ["Bass", "Bassi", "Alto", "Viol. I", "Tenor Viol", "Strings", "Archi"]
+    SOLOISTS = ["Solo Violin", "Violin I (Solo e Tutti)", "Violoncello piccolo solo", "Contrabbasso solo", "Viola d'amore", "Viol. solo"]
+
+    def test_a_known_name_is_not_doubtful(self):
+        forms = ["{}", "{} 1 & 2", "{} solo", "Bass {}", "Alto {}", "Contrabass {}", "{} in E flat", "{}, ad lib."]
+        for form, name in product(forms, self.SINGERS + self.PLAYERS):
+            self.assertFalse(is_doubtful(form.format(name)), form.format(name))
+        for name in ["Soprano/Alto", "Tenor & Bass", "Violin I", "Violoncello e Basso"]:
+            self.assertFalse(is_doubtful(name), name)
+
+    def test_any_other_name_is_doubtful_unless_its_sound_is_known(self):
+        for name in self.UNREAD_STRINGS + ["Alto solo", "Solo", "outside", "(no name)", "Guitar", "Electric Bass", "Скрипки"]:
+            for sound in ["", "strings.group", "pluck.guitar"]:
+                self.assertTrue(is_doubtful(name, sound), (name, sound))
+            for sound in self.KNOWN_SOUNDS:
+                self.assertFalse(is_doubtful(name, sound), (name, sound))
+
+    def test_a_known_name_beside_a_string_does_not_hide_it(self):
+        for name, other, joint in product(self.UNREAD_STRINGS + self.SOLOISTS, self.PLAYERS, [" e ", ", ", "/", " con "]):
+            for both in [name + joint + other, other + joint + name]:
+                self.assertTrue(is_doubtful(both), both)
+
+    def test_a_continuo_or_a_string_soloist_is_doubtful_whatever_its_sound(self):
+        names = self.SOLOISTS + ["Continuo", "Basso continuo", "Cembalo (Continuo)", "Basse continue", "B.c."]
+        for name, sound in product(names, ["", "strings.cello", "strings.contrabass", *self.KNOWN_SOUNDS]):
+            self.assertTrue(is_doubtful(name, sound), (name, sound))
+
+    def test_a_continuo_keeps_the_section_that_its_name_or_sound_gives_it(self):
+        self.assertEqual(sections("Continuo", sound="strings.cello"), ["cello"])
+        self.assertFalse(is_doubtful("Violoncello (Continuo)", "strings.cello"))
+
+
 def grouped_names(entries):
     """Returns the names that are read from a score. An entry is a staff's name, or a group's name and entries."""
     ids = []
