@@ -1,7 +1,6 @@
 # Notes
 
 ## Open questions
-- **Should a section be NOT PLANNED, and not tacet, when a staff may be its own?** Today it gets tacet sheets with exit code 0, and the print list names the staff. That happens with "Bassi" just below the violas, as in many Classical scores, with "Violin I (Solo e Tutti)", with "Viol. I", and with "outside" in a group named "Violin I". Refusing would be safer, but would also refuse a bass aria or a solo with winds.
 - **Which library, and which files?** The spec names neither. The library is written here, in Python, and reads MusicXML, which every notation program exports.
 - **What if a passage has more voices than the section has desks?** A desk reads one voice, so no plan can cover them. That section gets no parts for that work, both documents say why, and the rest of the season is planned. The two players at a desk are never split.
 - **Does a section that is silent in a work get parts?** The spec gives every desk a part, so each gets a tacet sheet, and the spares are tacet sheets too.
@@ -20,6 +19,7 @@
 4. A section's copies add up to its desks plus the spares that were asked for.
 5. No two of a section's parts are the same.
 6. A crash of the library costs at most the work that it was reading, and a work that couldn't be planned is never left out silently.
+7. No section is called tacet when a doubtful staff may be its own.
 
 ## Other rules
 Planning
@@ -28,7 +28,8 @@ Planning
 - Spares are per section and per work. They're dealt to the parts in turn, starting at the front.
 - A section with no desks is left out of a work in which it doesn't play. Asking for spares for a section with no desks is an error in the season file, and so is an unknown field.
 - A section is silent in a work if it has no staff, or only rests, cues and grace notes.
-- A work with no string staves is NOT PLANNED.
+- A section that has desks is NOT PLANNED for a work if some movement has a doubtful staff and none of the section's own, not even a silent one. The message names the first such movement and its doubtful staves. This reason comes before too few desks.
+- A work with no string staves is NOT PLANNED, whether or not it has doubtful ones.
 
 Reading scores
 - Only partwise MusicXML is read. One unreadable movement makes its whole work NOT PLANNED.
@@ -40,6 +41,8 @@ Reading scores
 - Any other string staff that also names a wind, such as "Violoncello e Fagotto", is the string section's, with all of its voices. So "Clarinet, Contrabass" is the basses', unless the score gives it a wind's sound.
 - "Violins I-II" and "Violins 1/2" are staves of both sections, but "Violin I 2", "Violin I/2" and "Violin 1-2" are the first violins' second staff.
 - "Bass" and "Alto" are strings only just below the cellos or the violins, or if the score gives them a string sound. A further staff counts too, such as "Altos" below "Altos", or "Bass 2" below "Double Bass".
+- A staff is doubtful in a movement if it has notes there, is in no string section, and isn't known by name or sound as a singer, wind, brass, percussion, harp or keyboard. "Bass", "Bassi" and "Alto" aren't known by name, even beside an instrument that is, as in "Fagotti e Bassi". Beside a singer, as in "Tenor & Bass", they sing.
+- A string soloist's staff and "Continuo" are doubtful whatever their sound. A "Continuo" with a cello's sound is still the cellos' staff, and is doubtful for the other sections.
 - A bar's voices are the most that are written at once, added up over the section's staves. Cues, grace notes and hidden notes don't count. A printed rest counts while another voice on its staff plays.
 - A voice that a file starts before the bar line is taken to start on it.
 - A silent staff counts as a voice only if a lower staff of the section plays. So a bar in which only the top staff plays is unison. An empty staff is silent, as one with rests is.

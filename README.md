@@ -25,12 +25,12 @@ The season file gives each concert's desks, spares and works. A count that's lef
        "works": ["serenade", "air.musicxml"]}
     ]}
 
-A work is a file in the library folder (.musicxml, .xml or .mxl), or a folder there with a file for each movement. Staves are matched to sections by their names, in English, Italian, German or French. The chart names each section's staves and the print list names the rest, so look at those for a new score: a section whose staff isn't recognized gets tacet sheets, with no error. NOTES.md says how voices are counted.
+A work is a file in the library folder (.musicxml, .xml or .mxl), or a folder there with a file for each movement. Staves are matched to sections by their names, in English, Italian, German or French. The chart names each section's staves and the print list names the rest, so look at those for a new score. A staff that may be a section's, such as "Bassi" below the violas, is doubtful. A section that has desks, and no staff in a movement with a doubtful one, is NOT PLANNED. NOTES.md says how voices are counted.
 
 | Exit code | Meaning |
 |-|-|
 | 0 | Everything was planned. |
-| 1 | A score couldn't be read, or a section has too few desks. Both documents say NOT PLANNED there, and have the rest of the season. |
+| 1 | A score couldn't be read, or a section has too few desks or may be on a doubtful staff. Both documents say NOT PLANNED there, and have the rest of the season. |
 | 2 | The command line, the season file or the library folder is wrong, or the library couldn't start. Nothing was written. |
 | 3 | The documents couldn't be written. |
 
@@ -44,9 +44,10 @@ For any numbers of desks and spares, and any passages that the library reports, 
 - The copies add up to the desks plus the spares, and each part has a copy for each of its desks.
 
 A work's plan keeps these (src/planner.stet):
-- Each section that plays or has desks is in it once, and no other is. A section is tacet exactly when the library reports no notes or passage for it.
+- Each section that plays or has desks is in it once, and no other is.
+- A section is in doubt if it has desks, and the library reports a movement with a doubtful staff and none of the section's own. Then it has no plan and isn't tacet. Any other section is tacet exactly when the library reports no notes or passage for it.
 - A section has all of its reported passages and no others, each with its own movement's name.
-- A section is planned for the concert's desks and spares. It's left without a plan only if it has no desks, or fewer desks than some passage has voices.
+- A section is planned for the concert's desks and spares. It's left without a plan only if it's in doubt, or has no desks, or fewer desks than some passage has voices.
 - A work that was read is left without a plan only if the library reports no string staff or passage in it.
 
 And a run keeps these (src/main.stet, src/reading.stet and src/report.stet):
@@ -61,6 +62,6 @@ Every passage that the library reports has at least one voice. Otherwise that wo
 
 ## What's only tested
 - **Counting a score's voices and passages, and finding its silent staves.** test/drawn.py runs the program on 1,500 drawn works, with chords, harmonics, div. marks, rests, cues and several or shared staves, and compares both documents with a plain model of NOTES.md. All the scores are made up, so a convention that NOTES.md doesn't know would be missed by both.
-- **Matching staves to sections, and reading the files,** on combinations of hand-picked names and on damaged files (test/reader.py).
+- **Matching staves to sections, telling which are doubtful, and reading the files,** on combinations of hand-picked names and on damaged files (test/reader.py).
 - **Recovering from a crash.** test/crash.py kills the library as it reads. test/opening.py crashes it as it loads, opens, reads and shuts down, at the start and after an earlier crash.
-- Reading the season file and looking up a section's counts in it, putting each work's plan under its own name and concert, the order of sections and passages, the names of the staves, sharing the voices and spares evenly, and laying out and saving the two documents.
+- Reading the season file and looking up a section's counts in it, putting each work's plan under its own name and concert, the order of sections and passages, the names of the staves, which movement a doubt names, sharing the voices and spares evenly, and laying out and saving the two documents.

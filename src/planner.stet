@@ -6,13 +6,18 @@ import ./sections { Section }
 
 pub data Divisi { movement: Text, passage: Passage }
 
-// `staves` has the names of the section's staves. `plan` is none if there are too few desks.
+// A movement that has no staff for a section, and the names of its doubtful staves.
+pub data Doubt { movement: Text, staves: List<Text> }
+
+// `staves` has the names of the section's staves. `plan` is none if there's a doubt, or there are
+// too few desks.
 pub data SectionPlan {
   section: Section,
   desks: Size,
   is_tacet: Bool,
   staves: List<Text>,
   divisi: List<Divisi>,
+  doubt: Doubt?,
   plan: Plan?,
 }
 
@@ -53,6 +58,14 @@ spec fn is_in_doubt(section: Section, movement: Movement) -> Bool {
     and any staff in movement.staves { staff.is_doubtful }
 }
 
+// It has a doubt exactly if it has desks and some movement leaves it in doubt. Otherwise it's tacet
+// exactly if it doesn't play.
+spec fn SectionPlan.knows_if_it_plays(self, movements: [Movement]) -> Bool {
+  (@doubt is not none)
+      == (@desks > 0 and any movement in movements { is_in_doubt(@section, movement) })
+    and @is_tacet == (@doubt is none and not plays(@section, movements))
+}
+
 // It has all of the section's passages and no others, each with the name of its own movement.
 spec fn SectionPlan.lists_passages_of(self, movements: [Movement]) -> Bool {
   opaque
@@ -75,10 +88,13 @@ spec fn SectionPlan.lists_passages_of(self, movements: [Movement]) -> Bool {
 }
 
 // Its plan is for this concert's desks and spares and for the listed passages, and is only missing
-// if there are too few desks.
+// if there's a doubt or there are too few desks.
 spec fn SectionPlan.is_seated_for(self, concert: Concert) -> Bool {
   @desks == concert.desks.in_section(@section)
-    and (@plan is none) == (@desks == 0 or any divisi in @divisi { divisi.passage.voices > @desks })
+    and (@plan is none)
+      == (@doubt is not none
+        or @desks == 0
+        or any divisi in @divisi { divisi.passage.voices > @desks })
     and if @plan is some(plan) {
       plan.desks == @desks
         and plan.spares == concert.spares.in_section(@section)
@@ -114,7 +130,7 @@ pub fn plan_work(concert: Concert, movements: [Movement]) -> WorkPlan? {
     every listed in work.sections {
       listed.lists_passages_of(movements)
         and listed.is_seated_for(concert)
-        and listed.is_tacet == not plays(listed.section, movements)
+        and listed.knows_if_it_plays(movements)
     }
   }
 
@@ -143,7 +159,7 @@ pub fn plan_work(concert: Concert, movements: [Movement]) -> WorkPlan? {
   prove every listed in all_five {
     listed.lists_passages_of(movements)
       and listed.is_seated_for(concert)
-      and listed.is_tacet == not plays(listed.section, movements)
+      and listed.knows_if_it_plays(movements)
   }
 
   if sections.all(section => section.staves.is_empty() and section.divisi.is_empty()) {
@@ -177,7 +193,7 @@ fn plan_section(section: Section, concert: Concert, movements: [Movement]) -> Se
   claim result.section == section
   claim result.lists_passages_of(movements)
   claim result.is_seated_for(concert)
-  claim result.is_tacet == not plays(section, movements)
+  claim result.knows_if_it_plays(movements)
   claim (result.staves.is_empty() and result.divisi.is_empty())
     == not is_in_score(section, movements)
   claim every movement in movements {
@@ -195,14 +211,32 @@ fn plan_section(section: Section, concert: Concert, movements: [Movement]) -> Se
     movement.staves.any(staff => staff.sections.has(section) and not staff.is_silent)
   })
 
+  doubt = if desks > 0 { first_doubt(section, movements) } else { none }
   SectionPlan {
     section,
     desks,
-    is_tacet: found.is_empty() and not has_notes,
+    is_tacet: doubt is none and found.is_empty() and not has_notes,
     staves: staff_names(movements, readers => readers.has(section)),
     divisi: found,
-    plan: Plan.of(desks, concert.spares.in_section(section), splits),
+    doubt,
+    plan: if doubt is none {
+      Plan.of(desks, concert.spares.in_section(section), splits)
+    } else {
+      none
+    },
   }
+}
+
+fn first_doubt(section: Section, movements: [Movement]) -> Doubt? {
+  claim (result is not none) == any movement in movements { is_in_doubt(section, movement) }
+
+  first = try movements.first_where(movement => {
+    movement.staves.any(staff => staff.is_doubtful)
+      and not movement.staves.any(staff => staff.sections.has(section))
+  })
+
+  staves = first.staves.filter(staff => staff.is_doubtful).map(staff => staff.name)
+  Doubt { movement: first.name, staves }
 }
 
 fn divisi_of(section: Section, movements: [Movement]) -> List<Divisi> {

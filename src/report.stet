@@ -32,7 +32,7 @@ pub fn problems(concerts: [ConcertPlan]) -> List<Text> {
   for concert in concerts {
     for entry in concert.entries {
       reasons: List<Text> = match entry.outcome {
-        :planned(work) => work.sections.filter(section => section.plan is none).map(shortage)
+        :planned(work) => work.sections.filter(section => section.plan is none).map(why_unplanned)
         :not_planned(reason) => [reason]
       }
 
@@ -43,9 +43,12 @@ pub fn problems(concerts: [ConcertPlan]) -> List<Text> {
   lines
 }
 
-// Says why a section has no plan.
-fn shortage(section: SectionPlan) -> Text {
+fn why_unplanned(section: SectionPlan) -> Text {
   title = section.section.title
+  if section.doubt is some(doubt) {
+    return "{title} has no staff in {doubt.movement} (doubtful staves: {doubt.staves.join(", ")})"
+  }
+
   widest = section.divisi.max_by(divisi => divisi.passage.voices)
     else return "{title} plays, but has no desks"
   desks = section.desks.with_noun("desk", "desks")
@@ -79,7 +82,7 @@ fn copies_of_work(work: WorkPlan) -> Text {
     if section.plan is some(plan) {
       rows.append(copy_rows(section, plan))
     } else {
-      notes.add(not_planned(shortage(section)))
+      notes.add(not_planned(why_unplanned(section)))
     }
   }
 
@@ -114,7 +117,7 @@ fn copy_rows(section: SectionPlan, plan: Plan) -> List<List<Text>> {
 fn chart_of_work(work: WorkPlan) -> Text { work.sections.map(chart_of_section).join("\n") }
 
 fn chart_of_section(section: SectionPlan) -> Text {
-  plan = section.plan else return not_planned(shortage(section))
+  plan = section.plan else return not_planned(why_unplanned(section))
   heading = "{section.section.title}, {plan.desks.with_noun("desk", "desks")}"
   if section.is_tacet { return "{heading}: tacet\n" }
 

@@ -10,18 +10,18 @@ from pathlib import Path
 NOTE = "<note><pitch><step>C</step><octave>4</octave></pitch><duration>4</duration></note>"
 
 
-def score(staves):
-    """`staves` has the bars of each staff, by its name."""
-    names = "".join(f'<score-part id="P{n}"><part-name>{name}</part-name></score-part>' for n, name in enumerate(staves))
+def score(*staves):
+    """Each staff is a name followed by its bars."""
+    names = "".join(f'<score-part id="P{n}"><part-name>{name}</part-name></score-part>' for n, (name, *_) in enumerate(staves))
     music = ""
-    for n, bars in enumerate(staves.values()):
+    for n, (_, *bars) in enumerate(staves):
         measures = (f'<measure number="{number}">{bar}</measure>' for number, bar in enumerate(bars, 1))
         music += f'<part id="P{n}">{"".join(measures)}</part>'
     return f"<score-partwise><part-list>{names}</part-list>{music}</score-partwise>"
 
 
 def one_note_each(*names):
-    return score({name: [NOTE] for name in names})
+    return score(*((name, NOTE) for name in names))
 
 
 class Work(unittest.TestCase):
@@ -69,6 +69,18 @@ class DoubtfulStaves(Work):
             "suite/2.xml": one_note_each("Flute", "Violin I (Solo e Tutti)", "Viola"),
         }
         self.assertEqual(self.plan(files, violin1=8, viola=6), ["Violin I has no staff in 2 (doubtful staves: Violin I (Solo e Tutti))"])
+
+    def test_the_doubt_comes_before_too_few_desks(self):
+        files = {
+            "suite/1.xml": one_note_each("Viola 1", "Viola 2"),
+            "suite/2.xml": one_note_each("Guitar", "Oboe", "Guitar"),
+            "suite/3.xml": one_note_each("Continuo"),
+        }
+        self.assertEqual(self.plan(files, viola=1), ["Viola has no staff in 2 (doubtful staves: Guitar, Guitar)"])
+        self.assertEqual(self.plan(files), ["Viola has 0 desks for 2 voices in 1, bar 1"])
+
+    def test_a_work_with_only_doubtful_staves_has_no_strings(self):
+        self.assertEqual(self.plan({"air.xml": one_note_each("Continuo")}, cello=2), ["it has no string staves"])
 
 
 unittest.main()
