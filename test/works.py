@@ -10,6 +10,14 @@ from pathlib import Path
 NOTE = "<note><pitch><step>C</step><octave>4</octave></pitch><duration>4</duration></note>"
 
 
+def chord(size):
+    return NOTE + NOTE.replace("<note>", "<note><chord/>") * (size - 1)
+
+
+def mark(words):
+    return f"<direction><direction-type><words>{words}</words></direction-type></direction>"
+
+
 def score(*staves):
     """Each staff is a name followed by its bars."""
     names = "".join(f'<score-part id="P{n}"><part-name>{name}</part-name></score-part>' for n, (name, *_) in enumerate(staves))
@@ -81,6 +89,12 @@ class DoubtfulStaves(Work):
 
     def test_a_work_with_only_doubtful_staves_has_no_strings(self):
         self.assertEqual(self.plan({"air.xml": one_note_each("Continuo")}, cello=2), ["it has no string staves"])
+
+
+class Marks(Work):
+    def test_a_bare_number_changes_the_div_in_force(self):
+        files = {"elegy.xml": score(("Viola", mark("div. a 2") + chord(2), mark("a 3") + chord(3)))}
+        self.assertEqual(self.plan(files, viola=2), ["Viola has 2 desks for 3 voices in elegy, bar 2"])
 
 
 unittest.main()
