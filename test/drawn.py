@@ -23,8 +23,11 @@ ANY = 1000
 # How many voices the chords may make after each direction. None is for one that doesn't say.
 MARKS = {
     "div.": ANY, "pizz., Divisi": ANY, "geteilt": ANY, "div. a 2": 2, "div. in 3": 3, "Divisés à 4": 4,
-    "unis.": 1, "non div.": 1, "zus.": 1, "tutti": None, "dolce": None,
+    "unis.": 1, "non div.": 1, "zus.": 1, "tutti": None, "dolce": None, "a tempo": None,
 }
+
+# These say the same, but only while a div. is in force.
+BARE_MARKS = {"a 2": 2, "à 3": 3, "pizz., a4": 4}
 
 # The sections that read a staff of each name.
 READERS = {
@@ -69,7 +72,7 @@ def draw_layer():
 def draw_bar(layer_counts):
     layers = [draw_layer() for _ in range(rng.choice(layer_counts))]
     beats = rng.sample(range(BEATS + 1), rng.choice([0, 0, 1, 2]))
-    return Bar(layers, {beat: rng.choice(list(MARKS)) for beat in beats})
+    return Bar(layers, {beat: rng.choice([*MARKS, *BARE_MARKS]) for beat in beats})
 
 
 def draw_staff(bars):
@@ -110,7 +113,8 @@ def voices_by_bar(staff):
     for bar in staff:
         counts.append(0)
         for beat in range(BEATS + 1):
-            limit = MARKS.get(bar.marks.get(beat)) or limit
+            words = bar.marks.get(beat)
+            limit = MARKS.get(words) or (limit > 1 and BARE_MARKS.get(words)) or limit
             counts[-1] = max(counts[-1], voices_on_beat(bar, beat, limit))
     return counts
 

@@ -330,6 +330,21 @@ class Voices(unittest.TestCase):
                     viola = staff("Viola", mark("div. a 2") + mark(before + case(text)) + chord(4))
                     self.assertEqual(passages(viola), [f"viola 1 1 {voices}"] if voices > 1 else [], case(text))
 
+    def test_a_bare_number_is_a_div_mark_exactly_while_one_is_in_force(self):
+        def after(earlier, last):
+            return passages(staff("Viola", *(mark(words) + chord(5) for words in [*earlier, last]), chord(5)))
+
+        for form, number in product(["a {}", "à {}", "A{}", "(a {})", "pizz. a {}", "a {}, arco"], [1, 2, 3, 4]):
+            bare = form.format(number)
+            for earlier in [["div."], ["div. a 1"], ["div. a 2", "dolce"], ["unis.", "geteilt", "a 3"]]:
+                self.assertEqual(after(earlier, bare), after(earlier, f"div. a {number}"), (earlier, bare))
+            for earlier in [[], ["a 2"], ["div.", "unis."], ["div. a 2", "non div.", "a 3"]]:
+                self.assertEqual(after(earlier, bare), after(earlier, "dolce"), (earlier, bare))
+
+    def test_other_numbers_leave_a_div_alone(self):
+        for other in [mark("a tempo 2"), mark("in 2"), mark("sul A 2"), mark("Viola 2"), mark("a 2", staff=2)]:
+            self.assertEqual(passages(staff("Viola", mark("div.") + chord(3), other + chord(3))), ["viola 1 2 3"], other)
+
     def test_a_mark_counts_from_where_its_offset_puts_it(self):
         late_unis = staff("Viola", mark("div.") + chord(2), mark("unis.", extra="<offset>3</offset>") + chord(2), chord(2))
         self.assertEqual(passages(late_unis), ["viola 1 2 2"])
