@@ -11,6 +11,10 @@ from musicxml import BadScore
 
 DIVIDE = r"div|divis([aio]|ee?s?)?|divided?|geth?(eilt)?"
 UNITE = rf"(non|no|not|nicht|sans|pas|senza) (div\w*|{DIVIDE})|ungeth?(eilt)?|unis\w*|unit[ie]|zus|zusammen"
+VOICES = r"[1-9][0-9]?"
+
+# The limit on a chord's voices while no div. is in force. Each chord is then a double stop.
+NO_DIV = 0
 
 # Every staff down to the lowest is counted, so a damaged number mustn't stand for millions of them.
 MAX_STAVES = 99
@@ -29,6 +33,14 @@ class Chord(NamedTuple):
     def size(self):
         """A harmonic is one note, though it may have a head of each kind."""
         return max(self.heads.values())
+
+
+class Mark(NamedTuple):
+    """From `start` on, the chords may stand for `limit` voices. A bare one, such as "a 3", needs a div. in force."""
+
+    start: Fraction
+    limit: float
+    is_bare: bool
 
 
 def passages(staves, owners):
@@ -92,17 +104,26 @@ def count_voices(staff):
     bars = [read_bar(bar, number, staff) for bar, number in zip(staff.bars, bar_numbers(staff))]
     lines = []
     for line in range(1, max((line for chords, _ in bars for line in chords), default=1) + 1):
-        counts, limit = [], 1
+        counts, limit = [], NO_DIV
         for chords, marks in bars:
-            limits = [(-math.inf, limit), *sorted(marks.get(line, []), key=lambda mark: mark[0])]
+            limits = limits_in_bar(marks.get(line, []), limit)
             counts.append(most_at_once(chords.get(line, []), limits))
             limit = limits[-1][1]
         lines.append(counts)
     return lines
 
 
+def limits_in_bar(marks, limit):
+    """Returns, from each time on, how many voices the chords may stand for. `limit` is the last bar's."""
+    limits = [(-math.inf, limit)]
+    for mark in sorted(marks, key=lambda mark: mark.start):
+        if limit != NO_DIV or not mark.is_bare:
+            limit = mark.limit
+            limits.append((mark.start, limit))
+    return limits
+
+
 def most_at_once(chords, limits):
-    """`limits` says, from each time on, how many voices the chords may stand for. It's 1 for double stops."""
     most = 0
     for now in {chord.start for chord in chords} | {start for start, _ in limits[1:]}:
         held = [chord for chord in chords if chord.start <= now < chord.end and chord.heads]
@@ -123,8 +144,8 @@ def read_bar(bar, number, staff):
                 now += duration(element)
             elif element.tag == "attributes":
                 chords.setdefault(staff_number(element, "staves"), [])  # The lowest staff may have no notes.
-            elif element.tag == "direction" and (limit := chord_limit(element)):
-                marks.setdefault(staff_number(element, "staff"), []).append((now + offset(element), limit))
+            elif element.tag == "direction" and (meaning := meaning_of(element)):
+                marks.setdefault(staff_number(element, "staff"), []).append(Mark(now + offset(element), *meaning))
             elif element.tag == "note" and element.find("grace") is None:
                 if chord is None or element.find("chord") is None:
                     chord = Chord(now, now + duration(element), Counter())
@@ -176,11 +197,15 @@ def decimal(text):
     return int(text) if text.isdigit() else Fraction(text)
 
 
-def chord_limit(direction):
-    """Returns how many voices a chord may stand for after this direction, or None if it doesn't say."""
+def meaning_of(direction):
+    """Returns the limit that a direction sets and whether it's bare, or None if it sets none."""
     words = plain_words(" ".join(text.text or "" for text in direction.findall("direction-type/words")))
     if has(words, UNITE):
-        return 1
-    if split := re.search(rf"\b(?:{DIVIDE}) (?:a|in|en|by|par) (?P<voices>[1-9][0-9]?)\b", words):
-        return int(split["voices"])
-    return math.inf if has(words, DIVIDE) else None
+        return NO_DIV, False
+    if split := has(words, rf"({DIVIDE}) (a|in|en|by|par) (?P<voices>{VOICES})"):
+        return int(split["voices"]), False
+    if has(words, DIVIDE):
+        return math.inf, False
+    if bare := has(words, rf"(?<!sul )a (?P<voices>{VOICES})"):  # "Sul A" names a string.
+        return int(bare["voices"]), True
+    return None
