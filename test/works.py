@@ -96,5 +96,15 @@ class Marks(Work):
         files = {"elegy.xml": score(("Viola", mark("div. a 2") + chord(2), mark("a 3") + chord(3)))}
         self.assertEqual(self.plan(files, viola=2), ["Viola has 2 desks for 3 voices in elegy, bar 2"])
 
+    def test_a_div_beside_a_unis_divides_a_shared_staff(self):
+        refusal = 'march.xml: bar 1 of the shared staff "Violoncello e Basso" divides, so each section needs its own staff'
+        for marks in [["Vc. div., Cb. unis."], ["Vc. div.", "Cb. unis."], ["Cb. unis.", "Vc. div."], ["Vc. div. a 2, Cb. unis."]]:
+            files = {"march.xml": score(("Violoncello e Basso", "".join(map(mark, marks)) + chord(3)))}
+            self.assertEqual(self.plan(files, cello=5, bass=4), [refusal], marks)
+
+    def test_non_div_says_only_unis(self):
+        files = {"march.xml": score(("Violoncello e Basso", mark("Vc. non div., Cb. unis.") + chord(3)))}
+        self.assertEqual(self.plan(files, cello=5, bass=4), [])
+
 
 unittest.main()
