@@ -29,6 +29,9 @@ MARKS = {
 # These say the same, but only while a div. is in force.
 BARE_MARKS = {"a 2": 2, "à 3": 3, "pizz., a4": 4}
 
+# Each of these says the same as two marks on one beat.
+DOUBLE_MARKS = {"Vc. div., Cb. unis.": ["div.", "unis."], "Cb. non div./Vc. div. a 2": ["non div.", "div. a 2"]}
+
 # The sections that read a staff of each name.
 READERS = {
     "Violin I": ["violin1"], "Violin Ib": ["violin1"], "Violin II": ["violin2"], "Viola": ["viola"], "Viole": ["viola"],
@@ -48,7 +51,7 @@ class Event(NamedTuple):
 
 
 class Bar(NamedTuple):
-    """One bar of one five-line staff. `marks` has a direction by its beat, or by BEATS at the bar line."""
+    """One bar of one five-line staff. `marks` has the directions on each beat, or on BEATS at the bar line."""
 
     layers: list
     marks: dict
@@ -72,7 +75,7 @@ def draw_layer():
 def draw_bar(layer_counts):
     layers = [draw_layer() for _ in range(rng.choice(layer_counts))]
     beats = rng.sample(range(BEATS + 1), rng.choice([0, 0, 1, 2]))
-    return Bar(layers, {beat: rng.choice([*MARKS, *BARE_MARKS]) for beat in beats})
+    return Bar(layers, {beat: rng.choices([*MARKS, *BARE_MARKS, *DOUBLE_MARKS], k=rng.choice([1, 1, 2, 3])) for beat in beats})
 
 
 def draw_staff(bars):
@@ -108,13 +111,26 @@ def voices_on_beat(bar, beat, limit):
     return voices
 
 
-def voices_by_bar(staff):
+def limit_after(marks, limit, is_shared):
+    marks = [each for words in marks for each in DOUBLE_MARKS.get(words, [words])]
+    said = [MARKS.get(words) or 0 for words in marks]
+    if max(limit, *said) > 1:
+        said = [BARE_MARKS.get(words, voices) for words, voices in zip(marks, said)]
+    divs = [voices for voices in said if voices > 1]
+    if 1 not in said:
+        return [limit, *divs][-1]
+    if not divs:
+        return 1
+    return divs[-1] + 1 if is_shared else divs[-1]  # The section that doesn't divide has a voice too.
+
+
+def voices_by_bar(staff, is_shared):
     counts, limit = [], 1
     for bar in staff:
         counts.append(0)
         for beat in range(BEATS + 1):
-            words = bar.marks.get(beat)
-            limit = MARKS.get(words) or (limit > 1 and BARE_MARKS.get(words)) or limit
+            if beat in bar.marks:
+                limit = limit_after(bar.marks[beat], limit, is_shared)
             counts[-1] = max(counts[-1], voices_on_beat(bar, beat, limit))
     return counts
 
@@ -154,8 +170,9 @@ def divided_bars(work):
     for number, movement in enumerate(work, 1):
         staves = {}
         for instrument in movement:
-            counts = [voices_by_bar(staff) for staff in instrument.staves]
-            if len(READERS[instrument.name]) == 2:
+            is_shared = len(READERS[instrument.name]) == 2
+            counts = [voices_by_bar(staff, is_shared) for staff in instrument.staves]
+            if is_shared:
                 if max(added_up(counts)) > 2:
                     return None
                 counts = [[1 if voices else 0 for voices in added_up(counts)]]
@@ -201,21 +218,22 @@ def passes_of(bar, unit, staff_tag):
     def move(tag, beats):
         return f"<{tag}><duration>{beats * unit}</duration></{tag}>" if beats else ""
 
-    def direction(beat, written_at):
+    def directions(beat, written_at):
         offset = f"<offset>{(beat - written_at) * unit}</offset>" if beat != written_at else ""
-        return f"<direction><direction-type><words>{marks.pop(beat)}</words></direction-type>{offset}{staff_tag}</direction>"
+        direction = f"<direction><direction-type><words>{{}}</words></direction-type>{offset}{staff_tag}</direction>"
+        return "".join(map(direction.format, marks.pop(beat)))
 
     marks, passes = dict(bar.marks), []
     for layer in bar.layers:
         text = ""
         for event in layer:
             if event.beats.start in marks and rng.random() < 0.5:
-                text += direction(event.beats.start, event.beats.start)
+                text += directions(event.beats.start, event.beats.start)
             text += event_xml(event, unit, staff_tag)
         passes.append(text + move("backup", rng.choice([BEATS] * 9 + [BEATS + 2])))
     for beat in list(marks):
         written_at = rng.choice([beat, rng.randrange(BEATS + 1)])
-        passes.append(move("forward", written_at) + direction(beat, written_at) + move("backup", written_at))
+        passes.append(move("forward", written_at) + directions(beat, written_at) + move("backup", written_at))
     return passes
 
 

@@ -327,8 +327,25 @@ class Voices(unittest.TestCase):
         ]:
             for word, case, before in product(words, [str.lower, str.title, str.upper], ["", "pizz. ", "arco, "]):
                 for text, voices in [(word, 4), (f"{word} {counted} 3", 3), *((no + word, 1) for no in negatives)]:
-                    viola = staff("Viola", mark("div. a 2") + mark(before + case(text)) + chord(4))
-                    self.assertEqual(passages(viola), [f"viola 1 1 {voices}"] if voices > 1 else [], case(text))
+                    viola = staff("Viola", mark("div. a 2") + NOTE, mark(before + case(text)) + chord(4))
+                    self.assertEqual(passages(viola), [f"viola 2 2 {voices}"] if voices > 1 else [], case(text))
+
+    def test_a_unis_never_hides_a_div_on_its_beat(self):
+        def together(first, second):
+            yield from [mark(f"Vc. {first}{joint}Cb. {second}") for joint in [", ", " ", "/", " - ", "</words><words>"]]
+            yield mark(first) + mark(second)
+            yield mark(first, extra="<offset>4</offset>") + NOTE + mark(second)
+
+        unis = ["unis.", "uniti", "zus.", "non div.", "nicht geteilt", "ungeteilt", "non div. a 2", "unis. a 2", "a 2 unis."]
+        for earlier, div, voices in [("", "div.", 4), ("", "geteilt", 4), ("div.", "div. a 2", 2), ("div. a 2", "a 3", 3)]:
+            for other in unis:
+                for marks in [*together(div, other), *together(other, div)]:
+                    bars = [mark(earlier) + NOTE, marks, chord(4)]
+                    self.assertEqual(passages(staff("Viola", *bars)), [f"viola 3 3 {voices}"], marks)
+                    self.assertRaises(BadScore, passages, staff("Cello & Bass", *bars[:2], chord(3)))
+        for first, second in product(unis, repeat=2):
+            for marks in together(first, second):
+                self.assertEqual(passages(staff("Viola", mark("div.") + NOTE, marks, chord(4))), [], marks)
 
     def test_a_bare_number_is_a_div_mark_exactly_while_one_is_in_force(self):
         def after(earlier, last):
