@@ -10,7 +10,6 @@
 - **Should a work's folder be refused if it has more than its movements?** Subfolders and other kinds of file are skipped without a word, even if they hold movements. "1.xml" and "1.mxl" are both planned, under one name. The alternative is NOT PLANNED, which would also refuse a folder with "parts" or "old" inside.
 - **Should one file be split into movements where its bar numbers start again?** It's taken as one movement, so the chart's "bar 12" doesn't say which is meant, and a "div." carries on into the next.
 - **What does a silent staff mean?** The rule below guesses. A unison staff that rests above two divisi staves makes "in 3", with the front desks on the rests. Where the lowest of three staves rests, the bar is "in 2", and desks change lines for it.
-- **Should marks that need their context be understood?** "Vc. div., Cb. unis." on a shared staff is taken as "unis.". A note of the chord has no reader, and nothing says so.
 
 ## Rules that must always hold
 1. Each desk gets exactly one part of each work.
@@ -20,6 +19,7 @@
 5. No two of a section's parts are the same.
 6. A crash of the library costs at most the work that it was reading, and a work that couldn't be planned is never left out silently.
 7. No section is called tacet when a doubtful staff may be its own.
+8. Every written voice has a reader, or both documents say NOT PLANNED.
 
 ## Other rules
 Planning
@@ -47,7 +47,9 @@ Reading scores
 - A voice that a file starts before the bar line is taken to start on it.
 - A silent staff counts as a voice only if a lower staff of the section plays. So a bar in which only the top staff plays is unison. An empty staff is silent, as one with rests is.
 - A chord is a double stop, except from a "div." mark until "unis." or "non div.". After "div. a 2", chords make at most two voices. A mark over a held chord counts from its own beat.
-- While a div. is in force on its staff, a bare "a" or "à" with a number counts as "div. a" that number, even among other words, as in "pizz. a 3". Otherwise it's ignored, and so is "sul A 3".
+- While a div. is in force on its staff, a bare "a" or "à" with a number counts as "div. a" that number, even among other words, as in "pizz. a 3". Otherwise it's ignored, and so is the number in "sul A 3", "unis. a 2" or "a 2 unis.".
+- Where one mark, or several on one beat of a staff, say both div. and unis., the div. wins. Of several divs. on a beat, the last in the file wins. "Non div." and its like say only unis.
+- On a shared staff, the unis. beside a numbered div. is a voice too. So after "Vc. div. a 2, Cb. unis.", a three-note chord is three voices.
 - A harmonic is one note, though it may show a stopped, a touched and a sounding pitch. So a plain note with one diamond or one sounding pitch is one voice, and two diamonds can be two.
 - A work is NOT PLANNED if a string part has a duration or a mark's offset that isn't a number, or a staff that's numbered outside 1 to 99.
 - A passage is a run of whole bars with the same number of voices. It ends where the bar numbers go back.

@@ -13,6 +13,9 @@ DIVIDE = r"div|divis([aio]|ee?s?)?|divided?|geth?(eilt)?"
 UNITE = rf"(non|no|not|nicht|sans|pas|senza) (div\w*|{DIVIDE})|ungeth?(eilt)?|unis\w*|unit[ie]|zus|zusammen"
 VOICES = r"[1-9][0-9]?"
 
+# "Sul A 3" names a string, and "unis. a 2" or "a 2 unis." counts the players.
+BARE_NUMBER = rf"(?<!sul )(?<!unis )a (?P<voices>{VOICES})(?! unis)"
+
 # The limit on a chord's voices while no div. is in force. Each chord is then a double stop.
 NO_DIV = 0
 
@@ -40,7 +43,7 @@ class Mark(NamedTuple):
 
     start: Fraction
     limit: float
-    is_bare: bool
+    is_bare: bool = False
 
 
 def passages(staves, owners):
@@ -51,7 +54,7 @@ def passages(staves, owners):
 
     lines = {}
     for staff, sections in strings:
-        own_lines = count_voices(staff) if len(sections) == 1 else [count_shared(staff, len(sections))]
+        own_lines = count_voices(staff, is_shared=False) if len(sections) == 1 else [count_shared(staff, len(sections))]
         for section in sections:
             lines.setdefault(section, []).extend(own_lines)
 
@@ -92,35 +95,44 @@ def written_voices(counts):
 
 def count_shared(staff, section_count):
     """Two voices on a staff of two sections are one for each. With more, nothing says which section divides."""
-    counts = [written_voices(bar) for bar in zip(*count_voices(staff))]
+    counts = [written_voices(bar) for bar in zip(*count_voices(staff, is_shared=True))]
     for number, count in zip(bar_numbers(staff), counts):
         if count > section_count:
             raise BadScore(f'bar {number} of the shared staff "{staff.name}" divides, so each section needs its own staff')
     return [min(count, 1) for count in counts]
 
 
-def count_voices(staff):
+def count_voices(staff, is_shared):
     """Returns a list for each five-line staff, top first, of its voices in each bar. A silent bar has 0."""
     bars = [read_bar(bar, number, staff) for bar, number in zip(staff.bars, bar_numbers(staff))]
     lines = []
     for line in range(1, max((line for chords, _ in bars for line in chords), default=1) + 1):
         counts, limit = [], NO_DIV
         for chords, marks in bars:
-            limits = limits_in_bar(marks.get(line, []), limit)
+            limits = limits_in_bar(marks.get(line, []), limit, is_shared)
             counts.append(most_at_once(chords.get(line, []), limits))
             limit = limits[-1][1]
         lines.append(counts)
     return lines
 
 
-def limits_in_bar(marks, limit):
+def limits_in_bar(marks, limit, is_shared):
     """Returns, from each time on, how many voices the chords may stand for. `limit` is the last bar's."""
     limits = [(-math.inf, limit)]
-    for mark in sorted(marks, key=lambda mark: mark.start):
-        if limit != NO_DIV or not mark.is_bare:
-            limit = mark.limit
-            limits.append((mark.start, limit))
+    for start in sorted({mark.start for mark in marks}):
+        limit = limit_after([mark for mark in marks if mark.start == start], limit, is_shared)
+        limits.append((start, limit))
     return limits
+
+
+def limit_after(marks, limit, is_shared):
+    """Of the marks on one beat, the last div. wins."""
+    divs = [mark for mark in marks if mark.limit != NO_DIV]
+    if not divs or limit == NO_DIV and all(mark.is_bare for mark in divs):
+        return NO_DIV
+    if is_shared and len(divs) < len(marks):
+        return divs[-1].limit + 1  # In "Vc. div. a 2, Cb. unis.", the basses have a third voice.
+    return divs[-1].limit
 
 
 def most_at_once(chords, limits):
@@ -144,8 +156,9 @@ def read_bar(bar, number, staff):
                 now += duration(element)
             elif element.tag == "attributes":
                 chords.setdefault(staff_number(element, "staves"), [])  # The lowest staff may have no notes.
-            elif element.tag == "direction" and (meaning := meaning_of(element)):
-                marks.setdefault(staff_number(element, "staff"), []).append(Mark(now + offset(element), *meaning))
+            elif element.tag == "direction":
+                for mark in marks_of(element, now):
+                    marks.setdefault(staff_number(element, "staff"), []).append(mark)
             elif element.tag == "note" and element.find("grace") is None:
                 if chord is None or element.find("chord") is None:
                     chord = Chord(now, now + duration(element), Counter())
@@ -197,15 +210,15 @@ def decimal(text):
     return int(text) if text.isdigit() else Fraction(text)
 
 
-def meaning_of(direction):
-    """Returns the limit that a direction sets and whether it's bare, or None if it sets none."""
+def marks_of(direction, now):
+    """Yields a unis., a div., both or neither."""
     words = plain_words(" ".join(text.text or "" for text in direction.findall("direction-type/words")))
-    if has(words, UNITE):
-        return NO_DIV, False
+    words = re.sub(rf"\b({UNITE})\b", "unis", words)  # That leaves no div. in "non div.".
+    if has(words, "unis"):
+        yield Mark(now + offset(direction), NO_DIV)
     if split := has(words, rf"({DIVIDE}) (a|in|en|by|par) (?P<voices>{VOICES})"):
-        return int(split["voices"]), False
-    if has(words, DIVIDE):
-        return math.inf, False
-    if bare := has(words, rf"(?<!sul )a (?P<voices>{VOICES})"):  # "Sul A" names a string.
-        return int(bare["voices"]), True
-    return None
+        yield Mark(now + offset(direction), int(split["voices"]))
+    elif has(words, DIVIDE):
+        yield Mark(now + offset(direction), math.inf)
+    elif bare := has(words, BARE_NUMBER):
+        yield Mark(now + offset(direction), int(bare["voices"]), is_bare=True)
