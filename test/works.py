@@ -8,6 +8,7 @@ import unittest
 from pathlib import Path
 
 NOTE = "<note><pitch><step>C</step><octave>4</octave></pitch><duration>4</duration></note>"
+REST = "<note><rest/><duration>4</duration></note>"
 
 
 def chord(size):
@@ -105,6 +106,14 @@ class Marks(Work):
     def test_non_div_says_only_unis(self):
         files = {"march.xml": score(("Violoncello e Basso", mark("Vc. non div., Cb. unis.") + chord(3)))}
         self.assertEqual(self.plan(files, cello=5, bass=4), [])
+
+
+class UnisonStaff(Work):
+    def test_no_desk_is_seated_on_its_rests(self):
+        others = [("Flute", NOTE, NOTE), ("Harp", NOTE, NOTE)]
+        files = {"nocturne.xml": score(*others, ("Viola", NOTE, REST), ("Viola a", REST, NOTE), ("Viola b", REST, NOTE))}
+        self.assertEqual(self.plan(files, violin1=8, viola=2), [])
+        self.assertRegex(self.chart, r"\nnocturne +bar 2 +in 2 +1 +2\n")
 
 
 unittest.main()
