@@ -84,10 +84,19 @@ def draw_staff(bars):
     return [draw_bar(layer_counts) for _ in range(bars)]
 
 
+def draw_instrument(name, bars):
+    """In some, the top staff takes turns with the others."""
+    staves = [draw_staff(bars) for _ in range(rng.choice([1, 1, 1, 2, 3]))]
+    if len(staves) > 1 and rng.random() < 0.3:
+        for bar in range(bars):
+            for staff in rng.choice([staves[:1], staves[1:]]):
+                staff[bar] = Bar([[Event("rest", range(BEATS), 1)]], {})
+    return Instrument(name, staves)
+
+
 def draw_movement():
     bars = rng.randint(1, 5)
-    names = rng.choices(list(READERS), k=rng.randint(1, 5))
-    return [Instrument(name, [draw_staff(bars) for _ in range(rng.choice([1, 1, 1, 2, 3]))]) for name in names]
+    return [draw_instrument(name, bars) for name in rng.choices(list(READERS), k=rng.randint(1, 5))]
 
 
 def draw_concert(number):
@@ -145,6 +154,15 @@ def added_up(staves):
     return totals
 
 
+def section_voices(staves):
+    """A unison staff plays only while the others rest, so a bar has either its voices or theirs."""
+    if len(staves) >= 3:
+        top, others = staves[0], added_up(staves[1:])
+        if not any(map(min, top, others)):
+            return list(map(max, top, others))
+    return added_up(staves)
+
+
 def has_notes(instrument):
     return any(event.kind.endswith("note") for staff in instrument.staves for bar in staff for layer in bar.layers for event in layer)
 
@@ -179,7 +197,7 @@ def divided_bars(work):
             for section in READERS[instrument.name]:
                 staves[section] = staves.get(section, []) + counts
         for section, counts in staves.items():
-            bars = [(number, bar, voices) for bar, voices in enumerate(added_up(counts), 1) if voices > 1]
+            bars = [(number, bar, voices) for bar, voices in enumerate(section_voices(counts), 1) if voices > 1]
             written[section] = written.get(section, []) + bars
     return written
 

@@ -377,6 +377,22 @@ class Voices(unittest.TestCase):
         upper, lower = staff("Violin Ia", NOTE, TWO, NOTE), staff("Violin Ib", NOTE, NOTE, REST)
         self.assertEqual(passages(upper, lower, staff("Solo Violin", TWO, TWO, TWO)), ["violin1 1 1 2", "violin1 2 2 3"])
 
+    def test_music_has_the_same_voices_with_its_unisons_on_a_staff_of_their_own(self):
+        def viola(*bars):
+            return passages(*(staff("Viola", *line) for line in zip(*bars)))
+
+        for count in [2, 3]:
+            rests = (REST,) * count
+            for divided, unison, silence in product(product([REST, NOTE, TWO], repeat=count), [REST, NOTE, TWO], [REST, ""]):
+                with_own_staff = viola((unison, *rests), (silence, *divided), (silence, *[NOTE] * count))
+                without = viola((unison, *rests[1:]), divided, [NOTE] * count)
+                self.assertEqual(with_own_staff, without, (unison, divided))
+
+    def test_any_other_silent_top_staff_keeps_its_desks(self):
+        self.assertEqual(passages(staff("Viola", NOTE, REST), staff("Viola b", REST, NOTE)), ["viola 2 2 2"])
+        lower = [staff("Viola a", REST, NOTE), staff("Viola b", NOTE, NOTE)]
+        self.assertEqual(passages(staff("Viola", NOTE, REST), *lower), ["viola 1 2 3"])
+
     def test_a_shared_staff_is_one_voice_for_each_section(self):
         self.assertEqual(passages(staff("Cello", NOTE, REST), staff("Cello & Bass", TWO, REST)), ["cello 1 1 2"])
         self.assertRaises(BadScore, passages, staff("Cello & Bass", THREE))
