@@ -9,7 +9,6 @@
 - **Should a library that hangs count as a crash?** There's no time limit, so a read that never ends holds up the whole season.
 - **Should a work's folder be refused if it has more than its movements?** Subfolders and other kinds of file are skipped without a word, even if they hold movements. "1.xml" and "1.mxl" are both planned, under one name. The alternative is NOT PLANNED, which would also refuse a folder with "parts" or "old" inside.
 - **Should one file be split into movements where its bar numbers start again?** It's taken as one movement, so the chart's "bar 12" doesn't say which is meant, and a "div." carries on into the next.
-- **What does a silent staff mean?** The rule below guesses. A unison staff that rests above two divisi staves makes "in 3", with the front desks on the rests. Where the lowest of three staves rests, the bar is "in 2", and desks change lines for it.
 
 ## Rules that must always hold
 1. Each desk gets exactly one part of each work.
@@ -45,7 +44,8 @@ Reading scores
 - A string soloist's staff and "Continuo" are doubtful whatever their sound. A "Continuo" with a cello's sound is still the cellos' staff, and is doubtful for the other sections.
 - A bar's voices are the most that are written at once, added up over the section's staves. Cues, grace notes and hidden notes don't count. A printed rest counts while another voice on its staff plays.
 - A voice that a file starts before the bar line is taken to start on it.
-- A silent staff counts as a voice only if a lower staff of the section plays. So a bar in which only the top staff plays is unison. An empty staff is silent, as one with rests is.
+- If a section has three or more staves in a movement, and the top one never plays in the same bar as another, that's a unison staff, which isn't counted while it rests. Each five-line staff is one of the three, but a staff that two sections share is just one, however it's laid out.
+- Any other silent staff counts as a voice only if a lower staff of the section plays. So a bar in which only the top staff plays is unison. An empty staff is silent, as one with rests is.
 - A chord is a double stop, except from a "div." mark until "unis." or "non div.". After "div. a 2", chords make at most two voices. A mark over a held chord counts from its own beat.
 - While a div. is in force on its staff, a bare "a" or "à" with a number counts as "div. a" that number, even among other words, as in "pizz. a 3". Otherwise it's ignored, and so is the number in "sul A 3", "unis. a 2" or "a 2 unis.".
 - Where one mark, or several on one beat of a staff, say both div. and unis., the div. wins. Of several divs. on a beat, the last in the file wins. "Non div." and its like say only unis.

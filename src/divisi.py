@@ -60,7 +60,7 @@ def passages(staves, owners):
 
     for section, section_lines in lines.items():
         numbers = bar_numbers(strings[0][0])
-        bars = zip(numbers, restarts(numbers), map(written_voices, zip(*section_lines)))
+        bars = zip(numbers, restarts(numbers), section_voices(section_lines))
         for (_, voices), run in groupby(bars, key=lambda bar: bar[1:]):
             if voices > 1:
                 in_run = [number for number, *_ in run]
@@ -85,6 +85,14 @@ def restarts(numbers):
             value = int(digits[0])
             count, last = count + (value < last), value
         yield count
+
+
+def section_voices(lines):
+    """Adds up each bar of a section's staves, leaving out a unison staff while it rests."""
+    bars = list(zip(*lines))
+    if len(lines) >= 3 and not any(top and any(lower) for top, *lower in bars):
+        return [top or written_voices(lower) for top, *lower in bars]
+    return [written_voices(bar) for bar in bars]
 
 
 def written_voices(counts):
