@@ -5,6 +5,7 @@ import os
 import subprocess
 import tempfile
 import unittest
+from itertools import count
 from pathlib import Path
 
 NOTE = "<note><pitch><step>C</step><octave>4</octave></pitch><duration>4</duration></note>"
@@ -19,12 +20,16 @@ def mark(words):
     return f"<direction><direction-type><words>{words}</words></direction-type></direction>"
 
 
-def score(*staves):
-    """Each staff is a name followed by its bars."""
+def layers(voices):
+    return "<backup><duration>4</duration></backup>".join([NOTE] * voices)
+
+
+def score(*staves, numbers=None):
+    """Each staff is a name followed by its bars, which are numbered from 1 unless `numbers` is given."""
     names = "".join(f'<score-part id="P{n}"><part-name>{name}</part-name></score-part>' for n, (name, *_) in enumerate(staves))
     music = ""
     for n, (_, *bars) in enumerate(staves):
-        measures = (f'<measure number="{number}">{bar}</measure>' for number, bar in enumerate(bars, 1))
+        measures = (f'<measure number="{number}">{bar}</measure>' for number, bar in zip(numbers or count(1), bars))
         music += f'<part id="P{n}">{"".join(measures)}</part>'
     return f"<score-partwise><part-list>{names}</part-list>{music}</score-partwise>"
 
@@ -114,6 +119,30 @@ class UnisonStaff(Work):
         files = {"nocturne.xml": score(*others, ("Viola", NOTE, REST), ("Viola a", REST, NOTE), ("Viola b", REST, NOTE))}
         self.assertEqual(self.plan(files, violin1=8, viola=2), [])
         self.assertRegex(self.chart, r"\nnocturne +bar 2 +in 2 +1 +2\n")
+
+
+class MovementsInOneFile(Work):
+    def test_a_div_ends_with_its_movement(self):
+        files = {"symphony.xml": score(("Viola", NOTE, mark("div.") + chord(2), chord(4), layers(3)), numbers=[1, 2, 1, 2])}
+        self.assertEqual(self.plan(files, viola=2), ["Viola has 2 desks for 3 voices in symphony (2), bar 2"])
+        self.assertEqual(self.plan(files, viola=3), [])
+        self.assertRegex(self.chart, r"\nsymphony \(1\) +bar 2 +in 2 .*\nsymphony \(2\) +bar 2 +in 3 ")
+
+    def test_only_a_return_to_0_or_1_begins_a_movement(self):
+        viola = ("Viola", mark("div.") + NOTE, NOTE, chord(3))
+        for numbers in [[1, 2, 0], [0, 1, 0], [7, 8, 1], [2, "X1", 1], [1, 2, "1a"]]:
+            self.assertEqual(self.plan({"air.xml": score(viola, numbers=numbers)}, viola=2), [], numbers)
+        for numbers in [[1, 9, 2], [1, 12, 10], [0, 1, 1], [0, "1a", "1b"], [1, 2, "X1"]]:
+            reason = f"Viola has 2 desks for 3 voices in air, bar {numbers[-1]}"
+            self.assertEqual(self.plan({"air.xml": score(viola, numbers=numbers)}, viola=2), [reason])
+
+    def test_messages_name_the_movement(self):
+        files = {"mass.xml": score(("Viola", *[NOTE] * 4), ("Bassi", REST, REST, REST, NOTE), numbers=[1, 2, 0, 1])}
+        self.assertEqual(self.plan(files, viola=2, cello=2), ["Cello has no staff in mass (2) (doubtful staves: Bassi)"])
+        files = {"mass.xml": score(("Cello & Bass", NOTE, NOTE, layers(3)), numbers=[1, 2, 1])}
+        self.assertEqual(self.plan(files, cello=2), [
+            'mass (2): bar 1 of the shared staff "Cello & Bass" divides, so each section needs its own staff',
+        ])
 
 
 unittest.main()
