@@ -29,10 +29,12 @@ def check_table(table, desks, written):
     assert [desk for found in spans for desk in found] == list(range(1, desks + 1))
 
     charted, readings = [], []
-    for movement, _, bars, _, count, *voices in map(str.split, rows):
+    for row in rows:
+        movement, rest = row.split("  ", 1)
+        _, bars, _, count, *voices = rest.split()
         # A passage doesn't stop until the number of voices changes.
-        assert charted[-1:] != [(int(movement), span(bars)[0] - 1, int(count))]
-        charted += [(int(movement), bar, int(count)) for bar in span(bars)]
+        assert charted[-1:] != [(movement, span(bars)[0] - 1, int(count))]
+        charted += [(movement, bar, int(count)) for bar in span(bars)]
         assert [int(voice) for voice, _ in groupby(voices)] == list(range(1, int(count) + 1))
         readings.append(voices)
     assert charted == written

@@ -94,9 +94,11 @@ def draw_instrument(name, bars):
     return Instrument(name, staves)
 
 
-def draw_movement():
-    bars = rng.randint(1, 5)
-    return [draw_instrument(name, bars) for name in rng.choices(list(READERS), k=rng.randint(1, 5))]
+def draw_file():
+    """Returns its movements. Bar numbers can only go back to 1 after a second bar."""
+    names = rng.choices(list(READERS), k=rng.randint(1, 5))
+    lengths = [rng.randint(2, 5) for _ in range(rng.choice([0, 0, 0, 0, 1, 2]))] + [rng.randint(1, 5)]
+    return [[draw_instrument(name, bars) for name in names] for bars in lengths]
 
 
 def draw_concert(number):
@@ -107,6 +109,15 @@ def draw_concert(number):
 
 
 # The model
+
+def movements_of(files):
+    """Returns the movements by name. Nothing else in the model knows which of them share a file."""
+    return {
+        f"{position} ({number})" if len(file) > 1 else str(position): movement
+        for position, file in enumerate(files, 1)
+        for number, movement in enumerate(file, 1)
+    }
+
 
 def voices_on_beat(bar, beat, limit):
     now = [event for layer in bar.layers for event in layer if beat in event.beats]
@@ -168,24 +179,24 @@ def has_notes(instrument):
 
 
 def playing_sections(work):
-    return {section for movement in work for instrument in movement if has_notes(instrument) for section in READERS[instrument.name]}
+    return {section for movement in work.values() for instrument in movement if has_notes(instrument) for section in READERS[instrument.name]}
 
 
 def doubts_of(work):
     """Returns why a section can't be planned, for each one whose music may be on a staff that nobody reads."""
     doubts = {}
-    for number, movement in enumerate(work, 1):
+    for name, movement in work.items():
         doubtful = ", ".join(each.name for each in movement if each.name in MAY_BE_STRINGS and has_notes(each))
         for section, title in SECTIONS.items():
             if doubtful and not any(section in READERS[each.name] for each in movement):
-                doubts.setdefault(section, f"{title} has no staff in {number} (doubtful staves: {doubtful})")
+                doubts.setdefault(section, f"{title} has no staff in {name} (doubtful staves: {doubtful})")
     return doubts
 
 
 def divided_bars(work):
     """Returns (movement, bar, voices) for each section that has a staff, or None if a shared staff divides."""
     written = {}
-    for number, movement in enumerate(work, 1):
+    for name, movement in work.items():
         staves = {}
         for instrument in movement:
             is_shared = len(READERS[instrument.name]) == 2
@@ -197,7 +208,7 @@ def divided_bars(work):
             for section in READERS[instrument.name]:
                 staves[section] = staves.get(section, []) + counts
         for section, counts in staves.items():
-            bars = [(number, bar, voices) for bar, voices in enumerate(section_voices(counts), 1) if voices > 1]
+            bars = [(name, bar, voices) for bar, voices in enumerate(section_voices(counts), 1) if voices > 1]
             written[section] = written.get(section, []) + bars
     return written
 
@@ -255,21 +266,24 @@ def passes_of(bar, unit, staff_tag):
     return passes
 
 
-def measures_xml(instrument):
+def measures_xml(instrument, earlier):
+    """`earlier` is the instrument in the file's movement before. Its number of staves holds until it's changed."""
+    needs_count = len(instrument.staves) != (len(earlier.staves) if earlier else 1)
     unit, music = rng.choice([1, 3, 480, 0.25]), ""
     for number, bars in enumerate(zip(*instrument.staves), 1):
         tags = [rng.choice(["", "<staff>1</staff>"]), "<staff>2</staff>", "<staff>3</staff>"]
         passes = [piece for bar, tag in zip(bars, tags) for piece in passes_of(bar, unit, tag)]
         rng.shuffle(passes)
-        if number == 1 and len(bars) > 1:
+        if number == 1 and (needs_count or rng.random() < 0.2):
             passes.insert(0, f"<attributes><staves>{len(bars)}</staves></attributes>")
         music += f'<measure number="{number}">{"".join(passes)}</measure>\n'
     return music
 
 
-def score_xml(movement):
-    names = "".join(f'<score-part id="P{n}"><part-name>{each.name}</part-name></score-part>' for n, each in enumerate(movement))
-    music = "".join(f'<part id="P{n}">\n{measures_xml(each)}</part>\n' for n, each in enumerate(movement))
+def score_xml(file):
+    names = "".join(f'<score-part id="P{n}"><part-name>{each.name}</part-name></score-part>' for n, each in enumerate(file[0]))
+    parts = ("".join(map(measures_xml, instruments, [None, *instruments])) for instruments in zip(*file))
+    music = "".join(f'<part id="P{n}">\n{part}</part>\n' for n, part in enumerate(parts))
     return f"<score-partwise><part-list>{names}</part-list>\n{music}</score-partwise>"
 
 
@@ -310,11 +324,13 @@ def entries(document):
     return [concert.partition(" --\n")[2] for concert in concerts]
 
 
-works = [[draw_movement() for _ in range(rng.choice([1, 1, 2]))] for _ in range(WORKS)]
-for number, work in enumerate(works):
+works = []
+for number in range(WORKS):
+    files = [draw_file() for _ in range(rng.choice([1, 1, 2]))]
+    works.append(movements_of(files))
     os.makedirs(f"scores/{number}")
-    for position, movement in enumerate(work, 1):
-        Path(f"scores/{number}/{position}.xml").write_text(score_xml(movement), encoding="utf-8")
+    for position, file in enumerate(files, 1):
+        Path(f"scores/{number}/{position}.xml").write_text(score_xml(file), encoding="utf-8")
 
 concerts = [draw_concert(number) for number in range(WORKS)]
 Path("season.json").write_text(json.dumps({"concerts": concerts}))

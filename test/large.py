@@ -38,7 +38,7 @@ def write_symphony():
             counts = rng.choices([1, 1, 1, 1, 2, 2, 3, 4, 5] if name in written else [1], k=BARS)
             text += part(number, counts)
             if name in written:
-                written[name] += [(movement, bar, count) for bar, count in enumerate(counts, 1) if count > 1]
+                written[name] += [(str(movement), bar, count) for bar, count in enumerate(counts, 1) if count > 1]
         with zipfile.ZipFile(f"scores/symphony/{movement}.mxl", "w", zipfile.ZIP_DEFLATED) as archive:
             archive.writestr("META-INF/container.xml", '<container><rootfiles><rootfile full-path="a.xml"/></rootfiles></container>')
             archive.writestr("a.xml", text + "</score-partwise>")
