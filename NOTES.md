@@ -8,7 +8,6 @@
 - **Does "crashes partway" include the moment that the library starts?** It's taken not to. Stet can't catch a crash while the library first loads, or in the call that makes a `reopen` handle, which therefore does nothing else. Rule 6 doesn't survive such a crash: the run stops with an error before any work is read, and leaves the last documents alone. The run also stops, at any point, if the runtime's own process that starts the library is killed.
 - **Should a library that hangs count as a crash?** There's no time limit, so a read that never ends holds up the whole season.
 - **Should a work's folder be refused if it has more than its movements?** Subfolders and other kinds of file are skipped without a word, even if they hold movements. "1.xml" and "1.mxl" are both planned, under one name. The alternative is NOT PLANNED, which would also refuse a folder with "parts" or "old" inside.
-- **Should one file be split into movements where its bar numbers start again?** It's taken as one movement, so the chart's "bar 12" doesn't say which is meant, and a "div." carries on into the next.
 
 ## Rules that must always hold
 1. Each desk gets exactly one part of each work.
@@ -19,6 +18,7 @@
 6. A crash of the library costs at most the work that it was reading, and a work that couldn't be planned is never left out silently.
 7. No section is called tacet when a doubtful staff may be its own.
 8. Every written voice has a reader, or both documents say NOT PLANNED.
+9. Movements in one file get the same parts as in separate files.
 
 ## Other rules
 Planning
@@ -34,6 +34,7 @@ Reading scores
 - Only partwise MusicXML is read. One unreadable movement makes its whole work NOT PLANNED.
 - A link that leads out of the library folder isn't followed, so its work is NOT PLANNED.
 - Movements are named by their files, and are in the order of those names, with numbers compared by value.
+- Where the bar numbers of a file's top string staff go back to 0 or 1, a new movement begins, with no div. in force. They're then named "symphony (1)", "symphony (2)" and so on. "1a" counts as 1, and "X1" is outside the count. A number that only repeats hasn't gone back.
 - A staff or a group that's named only by a label, such as "II" or "b", takes the name of the group around it too.
 - A staff that's named as a solo belongs to no section. A viola, cello or bass soloist's staff has to say so, or it counts as one of the section's voices.
 - A work is NOT PLANNED if a violin staff isn't named as I, II or a solo, or if it also names a wind, as "Violino I e Oboe I" does.
@@ -52,7 +53,7 @@ Reading scores
 - On a shared staff, the unis. beside a numbered div. is a voice too. So after "Vc. div. a 2, Cb. unis.", a three-note chord is three voices.
 - A harmonic is one note, though it may show a stopped, a touched and a sounding pitch. So a plain note with one diamond or one sounding pitch is one voice, and two diamonds can be two.
 - A work is NOT PLANNED if a string part has a duration or a mark's offset that isn't a number, or a staff that's numbered outside 1 to 99.
-- A passage is a run of whole bars with the same number of voices. It ends where the bar numbers go back.
+- A passage is a run of whole bars with the same number of voices. It ends where the bar numbers go back, to any number.
 - A staff that two sections share is one voice for each. If it has more than two voices, the work is NOT PLANNED.
 
 Crashes

@@ -3,10 +3,11 @@ import math
 import re
 from collections import Counter
 from fractions import Fraction
-from itertools import groupby
+from itertools import accumulate, groupby
 from typing import NamedTuple
 
 from instruments import has, plain_words
+from movements import bar_numbers, steps_back
 from musicxml import BadScore
 
 DIVIDE = r"div|divis([aio]|ee?s?)?|divided?|geth?(eilt)?"
@@ -73,18 +74,10 @@ def is_silent(staff):
     return all(any(note.find(tag) is not None for tag in ["rest", "cue", "grace"]) for note in notes)
 
 
-def bar_numbers(staff):
-    return [bar.get("number") or str(position) for position, bar in enumerate(staff.bars, 1)]
-
-
 def restarts(numbers):
-    """Yields, for each bar, how often the numbers have gone back so far. One such as "X1" is outside the count."""
-    count, last = 0, 0
-    for number in numbers:
-        if digits := re.match(r"[0-9]{1,9}", number):
-            value = int(digits[0])
-            count, last = count + (value < last), value
-        yield count
+    """Returns, for each bar, how often the numbers have gone back so far."""
+    steps = steps_back(numbers)
+    return accumulate(int(at in steps) for at in range(len(numbers)))
 
 
 def section_voices(lines):

@@ -1,10 +1,12 @@
 """The Python side of library.stet: finds a work's files, and reports what's in them."""
 import os
 import re
+from contextlib import contextmanager
 from pathlib import Path
 
 import divisi
 import instruments
+import movements
 import musicxml
 from stet import Movement, Passage, Section, Staff, Unreadable
 
@@ -30,7 +32,7 @@ class Library:
         if not name.parts or name.is_absolute() or ".." in name.parts or "\0" in work:
             raise Unreadable("that isn't a name inside the library")
         try:
-            return [read_movement(file) for file in movement_files(self.folder / name)]
+            return [movement for file in movement_files(self.folder / name) for movement in read_file(file)]
         except OSError as error:
             raise Unreadable(error.strerror.lower())
 
@@ -50,14 +52,24 @@ def movement_order(file):
     return [int(piece) if index % 2 else piece for index, piece in enumerate(pieces)], file.name
 
 
-def read_movement(file):
-    try:
+def read_file(file):
+    with problems_in(file.name):
         staves = musicxml.read_staves(file)
         owners = instruments.sections_of(staves)
-        passages = [Passage(Section(name), *rest) for name, *rest in divisi.passages(staves, owners)]
+    pieces = movements.split(staves, owners)
+    for number, piece in enumerate(pieces, 1):
+        name = f"{file.stem} ({number})" if len(pieces) > 1 else file.stem
+        with problems_in(name if len(pieces) > 1 else file.name):
+            passages = [Passage(Section(section), *rest) for section, *rest in divisi.passages(piece, owners)]
+        yield Movement(as_text(name), list(map(report_staff, piece, owners)), passages)
+
+
+@contextmanager
+def problems_in(place):
+    try:
+        yield
     except musicxml.BadScore as error:
-        raise Unreadable(as_text(f"{file.name}: {error}"))
-    return Movement(as_text(file.stem), list(map(report_staff, staves, owners)), passages)
+        raise Unreadable(as_text(f"{place}: {error}"))
 
 
 def report_staff(staff, sections):

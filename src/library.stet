@@ -30,7 +30,7 @@ pub port Scores {
 
   Library.check_folder(self) readonly fails Unreadable
 
-  // `work` names a score file, or a folder that has one for each movement.
+  // `work` names a score file, or a folder of them. A file may hold several movements.
   Library.movements(self, work: Str) readonly -> List<Movement> fails Unreadable
     guarded claim if succeeds {
       every movement in result {

@@ -15,6 +15,7 @@ sys.path.insert(0, str(PROJECT / "src"))
 
 import divisi
 import instruments
+import movements
 import musicxml
 from musicxml import BadScore, Staff
 
@@ -299,18 +300,27 @@ class Voices(unittest.TestCase):
     def test_a_passage_ends_where_the_bar_numbers_start_again(self):
         viola = staff("Viola", NOTE, TWO, TWO, TWO, TWO, numbers=[1, 2, 3, 1, 2])
         self.assertEqual(passages(viola), ["viola 2 3 2", "viola 1 2 2"])
+        self.assertEqual(passages(staff("Viola", *[TWO] * 4, numbers=[8, 9, 2, 3])), ["viola 8 9 2", "viola 2 3 2"])
         self.assertEqual(passages(staff("Viola", *[TWO] * 5, numbers=["8", "9a", "X1", "9b", "10"])), ["viola 8 10 2"])
 
     def test_two_movements_in_one_file_have_the_passages_that_they_have_apart(self):
-        movements = [["1", "2"], ["0", "1", "2"], ["1", "9a", "9b", "10"], ["1", "2", "X1"]]
-        for first, second in product(movements, repeat=2):
+        numberings = [["1", "2"], ["0", "1", "2"], ["1", "9a", "9b", "10"], ["1", "2", "X1"]]
+        for first, second in product(numberings, repeat=2):
             for bars in product([NOTE, TWO], repeat=len(first + second)):
                 expected = [
                     found
                     for numbers, music in [(first, bars[:len(first)]), (second, bars[len(first):])]
                     for found in passages(staff("Viola", *music, numbers=numbers))
                 ]
-                self.assertEqual(passages(staff("Viola", *bars, numbers=first + second)), expected)
+                pieces = movements.split([staff("Viola", *bars, numbers=first + second)], [["viola"]])
+                self.assertEqual([movements.bar_numbers(viola) for viola, in pieces], [first, second])
+                self.assertEqual([found for piece in pieces for found in passages(*piece)], expected)
+
+    def test_every_staff_is_split_where_the_top_string_staff_is(self):
+        staves = [staff("Oboe", NOTE), staff("Viola", NOTE, NOTE, NOTE, numbers=[1, 2, 1]), staff("Cello", *[NOTE] * 4)]
+        pieces = movements.split(staves, instruments.sections_of(staves))
+        self.assertEqual([[len(each.bars) for each in piece] for piece in pieces], [[1, 2, 2], [0, 1, 2]])
+        self.assertEqual(movements.split([], []), [[]])
 
     def test_a_div_mark_lasts_until_it_is_canceled(self):
         for cancel in ["unis.", "non div.", "non-divisi", "nicht geteilt", "zus."]:

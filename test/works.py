@@ -139,9 +139,9 @@ class MovementsInOneFile(Work):
     def test_messages_name_the_movement(self):
         files = {"mass.xml": score(("Viola", *[NOTE] * 4), ("Bassi", REST, REST, REST, NOTE), numbers=[1, 2, 0, 1])}
         self.assertEqual(self.plan(files, viola=2, cello=2), ["Cello has no staff in mass (2) (doubtful staves: Bassi)"])
-        files = {"mass.xml": score(("Cello & Bass", NOTE, NOTE, layers(3)), numbers=[1, 2, 1])}
+        files = {"mass.xml": score(("Cello/Bass", NOTE, NOTE, layers(3)), numbers=[1, 2, 1])}
         self.assertEqual(self.plan(files, cello=2), [
-            'mass (2): bar 1 of the shared staff "Cello & Bass" divides, so each section needs its own staff',
+            'mass (2): bar 1 of the shared staff "Cello/Bass" divides, so each section needs its own staff',
         ])
 
 
