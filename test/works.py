@@ -145,4 +145,16 @@ class MovementsInOneFile(Work):
         ])
 
 
+class Folders(Work):
+    AIR = one_note_each("Viola")
+
+    def test_an_act_in_a_subfolder_is_not_skipped(self):
+        files = {"opera/overture.xml": self.AIR, "opera/act1/1.xml": score(("Viola", layers(2)))}
+        self.assertEqual(self.plan(files, viola=6), ["its folder has scores in a subfolder: act1"])
+
+    def test_a_movement_in_two_files_is_not_charted_twice(self):
+        files = {"suite/1.xml": score(("Viola", layers(2))), "suite/1.musicxml": score(("Viola", layers(3)))}
+        self.assertEqual(self.plan(files, viola=6), ["its folder has scores whose names differ only in their endings: 1.musicxml, 1.xml"])
+
+
 unittest.main()
