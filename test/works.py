@@ -2,10 +2,11 @@
 """Runs the built program on small works that are written out here, and reads both documents."""
 import json
 import os
+import re
 import subprocess
 import tempfile
 import unittest
-from itertools import count
+from itertools import combinations, count
 from pathlib import Path
 
 NOTE = "<note><pitch><step>C</step><octave>4</octave></pitch><duration>4</duration></note>"
@@ -155,6 +156,20 @@ class Folders(Work):
     def test_a_movement_in_two_files_is_not_charted_twice(self):
         files = {"suite/1.xml": score(("Viola", layers(2))), "suite/1.musicxml": score(("Viola", layers(3)))}
         self.assertEqual(self.plan(files, viola=6), ["its folder has scores whose names differ only in their endings: 1.musicxml, 1.xml"])
+
+    def test_each_score_is_charted_once_or_the_work_is_refused(self):
+        # Each extra file has the movement that it adds, or the names that a refusal has to give for it.
+        added = {"2.musicxml": "2", "1.old.xml": "1.old", "01.XML": "01"}
+        nested = {"act/1.xml": "act", "old/a/b/c/2.MXL": "old", "3.xml/1.musicxml": "3.xml"}
+        doubled = {"1.mxl": {"1.mxl", "1.xml"}, "1.XML": {"1.XML", "1.xml"}}
+        skipped = ["1.pdf", "._1.xml", ".old/1.xml", "parts/1.pdf", "parts/.1.xml", "parts/.old/1.xml", "parts/a.xml/1.pdf"]
+        for extras in combinations([*added, *nested, *doubled, *skipped], 2):
+            reasons = self.plan({f"suite/{name}": score(("Viola", layers(2))) for name in ["1.xml", *extras]}, viola=2)
+            named = {name for reason in reasons for name in reason.partition(": ")[2].split(", ")}
+            at_fault = {nested[name] for name in extras if name in nested} or {each for name in extras for each in doubled.get(name, [])}
+            self.assertEqual(named, at_fault, extras)
+            movements = [] if at_fault else ["1", *(added[name] for name in extras if name in added)]
+            self.assertCountEqual(re.findall(r"^(\S+) +bar 1 ", self.chart, re.MULTILINE), movements, extras)
 
 
 unittest.main()
