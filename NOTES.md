@@ -7,7 +7,6 @@
 - **Is a solo staff one of the section's voices?** It's taken not to be, since it may be a guest soloist's. The print list names it, so that the librarian can add a leader's solo to the front desk's part.
 - **Does "crashes partway" include the moment that the library starts?** It's taken not to. Stet can't catch a crash while the library first loads, or in the call that makes a `reopen` handle, which therefore does nothing else. Rule 6 doesn't survive such a crash: the run stops with an error before any work is read, and leaves the last documents alone. The run also stops, at any point, if the runtime's own process that starts the library is killed.
 - **Should a library that hangs count as a crash?** There's no time limit, so a read that never ends holds up the whole season.
-- **Should a work's folder be refused if it has more than its movements?** Subfolders and other kinds of file are skipped without a word, even if they hold movements. "1.xml" and "1.mxl" are both planned, under one name. The alternative is NOT PLANNED, which would also refuse a folder with "parts" or "old" inside.
 
 ## Rules that must always hold
 1. Each desk gets exactly one part of each work.
@@ -33,6 +32,7 @@ Planning
 Reading scores
 - Only partwise MusicXML is read. One unreadable movement makes its whole work NOT PLANNED.
 - A link that leads out of the library folder isn't followed, so its work is NOT PLANNED.
+- A work is NOT PLANNED if a subfolder holds a score at any depth, or can't be listed, and the message names the subfolder. Failing that, it's NOT PLANNED if two scores' names differ only in their endings, and both are named. Names that begin with a dot, and other kinds of file, are skipped at every depth.
 - Movements are named by their files, and are in the order of those names, with numbers compared by value.
 - Where the bar numbers of a file's top string staff go back to 0 or 1, a new movement begins, with no div. in force. They're then named "symphony (1)", "symphony (2)" and so on. "1a" counts as 1, and "X1" is outside the count. A number that only repeats hasn't gone back.
 - A staff or a group that's named only by a label, such as "II" or "b", takes the name of the group around it too.

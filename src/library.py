@@ -1,6 +1,7 @@
 """The Python side of library.stet: finds a work's files, and reports what's in them."""
 import os
 import re
+from collections import Counter
 from contextlib import contextmanager
 from pathlib import Path
 
@@ -40,10 +41,47 @@ class Library:
 def movement_files(path):
     if not path.is_dir():
         return [path]
-    files = [file for file in path.iterdir() if file.suffix.lower() in SCORE_SUFFIXES and file.name[0] != "."]
+    entries = visible_entries(path)
+    if nested := [entry.name for entry in entries if os.path.isdir(entry) and holds_a_score(entry)]:
+        raise Unreadable(as_text(f"its folder has scores in a subfolder: {', '.join(nested)}"))
+
+    files = list(filter(is_score, entries))
     if not files:
         raise Unreadable("its folder has no MusicXML files")
+    stems = Counter(file.stem for file in files)
+    if doubled := [file.name for file in files if stems[file.stem] > 1]:
+        raise Unreadable(as_text(f"its folder has scores whose names differ only in their endings: {', '.join(doubled)}"))
     return sorted(files, key=movement_order)
+
+
+def visible_entries(folder):
+    return sorted(entry for entry in folder.iterdir() if entry.name[0] != ".")
+
+
+def is_score(file):
+    return file.suffix.lower() in SCORE_SUFFIXES
+
+
+def holds_a_score(subfolder):
+    """Looks at any depth, and in each folder once, since links may form a loop."""
+    waiting, seen = [subfolder], set()
+    try:
+        while waiting:
+            entry = waiting.pop()
+            if not os.path.isdir(entry):
+                if is_score(entry):
+                    return True
+            elif identity(entry) not in seen:
+                seen.add(identity(entry))
+                waiting += visible_entries(entry)
+    except OSError as error:
+        raise Unreadable(as_text(f"{subfolder.name}: {error.strerror.lower()}"))
+    return False
+
+
+def identity(folder):
+    status = folder.stat()
+    return status.st_dev, status.st_ino
 
 
 def movement_order(file):

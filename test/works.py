@@ -41,12 +41,18 @@ def one_note_each(*names):
 
 class Work(unittest.TestCase):
     def plan(self, files, **desks):
-        """Plans the work that the first file belongs to. Returns the reasons for what's NOT PLANNED."""
+        """Plans the work that the first file belongs to. Returns the reasons for what's NOT PLANNED.
+
+        Each file has its text, or a Path if it's a link.
+        """
         folder = Path(self.enterContext(tempfile.TemporaryDirectory(dir=".")))
         for name, text in files.items():
             file = folder / "scores" / name
             file.parent.mkdir(parents=True, exist_ok=True)
-            file.write_text(text, encoding="utf-8")
+            if isinstance(text, Path):
+                file.symlink_to(text)
+            else:
+                file.write_text(text, encoding="utf-8")
         work = Path(next(iter(files))).parts[0]
         (folder / "season.json").write_text(json.dumps({"concerts": [{"name": "Spring", "desks": desks, "works": [work]}]}))
         command = [os.environ["PROGRAM"], "season.json", "--library", "scores", "--out", "plan"]
@@ -156,6 +162,16 @@ class Folders(Work):
     def test_a_movement_in_two_files_is_not_charted_twice(self):
         files = {"suite/1.xml": score(("Viola", layers(2))), "suite/1.musicxml": score(("Viola", layers(3)))}
         self.assertEqual(self.plan(files, viola=6), ["its folder has scores whose names differ only in their endings: 1.musicxml, 1.xml"])
+
+    def test_every_subfolder_with_a_score_is_named(self):
+        files = {"opera/act1/1.xml": self.AIR, "opera/act2/1.xml": self.AIR}
+        self.assertEqual(self.plan(files, viola=6), ["its folder has scores in a subfolder: act1, act2"])
+
+    def test_links_to_folders_are_followed(self):
+        files = {"opera/overture.xml": self.AIR, "opera/act1": Path("../acts"), "acts/1.xml": self.AIR}
+        self.assertEqual(self.plan(files, viola=6), ["its folder has scores in a subfolder: act1"])
+        links = {"opera/parts/a": Path("."), "opera/parts/b": Path("."), "opera/loop": Path("loop"), "opera/notes.pdf": Path("lost")}
+        self.assertEqual(self.plan({"opera/overture.xml": self.AIR, **links}, viola=6), [])
 
     def test_each_score_is_charted_once_or_the_work_is_refused(self):
         # Each extra file has the movement that it adds, or the names that a refusal has to give for it.
