@@ -1,12 +1,8 @@
 # Notes
 
 ## Open questions
-- **Which library, and which files?** The spec names neither. The library is written here, in Python, and reads MusicXML, which every notation program exports.
-- **What if a passage has more voices than the section has desks?** A desk reads one voice, so no plan can cover them. That section gets no parts for that work, both documents say why, and the rest of the season is planned. The two players at a desk are never split.
-- **Does a section that is silent in a work get parts?** The spec gives every desk a part, so each gets a tacet sheet, and the spares are tacet sheets too.
-- **Is a solo staff one of the section's voices?** It's taken not to be, since it may be a guest soloist's. The print list names it, so that the librarian can add a leader's solo to the front desk's part.
-- **Does "crashes partway" include the moment that the library starts?** It's taken not to. Stet can't catch a crash while the library first loads, or in the call that makes a `reopen` handle, which therefore does nothing else. Rule 6 doesn't survive such a crash: the run stops with an error before any work is read, and leaves the last documents alone. The run also stops, at any point, if the runtime's own process that starts the library is killed.
-- **Should a library that hangs count as a crash?** There's no time limit, so a read that never ends holds up the whole season.
+- **Does "div. a 2" on a shared staff count one section's voices, or both?** With no unis. on its beat it's taken to count both, so a three-note chord is a voice for each, one with a double stop. If the cellos alone were meant, a note has no reader. The alternative is NOT PLANNED.
+- **Should a staff named "Viola" be doubtful if the score gives it a piano's sound?** It's taken to be known by its sound, so the violas get tacet sheets. A file made from a keyboard template could do that.
 
 ## Rules that must always hold
 1. Each desk gets exactly one part of each work.
@@ -22,10 +18,11 @@
 ## Other rules
 Planning
 - A passage's voices go from the top one at the front to the lowest at the back, and their shares differ by at most one desk.
+- A desk reads one voice, and its two players are never split. So a section with fewer desks than a passage has voices is NOT PLANNED for that work, and the rest of the season is planned.
 - A part covers all of a work's movements. A work that's in two concerts is planned and printed for each.
 - Spares are per section and per work. They're dealt to the parts in turn, starting at the front.
 - A section with no desks is left out of a work in which it doesn't play. Asking for spares for a section with no desks is an error in the season file, and so is an unknown field.
-- A section is silent in a work if it has no staff, or only rests, cues and grace notes.
+- A section is silent in a work if it has no staff, or only rests, cues and grace notes. Each of its desks gets a tacet sheet, and its spares are tacet sheets too.
 - A section that has desks is NOT PLANNED for a work if some movement has a doubtful staff and none of the section's own, not even a silent one. The message names the first such movement and its doubtful staves. This reason comes before too few desks.
 - A work with no string staves is NOT PLANNED, whether or not it has doubtful ones.
 
@@ -36,7 +33,7 @@ Reading scores
 - Movements are named by their files, and are in the order of those names, with numbers compared by value.
 - Where the bar numbers of a file's top string staff go back to 0 or 1, a new movement begins, with no div. in force. They're then named "symphony (1)", "symphony (2)" and so on. "1a" counts as 1, and "X1" is outside the count. A number that only repeats hasn't gone back.
 - A staff or a group that's named only by a label, such as "II" or "b", takes the name of the group around it too.
-- A staff that's named as a solo belongs to no section. A viola, cello or bass soloist's staff has to say so, or it counts as one of the section's voices.
+- A staff that's named as a solo belongs to no section, since it may be a guest's. The print list names it, so that the librarian can add a leader's solo to the front desk's part. A viola, cello or bass soloist's staff has to say so, or it counts as one of the section's voices.
 - A work is NOT PLANNED if a violin staff isn't named as I, II or a solo, or if it also names a wind, as "Violino I e Oboe I" does.
 - Any other string staff that also names a wind, such as "Violoncello e Fagotto", is the string section's, with all of its voices. So "Clarinet, Contrabass" is the basses', unless the score gives it a wind's sound.
 - "Violins I-II" and "Violins 1/2" are staves of both sections, but "Violin I 2", "Violin I/2" and "Violin 1-2" are the first violins' second staff.
@@ -57,6 +54,8 @@ Reading scores
 - A staff that two sections share is one voice for each. If it has more than two voices, the work is NOT PLANNED.
 
 Crashes
+- A crash as the library first starts is outside rule 6. The run stops with an error before any work is read, and leaves the last documents alone. It also stops, at any point, if the runtime's own process that starts the library is killed.
+- There's no time limit, so a read that never ends holds up the whole season.
 - Opening the library's folder gets a second try, as a work does. After a second crash the run doesn't start.
 - If the library can't be started again after a crash, that uses up one of the current work's two tries.
 

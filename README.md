@@ -25,16 +25,25 @@ The season file gives each concert's desks, spares and works. A count that's lef
        "works": ["serenade", "air.musicxml"]}
     ]}
 
-A work is a file in the library folder (.musicxml, .xml or .mxl), or a folder there with a file for each movement. Staves are matched to sections by their names, in English, Italian, German or French. The chart names each section's staves and the print list names the rest, so look at those for a new score. A staff that may be a section's, such as "Bassi" below the violas, is doubtful. A section that has desks, and no staff in a movement with a doubtful one, is NOT PLANNED. NOTES.md says how voices are counted.
+A work is a file in the library folder (.musicxml, .xml or .mxl), or a folder of such files there. A folder is NOT PLANNED if a subfolder holds a score, or if two scores' names differ only in their endings. Where a file's bar numbers go back to 0 or 1, a new movement begins, and they're named "symphony (1)", "symphony (2)" and so on. Staves are matched to sections by their names, in English, Italian, German or French. The chart names each section's staves and the print list names the rest, so look at those for a new score. A staff that may be a section's, such as "Bassi" below the violas, is doubtful. A section that has desks, and no staff in a movement with a doubtful one, is NOT PLANNED. NOTES.md says how voices are counted.
 
 | Exit code | Meaning |
 |-|-|
 | 0 | Everything was planned. |
-| 1 | A score couldn't be read, or a section has too few desks or may be on a doubtful staff. Both documents say NOT PLANNED there, and have the rest of the season. |
+| 1 | A work couldn't be read, or a section has too few desks or may be on a doubtful staff. Both documents say NOT PLANNED there, and have the rest of the season. |
 | 2 | The command line, the season file or the library folder is wrong, or the library couldn't start. Nothing was written. |
 | 3 | The documents couldn't be written. |
 
 If the library crashes, it's started again and the work gets a second try. After a second crash that work is NOT PLANNED, and the run goes on. Opening the folder gets a second try too. A crash before that, as the library first starts, stops the run with exit code 2 or 101 and writes nothing, so run it again.
+
+## Where a score can be misread
+A score can't always settle what's meant, so each of these has one simple rule, which NOTES.md gives in full.
+- **Doubtful staves.** A name that isn't known, such as a guitar's or a narrator's, is doubtful too, so it can refuse a section that really is silent. Give that section an empty staff. A section that has a staff, even a silent one, is never in doubt, so music for it on "Bassi" or "Continuo" is missed. So is a string staff that's given a keyboard's, a wind's or a singer's sound.
+- **A bare "a 3"** counts only while a div. is in force on its own staff. There, an "a 2" that means "together" is read as "div. a 2". "In 3" and "a tre" aren't read.
+- **Div. and unis. at once.** They have to be on the same beat, and the sections that they name aren't read. So a later "Cb. unis." also ends the cellos' div., and "Vc. div. a 2" by itself allows a shared staff two voices in all. Two voices there are always one for each section.
+- **A unison staff** has to be the top one of three or more. If it plays in even one bar with another, it counts all through that movement, and the front desks sit on its rests. Where the lowest of three staves rests, the bar is "in 2", and some desks change lines for it.
+- **Movements in one file** are found only by their bar numbers. If those run on, or start again at 2, it's one movement, and a div. carries over. A trio that's numbered from 1 is a new movement, and a pickup that's numbered "X1" stays with the movement before.
+- **A work's folder.** Any .xml, .musicxml or .mxl file counts as a score, so a subfolder of old versions or of parts refuses the work, unless its name begins with a dot. A copy under another name, such as "1 old.xml", is charted as a further movement.
 
 ## What's proved
 For any numbers of desks and spares, and any passages that the library reports, a section's plan keeps these rules (src/parts.stet):
@@ -61,7 +70,8 @@ The proofs start at what the library and the season file's parser return, and st
 Every passage that the library reports has at least one voice. Otherwise that work is NOT PLANNED.
 
 ## What's only tested
-- **Counting a score's voices and passages, and finding its silent staves.** test/drawn.py runs the program on 1,500 drawn works, with chords, harmonics, div. marks, rests, cues and several or shared staves, and compares both documents with a plain model of NOTES.md. All the scores are made up, so a convention that NOTES.md doesn't know would be missed by both.
+- **Counting a score's voices and passages, and finding its movements and its silent staves.** test/drawn.py runs the program on 1,500 drawn works, with chords, harmonics, div. marks, rests, cues, unison and shared staves, and several movements to a file, and compares both documents with a plain model of NOTES.md. All the scores are made up, so a convention that NOTES.md doesn't know would be missed by both.
 - **Matching staves to sections, telling which are doubtful, and reading the files,** on combinations of hand-picked names and on damaged files (test/reader.py).
+- **Finding a folder's scores,** with pairs of stray files and with links (test/works.py).
 - **Recovering from a crash.** test/crash.py kills the library as it reads. test/opening.py crashes it as it loads, opens, reads and shuts down, at the start and after an earlier crash.
 - Reading the season file and looking up a section's counts in it, putting each work's plan under its own name and concert, the order of sections and passages, the names of the staves, which movement a doubt names, sharing the voices and spares evenly, and laying out and saving the two documents.
