@@ -1,8 +1,7 @@
 # Notes
 
 ## Open questions
-- **Does "div. a 2" on a shared staff count one section's voices, or both?** With no unis. on its beat it's taken to count both, so a three-note chord is a voice for each, one with a double stop. If the cellos alone were meant, a note has no reader. The alternative is NOT PLANNED.
-- **Should a staff named "Viola" be doubtful if the score gives it a piano's sound?** It's taken to be known by its sound, so the violas get tacet sheets. A file made from a keyboard template could do that.
+- **Should a staff named "Viola" be doubtful if the score gives it a wind's or a singer's sound?** A keyboard's sound now makes it doubtful, but the ticket names no other. So it's still known by its sound, and the violas get tacet sheets unless the staff is corrected.
 
 ## Rules that must always hold
 1. Each desk gets exactly one part of each work.
@@ -14,10 +13,13 @@
 7. No section is called tacet when a doubtful staff may be its own.
 8. Every written voice has a reader, or both documents say NOT PLANNED.
 9. Movements in one file get the same parts as in separate files.
+10. Every correction is applied, or its work is NOT PLANNED. None is ignored.
+11. A passage correction changes nobody's voice outside its own section and bars.
+12. Rules 2, 3 and 5 hold with solos too. In a corrected passage, the written voices are those that the correction gives.
 
 ## Other rules
 Planning
-- A passage's voices go from the top one at the front to the lowest at the back, and their shares differ by at most one desk.
+- A passage's voices go from the top one at the front to the lowest at the back, and their shares differ by at most one desk. Solos come first, with one desk each, and the other voices share the remaining desks as if those were the whole section.
 - A desk reads one voice, and its two players are never split. So a section with fewer desks than a passage has voices is NOT PLANNED for that work, and the rest of the season is planned.
 - A part covers all of a work's movements. A work that's in two concerts is planned and printed for each.
 - Spares are per section and per work. They're dealt to the parts in turn, starting at the front.
@@ -40,6 +42,7 @@ Reading scores
 - "Bass" and "Alto" are strings only just below the cellos or the violins, or if the score gives them a string sound. A further staff counts too, such as "Altos" below "Altos", or "Bass 2" below "Double Bass".
 - A staff is doubtful in a movement if it has notes there, is in no string section, and isn't known by name or sound as a singer, wind, brass, percussion, harp or keyboard. "Bass", "Bassi" and "Alto" aren't known by name, even beside an instrument that is, as in "Fagotti e Bassi". Beside a singer, as in "Tenor & Bass", they sing.
 - A string soloist's staff and "Continuo" are doubtful whatever their sound. A "Continuo" with a cello's sound is still the cellos' staff, and is doubtful for the other sections.
+- A staff that would be a string section's but for a keyboard's sound is doubtful. That includes "Basso" below "Violoncello" when both have such a sound.
 - A bar's voices are the most that are written at once, added up over the section's staves. Cues, grace notes and hidden notes don't count. A printed rest counts while another voice on its staff plays.
 - A voice that a file starts before the bar line is taken to start on it.
 - If a section has three or more staves in a movement, and the top one never plays in the same bar as another, that's a unison staff, which isn't counted while it rests. Each five-line staff is one of the three, but a staff that two sections share is just one, however it's laid out.
@@ -47,11 +50,22 @@ Reading scores
 - A chord is a double stop, except from a "div." mark until "unis." or "non div.". After "div. a 2", chords make at most two voices. A mark over a held chord counts from its own beat.
 - While a div. is in force on its staff, a bare "a" or "à" with a number counts as "div. a" that number, even among other words, as in "pizz. a 3". Otherwise it's ignored, and so is the number in "sul A 3", "unis. a 2" or "a 2 unis.".
 - Where one mark, or several on one beat of a staff, say both div. and unis., the div. wins. Of several divs. on a beat, the last in the file wins. "Non div." and its like say only unis.
-- On a shared staff, the unis. beside a numbered div. is a voice too. So after "Vc. div. a 2, Cb. unis.", a three-note chord is three voices.
+- On a shared staff, a div.'s number is ignored. So after "Vc. div. a 2", a three-note chord is three voices.
 - A harmonic is one note, though it may show a stopped, a touched and a sounding pitch. So a plain note with one diamond or one sounding pitch is one voice, and two diamonds can be two.
 - A work is NOT PLANNED if a string part has a duration or a mark's offset that isn't a number, or a staff that's numbered outside 1 to 99.
 - A passage is a run of whole bars with the same number of voices. It ends where the bar numbers go back, to any number.
-- A staff that two sections share is one voice for each. If it has more than two voices, the work is NOT PLANNED.
+- A staff that two sections share is one voice for each. If it has more voices than sections, the work is NOT PLANNED, except in bars that are corrected for each of its sections.
+
+Corrections
+- A work's corrections apply in every concert that lists it, spelled the same.
+- These are errors in the season file: an unknown field or section, a section twice on one staff, a work that's corrected twice or is in no concert, "nth" or "voices" below 1, and "solos" not below "voices".
+- A corrected staff belongs to just the sections given, and is never doubtful or refused for its name. "nth" counts from the top, and matches nothing in a file with only one staff of that name.
+- Other staves keep the guesses that they'd have with no corrections. So "Bassi" is still the basses' below a "Violoncello" that's corrected to no section, and doesn't become theirs below a staff that's corrected to the cellos.
+- Passage corrections apply after the staves. "From" is the movement's first bar with that number, and "to" is the first with its number from there on. If two movements have the same name, it's the first.
+- A name with a character that can't be printed matches as the documents show it, or as the score has it.
+- A corrected passage is one row, even with one voice or where its bar numbers go back. It's never joined to a neighbor, and what's left of an overlapped passage keeps its voices.
+- A work is NOT PLANNED if a staff correction matches no staff in the whole work, or one that an earlier correction matched. So is one with a passage correction that names a missing movement or bar, has no notes of its section, or shares a bar with an earlier one for its section. Rests, cues and grace notes aren't notes there, but hidden notes are.
+- The first correction that doesn't fit is the reason given, with staves before passages. It also comes before what a correction might have cured: a staff correction before a staff that's refused for its name, and either kind before a shared staff that divides. A file that can't be read comes before both.
 
 Crashes
 - A crash as the library first starts is outside rule 6. The run stops with an error before any work is read, and leaves the last documents alone. It also stops, at any point, if the runtime's own process that starts the library is killed.
