@@ -131,9 +131,7 @@ def limit_after(marks, limit, is_shared):
     divs = [mark for mark in marks if mark.limit != NO_DIV]
     if not divs or limit == NO_DIV and all(mark.is_bare for mark in divs):
         return NO_DIV
-    if is_shared and len(divs) < len(marks):
-        return divs[-1].limit + 1  # In "Vc. div. a 2, Cb. unis.", the basses have a third voice.
-    return divs[-1].limit
+    return math.inf if is_shared else divs[-1].limit  # In "Vc. div. a 2", the number leaves out the basses.
 
 
 def most_at_once(chords, limits):

@@ -137,11 +137,9 @@ def limit_after(marks, limit, is_shared):
     if max(limit, *said) > 1:
         said = [BARE_MARKS.get(words, voices) for words, voices in zip(marks, said)]
     divs = [voices for voices in said if voices > 1]
-    if 1 not in said:
-        return [limit, *divs][-1]
-    if not divs:
-        return 1
-    return divs[-1] + 1 if is_shared else divs[-1]  # The section that doesn't divide has a voice too.
+    if divs:
+        return ANY if is_shared else divs[-1]
+    return 1 if 1 in said else limit
 
 
 def voices_by_bar(staff, is_shared):

@@ -115,6 +115,12 @@ class Marks(Work):
             files = {"march.xml": score(("Violoncello e Basso", "".join(map(mark, marks)) + chord(3)))}
             self.assertEqual(self.plan(files, cello=5, bass=4), [refusal], marks)
 
+    def test_a_divs_number_is_ignored_on_a_shared_staff(self):
+        refusal = 'march.xml: bar 2 of the shared staff "Violoncello e Basso" divides, so each section needs its own staff'
+        for first, second in [("Vc. div. a 2", "dolce"), ("div. a 1", "dolce"), ("div.", "a 2")]:
+            files = {"march.xml": score(("Violoncello e Basso", mark(first) + chord(2), mark(second) + chord(3)))}
+            self.assertEqual(self.plan(files, cello=5, bass=4), [refusal], first)
+
     def test_non_div_says_only_unis(self):
         files = {"march.xml": score(("Violoncello e Basso", mark("Vc. non div., Cb. unis.") + chord(3)))}
         self.assertEqual(self.plan(files, cello=5, bass=4), [])
