@@ -38,7 +38,7 @@ If the library crashes, it's started again and the work gets a second try. After
 
 ## Where a score can be misread
 A score can't always settle what's meant, so each of these has one simple rule, which NOTES.md gives in full.
-- **Doubtful staves.** A name that isn't known, such as a guitar's or a narrator's, is doubtful too, so it can refuse a section that really is silent. Give that section an empty staff. A section isn't in doubt in a movement where it has a staff, even a silent one, so music for it on "Bassi" or "Continuo" is missed. So is a string staff that's given a keyboard's, a wind's or a singer's sound.
+- **Doubtful staves.** A name that isn't known, such as a guitar's or a narrator's, is doubtful too, so it can refuse a section that really is silent. Give that section an empty staff. A section isn't in doubt in a movement where it has a staff, even a silent one, so music for it on "Bassi" or "Continuo" is missed. So is a string staff that's given a wind's or a singer's sound. One with a keyboard's is doubtful.
 - **A bare "a 3"** counts only while a div. is in force on its own staff. There, an "a 2" that means "together" is read as "div. a 2". "In 3" and "a tre" aren't read.
 - **Div. and unis. at once.** They have to be on the same beat, and the sections that they name aren't read. So a later "Cb. unis." also ends the cellos' div. On a shared staff, a div.'s number is ignored, and two voices are always one for each section.
 - **A unison staff** has to be the top one of three or more. If it plays in even one bar with another, it counts all through that movement, and the front desks sit on its rests. Where the lowest of three staves rests, the bar is "in 2", and some desks change lines for it.

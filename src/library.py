@@ -94,12 +94,13 @@ def read_file(file):
     with problems_in(file.name):
         staves = musicxml.read_staves(file)
         owners = instruments.sections_of(staves)
+    doubts = instruments.doubts_of(staves, owners)
     pieces = movements.split(staves, owners)
     for number, piece in enumerate(pieces, 1):
         name = f"{file.stem} ({number})" if len(pieces) > 1 else file.stem
         with problems_in(name if len(pieces) > 1 else file.name):
             passages = [Passage(Section(section), *rest) for section, *rest in divisi.passages(piece, owners)]
-        yield Movement(as_text(name), list(map(report_staff, piece, owners)), passages)
+        yield Movement(as_text(name), list(map(report_staff, piece, owners, doubts)), passages)
 
 
 @contextmanager
@@ -110,10 +111,9 @@ def problems_in(place):
         raise Unreadable(as_text(f"{place}: {error}"))
 
 
-def report_staff(staff, sections):
+def report_staff(staff, sections, is_doubtful):
     is_silent = divisi.is_silent(staff)
-    is_doubtful = not is_silent and instruments.may_be_strings(staff, sections)
-    return Staff(staff.name, list(map(Section, sections)), is_silent, is_doubtful)
+    return Staff(staff.name, list(map(Section, sections)), is_silent, is_doubtful and not is_silent)
 
 
 def as_text(name):

@@ -123,9 +123,13 @@ class CombinedNames(unittest.TestCase):
                     self.assertEqual(sections(name), [expected], name)
 
 
+def doubts(*names, sound=""):
+    staves = [Staff(name, sound, []) for name in names]
+    return instruments.doubts_of(staves, instruments.sections_of(staves))
+
+
 def is_doubtful(name, sound=""):
-    staves = [Staff(name, sound, [])]
-    return instruments.may_be_strings(staves[0], instruments.sections_of(staves)[0])
+    return doubts(name, sound=sound)[0]
 
 
 class DoubtfulNames(unittest.TestCase):
@@ -165,6 +169,16 @@ class DoubtfulNames(unittest.TestCase):
         names = self.SOLOISTS + ["Continuo", "Basso continuo", "Cembalo (Continuo)", "Basse continue", "B.c."]
         for name, sound in product(names, ["", "strings.cello", "strings.contrabass", *self.KNOWN_SOUNDS]):
             self.assertTrue(is_doubtful(name, sound), (name, sound))
+
+    def test_a_staff_that_only_a_keyboards_sound_keeps_from_its_section_is_doubtful(self):
+        for names, sound in product(CombinedNames.STRINGS, ["keyboard.piano", "keyboard.organ.pipe"]):
+            self.assertEqual(sections(*names, sound=sound), [""] * len(names))
+            self.assertEqual(doubts(*names, sound=sound), [True] * len(names), names)
+        self.assertEqual(doubts("Violins", "Piano", "Bass", sound="keyboard.piano"), [True, False, False])
+
+    def test_any_other_known_sound_still_settles_a_strings_name(self):
+        for sound in ["voice.alto", "wind.reed.oboe", "brass.tuba", "drum.timpani"]:
+            self.assertFalse(is_doubtful("Viola", sound), sound)
 
     def test_a_continuo_keeps_the_section_that_its_name_or_sound_gives_it(self):
         self.assertEqual(sections("Continuo", sound="strings.cello"), ["cello"])

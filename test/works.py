@@ -35,6 +35,11 @@ def score(*staves, numbers=None):
     return f"<score-partwise><part-list>{names}</part-list>{music}</score-partwise>"
 
 
+def with_sound(text, name, sound):
+    tag = f"<part-name>{name}</part-name>"
+    return text.replace(tag, f"{tag}<score-instrument><instrument-sound>{sound}</instrument-sound></score-instrument>")
+
+
 def one_note_each(*names):
     return score(*((name, NOTE) for name in names))
 
@@ -99,6 +104,13 @@ class DoubtfulStaves(Work):
         }
         self.assertEqual(self.plan(files, viola=1), ["Viola has no staff in 2 (doubtful staves: Guitar, Guitar)"])
         self.assertEqual(self.plan(files), ["Viola has 0 desks for 2 voices in 1, bar 1"])
+
+    def test_a_viola_with_a_pianos_sound_is_not_tacet(self):
+        def files(bar):
+            return {"air.xml": with_sound(score(("Violin I", NOTE), ("Viola", bar)), "Viola", "keyboard.piano")}
+
+        self.assertEqual(self.plan(files(NOTE), violin1=8, viola=6), ["Viola has no staff in air (doubtful staves: Viola)"])
+        self.assertEqual(self.plan(files(REST), violin1=8, viola=6), [])
 
     def test_a_work_with_only_doubtful_staves_has_no_strings(self):
         self.assertEqual(self.plan({"air.xml": one_note_each("Continuo")}, cello=2), ["it has no string staves"])
