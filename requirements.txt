@@ -1,2 +1,2 @@
 # The library needs only Python's standard library, and these files of its own.
-# files: src/musicxml.py src/instruments.py src/movements.py src/divisi.py
+# files: src/musicxml.py src/instruments.py src/movements.py src/divisi.py src/correcting.py

@@ -53,15 +53,19 @@ OWN_NUMBER_JOINT = re.compile(r"\b(i)[. ]*[/,] *(?=[0-9])", re.IGNORECASE)
 
 def sections_of(staves):
     """Returns the names of the sections that read each staff. The staves are in score order."""
-    owners = []
-    for staff, name, families in guesses(staves):
-        sections = [family for family in families if family != "violin"]
-        owners.append(violin_sections(name, staff) + sections if "violin" in families else sections)
-    return owners
+    return [
+        staff.given_sections if staff.correction else guessed_sections(staff, name, families)
+        for staff, name, families in guesses(staves)
+    ]
+
+
+def guessed_sections(staff, name, families):
+    sections = [family for family in families if family != "violin"]
+    return violin_sections(name, staff) + sections if "violin" in families else sections
 
 
 def guesses(staves):
-    """Yields each staff with its name in plain words and its families, which may depend on the staff above."""
+    """Yields each staff with its name in plain words and its families, which may depend on the guess for the staff above."""
     above, name_above = [], ""
     for staff in staves:
         name = plain_words(OWN_NUMBER_JOINT.sub(r"\1 ", staff.name))
@@ -73,7 +77,7 @@ def doubts_of(staves, owners):
     """Returns whether each staff is doubtful where it has notes. A keyboard's sound may only be a template's."""
     without_keyboards = [staff._replace(sound="") if sounds_like_keyboard(staff) else staff for staff in staves]
     return [
-        sounds_like_keyboard(staff) and bool(families) or may_be_strings(staff, sections)
+        not staff.correction and (sounds_like_keyboard(staff) and bool(families) or may_be_strings(staff, sections))
         for staff, sections, (_, _, families) in zip(staves, owners, guesses(without_keyboards))
     ]
 

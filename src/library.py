@@ -5,6 +5,7 @@ from collections import Counter
 from contextlib import contextmanager
 from pathlib import Path
 
+import correcting
 import divisi
 import instruments
 import movements
@@ -28,14 +29,16 @@ class Library:
         except OSError as error:
             raise Unreadable(error.strerror.lower())
 
-    def movements(self, work):
+    def movements(self, work, corrections):
         name = Path(work)
         if not name.parts or name.is_absolute() or ".." in name.parts or "\0" in work:
             raise Unreadable("that isn't a name inside the library")
         try:
-            return [movement for file in movement_files(self.folder / name) for movement in read_file(file)]
+            return read_work(movement_files(self.folder / name), corrections)
         except OSError as error:
             raise Unreadable(error.strerror.lower())
+        except correcting.Misfit as error:
+            raise Unreadable(str(error))
 
 
 def movement_files(path):
@@ -90,9 +93,18 @@ def movement_order(file):
     return [int(piece) if index % 2 else piece for index, piece in enumerate(pieces)], file.name
 
 
-def read_file(file):
+def read_work(files, corrections):
+    scores = correcting.correct_staves(map(read_score, files), corrections.staves)
+    return [movement for file, staves in scores for movement in movements_of(file, staves)]
+
+
+def read_score(file):
     with problems_in(file.name):
-        staves = musicxml.read_staves(file)
+        return file, musicxml.read_staves(file)
+
+
+def movements_of(file, staves):
+    with problems_in(file.name):
         owners = instruments.sections_of(staves)
     doubts = instruments.doubts_of(staves, owners)
     pieces = movements.split(staves, owners)

@@ -1,5 +1,6 @@
 // The music library's metadata interface. library.py answers the port.
 import grants
+import ./corrections { Corrections }
 import ./sections { Section }
 
 // A named staff, or several under one name. Most belong to no string section, and a staff such as
@@ -30,8 +31,10 @@ pub port Scores {
 
   Library.check_folder(self) readonly fails Unreadable
 
-  // `work` names a score file, or a folder of them. A file may hold several movements.
-  Library.movements(self, work: Str) readonly -> List<Movement> fails Unreadable
+  // `work` names a score file, or a folder of them. A file may hold several movements. It also
+  // fails if a correction doesn't fit.
+  Library.movements(self, work: Str, corrections: Corrections) readonly -> List<Movement>
+    fails Unreadable
     guarded claim if succeeds {
       every movement in result {
         every passage in movement.passages { passage.voices >= 1 }

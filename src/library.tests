@@ -1,9 +1,11 @@
 // These tests call the real Python code, in its sandbox. test/reader.py tries its finer points.
 
-fn samples() -> Library { Library.open(grants.readable("testdata/scores")) }
+fn sample(work: Str) -> List<Movement> {
+  Library.open(grants.readable("testdata/scores")).movements(work, Corrections { work })
+}
 
 test "a file is a work of one movement" {
-  [movement] = samples().movements("air.musicxml") else panic("there's one movement")
+  [movement] = sample("air.musicxml") else panic("there's one movement")
   expect movement.name == "air"
   expect movement.staves == [
     Staff { name: "Oboe", sections: [] },
@@ -15,33 +17,30 @@ test "a file is a work of one movement" {
 }
 
 test "a folder is a work of several movements" {
-  expect samples().movements("serenade").map(movement => movement.name) == ["1-prelude", "2-elegy"]
+  expect sample("serenade").map(movement => movement.name) == ["1-prelude", "2-elegy"]
 }
 
 test "each section's splits are reported, and the oboes' aren't" {
-  expect samples().movements("air.musicxml")[0].passages
+  expect sample("air.musicxml")[0].passages
     == [Passage { section: :cello, first_bar: "1", last_bar: "1", voices: 3 }]
 
   // Bar 2 has two voices on the staff of the cellos and basses, which is one for each.
-  expect samples().movements("serenade")[0].passages == [
+  expect sample("serenade")[0].passages == [
     Passage { section: :violin1, first_bar: "2", last_bar: "3", voices: 2 },
     Passage { section: :viola, first_bar: "3", last_bar: "3", voices: 2 },
   ]
 }
 
 test "a missing or damaged score is unreadable" {
-  expect samples().movements("lost.mxl") fails Unreadable {
-    reason: "lost.mxl: no such file or directory",
-  }
+  expect sample("lost.mxl") fails Unreadable { reason: "lost.mxl: no such file or directory" }
 
-  expect samples().movements("torn.musicxml") fails Unreadable {
+  expect sample("torn.musicxml") fails Unreadable {
     reason: "torn.musicxml: it isn't valid XML (no element found: line 2, column 0)",
   }
 }
 
 test "a work's name can't leave the library" {
-  expect samples()
-    .movements(each("../scores/air.musicxml", "/usr", "", ".", "a\0b")) fails Unreadable {
-      reason: "that isn't a name inside the library",
-    }
+  expect sample(each("../scores/air.musicxml", "/usr", "", ".", "a\0b")) fails Unreadable {
+    reason: "that isn't a name inside the library",
+  }
 }

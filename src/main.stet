@@ -23,31 +23,42 @@ Options is cli.Cli {
   season as "SEASON", library as "--library FOLDER", out as "--out FOLDER"
 }
 
-fn plan_concert(scores: Library, concert: Concert) -> ConcertPlan {
+fn plan_concert(scores: Library, program: Season, concert: Concert) -> ConcertPlan {
   // Whatever the library does, each work has an entry, in the order of the program.
   claim result.name == concert.name and result.entries.map(entry => entry.work) == concert.works
 
-  entries = concert.works.map(work => Entry { work, outcome: read_and_plan(scores, concert, work) })
+  entries = concert.works.map(work => Entry {
+    work,
+    outcome: read_and_plan(scores, program, concert, work),
+  })
+
   ConcertPlan { name: concert.name, entries }
 }
 
-fn read_and_plan(scores: Library, concert: Concert, work: Str) -> Outcome {
-  claim before reading.read_work(_, name) { name == work }
+fn read_and_plan(scores: Library, program: Season, concert: Concert, work: Str) -> Outcome {
+  claim before reading.read_work(_, name, given) {
+    name == work and given == program.corrections_for(work)
+  }
 
   // A work that was read gets its plan for this concert, and no other work gets one.
   claim if result is :planned(plan) {
-    any reading.read_work(_, _) returned movements { planner.plan_work(concert, movements) == plan }
+    any reading.read_work(_, _, _) returned movements {
+      planner.plan_work(concert, movements) == plan
+    }
   }
 
   claim if result is :not_planned(_) {
-    every reading.read_work(_, _) returned movements {
+    every reading.read_work(_, _, _) returned movements {
       planner.plan_work(concert, movements) is none
     }
   }
 
   claim reading.read_work called
 
-  movements = reading.read_work(scores, work) catch e { return :not_planned(e.reason) }
+  movements = reading.read_work(scores, work, program.corrections_for(work)) catch e {
+    return :not_planned(e.reason)
+  }
+
   plan = planner.plan_work(concert, movements) else return :not_planned("it has no string staves")
   :planned(plan)
 }
@@ -103,7 +114,7 @@ fn run() -> u8 {
     return complain(2, "{options.library.text()}: {e.reason}")
   }
 
-  concerts = program.concerts.map(concert => plan_concert(scores, concert))
+  concerts = program.concerts.map(concert => plan_concert(scores, program, concert))
   problems = report.problems(concerts)
   for problem in problems { _ = complain(1, problem) }
 

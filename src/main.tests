@@ -61,6 +61,18 @@ test "a run that can't start leaves the last documents alone" with scenarios {
   })
 }
 
+test "a mistake in the corrections stops the run before anything is written" with scenarios {
+  with_tool(() => {
+    write_file("season", `{"concerts": [], "corrections": [{"work": "serenade"}]}`)
+    expect run_command("season {folders}") == CommandResult {
+      exit_code: 2,
+      stderr: "divisi: season: \"serenade\" is corrected, but is in no concert\n",
+    }
+
+    expect read_file("plan/print-list.txt") is none
+  })
+}
+
 test "documents that can't be written are reported" with scenarios {
   with_tool(() => {
     write_file("plan", "a file")

@@ -14,11 +14,16 @@ class BadScore(Exception):
 
 
 class Staff(NamedTuple):
-    """What MusicXML calls a part. `sound` is its standard sound, such as strings.viola, or is empty."""
+    """What MusicXML calls a part. `sound` is its standard sound, such as strings.viola, or is empty.
+
+    `correction` is the number of the staff correction that matched it, if any, and `given_sections` are that one's.
+    """
 
     name: str
     sound: str
     bars: list
+    correction: int | None = None
+    given_sections: list | None = None
 
 
 def read_staves(path):

@@ -3,6 +3,7 @@ import grants
 import reopen
 import runtime
 import tasks
+import ./corrections { Corrections }
 import ./library { Library, Movement, Scores, Unreadable }
 
 // A crash may have had nothing to do with what was asked, so each call gets a second try.
@@ -24,13 +25,15 @@ pub fn open_library(folder: Path) -> Library {
 
 // A crash, an exception in Python and an answer that breaks the port's claim are all panics here.
 // Each call is isolated, so that they end only that call.
-pub fn read_work(scores: Library, work: Str) -> List<Movement> {
+pub fn read_work(scores: Library, work: Str, corrections: Corrections) -> List<Movement> {
   claim if succeeds {
-    any Scores.movements(_, name) returned movements { name == work and movements == result }
+    any Scores.movements(_, name, given) returned movements {
+      name == work and given == corrections and movements == result
+    }
   }
 
   for _ in 0..tries {
-    return tasks.isolated(() => scores.movements(work)) catch tasks.StopReport(_) {
+    return tasks.isolated(() => scores.movements(work, corrections)) catch tasks.StopReport(_) {
       if runtime.last_stop()?.kind == "Ensures" {
         fail Unreadable { reason: "the library reported a passage with no voices" }
       }

@@ -7,9 +7,9 @@ test "a passage with no voices is refused, and the handle still works" {
   scores = open_library("testdata/scores")
   passage = Passage { section: :viola, first_bar: "1", last_bar: "1", voices: 0 }
   Scores.movements.answer_next([Movement { name: "I", staves: [], passages: [passage] }])
-  expect read_work(scores, "serenade") fails Unreadable {
+  expect read_work(scores, "serenade", Corrections { work: "serenade" }) fails Unreadable {
     reason: "the library reported a passage with no voices",
   }
 
-  expect read_work(scores, "serenade").size == 2
+  expect read_work(scores, "serenade", Corrections { work: "serenade" }).size == 2
 }

@@ -1,5 +1,6 @@
 // The season's program, as the librarian enters it.
 import json { Json }
+import ./corrections { Corrections }
 import ./sections { Section }
 
 // A number of desks or of spares for each section.
@@ -33,7 +34,31 @@ fn has_desks_for_spares(desks: Counts, spares: Counts) -> Bool {
   Section.all.all(section => desks.in_section(section) > 0 or spares.in_section(section) == 0)
 }
 
-pub data Season is Json { concerts: List<Concert> }
+pub data Season is Json { concerts: List<Concert>, corrections: List<Corrections> = [] }
+
+// A work that isn't corrected gets empty lists.
+pub fn Season.corrections_for(self, work: Str) -> Corrections {
+  @corrections.first_where(listed => listed.work == work) else Corrections { work }
+}
+
+pub data Mistake { reason: LogLine }
+
+pub Mistake is Shown {
+  fn text(self) -> LogLine { @reason }
+}
 
 // This is strict, since a misspelled section would otherwise get no desks or no spares.
-pub fn Season.parse(source: [u8]) -> Season { json.decode_strict<Season>(source) }
+pub fn Season.parse(source: [u8]) -> Season {
+  season = json.decode_strict<Season>(source)
+  for index, listed in season.corrections {
+    if season.corrections[..index].any(earlier => earlier.work == listed.work) {
+      fail Mistake { reason: "{listed.work} is corrected twice" }
+    }
+
+    if not season.concerts.any(concert => concert.works.has(listed.work)) {
+      fail Mistake { reason: "{listed.work} is corrected, but is in no concert" }
+    }
+  }
+
+  season
+}

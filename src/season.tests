@@ -27,3 +27,45 @@ test "a mistake is refused, with its place" {
   expect complaint(`"desks": {"viola": 5}, "spares": {"bass": 1}`)
     == `"concerts[0]": has spares for a section with no desks`
 }
+
+fn with_corrections(entries: Str) -> Text {
+  `{"concerts": [{"name": "Gala", "desks": {}, "works": ["air", "suite"]}], "corrections": [`
+    + entries
+    + "]}"
+}
+
+fn mistake(entries: Str) -> Text {
+  _ = Season.parse(with_corrections(entries)) catch e { return "{e}" }
+  "accepted"
+}
+
+fn staff_mistake(fields: Str) -> Text { mistake(`{"work": "air", "staves": [{` + fields + "}]}") }
+
+test "each work has its own corrections, or none" {
+  staves = `"staves": [{"name": "Bassi", "nth": 2, "sections": ["cello", "bass"]}]`
+  season = Season.parse(with_corrections(`{"work": "suite"}, {"work": "air", ` + staves + "}"))
+  expect season.corrections_for("air").staves
+    == [corrections.StaffCorrection { name: "Bassi", nth: 2, sections: [:cello, :bass] }]
+  work = each("suite", "Air", "air/")
+  expect season.corrections_for(work) == Corrections { work }
+}
+
+test "a work is corrected once, and only if a concert lists it" {
+  expect mistake(`{"work": "air"}, {"work": "suite"}, {"work": "air"}`)
+    == `"air" is corrected twice`
+  expect mistake(`{"work": "Air"}`) == `"Air" is corrected, but is in no concert`
+  expect mistake(`{"work": "air", "stave": []}`)
+    == `"corrections[0]": line 1: stave isn't allowed here. Did you mean staves?`
+}
+
+test "a mistake in a staff correction is refused, with its place" {
+  expect staff_mistake(`"name": "Bassi", "sections": ["cello", "bass", "cello"]`)
+    == `"corrections[0].staves[0]": has a section twice`
+  expect staff_mistake(`"name": "Bassi", "nth": 0, "sections": []`)
+    == `"corrections[0].staves[0].nth": must be at least 1`
+  expect staff_mistake(`"name": "Bassi"`) == `"corrections[0].staves[0].sections": is needed`
+  expect staff_mistake(`"name": "Bassi", "sections": ["basses"]`)
+    == `"corrections[0].staves[0].sections[0]": must be violin1, violin2, viola, cello or bass`
+  expect staff_mistake(`"name": "Bassi", "sections": [], "number": 1`)
+    == `"corrections[0].staves[0]": line 1: the name at column 151 isn't allowed here`
+}

@@ -1,3 +1,5 @@
+import json { Json }
+
 // The string sections, in score order.
 pub table Section | title: Str {
   violin1         | "Violin I"
@@ -6,3 +8,5 @@ pub table Section | title: Str {
   cello           | "Cello"
   bass            | "Double bass"
 }
+
+pub Section is Json

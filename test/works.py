@@ -45,10 +45,10 @@ def one_note_each(*names):
 
 
 class Work(unittest.TestCase):
-    def plan(self, files, **desks):
+    def plan(self, files, staves=(), **desks):
         """Plans the work that the first file belongs to. Returns the reasons for what's NOT PLANNED.
 
-        Each file has its text, or a Path if it's a link.
+        Each file has its text, or a Path if it's a link. `staves` are the work's corrections.
         """
         folder = Path(self.enterContext(tempfile.TemporaryDirectory(dir=".")))
         for name, text in files.items():
@@ -59,7 +59,10 @@ class Work(unittest.TestCase):
             else:
                 file.write_text(text, encoding="utf-8")
         work = Path(next(iter(files))).parts[0]
-        (folder / "season.json").write_text(json.dumps({"concerts": [{"name": "Spring", "desks": desks, "works": [work]}]}))
+        season = {"concerts": [{"name": "Spring", "desks": desks, "works": [work]}]}
+        if staves:
+            season["corrections"] = [{"work": work, "staves": staves}]
+        (folder / "season.json").write_text(json.dumps(season))
         command = [os.environ["PROGRAM"], "season.json", "--library", "scores", "--out", "plan"]
         run = subprocess.run(command, cwd=folder, capture_output=True, text=True, timeout=60)
 
@@ -204,6 +207,75 @@ class Folders(Work):
             self.assertEqual(named, at_fault, extras)
             movements = [] if at_fault else ["1", *(added[name] for name in extras if name in added)]
             self.assertCountEqual(re.findall(r"^(\S+) +bar 1 ", self.chart, re.MULTILINE), movements, extras)
+
+
+def staff(name, *sections, **nth):
+    return {"name": name, "sections": sections, **nth}
+
+
+class StaffCorrections(Work):
+    def test_bassi_can_be_given_to_the_cellos_and_the_basses(self):
+        files = {"allegro.xml": one_note_each("Violino I", "Violino II", "Viola", "Bassi")}
+        self.assertEqual(self.plan(files, [staff("Bassi", "cello", "bass")], violin1=4, violin2=3, viola=2, cello=2, bass=1), [])
+        self.assertIn("Cello, 2 desks (staves: Bassi)\nNo divisi.", self.chart)
+        self.assertIn("Double bass, 1 desk (staves: Bassi)\nNo divisi.", self.chart)
+
+    def test_nth_picks_a_soloist_only_in_files_with_several_of_the_name(self):
+        files = {
+            "concerto/1.xml": score(("Violoncello", layers(2), layers(2)), ("Viola", NOTE, NOTE), ("Violoncello", NOTE, NOTE)),
+            "concerto/2.xml": score(("Viola", NOTE, NOTE), ("Violoncello", NOTE, layers(2))),
+        }
+        reasons = self.plan(files, [staff("Violoncello", nth=1)], viola=2, cello=1)
+        self.assertEqual(reasons, ["Cello has 1 desk for 2 voices in 2, bar 2"])
+        self.assertIn("Staves in no string section: Violoncello\n", self.print_list)
+
+    def test_a_corrected_staff_is_not_refused_for_its_name(self):
+        files = {"allegro.xml": score(("Violins", NOTE, NOTE), ("Violins", NOTE, layers(2)))}
+        first, second = staff("Violins", "violin1", nth=1), staff("Violins", "violin2", nth=2)
+        self.assertEqual(self.plan(files, [first, second], violin1=1, violin2=1), ["Violin II has 1 desk for 2 voices in allegro, bar 2"])
+        self.assertEqual(self.plan(files, [first], violin1=1), ['allegro.xml: the staff "Violins" has to be named as Violin I, Violin II or a solo'])
+
+    def test_a_corrected_staff_is_never_doubtful_whatever_its_sound(self):
+        for name, sound in [("Guitar", ""), ("Continuo", "strings.cello"), ("Solo Violin", ""), ("Cello", "keyboard.piano"), ("Oboe", "wind.reed.oboe")]:
+            files = {"air.xml": with_sound(one_note_each("Viola", name), name, sound)}
+            for sections, tacet in [([], 2), (["bass"], 1)]:
+                self.assertEqual(self.plan(files, [staff(name, *sections)], viola=2, cello=2, bass=2), [], name)
+                self.assertEqual(self.chart.count(": tacet"), tacet, name)
+
+    def test_other_staves_keep_their_guesses(self):
+        self.assertEqual(self.plan({"air.xml": one_note_each("Violoncello", "Bassi")}, [staff("Violoncello")], bass=2), [])
+        self.assertIn("Double bass, 2 desks (staves: Bassi)", self.chart)
+        reasons = self.plan({"air.xml": one_note_each("Viol. III", "Bassi")}, [staff("Viol. III", "cello")], cello=2, bass=2)
+        self.assertEqual(reasons, ["Double bass has no staff in air (doubtful staves: Bassi)"])
+
+    def test_the_rules_for_shared_staves_follow_the_correction(self):
+        files = {"air.xml": score(("Cello/Bass", mark("div. a 2") + chord(3)))}
+        self.assertEqual(self.plan(files, [staff("Cello/Bass", "cello")], cello=1), ["Cello has 1 desk for 2 voices in air, bar 1"])
+        files = {"air.xml": score(("Viola", layers(3)))}
+        self.assertEqual(self.plan(files, [staff("Viola", "viola", "cello", "bass")], viola=1, cello=1, bass=1), [])
+        self.assertEqual(self.plan(files, [staff("Viola", "viola", "cello")], viola=3, cello=3), [
+            'air.xml: bar 1 of the shared staff "Viola" divides, so each section needs its own staff',
+        ])
+
+    def test_a_name_can_be_copied_from_the_documents(self):
+        codes = [*range(0x7F, 0xA2), 0x61C, *range(0x2000, 0x2070), 0x10FE7F, 0x10FE80, 0x10FEFF, 0x10FF00]
+        files = {"air.xml": one_note_each("Viola", "", "  Tenor\n Viol " + "x".join(map(chr, codes)))}
+        self.plan(files, viola=1)
+        [names] = lines_after("Staves in no string section: ", self.print_list)
+        self.assertEqual(self.plan(files, [staff(name, "cello") for name in names.split(", ")], viola=1, cello=2), [])
+        self.assertIn(f"Cello, 2 desks (staves: {names})", self.chart)
+
+    def test_the_first_that_does_not_fit_is_reported(self):
+        files = {"suite/1.xml": one_note_each("Violins", "Violins", "Viola"), "suite/2.xml": one_note_each("Bassi")}
+        for staves, reason in [
+            ([staff("Bassi"), staff("viola")], '2: no staff is named "viola"'),
+            ([staff("Viola", nth=1)], '1: "nth" is 1, but no file has 2 or more staves named "Viola"'),
+            ([staff("Violins", nth=3)], '1: "nth" is 3, but no file has 3 or more staves named "Violins"'),
+            ([staff("Violins", nth=2), staff("Bassi"), staff("Violins")], '3: "Violins" is already matched by staff correction 1'),
+            ([staff("Bassi"), staff("Bassi"), staff("Viola"), staff("Viola")], '2: "Bassi" is already matched by staff correction 1'),
+            ([staff("Bass"), staff("Viola"), staff("Viola")], '1: no staff is named "Bass"'),
+        ]:
+            self.assertEqual(self.plan(files, staves, viola=2), [f"staff correction {reason}"])
 
 
 unittest.main()

@@ -1,0 +1,12 @@
+// The librarian's corrections to how a score is read. correcting.py fits them to the score.
+import json { Json }
+import ./sections { Section }
+
+pub type Positive = Size where it >= 1, "must be at least 1"
+
+// Every staff with this name belongs to just these sections. `nth` picks one of them, counting from
+// the top, and only in files that have several.
+pub data StaffCorrection is Json { name: Text, nth: Positive? = none, sections: List<Section> }
+  where Set.of(sections).size == sections.size, "has a section twice"
+
+pub data Corrections is Json { work: Text, staves: List<StaffCorrection> = [] }
