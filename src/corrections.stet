@@ -9,4 +9,19 @@ pub type Positive = Size where it >= 1, "must be at least 1"
 pub data StaffCorrection is Json { name: Text, nth: Positive? = none, sections: List<Section> }
   where Set.of(sections).size == sections.size, "has a section twice"
 
-pub data Corrections is Json { work: Text, staves: List<StaffCorrection> = [] }
+// The section has this many written voices in all, in each of these bars.
+pub data PassageCorrection {
+  movement: Text,
+  section: Section,
+  first_bar: Text,
+  last_bar: Text,
+  voices: Positive,
+}
+
+pub PassageCorrection is Json { first_bar as "from", last_bar as "to" }
+
+pub data Corrections is Json {
+  work: Text,
+  staves: List<StaffCorrection> = [],
+  passages: List<PassageCorrection> = [],
+}

@@ -7,7 +7,7 @@ from itertools import accumulate, groupby
 from typing import NamedTuple
 
 from instruments import has, plain_words
-from movements import bar_numbers, steps_back
+from movements import bar_numbers, chart_numbers, steps_back
 from musicxml import BadScore
 
 DIVIDE = r"div|divis([aio]|ee?s?)?|divided?|geth?(eilt)?"
@@ -47,8 +47,18 @@ class Mark(NamedTuple):
     is_bare: bool = False
 
 
-def passages(staves, owners):
-    """Yields (section, first bar, last bar, voices) for each run of bars with the same split."""
+class Split(NamedTuple):
+    """A section's written voices in a bar. `correction` is the number of the passage correction that gave them."""
+
+    voices: int
+    correction: int | None = None
+
+
+def passages(staves, owners, corrected):
+    """Yields (section, first bar, last bar, split) for each run of bars with the same split.
+
+    `corrected` has the splits that replace the counted ones, by section and index of the bar.
+    """
     strings = [(staff, sections) for staff, sections in zip(staves, owners) if sections]
     if len({len(staff.bars) for staff, _ in strings}) > 1:
         raise BadScore("its string staves have different numbers of bars")
@@ -59,18 +69,20 @@ def passages(staves, owners):
         for section in sections:
             lines.setdefault(section, []).extend(own_lines)
 
+    numbers = chart_numbers(staves, owners)
     for section, section_lines in lines.items():
-        numbers = bar_numbers(strings[0][0])
-        bars = zip(numbers, restarts(numbers), section_voices(section_lines))
-        for (_, voices), run in groupby(bars, key=lambda bar: bar[1:]):
-            if voices > 1:
+        splits = [corrected.get((section, at)) or Split(voices) for at, voices in enumerate(section_voices(section_lines))]
+        # A corrected passage stays whole even where the bar numbers go back.
+        stretches = [None if split.correction else restart for split, restart in zip(splits, restarts(numbers))]
+        for (_, split), run in groupby(zip(numbers, stretches, splits), key=lambda bar: bar[1:]):
+            if split.voices > 1 or split.correction:
                 in_run = [number for number, *_ in run]
-                yield section, in_run[0], in_run[-1], voices
+                yield section, in_run[0], in_run[-1], split
 
 
-def is_silent(staff):
+def is_silent(bars):
     """Hidden notes are played, since they may stand for a graphic. Grace notes alone may belong to a cue."""
-    notes = (note for bar in staff.bars for note in bar.findall("note"))
+    notes = (note for bar in bars for note in bar.findall("note"))
     return all(any(note.find(tag) is not None for tag in ["rest", "cue", "grace"]) for note in notes)
 
 

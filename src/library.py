@@ -3,7 +3,9 @@ import os
 import re
 from collections import Counter
 from contextlib import contextmanager
+from itertools import chain, starmap
 from pathlib import Path
+from typing import NamedTuple
 
 import correcting
 import divisi
@@ -13,6 +15,17 @@ import musicxml
 from stet import Movement, Passage, Section, Staff, Unreadable
 
 SCORE_SUFFIXES = {".musicxml", ".mxl", ".xml"}
+
+
+class Piece(NamedTuple):
+    """A movement whose voices are still to be counted. `place` names it in a refusal."""
+
+    name: str
+    place: str
+    staves: list
+    owners: list
+    doubts: list
+    corrected: dict
 
 
 class Library:
@@ -95,7 +108,8 @@ def movement_order(file):
 
 def read_work(files, corrections):
     scores = correcting.correct_staves(map(read_score, files), corrections.staves)
-    return [movement for file, staves in scores for movement in movements_of(file, staves)]
+    pieces = correcting.correct_passages(chain.from_iterable(starmap(pieces_of, scores)), corrections.passages)
+    return list(map(report_movement, pieces))
 
 
 def read_score(file):
@@ -103,16 +117,21 @@ def read_score(file):
         return file, musicxml.read_staves(file)
 
 
-def movements_of(file, staves):
+def pieces_of(file, staves):
     with problems_in(file.name):
         owners = instruments.sections_of(staves)
     doubts = instruments.doubts_of(staves, owners)
     pieces = movements.split(staves, owners)
     for number, piece in enumerate(pieces, 1):
         name = f"{file.stem} ({number})" if len(pieces) > 1 else file.stem
-        with problems_in(name if len(pieces) > 1 else file.name):
-            passages = [Passage(Section(section), *rest) for section, *rest in divisi.passages(piece, owners)]
-        yield Movement(as_text(name), list(map(report_staff, piece, owners, doubts)), passages)
+        yield Piece(as_text(name), name if len(pieces) > 1 else file.name, piece, owners, doubts, corrected={})
+
+
+def report_movement(piece):
+    with problems_in(piece.place):
+        found = divisi.passages(piece.staves, piece.owners, piece.corrected)
+        passages = [Passage(Section(section), first, last, *split) for section, first, last, split in found]
+    return Movement(piece.name, list(map(report_staff, piece.staves, piece.owners, piece.doubts)), passages)
 
 
 @contextmanager
@@ -124,7 +143,7 @@ def problems_in(place):
 
 
 def report_staff(staff, sections, is_doubtful):
-    is_silent = divisi.is_silent(staff)
+    is_silent = divisi.is_silent(staff.bars)
     return Staff(staff.name, list(map(Section, sections)), is_silent, is_doubtful and not is_silent)
 
 

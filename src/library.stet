@@ -14,8 +14,15 @@ pub data Staff {
 }
 
 // A run of bars in which a section has the same number of written voices. Bar numbers are as the
-// score writes them, such as "12a".
-pub data Passage { section: Section, first_bar: Text, last_bar: Text, voices: Size }
+// score writes them, such as "12a". `correction` is the number of the passage correction that
+// gave it, counting from 1.
+pub data Passage {
+  section: Section,
+  first_bar: Text,
+  last_bar: Text,
+  voices: Size,
+  correction: Size? = none,
+}
 
 // Each section's passages are in the order of their bars.
 pub data Movement { name: Text, staves: List<Staff>, passages: List<Passage> }

@@ -4,11 +4,10 @@ from itertools import pairwise
 
 
 def split(staves, owners):
-    """Returns each movement's staves, as a file of its own would have them. The top string staff gives the numbers."""
+    """Returns each movement's staves, as a file of its own would have them."""
     if not staves:
         return [staves]
-    leader = next((staff for staff, sections in zip(staves, owners) if sections), staves[0])
-    starts = [at for at, value in steps_back(bar_numbers(leader)).items() if value <= 1]
+    starts = [at for at, value in steps_back(chart_numbers(staves, owners)).items() if value <= 1]
     return list(zip(*(split_staff(staff, starts) for staff in staves)))
 
 
@@ -20,6 +19,12 @@ def split_staff(staff, starts):
         if layouts and bars and bars[0].find("attributes/staves") is None:
             bars[0].insert(0, layouts[-1])
     return [staff._replace(bars=bars) for bars in pieces]
+
+
+def chart_numbers(staves, owners):
+    """The top string staff gives the bars their numbers, or else the top staff."""
+    leaders = [staff for staff, sections in zip(staves, owners) if sections] or staves
+    return bar_numbers(leaders[0]) if leaders else []
 
 
 def bar_numbers(staff):

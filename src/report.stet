@@ -49,7 +49,9 @@ fn why_unplanned(section: SectionPlan) -> Text {
     return "{title} has no staff in {doubt.movement} (doubtful staves: {doubt.staves.join(", ")})"
   }
 
-  widest = section.divisi.max_by(divisi => divisi.passage.voices)
+  widest = section.divisi
+      .filter(divisi => divisi.passage.voices > 1)
+      .max_by(divisi => divisi.passage.voices)
     else return "{title} plays, but has no desks"
   desks = section.desks.with_noun("desk", "desks")
   "{title} has {desks} for {widest.passage.voices} voices in {widest.movement}, {bars(widest.passage)}"
@@ -129,7 +131,7 @@ fn chart_of_section(section: SectionPlan) -> Text {
     ["", "", "Part"] + List.filled_by(plan.parts.size, part_label),
   ]
   for index, divisi in section.divisi {
-    place: List<Text> = [divisi.movement, bars(divisi.passage), "in {divisi.passage.voices}"]
+    place: List<Text> = [divisi.movement, bars(divisi.passage), voices_of(divisi.passage)]
     rows.push(place + plan.parts.map(part => "{part.voices[index]}"))
   }
 
@@ -149,6 +151,10 @@ fn desks_of(part: Part) -> Text {
 fn bars(passage: Passage) -> Text {
   if passage.first_bar == passage.last_bar { return "bar {passage.first_bar}" }
   "bars {passage.first_bar}-{passage.last_bar}"
+}
+
+fn voices_of(passage: Passage) -> Text {
+  "in {passage.voices}" + if passage.correction is none { "" } else { " (corrected)" }
 }
 
 fn not_planned(reason: Str) -> Text { line("NOT PLANNED: {reason}") }

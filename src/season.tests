@@ -69,3 +69,19 @@ test "a mistake in a staff correction is refused, with its place" {
   expect staff_mistake(`"name": "Bassi", "sections": [], "number": 1`)
     == `"corrections[0].staves[0]": line 1: the name at column 151 isn't allowed here`
 }
+
+fn passage_mistake(fields: Str) -> Text {
+  mistake(
+    `{"work": "air", "passages": [{"movement": "air", "from": "1", "to": "2", ` + fields + "}]}"
+  )
+}
+
+test "a mistake in a passage correction is refused, with its place" {
+  expect passage_mistake(`"section": "viola", "voices": 1`) == "accepted"
+  expect passage_mistake(`"section": "viola", "voices": 0`)
+    == `"corrections[0].passages[0].voices": must be at least 1`
+  expect passage_mistake(`"section": "violas", "voices": 2`)
+    == `"corrections[0].passages[0].section": must be violin1, violin2, viola, cello or bass`
+  expect passage_mistake(`"section": "viola", "voice": 2`)
+    == `"corrections[0].passages[0]": line 1: voice isn't allowed here. Did you mean voices?`
+}

@@ -269,7 +269,8 @@ def staff(name, *bars, numbers=None):
 
 
 def passages(*staves):
-    return [" ".join(map(str, found)) for found in divisi.passages(staves, instruments.sections_of(staves))]
+    found = divisi.passages(staves, instruments.sections_of(staves), corrected={})
+    return [f"{section} {first} {last} {split.voices}" for section, first, last, split in found]
 
 
 NOTE, REST, LOWER = note(), note("<rest/>"), note("<staff>2</staff>")

@@ -45,10 +45,10 @@ def one_note_each(*names):
 
 
 class Work(unittest.TestCase):
-    def plan(self, files, staves=(), **desks):
+    def plan(self, files, staves=(), passages=(), **desks):
         """Plans the work that the first file belongs to. Returns the reasons for what's NOT PLANNED.
 
-        Each file has its text, or a Path if it's a link. `staves` are the work's corrections.
+        Each file has its text, or a Path if it's a link. `staves` and `passages` are the work's corrections.
         """
         folder = Path(self.enterContext(tempfile.TemporaryDirectory(dir=".")))
         for name, text in files.items():
@@ -60,8 +60,8 @@ class Work(unittest.TestCase):
                 file.write_text(text, encoding="utf-8")
         work = Path(next(iter(files))).parts[0]
         season = {"concerts": [{"name": "Spring", "desks": desks, "works": [work]}]}
-        if staves:
-            season["corrections"] = [{"work": work, "staves": staves}]
+        if staves or passages:
+            season["corrections"] = [{"work": work, "staves": staves, "passages": passages}]
         (folder / "season.json").write_text(json.dumps(season))
         command = [os.environ["PROGRAM"], "season.json", "--library", "scores", "--out", "plan"]
         run = subprocess.run(command, cwd=folder, capture_output=True, text=True, timeout=60)
@@ -276,6 +276,68 @@ class StaffCorrections(Work):
             ([staff("Bass"), staff("Viola"), staff("Viola")], '1: no staff is named "Bass"'),
         ]:
             self.assertEqual(self.plan(files, staves, viola=2), [f"staff correction {reason}"])
+
+
+def passage(section, first, last, voices, movement="allegro"):
+    return {"movement": movement, "section": section, "from": str(first), "to": str(last), "voices": voices}
+
+
+class PassageCorrections(Work):
+    def rows(self):
+        return [" ".join(row.split()) for row in lines_after("allegro ", self.chart)]
+
+    def test_what_is_left_of_a_passage_keeps_its_voices(self):
+        files = {"allegro.xml": score(("Viola", *[layers(3)] * 4))}
+        reasons = self.plan(files, passages=[passage("viola", 1, 2, 1)], viola=2)
+        self.assertEqual(reasons, ["Viola has 2 desks for 3 voices in allegro, bars 3-4"])
+        self.assertEqual(self.plan(files, passages=[passage("viola", 2, 2, 1)], viola=3), [])
+        self.assertEqual(self.rows(), ["bar 1 in 3 1 2 3", "bar 2 in 1 (corrected) 1 1 1", "bars 3-4 in 3 1 2 3"])
+
+    def test_each_is_a_row_of_its_own_in_bar_order(self):
+        files = {"allegro.xml": score(("Viola", layers(2), NOTE, REST, layers(3), layers(2)))}
+        self.assertEqual(self.plan(files, passages=[passage("viola", 3, 4, 2), passage("viola", 2, 2, 2)], viola=2), [])
+        self.assertEqual(self.rows(), ["bar 1 in 2 1 2", "bar 2 in 2 (corrected) 1 2", "bars 3-4 in 2 (corrected) 1 2", "bar 5 in 2 1 2"])
+
+    def test_bars_are_the_first_with_their_numbers(self):
+        files = {"allegro.xml": score(("Viola", *[NOTE] * 7), numbers=[2, 3, 3, "4a", 2, 3, "4a"])}
+        self.assertEqual(self.plan(files, passages=[passage("viola", "4a", 3, 2), passage("viola", 2, 3, 1)], viola=2), [])
+        self.assertEqual(self.rows(), ["bars 2-3 in 1 (corrected) 1 1", "bars 4a-3 in 2 (corrected) 1 2"])
+
+    def test_a_movement_is_named_as_in_the_chart(self):
+        files = {"suite/a\tb\u200e.xml": score(("Viola", NOTE, NOTE, layers(2)), numbers=[1, 2, "0\u2028"])}
+        self.plan(files, viola=2)
+        name, number = re.search(r"^(.*)  bar (\S+)", self.chart, re.MULTILINE).groups()
+        self.assertEqual(self.plan(files, passages=[passage("viola", number, number, 1, name)], viola=2), [])
+        self.assertIn(f"{name}  bar {number}  in 1 (corrected)  1\n", self.chart)
+
+    def test_too_few_desks_are_refused_as_usual(self):
+        files = {"allegro.xml": one_note_each("Viola")}
+        self.assertEqual(self.plan(files, passages=[passage("viola", 1, 1, 3)], viola=2), ["Viola has 2 desks for 3 voices in allegro, bar 1"])
+        self.assertEqual(self.plan(files, passages=[passage("viola", 1, 1, 1)]), ["Viola plays, but has no desks"])
+
+    def test_they_apply_after_the_staves(self):
+        files, passages = {"allegro.xml": one_note_each("Viola", "Bassi")}, [passage("cello", 1, 1, 2)]
+        self.assertEqual(self.plan(files, [staff("Bassi", "cello")], passages, viola=1, cello=2), [])
+        self.assertEqual(self.rows(), ["bar 1 in 2 (corrected) 1 2"])
+        self.assertEqual(self.plan(files, [staff("Basso", "cello")], passages, cello=2), ['staff correction 1: no staff is named "Basso"'])
+
+    def test_the_first_that_does_not_fit_is_reported(self):
+        files = {"allegro.xml": score(("Viola", *[layers(2)] * 4), ("Cello", REST, NOTE.replace("<note>", "<note><cue/>"), "", NOTE))}
+        fits = passage("viola", 1, 2, 3)
+        for misfit, reason in [
+            (passage("viola", 2, 3, 1), "it shares bar 2 of allegro with passage correction 1"),
+            (passage("viola", 3, 4, 1, "allegro.xml"), 'no movement is named "allegro.xml"'),
+            (passage("viola", "03", 4, 1), "allegro has no bar 03"),
+            (passage("viola", 4, 3, 1), "allegro has no bar 3 from bar 4 on"),
+            (passage("cello", 1, 3, 2), 'the section "cello" has no notes in those bars of allegro'),
+            (passage("bass", 1, 4, 2), 'the section "bass" has no notes in those bars of allegro'),
+        ]:
+            reasons = self.plan(files, passages=[fits, misfit, passage("viola", 9, 9, 1)], viola=4)
+            self.assertEqual(reasons, [f"passage correction 2: {reason}"])
+        self.assertEqual(self.plan(files, passages=[fits, passage("cello", 1, 4, 2)], viola=4, cello=2), [])
+
+    def test_a_score_with_no_staves_has_no_bars(self):
+        self.assertEqual(self.plan({"allegro.xml": score()}, passages=[passage("viola", 1, 1, 2)]), ["passage correction 1: allegro has no bar 1"])
 
 
 unittest.main()
