@@ -65,7 +65,7 @@ def passages(staves, owners, corrected):
 
     lines = {}
     for staff, sections in strings:
-        own_lines = count_voices(staff, is_shared=False) if len(sections) == 1 else [count_shared(staff, len(sections))]
+        own_lines = count_voices(staff, is_shared=False) if len(sections) == 1 else [count_shared(staff, sections, corrected)]
         for section in sections:
             lines.setdefault(section, []).extend(own_lines)
 
@@ -106,11 +106,11 @@ def written_voices(counts):
     return sum(max(count, 1) for count in counts[:used])
 
 
-def count_shared(staff, section_count):
-    """Two voices on a staff of two sections are one for each. With more, nothing says which section divides."""
+def count_shared(staff, sections, corrected):
+    """Two voices on a staff of two sections are one for each. With more, only corrections can say which section divides."""
     counts = [written_voices(bar) for bar in zip(*count_voices(staff, is_shared=True))]
-    for number, count in zip(bar_numbers(staff), counts):
-        if count > section_count:
+    for at, (number, count) in enumerate(zip(bar_numbers(staff), counts)):
+        if count > len(sections) and not all((section, at) in corrected for section in sections):
             raise BadScore(f'bar {number} of the shared staff "{staff.name}" divides, so each section needs its own staff')
     return [min(count, 1) for count in counts]
 

@@ -336,6 +336,19 @@ class PassageCorrections(Work):
             self.assertEqual(reasons, [f"passage correction 2: {reason}"])
         self.assertEqual(self.plan(files, passages=[fits, passage("cello", 1, 4, 2)], viola=4, cello=2), [])
 
+    def test_a_shared_staff_may_divide_in_bars_corrected_for_each_section(self):
+        files = {"allegro.xml": score(("Violoncello e Basso", NOTE, mark("Vc. div. a 2") + chord(3), chord(3)))}
+        refusal = 'allegro.xml: bar {} of the shared staff "Violoncello e Basso" divides, so each section needs its own staff'
+        for passages, reasons in [
+            ([passage("cello", 2, 2, 2), passage("bass", 2, 2, 1)], [refusal.format(3)]),
+            ([passage("cello", 2, 3, 2)], [refusal.format(2)]),
+            ([passage("cello", 2, 3, 2), passage("bass", 1, 2, 1)], [refusal.format(3)]),
+            ([passage("cello", 2, 3, 2), passage("bass", 2, 4, 1)], ["passage correction 2: allegro has no bar 4 from bar 2 on"]),
+            ([passage("cello", 2, 3, 2), passage("bass", 2, 2, 1), passage("bass", 3, 3, 1)], []),
+        ]:
+            self.assertEqual(self.plan(files, passages=passages, cello=4, bass=2), reasons)
+        self.assertEqual(self.rows(), ["bars 2-3 in 2 (corrected) 1 2", "bar 2 in 1 (corrected) 1", "bar 3 in 1 (corrected) 1"])
+
     def test_a_score_with_no_staves_has_no_bars(self):
         self.assertEqual(self.plan({"allegro.xml": score()}, passages=[passage("viola", 1, 1, 2)]), ["passage correction 1: allegro has no bar 1"])
 
