@@ -75,7 +75,7 @@ def correct_passage(pieces, correction, number):
     for at in range(first, last + 1):
         if earlier := piece.corrected.get((section, at)):
             raise Misfit(f"it shares bar {numbers[at]} of {piece.name} with passage correction {earlier.correction}")
-        piece.corrected[section, at] = Split(correction.voices, number)
+        piece.corrected[section, at] = Split(correction.voices, correction.solos, number)
 
 
 def find_bar(numbers, wanted, start):

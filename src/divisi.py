@@ -51,6 +51,7 @@ class Split(NamedTuple):
     """A section's written voices in a bar. `correction` is the number of the passage correction that gave them."""
 
     voices: int
+    solos: int = 0
     correction: int | None = None
 
 

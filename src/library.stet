@@ -15,12 +15,13 @@ pub data Staff {
 
 // A run of bars in which a section has the same number of written voices. Bar numbers are as the
 // score writes them, such as "12a". `correction` is the number of the passage correction that
-// gave it, counting from 1.
+// gave it, counting from 1. Only such a passage has solos.
 pub data Passage {
   section: Section,
   first_bar: Text,
   last_bar: Text,
   voices: Size,
+  solos: Size = 0,
   correction: Size? = none,
 }
 
@@ -44,7 +45,9 @@ pub port Scores {
     fails Unreadable
     guarded claim if succeeds {
       every movement in result {
-        every passage in movement.passages { passage.voices >= 1 }
+        every passage in movement.passages {
+          passage.voices >= 1 and passage.solos < passage.voices
+        }
       }
     }
 }

@@ -1,5 +1,5 @@
 // Works out the distinct parts that one section needs for one work.
-import ./seating { seated_voice }
+import ./seating { Split, seated_voice }
 
 // One version of the music, and the neighboring desks that read it. `voices` has the voice that
 // they read in each passage.
@@ -10,11 +10,11 @@ pub fn Part.desk_count(self) -> Int { @last_desk - @first_desk + 1 }
 spec fn Part.is_on(self, desk: Int) -> Bool { @first_desk <= desk <= @last_desk }
 
 // The part's desks all read its voices, and the next desk doesn't, though it skips no voice.
-spec fn Part.is_run(self, desks: Int, splits: [Size]) -> Bool {
+spec fn Part.is_run(self, desks: Int, splits: [Split]) -> Bool {
   1 <= @first_desk <= @last_desk <= desks
     and @voices.size == splits.size
     and (every passage, split in splits {
-      1 <= @voices[passage] <= split
+      1 <= @voices[passage] <= split.voices
         and seated_voice(@first_desk, desks, split) == @voices[passage]
         and seated_voice(@last_desk + 1, desks, split) <= @voices[passage] + 1
     })
@@ -23,12 +23,12 @@ spec fn Part.is_run(self, desks: Int, splits: [Size]) -> Bool {
     })
 }
 
-// `splits` has the number of written voices in each passage. The parts are in seating order, and
+// `splits` has the written voices of each passage. The parts are in seating order, and
 // `copies` says how many to print of each.
 pub type Plan {
   pub readonly desks: Size,
   pub readonly spares: Size,
-  pub readonly splits: List<Size>,
+  pub readonly splits: List<Split>,
   pub readonly parts: List<Part>,
   pub readonly copies: List<Int>,
 }
@@ -36,7 +36,7 @@ pub type Plan {
   claim every part in @parts {
     1 <= part.first_desk <= part.last_desk <= @desks
       and part.voices.size == @splits.size
-      and every passage, split in @splits { 1 <= part.voices[passage] <= split }
+      and every passage, split in @splits { 1 <= part.voices[passage] <= split.voices }
   }
 
   // Each desk gets exactly one part.
@@ -44,7 +44,7 @@ pub type Plan {
 
   // Every written voice is read.
   claim every passage, split in @splits {
-    every voice in 1..=split {
+    every voice in 1..=split.voices {
       any part in @parts { part.voices[passage] == voice }
     }
   }
@@ -63,6 +63,24 @@ pub type Plan {
     }
   }
 
+  // A desk's voice in a passage follows from that passage alone, so no other can change it.
+  claim every passage, split in @splits {
+    every part in @parts {
+      every desk in part.first_desk..=part.last_desk {
+        part.voices[passage] == seated_voice(desk, @desks, split)
+      }
+    }
+  }
+
+  // A solo is read by one desk and no more. The first is the front desk's, and so on.
+  claim every passage, split in @splits {
+    every part in @parts {
+      if part.voices[passage] <= split.solos {
+        part.first_desk == part.voices[passage] and part.last_desk == part.first_desk
+      }
+    }
+  }
+
   // No two parts are the same.
   claim every later in 0..@parts.size {
     every earlier in 0..later { @parts[earlier].voices != @parts[later].voices }
@@ -74,14 +92,13 @@ pub type Plan {
     and every index, part in @parts { @copies[index] > part.last_desk - part.first_desk }
 
 // Returns none if there are no desks, or some passage has more voices than there are desks.
-pub fn Plan.of(desks: Size, spares: Size, splits: [Size]) -> Plan? {
-  require every split in splits { split >= 1 }
-  claim (result is none) == (desks == 0 or any split in splits { split > desks })
+pub fn Plan.of(desks: Size, spares: Size, splits: [Split]) -> Plan? {
+  claim (result is none) == (desks == 0 or any split in splits { split.voices > desks })
   claim if result is some(plan) {
     plan.desks == desks and plan.spares == spares and plan.splits == splits
   }
 
-  if desks == 0 or splits.any(split => split > desks) { return none }
+  if desks == 0 or splits.any(split => split.voices > desks) { return none }
 
   var parts = List<Part>(), seated: Size = 0
   while seated < desks {
@@ -140,15 +157,15 @@ fn count_copies(parts: [Part], spares: Size) -> List<Int> {
 
 // Returns the part for this desk. It's shared by the desks behind, until one of them reads another
 // voice in some passage.
-fn part_from(first_desk: Size, desks: Size, splits: [Size]) -> Part {
-  require 1 <= first_desk <= desks, every split in splits { 1 <= split <= desks }
+fn part_from(first_desk: Size, desks: Size, splits: [Split]) -> Part {
+  require 1 <= first_desk <= desks, every split in splits { split.voices <= desks }
   claim result.first_desk == first_desk and result.is_run(desks, splits)
 
   var voices = List<Size>(), last_desk = desks
   for done, split in splits {
     invariant voices.size == done and first_desk <= last_desk <= desks
     invariant every passage in 0..done {
-      1 <= voices[passage] <= splits[passage]
+      1 <= voices[passage] <= splits[passage].voices
         and seated_voice(first_desk, desks, splits[passage]) == voices[passage]
         and seated_voice(last_desk + 1, desks, splits[passage]) <= voices[passage] + 1
     }

@@ -1,8 +1,11 @@
 type Desks = Int where 1 <= it <= 24
-type Split = Int where 1 <= it <= 8
+type Voices = Int where 1 <= it <= 8
+type Solos = Int where 0 <= it <= 3
+
+fn without_solos(splits: [Size]) -> List<Split> { splits.map(voices => Split { voices }) }
 
 fn planned(desks: Size, splits: [Size], spares: Size = 0) -> Plan {
-  Plan.of(desks, spares, splits) else panic("there are enough desks")
+  Plan.of(desks, spares, without_solos(splits)) else panic("there are enough desks")
 }
 
 test "a section that never divides has one part" {
@@ -20,8 +23,8 @@ test "a split in two and a split in three make four parts" {
 }
 
 test "more voices than desks can't be planned" {
-  expect Plan.of(2, 0, [2, 3]) is none
-  expect Plan.of(0, 0, [1]) is none
+  expect Plan.of(2, 0, without_solos([2, 3])) is none
+  expect Plan.of(0, 0, without_solos([1])) is none
   expect Plan.of(0, 1, []) is none
 }
 
@@ -37,21 +40,30 @@ test "the work doesn't grow with the number of desks" {
   expect planned(1 << 56, [2, 3, 4]).parts.size == 6
 }
 
-// Cuts the row into equal lengths, and counts the cuts at or before the front of this desk.
-fn model_voice(desk: Int, desks: Int, split: Int) -> Int {
-  List.filled_by(split, cut => cut * desks).count(cut => cut <= (desk - 1) * split)
+// Takes the solos off the front one by one. Then it cuts the row into equal lengths, and counts the
+// cuts at or before the front of this desk.
+fn model_voice(desk: Int, desks: Int, voices: Int, solos: Int) -> Int {
+  if solos > 0 {
+    return if desk == 1 { 1 } else { 1 + model_voice(desk - 1, desks - 1, voices - 1, solos - 1) }
+  }
+
+  List.filled_by(voices, cut => cut * desks).count(cut => cut <= (desk - 1) * voices)
 }
 
-test "matches a model that goes desk by desk" (desks: Desks, spares: u8, drawn: List<Split>) {
-  splits = drawn.map(split => Size(split))
+test "matches a model that goes desk by desk" (
+  desks: Desks,
+  spares: u8,
+  drawn: List<(Voices, Solos)>,
+) {
+  splits = drawn.map(((others, solos)) => Split { voices: others + solos, solos })
   plan = Plan.of(desks, spares, splits) else {
-    expect drawn.any(split => split > desks)
+    expect splits.any(split => split.voices > desks)
     return
   }
 
   var distinct = Set<List<Int>>()
   for desk in 1..=desks {
-    expected = drawn.map(split => model_voice(desk, desks, split))
+    expected = splits.map(split => model_voice(desk, desks, split.voices, split.solos))
     given = plan.parts.filter(part => part.first_desk <= desk <= part.last_desk)
     expect given.map(part => part.voices.map(voice => Int(voice))) == [expected]
     distinct.add(expected)

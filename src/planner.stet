@@ -2,6 +2,7 @@
 import ./library { Movement, Passage }
 import ./parts { Plan }
 import ./season { Concert }
+import ./seating { Split }
 import ./sections { Section }
 
 pub data Divisi { movement: Text, passage: Passage }
@@ -26,7 +27,7 @@ pub data WorkPlan { sections: List<SectionPlan>, other_staves: List<Text> }
 
 spec fn all_have_voices(movements: [Movement]) -> Bool {
   every movement in movements {
-    every passage in movement.passages { passage.voices >= 1 }
+    every passage in movement.passages { passage.solos < passage.voices }
   }
 }
 
@@ -98,7 +99,8 @@ spec fn SectionPlan.is_seated_for(self, concert: Concert) -> Bool {
     and if @plan is some(plan) {
       plan.desks == @desks
         and plan.spares == concert.spares.in_section(@section)
-        and plan.splits == @divisi.map(divisi => divisi.passage.voices)
+        and plan.splits.map(split => split.voices) == @divisi.map(divisi => divisi.passage.voices)
+        and plan.splits.map(split => split.solos) == @divisi.map(divisi => divisi.passage.solos)
     }
 }
 
@@ -206,7 +208,7 @@ fn plan_section(section: Section, concert: Concert, movements: [Movement]) -> Se
 
   desks = concert.desks.in_section(section)
   found = divisi_of(section, movements)
-  splits = found.map(divisi => divisi.passage.voices)
+  splits = found.map(divisi => Split { voices: divisi.passage.voices, solos: divisi.passage.solos })
   has_notes = movements.any(movement => {
     movement.staves.any(staff => staff.sections.has(section) and not staff.is_silent)
   })

@@ -80,6 +80,11 @@ test "a mistake in a passage correction is refused, with its place" {
   expect passage_mistake(`"section": "viola", "voices": 1`) == "accepted"
   expect passage_mistake(`"section": "viola", "voices": 0`)
     == `"corrections[0].passages[0].voices": must be at least 1`
+  expect passage_mistake(`"section": "viola", "voices": 2, "solos": 1`) == "accepted"
+  expect passage_mistake(`"section": "viola", "voices": 2, "solos": 2`)
+    == `"corrections[0].passages[0]": has to have fewer solos than voices`
+  expect passage_mistake(`"section": "viola", "voices": 2, "solos": -1`)
+    == `"corrections[0].passages[0].solos": must be at least 0, and not too large`
   expect passage_mistake(`"section": "violas", "voices": 2`)
     == `"corrections[0].passages[0].section": must be violin1, violin2, viola, cello or bass`
   expect passage_mistake(`"section": "viola", "voice": 2`)

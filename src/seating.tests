@@ -1,5 +1,5 @@
-fn row(desks: Size, voices: Size) -> List<Size> {
-  List.filled_by(desks, index => voice_at(index + 1, desks, voices))
+fn row(desks: Size, voices: Size, solos: Size = 0) -> List<Size> {
+  List.filled_by(desks, index => voice_at(index + 1, desks, Split { voices, solos }))
 }
 
 test "the top voice goes to the front, with the odd desk" {
@@ -20,12 +20,20 @@ test "the voices' shares differ by at most one desk" {
     seats = row(desks, voices)
     for voice in 1..=voices {
       expect desks / voices <= seats.count(read => read == voice) <= desks.ceil_div(voices)
-      expect seats.find_last_where(read => read == voice) == last_desk_on(voice, desks, voices) - 1
+      expect seats.find_last_where(read => read == voice)
+        == last_desk_on(voice, desks, Split { voices }) - 1
     }
   }
 }
 
+test "solos get a desk each, and the other voices share the rest" {
+  expect row(8, 3, solos: 1) == [1, 2, 2, 2, 2, 3, 3, 3]
+  expect row(5, 3, solos: 2) == [1, 2, 3, 3, 3]
+  expect row(3, 3, solos: 2) == [1, 2, 3]
+}
+
 test "the largest counts don't overflow" {
   most = 1 << 56
-  expect voice_at(most, most, most) == most and last_desk_on(most, most, most) == most
+  split = Split { voices: most, solos: each(0, 1, most - 1) }
+  expect voice_at(most, most, split) == most and last_desk_on(most, most, split) == most
 }

@@ -278,13 +278,23 @@ class StaffCorrections(Work):
             self.assertEqual(self.plan(files, staves, viola=2), [f"staff correction {reason}"])
 
 
-def passage(section, first, last, voices, movement="allegro"):
-    return {"movement": movement, "section": section, "from": str(first), "to": str(last), "voices": voices}
+def passage(section, first, last, voices, movement="allegro", **solos):
+    return {"movement": movement, "section": section, "from": str(first), "to": str(last), "voices": voices, **solos}
 
 
 class PassageCorrections(Work):
     def rows(self):
         return [" ".join(row.split()) for row in lines_after("allegro ", self.chart)]
+
+    def test_a_solo_gets_the_front_desk(self):
+        files = {"allegro.xml": score(("Violin I", layers(3), layers(3), layers(2)))}
+        self.assertEqual(self.plan(files, passages=[passage("violin1", 1, 2, 3, solos=1)], violin1=8), [])
+        self.assertEqual(self.chart.splitlines()[-4:], [
+            "                   Desks             1  2-4  5  6-8",
+            "                   Part              A  B    C  D",
+            "allegro  bars 1-2  in 3 (corrected)  1  2    2  3",
+            "allegro  bar 3     in 2              1  1    2  2",
+        ])
 
     def test_what_is_left_of_a_passage_keeps_its_voices(self):
         files = {"allegro.xml": score(("Viola", *[layers(3)] * 4))}
@@ -312,7 +322,7 @@ class PassageCorrections(Work):
 
     def test_too_few_desks_are_refused_as_usual(self):
         files = {"allegro.xml": one_note_each("Viola")}
-        self.assertEqual(self.plan(files, passages=[passage("viola", 1, 1, 3)], viola=2), ["Viola has 2 desks for 3 voices in allegro, bar 1"])
+        self.assertEqual(self.plan(files, passages=[passage("viola", 1, 1, 3, solos=2)], viola=2), ["Viola has 2 desks for 3 voices in allegro, bar 1"])
         self.assertEqual(self.plan(files, passages=[passage("viola", 1, 1, 1)]), ["Viola plays, but has no desks"])
 
     def test_they_apply_after_the_staves(self):
