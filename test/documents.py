@@ -10,34 +10,55 @@ def span(text):
     return range(int(ends[0]), int(ends[-1]) + 1)
 
 
-def check_section(chart, print_list, title, desks, spares, written):
-    """`written` has (movement, bar, voices) for every bar in which the section divides."""
+def check_section(chart, print_list, title, desks, spares, written, corrected=()):
+    """`written` has (movement, bar, voices) for every bar in which the section divides or is corrected.
+
+    `corrected` has the section's passage corrections, as the season file gives them.
+    """
     heading, *table = chart.strip().splitlines()
     assert heading.startswith(f"{title}, {desks} desk")
     if written:
-        parts = check_table(table, desks, written)
+        parts = check_table(table, desks, written, corrected)
     else:
         assert table == ["No divisi. Every desk reads part A."]
         parts = [("A", range(1, desks + 1))]
     check_copies(print_list, title, parts, desks + spares)
 
 
-def check_table(table, desks, written):
+def bars_of(correction):
+    return range(int(correction["from"]), int(correction["to"]) + 1)
+
+
+def seating(desks, voices, solos):
+    """Returns each desk's voice. Nothing about any other passage comes into it."""
+    if solos:
+        return [1] + [1 + voice for voice in seating(desks - 1, voices - 1, solos - 1)]
+    return [sum(cut * desks <= desk * voices for cut in range(voices)) for desk in range(desks)]
+
+
+def check_table(table, desks, written, corrected):
     """Returns each part's label and desks."""
     desk_row, part_row, *rows = table
     spans = [span(text) for text in desk_row.split()[1:]]
     assert [desk for found in spans for desk in found] == list(range(1, desks + 1))
 
-    charted, readings = [], []
+    waiting = {(each["movement"], bars_of(each)): each.get("solos", 0) for each in corrected}
+    charted, readings, next_bar = [], [], None
     for row in rows:
         movement, rest = row.split("  ", 1)
-        _, bars, _, count, *voices = rest.split()
-        # A passage doesn't stop until the number of voices changes.
-        assert charted[-1:] != [(movement, span(bars)[0] - 1, int(count))]
+        _, bars, _, count, *voices = rest.replace(" (corrected)", "").split()
+        if "(corrected)" in rest:
+            assert (movement, span(bars)) in waiting
+            solos, next_bar = waiting.pop((movement, span(bars))), None
+        else:
+            # Any other passage doesn't stop until the number of voices changes.
+            assert next_bar != (movement, span(bars)[0], count)
+            solos, next_bar = 0, (movement, span(bars)[-1] + 1, count)
         charted += [(movement, bar, int(count)) for bar in span(bars)]
         assert [int(voice) for voice, _ in groupby(voices)] == list(range(1, int(count) + 1))
+        assert [int(voice) for voice, found in zip(voices, spans) for _ in found] == seating(desks, int(count), solos)
         readings.append(voices)
-    assert charted == written
+    assert charted == written and not waiting
     assert len(set(zip(*readings))) == len(spans)
     return list(zip(part_row.split()[1:], spans))
 

@@ -2,7 +2,8 @@
 """Plans a season of drawn scores, and compares the documents with a plain model of NOTES.md.
 
 The model never sees the MusicXML, and shares no code with the reader. It looks at the drawn music a
-beat at a time. The script starts in an empty folder. Its arguments are a seed and a number of works.
+beat at a time. Each work is planned as it is, and again with drawn corrections, under another
+spelling of its name. The script starts in an empty folder. Its arguments are a seed and a number of works.
 """
 import json
 import os
@@ -14,7 +15,7 @@ from pathlib import Path
 from typing import NamedTuple
 
 sys.dont_write_bytecode = True
-from documents import SECTIONS, check_copies, check_section
+from documents import SECTIONS, bars_of, check_copies, check_section
 
 SEED, WORKS = map(int, sys.argv[1:] or [1, 1500])
 BEATS = 4
@@ -62,6 +63,13 @@ class Instrument(NamedTuple):
 
     name: str
     staves: list
+    corrected_to: list | None = None
+
+    def readers(self):
+        return READERS[self.name] if self.corrected_to is None else self.corrected_to
+
+    def is_doubtful(self):
+        return self.corrected_to is None and self.name in MAY_BE_STRINGS and has_notes(self)
 
 
 # Drawing
@@ -101,11 +109,42 @@ def draw_file():
     return [[draw_instrument(name, bars) for name in names] for bars in lengths]
 
 
-def draw_concert(number):
+def draw_concert(number, work):
     """Most sections have desks enough, so that their voices are charted."""
     desks = {section: rng.choice([0, 1, 2, 3, 8, 9, 12, 13, 20]) for section in SECTIONS}
     spares = {section: rng.randrange(7) for section in SECTIONS if desks[section]}
-    return {"name": f"Concert {number}", "desks": desks, "spares": spares, "works": [str(number)]}
+    return {"name": f"Concert {number}", "desks": desks, "spares": spares, "works": [work]}
+
+
+def draw_staff_corrections(files):
+    """Most name a staff that's there."""
+    corrections = []
+    for _ in range(rng.choice([0, 0, 1, 1, 2])):
+        names = [each.name for each in rng.choice(files)[0]]
+        name = rng.choice(names if rng.random() < 0.95 else list(READERS))
+        nth = {"nth": rng.randint(1, 3)} if rng.random() < (0.8 if names.count(name) > 1 else 0.05) else {}
+        corrections.append({"name": name, "sections": rng.sample(list(SECTIONS), rng.choice([0, 1, 1, 2, 3])), **nth})
+    return corrections
+
+
+def draw_passage_corrections(work):
+    """Most are for all the readers of some staff, in bars that are there."""
+    corrections = []
+    for _ in range(rng.choice([0, 1, 1, 2, 3])):
+        name, movement = rng.choice(list(work.items()))
+        instrument = rng.choice(movement)
+        length = len(instrument.staves[0])
+        first, last = rng.choice([(1, length), sorted(rng.choices(range(1, length + 1), k=2))])
+        sections = instrument.readers()
+        if rng.random() < 0.05:
+            name, first, last = rng.choice([name, "1", "1 (2)"]), rng.randint(1, 6), rng.randint(1, 6)
+        if rng.random() < 0.1:
+            sections = [rng.choice(sections or list(SECTIONS))]
+        for section in sections:
+            voices = rng.randint(1, 5)
+            solos = rng.choice([{}, {"solos": rng.randrange(voices)}])
+            corrections.append({"movement": name, "section": section, "from": str(first), "to": str(last), "voices": voices, **solos})
+    return corrections
 
 
 # The model
@@ -117,6 +156,41 @@ def movements_of(files):
         for position, file in enumerate(files, 1)
         for number, movement in enumerate(file, 1)
     }
+
+
+def matches(correction, movement, at):
+    names = [each.name for each in movement]
+    name = correction["name"]
+    return names[at] == name and ("nth" not in correction or names.count(name) > 1 and names[:at + 1].count(name) == correction["nth"])
+
+
+def with_staves(work, corrections):
+    def corrected_to(movement, at):
+        return next((each["sections"] for each in corrections if matches(each, movement, at)), None)
+
+    return {name: [each._replace(corrected_to=corrected_to(movement, at)) for at, each in enumerate(movement)] for name, movement in work.items()}
+
+
+def first_misfit(work, corrections):
+    """Returns how the reason begins, if some correction doesn't fit."""
+    staves = [(movement, at) for movement in work.values() for at in range(len(movement))]
+    for at, correction in enumerate(corrections["staves"]):
+        matched = [staff for staff in staves if matches(correction, *staff)]
+        if not matched or any(matches(earlier, *staff) for earlier in corrections["staves"][:at] for staff in matched):
+            return f"staff correction {at + 1}: "
+    for at, correction in enumerate(corrections["passages"]):
+        name, section, bars = correction["movement"], correction["section"], bars_of(correction)
+        fits = (
+            name in work and bars and bars[-1] <= len(work[name][0].staves[0])
+            and any(section in each.readers() and has_notes(each, bars) for each in work[name])
+            and not any(corrected_voices(corrections["passages"][:at], name, section, bar) for bar in bars)
+        )
+        if not fits:
+            return f"passage correction {at + 1}: "
+
+
+def corrected_voices(passages, movement, section, bar):
+    return next((each["voices"] for each in passages if (each["movement"], each["section"]) == (movement, section) and bar in bars_of(each)), None)
 
 
 def voices_on_beat(bar, beat, limit):
@@ -172,42 +246,46 @@ def section_voices(staves):
     return added_up(staves)
 
 
-def has_notes(instrument):
-    return any(event.kind.endswith("note") for staff in instrument.staves for bar in staff for layer in bar.layers for event in layer)
+def has_notes(instrument, numbers=None):
+    bars = [bar for staff in instrument.staves for number, bar in enumerate(staff, 1) if numbers is None or number in numbers]
+    return any(event.kind.endswith("note") for bar in bars for layer in bar.layers for event in layer)
 
 
 def playing_sections(work):
-    return {section for movement in work.values() for instrument in movement if has_notes(instrument) for section in READERS[instrument.name]}
+    return {section for movement in work.values() for instrument in movement if has_notes(instrument) for section in instrument.readers()}
 
 
 def doubts_of(work):
     """Returns why a section can't be planned, for each one whose music may be on a staff that nobody reads."""
     doubts = {}
     for name, movement in work.items():
-        doubtful = ", ".join(each.name for each in movement if each.name in MAY_BE_STRINGS and has_notes(each))
+        doubtful = ", ".join(each.name for each in movement if each.is_doubtful())
         for section, title in SECTIONS.items():
-            if doubtful and not any(section in READERS[each.name] for each in movement):
+            if doubtful and not any(section in each.readers() for each in movement):
                 doubts.setdefault(section, f"{title} has no staff in {name} (doubtful staves: {doubtful})")
     return doubts
 
 
-def divided_bars(work):
+def divided_bars(work, passages):
     """Returns (movement, bar, voices) for each section that has a staff, or None if a shared staff divides."""
     written = {}
     for name, movement in work.items():
         staves = {}
         for instrument in movement:
-            is_shared = len(READERS[instrument.name]) == 2
+            is_shared = len(instrument.readers()) > 1
             counts = [voices_by_bar(staff, is_shared) for staff in instrument.staves]
             if is_shared:
-                if max(added_up(counts)) > 2:
-                    return None
+                for bar, voices in enumerate(added_up(counts), 1):
+                    if voices > len(instrument.readers()) and not all(corrected_voices(passages, name, each, bar) for each in instrument.readers()):
+                        return None
                 counts = [[1 if voices else 0 for voices in added_up(counts)]]
-            for section in READERS[instrument.name]:
+            for section in instrument.readers():
                 staves[section] = staves.get(section, []) + counts
         for section, counts in staves.items():
-            bars = [(name, bar, voices) for bar, voices in enumerate(section_voices(counts), 1) if voices > 1]
-            written[section] = written.get(section, []) + bars
+            written.setdefault(section, [])
+            for bar, voices in enumerate(section_voices(counts), 1):
+                if (corrected := corrected_voices(passages, name, section, bar)) or voices > 1:
+                    written[section].append((name, bar, corrected or voices))
     return written
 
 
@@ -287,14 +365,17 @@ def score_xml(file):
 
 # Comparing
 
-def check_work(concert, playing, doubts, written, chart, print_list):
+def check_work(concert, work, corrections, written, chart, print_list):
     """Returns a word for what came of the work, or of each of its sections."""
+    if misfit := first_misfit(work, corrections):
+        assert chart == print_list and chart.startswith(f"NOT PLANNED: {misfit}") and chart.count("\n") == 1
+        return [f"{misfit.split()[0]} misfit"]
     if not written:
         reason = "needs its own staff" if written is None else "it has no string staves"
         assert chart == print_list and chart.startswith("NOT PLANNED: ") and chart.endswith(f"{reason}\n")
         return ["shared staff" if written is None else "no strings"]
 
-    outcomes = []
+    outcomes, playing, doubts = [], playing_sections(work), doubts_of(work)
     listed = [section for section in SECTIONS if section in playing or concert["desks"][section]]
     for section, table in zip(listed, filter(None, chart.rstrip().split("\n\n")), strict=True):
         title, desks, spares = SECTIONS[section], concert["desks"][section], concert["spares"].get(section)
@@ -311,8 +392,9 @@ def check_work(concert, playing, doubts, written, chart, print_list):
             check_copies(print_list, title, [], 0)
             outcomes.append("too few desks")
         else:
-            check_section(table, print_list, title, desks, spares, written[section])
-            outcomes.append("divisi" if written[section] else "unison")
+            corrected = [each for each in corrections["passages"] if each["section"] == section]
+            check_section(table, print_list, title, desks, spares, written[section], corrected)
+            outcomes.append("corrected" if corrected else "divisi" if written[section] else "unison")
     return outcomes
 
 
@@ -322,30 +404,38 @@ def entries(document):
     return [concert.partition(" --\n")[2] for concert in concerts]
 
 
-works = []
+works, drawn_files = [], []
 for number in range(WORKS):
     files = [draw_file() for _ in range(rng.choice([1, 1, 2]))]
     works.append(movements_of(files))
+    drawn_files.append(files)
     os.makedirs(f"scores/{number}")
     for position, file in enumerate(files, 1):
         Path(f"scores/{number}/{position}.xml").write_text(score_xml(file), encoding="utf-8")
 
-concerts = [draw_concert(number) for number in range(WORKS)]
-Path("season.json").write_text(json.dumps({"concerts": concerts}))
+concerts = [draw_concert(number, str(number)) for number in range(WORKS)]
+corrections = [{"staves": [], "passages": []}] * WORKS
+for number, files in enumerate(drawn_files):
+    staves = draw_staff_corrections(files)
+    works.append(with_staves(works[number], staves))
+    concerts.append(draw_concert(number, f"./{number}"))
+    corrections.append({"work": f"./{number}", "staves": staves, "passages": draw_passage_corrections(works[-1])})
+
+Path("season.json").write_text(json.dumps({"concerts": concerts, "corrections": corrections[WORKS:]}))
 command = [os.environ["PROGRAM"], "season.json", "--library", "scores", "--out", "plan"]
 run = subprocess.run(command, stderr=subprocess.PIPE, text=True)
 assert run.returncode == 1, run.stderr
 
 seen = Counter()
-for work, concert, chart, print_list in zip(works, concerts, entries("desk-chart"), entries("print-list"), strict=True):
-    written = divided_bars(work)
+for work, given, concert, chart, print_list in zip(works, corrections, concerts, entries("desk-chart"), entries("print-list"), strict=True):
+    written = divided_bars(work, given["passages"])
     try:
-        seen.update(check_work(concert, playing_sections(work), doubts_of(work), written, chart, print_list))
+        seen.update(check_work(concert, work, given, written, chart, print_list))
     except (AssertionError, ValueError) as error:
-        error.add_note(f"Seed {SEED}, {concert}\n{work}\nThe model has {written}\n{chart}\n{print_list}")
+        error.add_note(f"Seed {SEED}, {concert}\n{given}\n{work}\nThe model has {written}\n{chart}\n{print_list}")
         raise
 
 # Each missing plan has its line on standard error, and the drawing reached every kind of outcome.
 complaints = [line for line in run.stderr.splitlines() if line.startswith("divisi:")]
-assert len(complaints) == seen["shared staff"] + seen["no strings"] + seen["doubtful"] + seen["too few desks"]
-assert len(seen) == 7, seen
+assert len(complaints) == sum(seen[kind] for kind in ["staff misfit", "passage misfit", "shared staff", "no strings", "doubtful", "too few desks"])
+assert len(seen) == 10, seen
