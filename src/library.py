@@ -144,7 +144,7 @@ def problems_in(place):
 
 def report_staff(staff, sections, is_doubtful):
     is_silent = divisi.is_silent(staff.bars)
-    return Staff(staff.name, list(map(Section, sections)), is_silent, is_doubtful and not is_silent)
+    return Staff(staff.name, list(map(Section, sections)), is_silent, is_doubtful and not is_silent, staff.correction)
 
 
 def as_text(name):

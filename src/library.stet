@@ -1,16 +1,25 @@
 // The music library's metadata interface. library.py answers the port.
 import grants
-import ./corrections { Corrections }
+import ./corrections { Corrections, PassageCorrection, StaffCorrection }
 import ./sections { Section }
 
 // A named staff, or several under one name. Most belong to no string section, and a staff such as
 // "Violoncello e Basso" belongs to two. It's silent if it has nothing to play in this movement.
 // It's doubtful if it has notes here that may be meant for a section which isn't listed.
+// `correction` is the number of the staff correction that matched it, counting from 1.
 pub data Staff {
   name: Text,
   sections: List<Section>,
   is_silent: Bool = false,
   is_doubtful: Bool = false,
+  correction: Size? = none,
+}
+
+pub fn Staff.follows(self, given: StaffCorrection, index: Size) -> Bool {
+  @correction is some(number)
+    and number - 1 == index
+    and @sections == given.sections
+    and not @is_doubtful
 }
 
 // A run of bars in which a section has the same number of written voices. Bar numbers are as the
@@ -23,6 +32,14 @@ pub data Passage {
   voices: Size,
   solos: Size = 0,
   correction: Size? = none,
+}
+
+pub fn Passage.follows(self, given: PassageCorrection, index: Size) -> Bool {
+  @correction is some(number)
+    and number - 1 == index
+    and @section == given.section
+    and @voices == given.voices
+    and @solos == given.solos
 }
 
 // Each section's passages are in the order of their bars.

@@ -53,6 +53,17 @@ fn read_and_plan(scores: Library, program: Season, concert: Concert, work: Str) 
     }
   }
 
+  // The harm to rule out: a work is planned as if one of its passage corrections weren't there.
+  claim if result is :planned(plan) {
+    every index, given in program.corrections_for(work).passages {
+      any listed in plan.sections {
+        listed.section == given.section
+          and (listed.plan is none
+            or any divisi in listed.divisi { divisi.passage.follows(given, index) })
+      }
+    }
+  }
+
   claim reading.read_work called
 
   movements = reading.read_work(scores, work, program.corrections_for(work)) catch e {

@@ -32,15 +32,35 @@ pub fn read_work(scores: Library, work: Str, corrections: Corrections) -> List<M
     }
   }
 
+  claim if succeeds { has_every_correction(result, corrections) }
+
   for _ in 0..tries {
-    return tasks.isolated(() => scores.movements(work, corrections)) catch tasks.StopReport(_) {
+    movements = tasks.isolated(
+      () => scores.movements(work, corrections)
+    ) catch tasks.StopReport(_) {
       if runtime.last_stop()?.kind == "Ensures" {
         fail Unreadable { reason: "the library reported a passage with no voices" }
       }
 
       continue
     }
+
+    if not has_every_correction(movements, corrections) {
+      fail Unreadable { reason: "the library left out a correction" }
+    }
+
+    return movements
   }
 
   fail Unreadable { reason: "the library crashed each time that it read this work" }
+}
+
+fn has_every_correction(movements: [Movement], corrections: Corrections) -> Bool {
+  has_staves = every index, given in corrections.staves {
+    movements.any(movement => movement.staves.any(staff => staff.follows(given, index)))
+  }
+
+  has_staves and every index, given in corrections.passages {
+    movements.any(movement => movement.passages.any(passage => passage.follows(given, index)))
+  }
 }

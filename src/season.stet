@@ -38,6 +38,9 @@ pub data Season is Json { concerts: List<Concert>, corrections: List<Corrections
 
 // A work that isn't corrected gets empty lists.
 pub fn Season.corrections_for(self, work: Str) -> Corrections {
+  claim result.work == work
+  claim @corrections.has(result) or result.staves.is_empty() and result.passages.is_empty()
+
   @corrections.first_where(listed => listed.work == work) else Corrections { work }
 }
 
@@ -49,6 +52,14 @@ pub Mistake is Shown {
 
 // This is strict, since a misspelled section would otherwise get no desks or no spares.
 pub fn Season.parse(source: [u8]) -> Season {
+  // No corrections go unused: some concert lists their work, and they're the ones found for it.
+  claim if succeeds {
+    every listed in result.corrections {
+      result.corrections_for(listed.work) == listed
+        and any concert in result.concerts { concert.works.has(listed.work) }
+    }
+  }
+
   season = json.decode_strict<Season>(source)
   for index, listed in season.corrections {
     if season.corrections[..index].any(earlier => earlier.work == listed.work) {
