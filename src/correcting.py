@@ -1,8 +1,10 @@
 """Fits the librarian's corrections to a work's scores.
 
-Whether a correction fits depends on the whole work. So the work is only held in memory if it has some.
+A work may be too large to hold in memory, so each step passes on a file or a movement at a time. Whether
+a correction fits depends on the whole work, so a step only reports that after its last one.
 """
 import re
+from itertools import starmap
 
 from divisi import Split, is_silent
 from movements import chart_numbers
@@ -17,19 +19,21 @@ class Misfit(Exception):
 
 
 def correct_staves(scores, corrections):
-    """Returns the scores, with each corrected staff marked. A score is a file and its staves."""
-    if not corrections:
-        return scores
-    scores = list(scores)
-    for number, correction in enumerate(corrections, 1):
-        matched = [(staves, at) for _, staves in scores for at in matching_staves(staves, correction)]
-        if not matched:
-            raise Misfit(f"staff correction {number}: {why_unmatched(correction)}")
-        for staves, at in matched:
-            if earlier := staves[at].correction:
-                raise Misfit(f'staff correction {number}: "{correction.name}" is already matched by staff correction {earlier}')
-            staves[at] = staves[at]._replace(correction=number, given_sections=[each.value for each in correction.sections])
-    return scores
+    """Yields the scores, with each corrected staff marked. A score is a file and its staves."""
+    unmatched, clashes = {number: why_unmatched(each) for number, each in enumerate(corrections, 1)}, {}
+
+    def correct(file, staves):
+        for number, correction in enumerate(corrections, 1):
+            for at in matching_staves(staves, correction):
+                unmatched.pop(number, None)
+                if earlier := staves[at].correction:
+                    clashes.setdefault(number, f'"{correction.name}" is already matched by staff correction {earlier}')
+                else:
+                    staves[at] = staves[at]._replace(correction=number, given_sections=[each.value for each in correction.sections])
+        return file, staves
+
+    yield from starmap(correct, scores)
+    refuse_first("staff", unmatched | clashes)
 
 
 def matching_staves(staves, correction):
@@ -46,36 +50,39 @@ def why_unmatched(correction):
 
 
 def correct_passages(pieces, corrections):
-    """Returns the pieces, with the splits of their corrected bars filled in."""
-    if not corrections:
-        return pieces
-    pieces = list(pieces)
-    for number, correction in enumerate(corrections, 1):
-        try:
-            correct_passage(pieces, correction, number)
-        except Misfit as error:
-            raise Misfit(f"passage correction {number}: {error}")
-    return pieces
+    """Yields the pieces, with the splits of their corrected bars filled in."""
+    waiting, faults = dict(enumerate(corrections, 1)), {}
+
+    def correct(piece):
+        for number in [number for number, each in waiting.items() if is_named(piece.name, each.movement)]:
+            if fault := correct_passage(piece, waiting.pop(number), number):
+                faults[number] = fault
+        return piece
+
+    yield from map(correct, pieces)
+    refuse_first("passage", faults | {number: f'no movement is named "{each.movement}"' for number, each in waiting.items()})
 
 
-def correct_passage(pieces, correction, number):
-    section = correction.section.value
-    piece = next((piece for piece in pieces if is_named(piece.name, correction.movement)), None)
-    if piece is None:
-        raise Misfit(f'no movement is named "{correction.movement}"')
-
-    numbers = chart_numbers(piece.staves, piece.owners)
+def correct_passage(piece, correction, number):
+    """Returns what's wrong, if the correction doesn't fit."""
+    section, numbers = correction.section.value, chart_numbers(piece.staves, piece.owners)
     if (first := find_bar(numbers, correction.first_bar, 0)) is None:
-        raise Misfit(f"{piece.name} has no bar {correction.first_bar}")
+        return f"{piece.name} has no bar {correction.first_bar}"
     if (last := find_bar(numbers, correction.last_bar, first)) is None:
-        raise Misfit(f"{piece.name} has no bar {correction.last_bar} from bar {correction.first_bar} on")
+        return f"{piece.name} has no bar {correction.last_bar} from bar {correction.first_bar} on"
     if all(is_silent(staff.bars[first:last + 1]) for staff, sections in zip(piece.staves, piece.owners) if section in sections):
-        raise Misfit(f'the section "{section}" has no notes in those bars of {piece.name}')
+        return f'the section "{section}" has no notes in those bars of {piece.name}'
 
     for at in range(first, last + 1):
         if earlier := piece.corrected.get((section, at)):
-            raise Misfit(f"it shares bar {numbers[at]} of {piece.name} with passage correction {earlier.correction}")
+            return f"it shares bar {numbers[at]} of {piece.name} with passage correction {earlier.correction}"
         piece.corrected[section, at] = Split(correction.voices, correction.solos, number)
+    return None
+
+
+def refuse_first(kind, faults):
+    if faults:
+        raise Misfit(f"{kind} correction {min(faults)}: {faults[min(faults)]}")
 
 
 def find_bar(numbers, wanted, start):

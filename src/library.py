@@ -109,7 +109,20 @@ def movement_order(file):
 def read_work(files, corrections):
     scores = correcting.correct_staves(map(read_score, files), corrections.staves)
     pieces = correcting.correct_passages(chain.from_iterable(starmap(pieces_of, scores)), corrections.passages)
-    return list(map(report_movement, pieces))
+    with misfits_first(scores, corrections.staves), misfits_first(pieces, corrections.passages):
+        return list(map(report_movement, pieces))
+
+
+@contextmanager
+def misfits_first(step, corrections):
+    """A correction that doesn't fit may have been meant to cure a refusal. So the step is run to its end, to find out."""
+    try:
+        yield
+    except Unreadable:
+        if corrections:
+            for _ in step:
+                pass
+        raise
 
 
 def read_score(file):

@@ -2,6 +2,7 @@
 """Plans a season with a long symphony, and checks the rules on the two documents that come out.
 
 It starts in an empty folder. Its argument is the number of concerts, each of which plays the symphony.
+The violas have a correction for every other bar.
 """
 import json
 import os
@@ -46,6 +47,14 @@ def write_symphony():
 
 
 written = write_symphony()
+corrected = {(str(movement), bar): rng.randint(1, 5) for movement in range(1, MOVEMENTS + 1) for bar in range(1, BARS, 2)}
+passages = [
+    {"movement": movement, "section": "viola", "from": str(bar), "to": str(bar), "voices": voices, "solos": rng.randrange(voices)}
+    for (movement, bar), voices in corrected.items()
+]
+viola = {(movement, bar): voices for movement, bar, voices in written["Viola"]} | corrected
+written["Viola"] = sorted(((*place, voices) for place, voices in viola.items()), key=lambda bar: (int(bar[0]), bar[1]))
+
 concerts = [
     {
         "name": f"Concert {number}",
@@ -55,10 +64,11 @@ concerts = [
     }
     for number in range(CONCERTS)
 ]
-Path("season.json").write_text(json.dumps({"concerts": concerts}))
+Path("season.json").write_text(json.dumps({"concerts": concerts, "corrections": [{"work": "symphony", "passages": passages}]}))
 subprocess.run([os.environ["PROGRAM"], "season.json", "--library", "scores", "--out", "plan"], check=True)
 
 charts, lists = (Path(f"plan/{name}.txt").read_text().split("-- symphony --\n")[1:] for name in ["desk-chart", "print-list"])
 for concert, chart, print_list in zip(concerts, charts, lists, strict=True):
     for (section, title), table in zip(SECTIONS.items(), chart.split("\n== ")[0].split("\n\n"), strict=True):
-        check_section(table, print_list, title, concert["desks"][section], concert["spares"][section], written[title])
+        own = passages if section == "viola" else []
+        check_section(table, print_list, title, concert["desks"][section], concert["spares"][section], written[title], own)

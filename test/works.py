@@ -6,7 +6,7 @@ import re
 import subprocess
 import tempfile
 import unittest
-from itertools import combinations, count
+from itertools import combinations, count, permutations
 from pathlib import Path
 
 NOTE = "<note><pitch><step>C</step><octave>4</octave></pitch><duration>4</duration></note>"
@@ -358,6 +358,22 @@ class PassageCorrections(Work):
         ]:
             self.assertEqual(self.plan(files, passages=passages, cello=4, bass=2), reasons)
         self.assertEqual(self.rows(), ["bars 2-3 in 2 (corrected) 1 2", "bar 2 in 1 (corrected) 1", "bar 3 in 1 (corrected) 1"])
+
+    def test_a_misfit_comes_before_what_it_might_have_cured_in_any_file(self):
+        scores = {"shared": score(("Cello/Bass", layers(3))), "unnumbered": one_note_each("Violins"), "torn": "<score"}
+        bad_staff, bad_passage = [staff("Violin")], [passage("viola", 1, 1, 2, "3")]
+        for first, second in permutations(scores, 2):
+            files = {"suite/1.xml": scores[first], "suite/2.xml": scores[second]}
+            [uncorrected] = self.plan(files, cello=2)
+            self.assertRegex(uncorrected, "^1.xml: ")
+            for passages in [[], bad_passage]:
+                [reason] = self.plan(files, bad_staff, passages, cello=2)
+                self.assertRegex(reason, "valid XML" if "torn" in (first, second) else "^staff correction 1: ")
+
+        # Until every staff has its sections, nothing says whether a passage correction fits.
+        for second, expected in [("shared", "^passage correction 1: "), ("unnumbered", '^2.xml: the staff "Violins"')]:
+            [reason] = self.plan({"suite/1.xml": scores["shared"], "suite/2.xml": scores[second]}, passages=bad_passage)
+            self.assertRegex(reason, expected)
 
     def test_a_score_with_no_staves_has_no_bars(self):
         self.assertEqual(self.plan({"allegro.xml": score()}, passages=[passage("viola", 1, 1, 2)]), ["passage correction 1: allegro has no bar 1"])
