@@ -16,6 +16,7 @@ spec fn Part.is_run(self, desks: Int, splits: [Split]) -> Bool {
     and (every passage, split in splits {
       1 <= @voices[passage] <= split.voices
         and seated_voice(@first_desk, desks, split) == @voices[passage]
+        and seated_voice(@last_desk, desks, split) == @voices[passage]
         and seated_voice(@last_desk + 1, desks, split) <= @voices[passage] + 1
     })
     and (@last_desk == desks or any passage, split in splits {
@@ -100,6 +101,10 @@ pub fn Plan.of(desks: Size, spares: Size, splits: [Split]) -> Plan? {
 
   if desks == 0 or splits.any(split => split.voices > desks) { return none }
 
+  prove every split in splits { seating.is_in_order(desks, split) } by {
+    seating.always_in_order(desks, split)
+  }
+
   var parts = List<Part>(), seated: Size = 0
   while seated < desks {
     invariant seated <= desks and parts.sum(part => part.desk_count()) == seated
@@ -120,15 +125,6 @@ pub fn Plan.of(desks: Size, spares: Size, splits: [Split]) -> Plan? {
     part = part_from(seated + 1, desks, splits)
     seated = part.last_desk
     parts.push(part)
-  }
-
-  // The voices never go back up along the row, which is why each one's desks are adjacent.
-  prove every split in splits {
-    every front in 1..=desks {
-      every back in front..=desks {
-        seated_voice(front, desks, split) <= seated_voice(back, desks, split)
-      }
-    }
   }
 
   copies = count_copies(parts, spares)
@@ -161,15 +157,24 @@ fn part_from(first_desk: Size, desks: Size, splits: [Split]) -> Part {
   require 1 <= first_desk <= desks, every split in splits { split.voices <= desks }
   claim result.first_desk == first_desk and result.is_run(desks, splits)
 
+  prove every split in splits { seating.is_in_order(desks, split) } by {
+    seating.always_in_order(desks, split)
+  }
+
   var voices = List<Size>(), last_desk = desks
   for done, split in splits {
+    // The run only shrinks, and is never empty.
     invariant voices.size == done and first_desk <= last_desk <= desks
+
+    // Both of its ends read the same voice in each passage so far, and the next desk skips none.
     invariant every passage in 0..done {
       1 <= voices[passage] <= splits[passage].voices
         and seated_voice(first_desk, desks, splits[passage]) == voices[passage]
+        and seated_voice(last_desk, desks, splits[passage]) == voices[passage]
         and seated_voice(last_desk + 1, desks, splits[passage]) <= voices[passage] + 1
     }
 
+    // It's as long as it can be.
     invariant last_desk == desks or any passage in 0..done {
       seated_voice(last_desk + 1, desks, splits[passage]) > voices[passage]
     }

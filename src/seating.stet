@@ -10,6 +10,7 @@ pub data Split { voices: Size, solos: Size = 0 } where solos < voices
 
 // The rule itself. The place behind the last desk comes out as the voice after the last one.
 pub spec fn seated_voice(desk: Int, desks: Int, split: Split) -> Int {
+  opaque
   solos = split.solos
   if desk <= solos {
     desk
@@ -20,6 +21,28 @@ pub spec fn seated_voice(desk: Int, desks: Int, split: Split) -> Int {
 
 spec fn shared_voice(desk: Int, desks: Int, voices: Int) -> Int {
   if desks < 1 { 0 } else { (desk - 1) * voices / desks + 1 }
+}
+
+// The voices go from the first to the last along the row and never back, which is why each one's
+// desks are adjacent. The solos come first, with one desk each.
+pub spec fn is_in_order(desks: Int, split: Split) -> Bool {
+  seated_voice(1, desks, split) == 1
+    and seated_voice(desks + 1, desks, split) == split.voices + 1
+    and (every front in 1..=desks + 1 {
+      every back in front..=desks + 1 {
+        seated_voice(front, desks, split) <= seated_voice(back, desks, split)
+      }
+    })
+    and every desk in 1..=desks {
+      if seated_voice(desk, desks, split) <= split.solos {
+        seated_voice(desk, desks, split) == desk
+      }
+    }
+}
+
+pub proof fn always_in_order(desks: Size, split: Split) {
+  require split.voices <= desks
+  claim is_in_order(desks, split)
 }
 
 // Returns the voice that a desk reads.
