@@ -111,6 +111,11 @@ fn run() -> u8 {
     }
   }
 
+  // Each work is read with the corrections that the season file has for it.
+  claim before reading.read_work(_, work, given) {
+    any Season.parse(_) returned parsed { given == parsed.corrections_for(work) }
+  }
+
   // Apart from --help, exit code 0 means that the documents were saved with nothing unplanned.
   claim if result == 0 {
     after cli.read<Options>(_, _, _, _, _) returned _ {
