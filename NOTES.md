@@ -57,15 +57,13 @@ Reading scores
 - A staff that two sections share is one voice for each. If it has more voices than sections, the work is NOT PLANNED, except in bars that are corrected for each of its sections.
 
 Corrections
-- A work's corrections apply in every concert that lists it, spelled the same.
 - These are errors in the season file: an unknown field or section, a section twice on one staff, a work that's corrected twice or is in no concert, "nth" or "voices" below 1, and "solos" not below "voices".
-- A corrected staff belongs to just the sections given, and is never doubtful or refused for its name. "nth" counts from the top, and matches nothing in a file with only one staff of that name.
-- Other staves keep the guesses that they'd have with no corrections. So "Bassi" is still the basses' below a "Violoncello" that's corrected to no section, and doesn't become theirs below a staff that's corrected to the cellos.
-- Passage corrections apply after the staves. "From" is the movement's first bar with that number, and "to" is the first with its number from there on. If two movements have the same name, it's the first.
+- The rules above for a staff's name, sound and doubt don't apply to a corrected staff. Other staves keep the guesses that they'd have with no corrections. So "Bassi" is still the basses' below a "Violoncello" that's corrected to no section, and doesn't become theirs below a staff that's corrected to the cellos.
+- If two movements have the same name, a passage correction is for the first.
 - A name with a character that can't be printed matches as the documents show it, or as the score has it.
 - A corrected passage is one row, even with one voice or where its bar numbers go back. It's never joined to a neighbor, and what's left of an overlapped passage keeps its voices.
 - A work is NOT PLANNED if a staff correction matches no staff in the whole work, or one that an earlier correction matched. So is one with a passage correction that names a missing movement or bar, has no notes of its section, or shares a bar with an earlier one for its section. Rests, cues and grace notes aren't notes there, but hidden notes are.
-- The first correction that doesn't fit is the reason given, with staves before passages. It also comes before what a correction might have cured: a staff correction before a staff that's refused for its name, and either kind before a shared staff that divides. A file that can't be read comes before both.
+- The first correction that doesn't fit is the reason given, with staves before passages. It also comes before what a correction might have cured: a staff correction before a staff that's refused for its name, and either kind before a shared staff that divides. A file that can't be read comes before both, and a staff that's refused for its name comes before a passage correction.
 
 Crashes
 - A crash as the library first starts is outside rule 6. The run stops with an error before any work is read, and leaves the last documents alone. It also stops, at any point, if the runtime's own process that starts the library is killed.

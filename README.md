@@ -30,15 +30,35 @@ A work is a file in the library folder (.musicxml, .xml or .mxl), or a folder of
 | Exit code | Meaning |
 |-|-|
 | 0 | Everything was planned. |
-| 1 | A work couldn't be read, or a section has too few desks or may be on a doubtful staff. Both documents say NOT PLANNED there, and have the rest of the season. |
+| 1 | A work couldn't be read or has a correction that doesn't fit, or a section has too few desks or may be on a doubtful staff. Both documents say NOT PLANNED there, and have the rest of the season. |
 | 2 | The command line, the season file or the library folder is wrong, or the library couldn't start. Nothing was written. |
 | 3 | The documents couldn't be written. |
 
 If the library crashes, it's started again and the work gets a second try. After a second crash that work is NOT PLANNED, and the run goes on. Opening the folder gets a second try too. A crash before that, as the library first starts, stops the run with exit code 2 or 101 and writes nothing, so run it again.
 
+## Correcting how a score is read
+The season file may have "corrections" beside "concerts". Each applies wherever a concert lists its work, spelled the same. Either list may be left out.
+
+    "corrections": [{"work": "concerto",
+      "staves": [{"name": "Bassi", "sections": ["cello", "bass"]},
+                 {"name": "Violoncello", "nth": 1, "sections": []}],
+      "passages": [{"movement": "allegro", "section": "violin1",
+                    "from": "1", "to": "2", "voices": 3, "solos": 1}]}]
+
+**Staves.** Every staff with exactly that name, as the documents show it, belongs to just those sections, or to none. It's never doubtful, or refused for its name. The optional "nth" picks one, counting from the top, and only in files with several staves of that name.
+
+**Passages** apply after the staves. The section has that many written voices in all, in each of those bars. Movements and bars are named as in the chart. "From" is the movement's first bar with that number, and "to" is the first with its number from there on. So where a movement has two bars of one number, a correction can't begin at the second. The first "solos" voices, 0 by default, get one desk each from the front, and the other voices share the remaining desks:
+
+                       Desks             1  2-4  5  6-8
+                       Part              A  B    C  D
+    allegro  bars 1-2  in 3 (corrected)  1  2    2  3
+    allegro  bar 3     in 2              1  1    2  2
+
+A shared staff with too many voices is accepted in bars that are corrected for each of its sections. A correction that doesn't fit its score makes the work NOT PLANNED, with a reason such as `staff correction 2: no staff is named "Basso"`. NOTES.md says what doesn't fit, and what's an error in the season file.
+
 ## Where a score can be misread
-A score can't always settle what's meant, so each of these has one simple rule, which NOTES.md gives in full.
-- **Doubtful staves.** A name that isn't known, such as a guitar's or a narrator's, is doubtful too, so it can refuse a section that really is silent. Give that section an empty staff. A section isn't in doubt in a movement where it has a staff, even a silent one, so music for it on "Bassi" or "Continuo" is missed. So is a string staff that's given a wind's or a singer's sound. One with a keyboard's is doubtful.
+A score can't always settle what's meant, so each of these has one simple rule, which NOTES.md gives in full. A correction can mend a staff's sections or a passage's voices.
+- **Doubtful staves.** A name that isn't known, such as a guitar's or a narrator's, is doubtful too, so it can refuse a section that really is silent. Correct that staff to no sections. A section isn't in doubt in a movement where it has a staff, even a silent one, so music for it on "Bassi" or "Continuo" is missed. So is a string staff that's given a wind's or a singer's sound. One with a keyboard's is doubtful.
 - **A bare "a 3"** counts only while a div. is in force on its own staff. There, an "a 2" that means "together" is read as "div. a 2". "In 3" and "a tre" aren't read.
 - **Div. and unis. at once.** They have to be on the same beat, and the sections that they name aren't read. So a later "Cb. unis." also ends the cellos' div. On a shared staff, a div.'s number is ignored, and two voices are always one for each section.
 - **A unison staff** has to be the top one of three or more. If it plays in even one bar with another, it counts all through that movement, and the front desks sit on its rests. Where the lowest of three staves rests, the bar is "in 2", and some desks change lines for it.
@@ -50,27 +70,33 @@ For any numbers of desks and spares, and any passages that the library reports, 
 - Each desk gets exactly one part, and no two parts are the same.
 - In every reported passage, every voice is read by at least one desk.
 - Desks that read the same voice are adjacent.
+- Each solo is read by just one desk, the first by the front desk and so on.
+- A desk's voice in a passage follows from the number of desks and that passage's own voices and solos, so no other passage changes it.
 - The copies add up to the desks plus the spares, and each part has a copy for each of its desks.
 
 A work's plan keeps these (src/planner.stet):
 - Each section that plays or has desks is in it once, and no other is.
 - A section is in doubt if it has desks, and the library reports a movement with a doubtful staff and none of the section's own. Then it has no plan and isn't tacet. Any other section is tacet exactly when the library reports no notes or passage for it.
 - A section has all of its reported passages and no others, each with its own movement's name.
-- A section is planned for the concert's desks and spares. It's left without a plan only if it's in doubt, or has no desks, or fewer desks than some passage has voices.
+- A section is planned for the concert's desks and spares, and for its passages' voices and solos. It's left without a plan only if it's in doubt, or has no desks, or fewer desks than some passage has voices.
 - A work that was read is left without a plan only if the library reports no string staff or passage in it.
 
-And a run keeps these (src/main.stet, src/reading.stet and src/report.stet):
+And a run keeps these (src/main.stet, src/season.stet, src/reading.stet and src/report.stet):
 - The plans that go to be saved have an entry for every concert and work that was read from the season file, in order.
+- Every corrected work is in some concert. The library is given each work's own corrections from the season file, and no others.
 - A work is planned from the library's answer for that work.
 - Apart from `--help`, exit code 0 means that saving succeeded, and that every work and section has a plan.
 
-The proofs start at what the library and the season file's parser return, and stop at the plans, before they're laid out as text. They say nothing about a run that ends in a panic.
+The proofs start at what the library and the JSON reader return, and stop at the plans, before they're laid out as text. They say nothing about a run that ends in a panic.
 
 ## What's checked as it runs
-Every passage that the library reports has at least one voice. Otherwise that work is NOT PLANNED.
+A work is NOT PLANNED unless the library's answer passes these checks:
+- Every passage has at least one voice, and fewer solos than voices.
+- Every correction is in it. A staff correction has a staff with just its sections, which isn't doubtful. A passage correction has a passage with its section, voices and solos. That they're the right staves and bars is only tested.
 
 ## What's only tested
 - **Counting a score's voices and passages, and finding its movements and its silent staves.** test/drawn.py runs the program on 1,500 drawn works, with chords, harmonics, div. marks, rests, cues, unison and shared staves, and several movements to a file, and compares both documents with a plain model of NOTES.md. All the scores are made up, so a convention that NOTES.md doesn't know would be missed by both.
+- **Fitting corrections to a score, leaving every other bar as it was, and which misfit is reported.** test/drawn.py plans each of its works again with drawn corrections, and compares every desk's voice with the model. test/works.py has the odd cases, such as bar numbers that repeat.
 - **Matching staves to sections, telling which are doubtful, and reading the files,** on combinations of hand-picked names and on damaged files (test/reader.py).
 - **Finding a folder's scores,** with pairs of stray files and with links (test/works.py).
 - **Recovering from a crash.** test/crash.py kills the library as it reads. test/opening.py crashes it as it loads, opens, reads and shuts down, at the start and after an earlier crash.
