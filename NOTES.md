@@ -1,7 +1,7 @@
 # Notes
 
 ## Open questions
-- **Should a staff named "Viola" be doubtful if the score gives it a wind's or a singer's sound?** A keyboard's sound now makes it doubtful, but the ticket names no other. So it's still known by its sound, and the violas get tacet sheets unless the staff is corrected.
+- **Should a reduction to 0 be allowed to drop music that the score gives the section?** The ticket says that 0 sits the whole section out. But if the section has notes, nobody would read them, against rules 2 and 8, and if it may be on a doubtful staff, its tacet sheets would break rule 7. The ticket lifts none of those rules, so there the section is NOT PLANNED. To drop its music on purpose, correct its staves to no section, though that applies in every concert that spells the work the same.
 
 ## Rules that must always hold
 1. Each desk gets exactly one part of each work.
@@ -16,6 +16,8 @@
 10. Every correction is applied, or its work is NOT PLANNED. None is ignored.
 11. A passage correction changes nobody's voice outside its own section and bars.
 12. Rules 2, 3 and 5 hold with solos too. In a corrected passage, the written voices are those that the correction gives.
+13. In a reduced work, the playing desks read the same voices as in a concert with only that many desks, solos included.
+14. A reduction changes no other section, work or concert.
 
 ## Other rules
 Planning
@@ -27,6 +29,14 @@ Planning
 - A section is silent in a work if it has no staff, or only rests, cues and grace notes. Each of its desks gets a tacet sheet, and its spares are tacet sheets too.
 - A section that has desks is NOT PLANNED for a work if some movement has a doubtful staff and none of the section's own, not even a silent one. The message names the first such movement and its doubtful staves. This reason comes before too few desks.
 - A work with no string staves is NOT PLANNED, whether or not it has doubtful ones.
+
+Reductions
+- These are errors in the season file: an unknown field or section, no "desks", a count above the concert's, and a work that this concert doesn't list, spelled the same, or reduces twice.
+- A work that a concert lists twice is reduced both times.
+- Spares are dealt only to the playing desks' parts. A section with one part and a tacet row has a total, which counts the tacet sheets.
+- A reduction changes nothing for a section that's silent in the work. It has one tacet row for all of its desks and spares.
+- A section that plays, and is reduced to 0 or to fewer desks than a passage has voices, is NOT PLANNED. The reason counts the playing desks only, and none of its desks gets a tacet sheet.
+- A section that has desks in the concert is still in doubt when it's reduced, even to 0.
 
 Reading scores
 - Only partwise MusicXML is read. One unreadable movement makes its whole work NOT PLANNED.
@@ -42,7 +52,7 @@ Reading scores
 - "Bass" and "Alto" are strings only just below the cellos or the violins, or if the score gives them a string sound. A further staff counts too, such as "Altos" below "Altos", or "Bass 2" below "Double Bass".
 - A staff is doubtful in a movement if it has notes there, is in no string section, and isn't known by name or sound as a singer, wind, brass, percussion, harp or keyboard. "Bass", "Bassi" and "Alto" aren't known by name, even beside an instrument that is, as in "Fagotti e Bassi". Beside a singer, as in "Tenor & Bass", they sing.
 - A string soloist's staff and "Continuo" are doubtful whatever their sound. A "Continuo" with a cello's sound is still the cellos' staff, and is doubtful for the other sections.
-- A staff that would be a string section's but for a keyboard's sound is doubtful. That includes "Basso" below "Violoncello" when both have such a sound.
+- A staff that would be a string section's but for a keyboard's sound is doubtful. That includes "Basso" below "Violoncello" when both have such a sound. With a wind's or a singer's sound it's known by that sound, and isn't doubtful.
 - A bar's voices are the most that are written at once, added up over the section's staves. Cues, grace notes and hidden notes don't count. A printed rest counts while another voice on its staff plays.
 - A voice that a file starts before the bar line is taken to start on it.
 - If a section has three or more staves in a movement, and the top one never plays in the same bar as another, that's a unison staff, which isn't counted while it rests. Each five-line staff is one of the three, but a staff that two sections share is just one, however it's laid out.
