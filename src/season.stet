@@ -22,16 +22,64 @@ pub fn Counts.in_section(self, section: Section) -> Size {
   }
 }
 
+// How many desks of each section play a work. One that's left out plays in full.
+pub data ReducedDesks is Json {
+  violin1: Size? = none,
+  violin2: Size? = none,
+  viola: Size? = none,
+  cello: Size? = none,
+  bass: Size? = none,
+}
+
+fn ReducedDesks.in_section(self, section: Section) -> Size? {
+  match section {
+    :violin1 => @violin1
+    :violin2 => @violin2
+    :viola => @viola
+    :cello => @cello
+    :bass => @bass
+  }
+}
+
+pub data Reduction is Json { work: Text, desks: ReducedDesks }
+
 // Each work is the name of a file or a folder in the library.
 pub data Concert is Json {
   name: Text,
   desks: Counts,
   spares: Counts = Counts {},
   works: List<Text>,
-} where has_desks_for_spares(desks, spares), "has spares for a section with no desks"
+  reduced: List<Reduction> = [],
+}
+  where has_desks_for_spares(desks, spares), "has spares for a section with no desks",
+    has_desks_for_reductions(desks, reduced), "reduces a section to more desks than it has"
 
 fn has_desks_for_spares(desks: Counts, spares: Counts) -> Bool {
   Section.all.all(section => desks.in_section(section) > 0 or spares.in_section(section) == 0)
+}
+
+fn has_desks_for_reductions(desks: Counts, reduced: [Reduction]) -> Bool {
+  reduced.all(listed => Section.all.all(section => {
+    listed.desks.in_section(section) is not some(count) or count <= desks.in_section(section)
+  }))
+}
+
+// Returns how many of a section's desks, from the front, play a work.
+pub fn Concert.playing_desks(self, work: Str, section: Section) -> Size {
+  reduction = @reduced.first_where(listed => listed.work == work)
+  reduction?.desks.in_section(section) else @desks.in_section(section)
+}
+
+fn Concert.check_reduced_works(self) {
+  for index, listed in @reduced {
+    if @reduced[..index].any(earlier => earlier.work == listed.work) {
+      fail Mistake { reason: "{listed.work} is reduced twice in {@name}" }
+    }
+
+    if not @works.has(listed.work) {
+      fail Mistake { reason: "{listed.work} is reduced in {@name}, but isn't one of its works" }
+    }
+  }
 }
 
 pub data Season is Json { concerts: List<Concert>, corrections: List<Corrections> = [] }
@@ -61,6 +109,8 @@ pub fn Season.parse(source: [u8]) -> Season {
   }
 
   season = json.decode_strict<Season>(source)
+  for concert in season.concerts { concert.check_reduced_works() }
+
   for index, listed in season.corrections {
     if season.corrections[..index].any(earlier => earlier.work == listed.work) {
       fail Mistake { reason: "{listed.work} is corrected twice" }

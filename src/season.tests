@@ -28,6 +28,63 @@ test "a mistake is refused, with its place" {
     == `"concerts[0]": has spares for a section with no desks`
 }
 
+fn with_reductions(entries: Str) -> Text {
+  desks = `"desks": {"violin1": 9, "violin2": 8, "viola": 7, "cello": 6, "bass": 5}`
+  gala = `{"name": "Gala", "works": ["air", "suite"], ` + desks + `, "reduced": [` + entries + "]}"
+  matinee = `{"name": "Matinee", "works": ["air", "march"], ` + desks + "}"
+  `{"concerts": [` + "{matinee}, {gala}]}"
+}
+
+fn playing(concert: Concert, work: Str) -> List<Size> {
+  Section.all.map(section => concert.playing_desks(work, section))
+}
+
+test "a reduction is for its own sections, work and concert" {
+  air = `{"work": "air", "desks": {"violin1": 6, "viola": 7, "bass": 0}}`
+  suite = `"desks": {"violin1": 5, "violin2": 4, "viola": 3, "cello": 2, "bass": 1}`
+  season = Season.parse(with_reductions(`{"work": "suite", ` + "{suite}}, {air}"))
+  expect playing(season.concerts[1], "air") == [6, 8, 7, 6, 0]
+  expect playing(season.concerts[1], "suite") == [5, 4, 3, 2, 1]
+  expect playing(season.concerts[1], each("Air", "./air")) == [9, 8, 7, 6, 5]
+  expect playing(season.concerts[0], "air") == [9, 8, 7, 6, 5]
+}
+
+fn reduction_mistake(entries: Str) -> Text {
+  _ = Season.parse(with_reductions(entries)) catch e { return "{e}" }
+  "accepted"
+}
+
+test "a work is reduced once, and only if that concert lists it" {
+  air = `{"work": "air", "desks": {}}`
+  expect reduction_mistake(air) == "accepted"
+  expect reduction_mistake(air + `, {"work": "suite", "desks": {}}, ` + air)
+    == `"air" is reduced twice in Gala`
+  work = each("march", "Air")
+  expect reduction_mistake(air.replace("air", work))
+    == "\"{work}\" is reduced in Gala, but isn't one of its works"
+}
+
+test "a section can't be reduced to more desks than the concert has" {
+  section = each(Section.all)
+  full = 9 - Int(section)
+  entry = `{"work": "suite", "desks": {}}, {"work": "air", "desks": {"` + "{section.name}\": "
+  expect reduction_mistake("{entry}{full}}}") == "accepted"
+  expect reduction_mistake("{entry}{full + 1}}}")
+    == `"concerts[1]": reduces a section to more desks than it has`
+  expect complaint(`"desks": {}, "reduced": [{"work": "air.mxl", "desks": {"bass": 1}}]`)
+    == `"concerts[0]": reduces a section to more desks than it has`
+}
+
+test "a mistake in a reduction is refused, with its place" {
+  expect reduction_mistake(`{"work": "air"}`) == `"concerts[1].reduced[0].desks": is needed`
+  expect reduction_mistake(`{"work": "air", "desk": {}}`)
+    == `"concerts[1].reduced[0]": line 1: desk isn't allowed here. Did you mean desks?`
+  expect reduction_mistake(`{"work": "air", "desks": {"violas": 2}}`)
+    == `"concerts[1].reduced[0].desks": line 1: violas isn't allowed here. Did you mean viola?`
+  expect reduction_mistake(`{"work": "air", "desks": {"viola": -1}}`)
+    == `"concerts[1].reduced[0].desks.viola": must be at least 0, and not too large`
+}
+
 fn with_corrections(entries: Str) -> Text {
   `{"concerts": [{"name": "Gala", "desks": {}, "works": ["air", "suite"]}], "corrections": [`
     + entries
