@@ -43,13 +43,13 @@ fn read_and_plan(scores: Library, program: Season, concert: Concert, work: Str) 
   // A work that was read gets its plan for this concert, and no other work gets one.
   claim if result is :planned(plan) {
     any reading.read_work(_, _, _) returned movements {
-      planner.plan_work(concert, movements) == plan
+      planner.plan_work(concert, work, movements) == plan
     }
   }
 
   claim if result is :not_planned(_) {
     every reading.read_work(_, _, _) returned movements {
-      planner.plan_work(concert, movements) is none
+      planner.plan_work(concert, work, movements) is none
     }
   }
 
@@ -70,7 +70,8 @@ fn read_and_plan(scores: Library, program: Season, concert: Concert, work: Str) 
     return :not_planned(e.reason)
   }
 
-  plan = planner.plan_work(concert, movements) else return :not_planned("it has no string staves")
+  plan =
+    planner.plan_work(concert, work, movements) else return :not_planned("it has no string staves")
   :planned(plan)
 }
 

@@ -1,6 +1,6 @@
 // Plans one work for one concert, from what the library reported about it.
 import ./library { Movement, Passage }
-import ./parts { Plan }
+import ./parts { Part, Plan }
 import ./season { Concert }
 import ./seating { Split }
 import ./sections { Section }
@@ -10,16 +10,23 @@ pub data Divisi { movement: Text, passage: Passage }
 // A movement that has no staff for a section, and the names of its doubtful staves.
 pub data Doubt { movement: Text, staves: List<Text> }
 
-// `staves` has the names of the section's staves. `plan` is none if there's a doubt, or there are
-// too few desks.
+// `staves` has the names of the section's staves. `plan` is for the first `reduced_to` of the
+// concert's `desks`, and is none if there's a doubt, or those are too few.
 pub data SectionPlan {
   section: Section,
   desks: Size,
+  reduced_to: Size,
   is_tacet: Bool,
   staves: List<Text>,
   divisi: List<Divisi>,
   doubt: Doubt?,
   plan: Plan?,
+}
+
+// Returns the tacet sheet of the desks that sit out, if any do. Each gets one copy.
+pub fn SectionPlan.sitting_out(self) -> Part? {
+  if @reduced_to >= @desks { return none }
+  Part { first_desk: @reduced_to + 1, last_desk: @desks, voices: [] }
 }
 
 // `other_staves` are those that no string section reads.
@@ -88,16 +95,17 @@ spec fn SectionPlan.lists_passages_of(self, movements: [Movement]) -> Bool {
       == movements.sum(movement => movement.passages.count(passage => passage.section == @section))
 }
 
-// Its plan is for this concert's desks and spares and for the listed passages, and is only missing
-// if there's a doubt or there are too few desks.
-spec fn SectionPlan.is_seated_for(self, concert: Concert) -> Bool {
+// Its plan is for the desks that play this work, this concert's spares and the listed passages, and
+// is only missing if there's a doubt or too few desks play. A tacet section's is for all its desks.
+spec fn SectionPlan.is_seated_for(self, concert: Concert, work: Str) -> Bool {
   @desks == concert.desks.in_section(@section)
+    and @reduced_to == (if @is_tacet { @desks } else { concert.playing_desks(work, @section) })
     and (@plan is none)
       == (@doubt is not none
-        or @desks == 0
-        or any divisi in @divisi { divisi.passage.voices > @desks })
+        or @reduced_to == 0
+        or any divisi in @divisi { divisi.passage.voices > @reduced_to })
     and if @plan is some(plan) {
-      plan.desks == @desks
+      plan.desks == @reduced_to
         and plan.spares == concert.spares.in_section(@section)
         and plan.splits.map(split => split.voices) == @divisi.map(divisi => divisi.passage.voices)
         and plan.splits.map(split => split.solos) == @divisi.map(divisi => divisi.passage.solos)
@@ -116,22 +124,22 @@ spec fn SectionPlan.has_readers_for(self, movement: Str, passage: Passage) -> Bo
 
 // Returns none if the work has no string staves, which may mean that their names weren't
 // understood.
-pub fn plan_work(concert: Concert, movements: [Movement]) -> WorkPlan? {
+pub fn plan_work(concert: Concert, work: Str, movements: [Movement]) -> WorkPlan? {
   proved require all_have_voices(movements)
   claim (result is none) == every section: Section { not is_in_score(section, movements) }
 
   // Each section that plays or has desks is there once, and no other is.
-  claim if result is some(work) {
+  claim if result is some(whole) {
     every section: Section {
-      work.sections.count(listed => listed.section == section)
+      whole.sections.count(listed => listed.section == section)
         == if plays(section, movements) or concert.desks.in_section(section) > 0 { 1 } else { 0 }
     }
   }
 
-  claim if result is some(work) {
-    every listed in work.sections {
+  claim if result is some(whole) {
+    every listed in whole.sections {
       listed.lists_passages_of(movements)
-        and listed.is_seated_for(concert)
+        and listed.is_seated_for(concert, work)
         and listed.knows_if_it_plays(movements)
     }
   }
@@ -139,7 +147,7 @@ pub fn plan_work(concert: Concert, movements: [Movement]) -> WorkPlan? {
   // The harm to rule out: a voice that the library reported has no reader, and nothing says so.
   claim every movement in movements {
     every passage in movement.passages {
-      result is some(work) and any listed in work.sections {
+      result is some(whole) and any listed in whole.sections {
         listed.section == passage.section
           and (listed.plan is none or listed.has_readers_for(movement.name, passage))
       }
@@ -148,19 +156,19 @@ pub fn plan_work(concert: Concert, movements: [Movement]) -> WorkPlan? {
 
   // Another: players get tacet sheets, or parts that lack a movement, though it may have their
   // music.
-  claim if result is some(work) {
-    every listed in work.sections {
+  claim if result is some(whole) {
+    every listed in whole.sections {
       every movement in movements {
         if is_in_doubt(listed.section, movement) { listed.plan is none and not listed.is_tacet }
       }
     }
   }
 
-  var sections = Section.all.map(section => plan_section(section, concert, movements))
+  var sections = Section.all.map(section => plan_section(section, concert, work, movements))
   spec all_five = sections
   prove every listed in all_five {
     listed.lists_passages_of(movements)
-      and listed.is_seated_for(concert)
+      and listed.is_seated_for(concert, work)
       and listed.knows_if_it_plays(movements)
   }
 
@@ -190,11 +198,16 @@ proof fn kept_once(plans: [SectionPlan], is_kept: fn(SectionPlan) -> Bool) {
   }
 }
 
-fn plan_section(section: Section, concert: Concert, movements: [Movement]) -> SectionPlan {
+fn plan_section(
+  section: Section,
+  concert: Concert,
+  work: Str,
+  movements: [Movement],
+) -> SectionPlan {
   proved require all_have_voices(movements)
   claim result.section == section
   claim result.lists_passages_of(movements)
-  claim result.is_seated_for(concert)
+  claim result.is_seated_for(concert, work)
   claim result.knows_if_it_plays(movements)
   claim (result.staves.is_empty() and result.divisi.is_empty())
     == not is_in_score(section, movements)
@@ -214,15 +227,20 @@ fn plan_section(section: Section, concert: Concert, movements: [Movement]) -> Se
   })
 
   doubt = if desks > 0 { first_doubt(section, movements) } else { none }
+  is_tacet = doubt is none and found.is_empty() and not has_notes
+
+  // A silent section's desks all get the same sheet, so a reduction mustn't make two parts of it.
+  reduced_to = if is_tacet { desks } else { concert.playing_desks(work, section) }
   SectionPlan {
     section,
     desks,
-    is_tacet: doubt is none and found.is_empty() and not has_notes,
+    reduced_to,
+    is_tacet,
     staves: staff_names(movements, readers => readers.has(section)),
     divisi: found,
     doubt,
     plan: if doubt is none {
-      Plan.of(desks, concert.spares.in_section(section), splits)
+      Plan.of(reduced_to, concert.spares.in_section(section), splits)
     } else {
       none
     },

@@ -18,7 +18,7 @@ fn movement(name: Str, viola_voices: Size) -> Movement {
 }
 
 fn planned(desks: Counts, spares: Counts = Counts {}) -> WorkPlan {
-  plan_work(concert(desks, spares), [movement("I", 2), movement("II", 3)])
+  plan_work(concert(desks, spares), "suite", [movement("I", 2), movement("II", 3)])
     else panic("it has strings")
 }
 
@@ -49,15 +49,15 @@ test "a section is tacet only if it's silent in every movement" {
   }
 
   gala = concert(Counts { viola: 2, cello: 1 })
-  alone = plan_work(gala, [silent]) else panic("it has a string staff")
+  alone = plan_work(gala, "suite", [silent]) else panic("it has a string staff")
   expect alone.sections.map(section => section.is_tacet) == [true, true]
-  whole = plan_work(gala, [silent, movement("II", 2)]) else panic("it has string staves")
+  whole = plan_work(gala, "suite", [silent, movement("II", 2)]) else panic("it has string staves")
   expect whole.sections.map(section => section.is_tacet) == [false, false]
 }
 
 test "a work without strings isn't planned" {
   fanfare = Movement { name: "I", staves: [Staff { name: "Horn", sections: [] }], passages: [] }
-  expect plan_work(concert(Counts { viola: 3 }), [fanfare]) is none
+  expect plan_work(concert(Counts { viola: 3 }), "fanfare", [fanfare]) is none
 }
 
 type Few = Int where 0 <= it <= 3
@@ -103,7 +103,7 @@ test "sections, staves and passages keep their order" (
   }
 
   playing = Section.all.filter(section => staves[Int(section)].size + places[Int(section)].size > 0)
-  work = plan_work(concert(counts), movements) else {
+  work = plan_work(concert(counts), "suite", movements) else {
     expect playing.is_empty()
     return
   }

@@ -53,7 +53,7 @@ fn why_unplanned(section: SectionPlan) -> Text {
       .filter(divisi => divisi.passage.voices > 1)
       .max_by(divisi => divisi.passage.voices)
     else return "{title} plays, but has no desks"
-  desks = section.desks.with_noun("desk", "desks")
+  desks = section.reduced_to.with_noun("desk", "desks")
   "{title} has {desks} for {widest.passage.voices} voices in {widest.movement}, {bars(widest.passage)}"
 }
 
@@ -96,35 +96,40 @@ fn copies_of_work(work: WorkPlan) -> Text {
 }
 
 fn copy_rows(section: SectionPlan, plan: Plan) -> List<List<Text>> {
-  var rows = List<List<Text>>()
+  var rows = List<List<Text>>(), total = plan.copies.sum()
   for index, part in plan.parts {
-    copies = plan.copies[index]
     label = if section.is_tacet { "tacet" } else { part_label(index) }
-    rows.push([
-      section.section.title,
-      label,
-      desks_of(part),
-      "{copies - part.desk_count()}",
-      "{copies}",
-    ])
+    rows.push(copy_row(section, label, part, plan.copies[index]))
   }
 
-  if plan.parts.size > 1 {
-    rows.push(["", "total", "", "{plan.spares}", "{plan.copies.sum()}"])
+  if section.sitting_out() is some(sheet) {
+    rows.push(copy_row(section, "tacet", sheet, sheet.desk_count()))
+    total += sheet.desk_count()
   }
+
+  if rows.size > 1 { rows.push(["", "total", "", "{plan.spares}", "{total}"]) }
 
   rows
+}
+
+fn copy_row(section: SectionPlan, label: Str, part: Part, copies: Int) -> List<Text> {
+  [section.section.title, label, desks_of(part), "{copies - part.desk_count()}", "{copies}"]
 }
 
 fn chart_of_work(work: WorkPlan) -> Text { work.sections.map(chart_of_section).join("\n") }
 
 fn chart_of_section(section: SectionPlan) -> Text {
   plan = section.plan else return not_planned(why_unplanned(section))
-  heading = "{section.section.title}, {plan.desks.with_noun("desk", "desks")}"
+  heading = "{section.section.title}, {section.desks.with_noun("desk", "desks")}"
   if section.is_tacet { return "{heading}: tacet\n" }
 
-  staves = line("{heading} (staves: {section.staves.join(", ")})")
-  if section.divisi.is_empty() { return staves + "No divisi. Every desk reads part A.\n" }
+  var top = line("{heading} (staves: {section.staves.join(", ")})"), readers = "Every desk"
+  if section.sitting_out() is some(sheet) {
+    top.add(tacet_line(sheet))
+    readers = "Every other desk"
+  }
+
+  if section.divisi.is_empty() { return top + "No divisi. {readers} reads part A.\n" }
 
   var rows: List<List<Text>> = [
     ["", "", "Desks"] + plan.parts.map(desks_of),
@@ -135,7 +140,12 @@ fn chart_of_section(section: SectionPlan) -> Text {
     rows.push(place + plan.parts.map(part => "{part.voices[index]}"))
   }
 
-  staves + unicode.format_table(rows, [])
+  top + unicode.format_table(rows, [])
+}
+
+fn tacet_line(sheet: Part) -> Text {
+  desks = desks_of(sheet)
+  if sheet.desk_count() == 1 { "Desk {desks} is tacet.\n" } else { "Desks {desks} are tacet.\n" }
 }
 
 // Parts are lettered, so that they aren't mistaken for desks or voices. After Z comes AA.

@@ -25,7 +25,7 @@ fn gala() -> List<ConcertPlan> {
     ],
   }
 
-  work = planner.plan_work(concert, [movement]) else panic("it has strings")
+  work = planner.plan_work(concert, "suite", [movement]) else panic("it has strings")
   entries: List<Entry> = [
     Entry { work: "suite", outcome: :planned(work) },
     Entry { work: "two\nlines", outcome: :not_planned("it's lost") },

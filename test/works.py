@@ -48,8 +48,16 @@ class Work(unittest.TestCase):
     def plan(self, files, staves=(), passages=(), **desks):
         """Plans the work that the first file belongs to. Returns the reasons for what's NOT PLANNED.
 
-        Each file has its text, or a Path if it's a link. `staves` and `passages` are the work's corrections.
+        `staves` and `passages` are the work's corrections.
         """
+        work = Path(next(iter(files))).parts[0]
+        season = {"concerts": [{"name": "Spring", "desks": desks, "works": [work]}]}
+        if staves or passages:
+            season["corrections"] = [{"work": work, "staves": staves, "passages": passages}]
+        return self.plan_season(files, season, work)
+
+    def run_season(self, files, season):
+        """Each file has its text, or a Path if it's a link. Returns the run, and the folder for its documents."""
         folder = Path(self.enterContext(tempfile.TemporaryDirectory(dir=".")))
         for name, text in files.items():
             file = folder / "scores" / name
@@ -58,17 +66,16 @@ class Work(unittest.TestCase):
                 file.symlink_to(text)
             else:
                 file.write_text(text, encoding="utf-8")
-        work = Path(next(iter(files))).parts[0]
-        season = {"concerts": [{"name": "Spring", "desks": desks, "works": [work]}]}
-        if staves or passages:
-            season["corrections"] = [{"work": work, "staves": staves, "passages": passages}]
         (folder / "season.json").write_text(json.dumps(season))
         command = [os.environ["PROGRAM"], "season.json", "--library", "scores", "--out", "plan"]
-        run = subprocess.run(command, cwd=folder, capture_output=True, text=True, timeout=60)
+        return subprocess.run(command, cwd=folder, capture_output=True, text=True, timeout=60), folder / "plan"
 
+    def plan_season(self, files, season, work):
+        """Only `work`, in the concert "Spring", may have anything NOT PLANNED. Returns the reasons."""
+        run, out = self.run_season(files, season)
         reasons = lines_after(f"divisi: Spring: {work}: ", run.stderr)
         self.assertEqual((run.returncode, run.stdout), (1 if reasons else 0, ""), run.stderr)
-        self.chart, self.print_list = ((folder / f"plan/{name}.txt").read_text() for name in ["desk-chart", "print-list"])
+        self.chart, self.print_list = ((out / f"{name}.txt").read_text() for name in ["desk-chart", "print-list"])
         for document in [self.chart, self.print_list]:
             self.assertEqual(lines_after("NOT PLANNED: ", document), reasons)
         return reasons
@@ -377,6 +384,137 @@ class PassageCorrections(Work):
 
     def test_a_score_with_no_staves_has_no_bars(self):
         self.assertEqual(self.plan({"allegro.xml": score()}, passages=[passage("viola", 1, 1, 2)]), ["passage correction 1: allegro has no bar 1"])
+
+
+def concert(desks, *reduced, name="Spring", works=("concerto.xml",), **spares):
+    """Each of `reduced` has the desks that play the concerto."""
+    reductions = [{"work": "concerto.xml", "desks": playing} for playing in reduced]
+    return {"name": name, "desks": desks, "spares": spares, "works": works, "reduced": reductions}
+
+
+class Reductions(Work):
+    VIOLINS = ("Violin I", NOTE, layers(2))
+
+    def plan_concerto(self, staves, *concerts, **corrections):
+        files = {"concerto.xml": score(*staves), "symphony.xml": score(("Viola", layers(4), NOTE))}
+        season = {"concerts": concerts, "corrections": [{"work": "concerto.xml", **corrections}] if corrections else []}
+        return self.plan_season(files, season, "concerto.xml")
+
+    def assert_shows(self, document, *lines):
+        """Compares all that's below the first work's name."""
+        self.assertEqual(document.partition(" --\n")[2].splitlines(), list(lines))
+
+    def test_the_back_desks_sit_out(self):
+        self.assertEqual(self.plan_concerto([self.VIOLINS], concert({"violin1": 8}, {"violin1": 6}, violin1=3)), [])
+        self.assert_shows(
+            self.print_list,
+            "Section   Part   Desks  Spares  Copies",
+            "Violin I  A      1-3         2       5",
+            "Violin I  B      4-6         1       4",
+            "Violin I  tacet  7-8         0       2",
+            "          total              3      11",
+        )
+        self.assert_shows(
+            self.chart,
+            "Violin I, 8 desks (staves: Violin I)",
+            "Desks 7-8 are tacet.",
+            "                 Desks  1-3  4-6",
+            "                 Part   A    B",
+            "concerto  bar 2  in 2   1    2",
+        )
+
+    def test_one_desk_sits_out_and_the_full_count_changes_nothing(self):
+        staves = [("Viola", NOTE, NOTE), ("Cello", NOTE, layers(2))]
+        self.assertEqual(self.plan_concerto(staves, concert({"viola": 6, "cello": 4}, {"viola": 5, "cello": 4})), [])
+        self.assert_shows(
+            self.print_list,
+            "Section  Part   Desks  Spares  Copies",
+            "Viola    A      1-5         0       5",
+            "Viola    tacet  6           0       1",
+            "         total              0       6",
+            "Cello    A      1-2         0       2",
+            "Cello    B      3-4         0       2",
+            "         total              0       4",
+        )
+        self.assert_shows(
+            self.chart,
+            "Viola, 6 desks (staves: Viola)",
+            "Desk 6 is tacet.",
+            "No divisi. Every other desk reads part A.",
+            "",
+            "Cello, 4 desks (staves: Cello)",
+            "                 Desks  1-2  3-4",
+            "                 Part   A    B",
+            "concerto  bar 2  in 2   1    2",
+        )
+
+    def test_other_works_and_concerts_play_in_full(self):
+        summer = concert({"viola": 4}, name="Summer", works=["symphony.xml", "concerto.xml"])
+        entries = []
+        for reduced in [[], [{"viola": 2}]]:
+            spring = concert({"viola": 4}, *reduced, works=["concerto.xml", "symphony.xml"])
+            self.assertEqual(self.plan_concerto([("Viola", NOTE, layers(2))], spring, summer), [])
+            entries.append([document.split("\n-- ")[2:] for document in [self.chart, self.print_list]])
+        self.assertEqual(*entries)
+        self.assertEqual(lines_after("Desks ", self.chart), ["3-4 are tacet."])
+
+    def test_a_work_that_is_listed_twice_is_reduced_both_times(self):
+        self.assertEqual(self.plan_concerto([self.VIOLINS], concert({"violin1": 8}, {"violin1": 6}, works=["concerto.xml"] * 2)), [])
+        self.assertEqual(lines_after("Desks ", self.chart), ["7-8 are tacet."] * 2)
+
+    def test_a_solo_leaves_the_other_playing_desks_to_share(self):
+        passages = [passage("violin1", 1, 1, 3, "concerto", solos=1)]
+        self.assertEqual(self.plan_concerto([self.VIOLINS], concert({"violin1": 8}, {"violin1": 5}), passages=passages), [])
+        self.assert_shows(
+            self.chart,
+            "Violin I, 8 desks (staves: Violin I)",
+            "Desks 6-8 are tacet.",
+            "                 Desks             1  2-3  4-5",
+            "                 Part              A  B    C",
+            "concerto  bar 1  in 3 (corrected)  1  2    3",
+            "concerto  bar 2  in 2              1  1    2",
+        )
+
+    def test_too_few_desks_are_counted_from_those_that_play(self):
+        staves = [self.VIOLINS, ("Viola", NOTE, layers(3))]
+        for desks, reduced in [({"viola": 2}, {}), ({"viola": 6}, {"viola": 2})]:
+            reasons = self.plan_concerto(staves, concert({"violin1": 8, **desks}, {"violin1": 6, **reduced}))
+            self.assertEqual(reasons, ["Viola has 2 desks for 3 voices in concerto, bar 2"])
+            self.assertEqual(lines_after("Desks ", self.chart), ["7-8 are tacet."])
+            self.assertEqual(lines_after("Viola", self.print_list), [])
+
+    def test_a_silent_section_has_one_tacet_row_however_it_is_reduced(self):
+        for playing in range(4):
+            spring = concert({"cello": 3, "bass": 3}, {"cello": playing, "bass": playing, "viola": 0}, bass=2)
+            self.assertEqual(self.plan_concerto([("Cello", REST)], spring), [])
+            self.assert_shows(self.chart, "Cello, 3 desks: tacet", "", "Double bass, 3 desks: tacet")
+            self.assert_shows(
+                self.print_list,
+                "Section      Part   Desks  Spares  Copies",
+                "Cello        tacet  1-3         0       3",
+                "Double bass  tacet  1-3         2       5",
+            )
+
+    def test_a_section_cannot_sit_out_music_that_is_or_may_be_its_own(self):
+        spring = concert({"violin1": 8, "viola": 4, "bass": 2}, {"violin1": 0, "viola": 0, "bass": 0}, viola=1)
+        staves = [self.VIOLINS, ("Viola", NOTE, NOTE), ("Bassi", NOTE, NOTE)]
+        self.assertEqual(self.plan_concerto(staves, spring), [
+            "Violin I has 0 desks for 2 voices in concerto, bar 2",
+            "Viola plays, but has no desks",
+            "Double bass has no staff in concerto (doubtful staves: Bassi)",
+        ])
+        self.assertNotIn("tacet", self.chart + self.print_list)
+
+    def test_a_mistake_stops_the_run_before_anything_is_written(self):
+        desks = {"violin1": 8}
+        for concerts, reason in [
+            ([concert(desks, {"violin1": 9})], "reduces a section to more desks than it has"),
+            ([concert(desks, {"violin1": 6}, works=["symphony.xml"]), concert(desks, name="Summer")], "isn't one of its works"),
+            ([concert(desks, {"violin1": 6}, {"violin1": 4})], "is reduced twice in Spring"),
+        ]:
+            run, out = self.run_season({"concerto.xml": score(self.VIOLINS), "symphony.xml": score(self.VIOLINS)}, {"concerts": concerts})
+            self.assertEqual((run.returncode, run.stdout, out.exists()), (2, "", False))
+            self.assertIn(reason, run.stderr)
 
 
 unittest.main()
