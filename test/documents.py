@@ -10,19 +10,24 @@ def span(text):
     return range(int(ends[0]), int(ends[-1]) + 1)
 
 
-def check_section(chart, print_list, title, desks, spares, written, corrected=()):
+def check_section(chart, print_list, title, desks, spares, written, corrected=(), playing=None):
     """`written` has (movement, bar, voices) for every bar in which the section divides or is corrected.
 
     `corrected` has the section's passage corrections, as the season file gives them.
+    `playing` is the number of desks that the section is reduced to, if it is.
     """
     heading, *table = chart.strip().splitlines()
     assert heading.startswith(f"{title}, {desks} desk")
+    playing = desks if playing is None else playing
+    out = range(playing + 1, desks + 1)
+    if out:
+        assert table.pop(0) == (f"Desks {out[0]}-{desks} are tacet." if len(out) > 1 else f"Desk {desks} is tacet.")
     if written:
-        parts = check_table(table, desks, written, corrected)
+        parts = check_table(table, playing, written, corrected)
     else:
-        assert table == ["No divisi. Every desk reads part A."]
-        parts = [("A", range(1, desks + 1))]
-    check_copies(print_list, title, parts, desks + spares)
+        assert table == [f"No divisi. Every {'other ' if out else ''}desk reads part A."]
+        parts = [("A", range(1, playing + 1))]
+    check_copies(print_list, title, parts, desks + spares, out)
 
 
 def bars_of(correction):
@@ -63,8 +68,15 @@ def check_table(table, desks, written, corrected):
     return list(zip(part_row.split()[1:], spans))
 
 
-def check_copies(print_list, title, parts, total):
+def check_copies(print_list, title, parts, total, sitting_out=()):
     listed = [row.split() for row in re.findall(rf"^{title}  +(.*)", print_list, re.MULTILINE)]
-    assert [(label, span(text)) for label, text, _, _ in listed] == parts
+    assert [(label, span(text)) for label, text, _, _ in listed] == parts + [("tacet", sitting_out)] * bool(sitting_out)
     assert all(int(copies) == len(span(text)) + int(extra) for _, text, extra, copies in listed)
     assert sum(int(copies) for *_, copies in listed) == total
+
+    # The spares go round the parts from the front, and never to the desks that sit out.
+    spares = total - sum(len(span(text)) for _, text, _, _ in listed)
+    dealt = [spare % len(parts) for spare in range(spares)]
+    assert [int(extra) for _, _, extra, _ in listed] == [dealt.count(at) for at in range(len(listed))]
+    totals = re.findall(rf"^{title}  .*\n +total +(\d+) +(\d+)$", print_list, re.MULTILINE)
+    assert totals == [(str(spares), str(total))] * (len(listed) > 1)

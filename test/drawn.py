@@ -3,7 +3,8 @@
 
 The model never sees the MusicXML, and shares no code with the reader. It looks at the drawn music a
 beat at a time. Each work is planned as it is, and again with drawn corrections, under another
-spelling of its name. The script starts in an empty folder. Its arguments are a seed and a number of works.
+spelling of its name. Then one of those two is planned with fewer desks. The script starts in an empty
+folder. Its arguments are a seed and a number of works.
 """
 import json
 import os
@@ -114,6 +115,12 @@ def draw_concert(number, work):
     desks = {section: rng.choice([0, 1, 2, 3, 8, 9, 12, 13, 20]) for section in SECTIONS}
     spares = {section: rng.randrange(7) for section in SECTIONS if desks[section]}
     return {"name": f"Concert {number}", "desks": desks, "spares": spares, "works": [work]}
+
+
+def draw_reduction(concert):
+    """A section may be left out, keep all of its desks, lose one, lose them all or lose any number."""
+    counts = {section: rng.choice([desks, max(desks - 1, 0), 0, *rng.choices(range(desks + 1), k=3)]) for section, desks in concert["desks"].items()}
+    return {"work": concert["works"][0], "desks": {section: count for section, count in counts.items() if rng.random() < 0.8}}
 
 
 def draw_staff_corrections(files):
@@ -376,9 +383,11 @@ def check_work(concert, work, corrections, written, chart, print_list):
         return ["shared staff" if written is None else "no strings"]
 
     outcomes, playing, doubts = [], playing_sections(work), doubts_of(work)
+    reduced = concert["reduced"][0]["desks"] if "reduced" in concert else {}
     listed = [section for section in SECTIONS if section in playing or concert["desks"][section]]
     for section, table in zip(listed, filter(None, chart.rstrip().split("\n\n")), strict=True):
         title, desks, spares = SECTIONS[section], concert["desks"][section], concert["spares"].get(section)
+        front = reduced.get(section, desks)
         if desks and section in doubts:
             assert table == f"NOT PLANNED: {doubts[section]}" and table in print_list.splitlines()
             check_copies(print_list, title, [], 0)
@@ -387,14 +396,14 @@ def check_work(concert, work, corrections, written, chart, print_list):
             assert table.startswith(f"{title}, {desks} desk") and table.endswith(": tacet")
             check_copies(print_list, title, [("tacet", range(1, desks + 1))], desks + spares)
             outcomes.append("tacet")
-        elif desks < max((voices for _, _, voices in written[section]), default=1):
+        elif front < max((voices for _, _, voices in written[section]), default=1):
             assert table.startswith(f"NOT PLANNED: {title} ") and table in print_list.splitlines()
             check_copies(print_list, title, [], 0)
             outcomes.append("too few desks")
         else:
             corrected = [each for each in corrections["passages"] if each["section"] == section]
-            check_section(table, print_list, title, desks, spares, written[section], corrected)
-            outcomes.append("corrected" if corrected else "divisi" if written[section] else "unison")
+            check_section(table, print_list, title, desks, spares, written[section], corrected, front)
+            outcomes.append("reduced" if front < desks else "corrected" if corrected else "divisi" if written[section] else "unison")
     return outcomes
 
 
@@ -421,7 +430,14 @@ for number, files in enumerate(drawn_files):
     concerts.append(draw_concert(number, f"./{number}"))
     corrections.append({"work": f"./{number}", "staves": staves, "passages": draw_passage_corrections(works[-1])})
 
-Path("season.json").write_text(json.dumps({"concerts": concerts, "corrections": corrections[WORKS:]}))
+for number in range(WORKS):
+    again = rng.choice([number, WORKS + number])
+    concert = draw_concert(number, concerts[again]["works"][0])
+    works.append(works[again])
+    concerts.append({**concert, "reduced": [draw_reduction(concert)]})
+    corrections.append(corrections[again])
+
+Path("season.json").write_text(json.dumps({"concerts": concerts, "corrections": corrections[WORKS:2 * WORKS]}))
 command = [os.environ["PROGRAM"], "season.json", "--library", "scores", "--out", "plan"]
 run = subprocess.run(command, stderr=subprocess.PIPE, text=True)
 assert run.returncode == 1, run.stderr
@@ -438,4 +454,4 @@ for work, given, concert, chart, print_list in zip(works, corrections, concerts,
 # Each missing plan has its line on standard error, and the drawing reached every kind of outcome.
 complaints = [line for line in run.stderr.splitlines() if line.startswith("divisi:")]
 assert len(complaints) == sum(seen[kind] for kind in ["staff misfit", "passage misfit", "shared staff", "no strings", "doubtful", "too few desks"])
-assert len(seen) == 10, seen
+assert len(seen) == 11, seen

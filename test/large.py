@@ -2,7 +2,7 @@
 """Plans a season with a long symphony, and checks the rules on the two documents that come out.
 
 It starts in an empty folder. Its argument is the number of concerts, each of which plays the symphony.
-The violas have a correction for every other bar.
+The violas have a correction for every other bar, and are reduced in the last concert.
 """
 import json
 import os
@@ -64,6 +64,8 @@ concerts = [
     }
     for number in range(CONCERTS)
 ]
+concerts[-1]["desks"]["viola"] = 12
+concerts[-1]["reduced"] = [{"work": "symphony", "desks": {"viola": 7}}]
 Path("season.json").write_text(json.dumps({"concerts": concerts, "corrections": [{"work": "symphony", "passages": passages}]}))
 subprocess.run([os.environ["PROGRAM"], "season.json", "--library", "scores", "--out", "plan"], check=True)
 
@@ -71,4 +73,5 @@ charts, lists = (Path(f"plan/{name}.txt").read_text().split("-- symphony --\n")[
 for concert, chart, print_list in zip(concerts, charts, lists, strict=True):
     for (section, title), table in zip(SECTIONS.items(), chart.split("\n== ")[0].split("\n\n"), strict=True):
         own = passages if section == "viola" else []
-        check_section(table, print_list, title, concert["desks"][section], concert["spares"][section], written[title], own)
+        playing = concert["reduced"][0]["desks"].get(section) if "reduced" in concert else None
+        check_section(table, print_list, title, concert["desks"][section], concert["spares"][section], written[title], own, playing)
