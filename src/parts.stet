@@ -7,7 +7,7 @@ pub data Part { first_desk: Size, last_desk: Size, voices: List<Size> }
 
 pub fn Part.desk_count(self) -> Int { @last_desk - @first_desk + 1 }
 
-spec fn Part.is_on(self, desk: Int) -> Bool { @first_desk <= desk <= @last_desk }
+pub spec fn Part.is_on(self, desk: Int) -> Bool { @first_desk <= desk <= @last_desk }
 
 // The part's desks all read its voices, and the next desk doesn't, though it skips no voice.
 spec fn Part.is_run(self, desks: Int, splits: [Split]) -> Bool {

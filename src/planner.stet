@@ -112,6 +112,21 @@ spec fn SectionPlan.is_seated_for(self, concert: Concert, work: Str) -> Bool {
     }
 }
 
+// Each of the concert's desks gets one part or one tacet sheet, and no other desk gets any. Those
+// and the spares are all the copies.
+spec fn SectionPlan.supplies(self, desks: Size, spares: Size) -> Bool {
+  if @plan is some(plan) {
+    sheet = @sitting_out()
+    (every desk: Int {
+      plan.parts.count(part => part.is_on(desk))
+          + (if sheet is some(tacet) and tacet.is_on(desk) { 1 } else { 0 })
+        == if 1 <= desk <= desks { 1 } else { 0 }
+    })
+      and plan.copies.sum() + (if sheet is some(tacet) { tacet.desk_count() } else { 0 })
+        == desks + spares
+  }
+}
+
 spec fn SectionPlan.has_readers_for(self, movement: Str, passage: Passage) -> Bool {
   @plan is some(plan) and any index, divisi in @divisi {
     divisi.movement == movement
@@ -164,6 +179,16 @@ pub fn plan_work(concert: Concert, work: Str, movements: [Movement]) -> WorkPlan
     }
   }
 
+  // Another: a desk that sits out is forgotten, or gets both a part and a tacet sheet.
+  claim if result is some(whole) {
+    every listed in whole.sections {
+      listed.supplies(
+        concert.desks.in_section(listed.section),
+        concert.spares.in_section(listed.section),
+      )
+    }
+  }
+
   var sections = Section.all.map(section => plan_section(section, concert, work, movements))
   spec all_five = sections
   prove every listed in all_five {
@@ -209,6 +234,7 @@ fn plan_section(
   claim result.lists_passages_of(movements)
   claim result.is_seated_for(concert, work)
   claim result.knows_if_it_plays(movements)
+  claim result.supplies(concert.desks.in_section(section), concert.spares.in_section(section))
   claim (result.staves.is_empty() and result.divisi.is_empty())
     == not is_in_score(section, movements)
   claim every movement in movements {
@@ -245,6 +271,23 @@ fn plan_section(
       none
     },
   }
+}
+
+// A section that plays gets the same parts as in a concert that has only its playing desks and no
+// reductions, whatever the other sections and works have in either.
+pub proof fn same_as_in_a_smaller_concert(
+  section: Section,
+  concert: Concert,
+  smaller: Concert,
+  work: Str,
+  movements: [Movement],
+) {
+  require all_have_voices(movements), plays(section, movements), smaller.reduced.is_empty()
+  require smaller.desks.in_section(section) == concert.playing_desks(work, section)
+  require smaller.spares.in_section(section) == concert.spares.in_section(section)
+
+  claim plan_section(section, concert, work, movements).plan
+    == plan_section(section, smaller, work, movements).plan
 }
 
 fn first_doubt(section: Section, movements: [Movement]) -> Doubt? {

@@ -66,11 +66,31 @@ fn has_desks_for_reductions(desks: Counts, reduced: [Reduction]) -> Bool {
 
 // Returns how many of a section's desks, from the front, play a work.
 pub fn Concert.playing_desks(self, work: Str, section: Section) -> Size {
+  claim result <= @desks.in_section(section)
+
+  // Nobody sits out unless this concert gives that count for this work and section.
+  claim result == @desks.in_section(section) or any listed in @reduced {
+    listed.work == work and listed.desks.in_section(section) == result
+  }
+
   reduction = @reduced.first_where(listed => listed.work == work)
   reduction?.desks.in_section(section) else @desks.in_section(section)
 }
 
+// Each reduction is for one of the concert's works, and its counts are the desks that play it.
+spec fn Concert.follows_reductions(self) -> Bool {
+  every listed in @reduced {
+    @works.has(listed.work) and every section: Section {
+      if listed.desks.in_section(section) is some(count) {
+        @playing_desks(listed.work, section) == count
+      }
+    }
+  }
+}
+
 fn Concert.check_reduced_works(self) {
+  claim if succeeds { @follows_reductions() }
+
   for index, listed in @reduced {
     if @reduced[..index].any(earlier => earlier.work == listed.work) {
       fail Mistake { reason: "{listed.work} is reduced twice in {@name}" }
@@ -106,6 +126,11 @@ pub fn Season.parse(source: [u8]) -> Season {
       result.corrections_for(listed.work) == listed
         and any concert in result.concerts { concert.works.has(listed.work) }
     }
+  }
+
+  // Nor do any reductions.
+  claim if succeeds {
+    every concert in result.concerts { concert.follows_reductions() }
   }
 
   season = json.decode_strict<Season>(source)
