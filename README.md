@@ -36,6 +36,21 @@ A work is a file in the library folder (.musicxml, .xml or .mxl), or a folder of
 
 If the library crashes, it's started again and the work gets a second try. After a second crash that work is NOT PLANNED, and the run goes on. Opening the folder gets a second try too. A crash before that, as the library first starts, stops the run with exit code 2 or 101 and writes nothing, so run it again.
 
+## Playing a work with fewer desks
+A concert may have "reduced" beside "works". Only that many desks, from the front, play that work in that concert. A section that's left out plays in full.
+
+    "reduced": [{"work": "concerto.xml", "desks": {"violin1": 6, "bass": 2}}]
+
+The desks that sit out get a tacet sheet each, and the chart names them under the section's heading. The spares go to the playing desks' parts. With 8 desks and 3 spares, the print list has:
+
+    Section   Part   Desks  Spares  Copies
+    Violin I  A      1-3         2       5
+    Violin I  B      4-6         1       4
+    Violin I  tacet  7-8         0       2
+              total              3      11
+
+A reduction never drops written music. A section is NOT PLANNED if it's reduced to fewer desks than a passage has voices, or to 0 when it has notes or may be on a doubtful staff. To leave out a section that has notes, correct its staves to no section, which applies in every concert. NOTES.md says what's an error in the season file.
+
 ## Correcting how a score is read
 The season file may have "corrections" beside "concerts". Each applies wherever a concert lists its work, spelled the same. Either list may be left out.
 
@@ -78,12 +93,15 @@ A work's plan keeps these (src/planner.stet):
 - Each section that plays or has desks is in it once, and no other is.
 - A section is in doubt if it has desks, and the library reports a movement with a doubtful staff and none of the section's own. Then it has no plan and isn't tacet. Any other section is tacet exactly when the library reports no notes or passage for it.
 - A section has all of its reported passages and no others, each with its own movement's name.
-- A section is planned for the concert's desks and spares, and for its passages' voices and solos. It's left without a plan only if it's in doubt, or has no desks, or fewer desks than some passage has voices.
+- A section is planned for its playing desks, the concert's spares, and its passages' voices and solos. A tacet section's plan is for all of its desks. A section is left without a plan exactly if it's in doubt, or plays with no desks, or with fewer than some passage has voices.
+- In a section that has a plan, each of the concert's desks gets one part or one tacet sheet, and the copies of those add up to the concert's desks plus the spares.
+- A section that plays gets the same parts for its playing desks as in a concert with only that many desks, the same spares and no reductions.
 - A work that was read is left without a plan only if the library reports no string staff or passage in it.
 
 And a run keeps these (src/main.stet, src/season.stet, src/reading.stet and src/report.stet):
 - The plans that go to be saved have an entry for every concert and work that was read from the season file, in order.
 - Every corrected work is in some concert. The library is given each work's own corrections from the season file, and no others.
+- Every reduction is for a work in its own concert, and its counts are the desks that play. A section plays in full unless that concert gives a count for that work and section.
 - A work is planned from the library's answer for that work.
 - Apart from `--help`, exit code 0 means that saving succeeded, and that every work and section has a plan.
 
@@ -97,7 +115,8 @@ A work is NOT PLANNED unless the library's answer passes these checks:
 ## What's only tested
 - **Counting a score's voices and passages, and finding its movements and its silent staves.** test/drawn.py runs the program on 1,500 drawn works, with chords, harmonics, div. marks, rests, cues, unison and shared staves, and several movements to a file, and compares both documents with a plain model of NOTES.md. All the scores are made up, so a convention that NOTES.md doesn't know would be missed by both.
 - **Fitting corrections to a score, leaving every other bar as it was, and which misfit is reported.** test/drawn.py plans each of its works again with drawn corrections, and compares every desk's voice with the model. test/works.py has the odd cases, such as bar numbers that repeat.
+- **Showing a reduction in the documents.** test/drawn.py plans each of its works once more with drawn reductions, and compares the voices, tacet rows, spares and totals with the model. test/works.py has the exact text.
 - **Matching staves to sections, telling which are doubtful, and reading the files,** on combinations of hand-picked names and on damaged files (test/reader.py).
 - **Finding a folder's scores,** with pairs of stray files and with links (test/works.py).
 - **Recovering from a crash.** test/crash.py kills the library as it reads. test/opening.py crashes it as it loads, opens, reads and shuts down, at the start and after an earlier crash.
-- Reading the season file and looking up a section's counts in it, putting each work's plan under its own name and concert, the order of sections and passages, the names of the staves, which movement a doubt names, sharing the voices and spares evenly, and laying out and saving the two documents.
+- Reading the season file and looking up a section's counts in it, refusing a work that's reduced twice, putting each work's plan under its own name and concert, the order of sections and passages, the names of the staves, which movement a doubt names, sharing the voices and spares evenly, and laying out and saving the two documents.
