@@ -81,31 +81,36 @@ A score can't always settle what's meant, so each of these has one simple rule, 
 - **A work's folder.** Any .xml, .musicxml or .mxl file counts as a score, so a subfolder of old versions or of parts refuses the work, unless its name begins with a dot. A copy under another name, such as "1 old.xml", is charted as a further movement.
 
 ## What's proved
-For any numbers of desks and spares, and any passages that the library reports, a section's plan keeps these rules (src/parts.stet):
-- Each desk gets exactly one part, and no two parts are the same.
-- In every reported passage, every voice is read by at least one desk.
+The proofs cover the planning, and take the library's reading of each score as true. **A misread score can still give a wrong plan with exit code 0.** These jobs are only tested, so every rule below depends on them:
+- Reading the scores and the season file, and looking up a section's counts there.
+- Putting each work's plan under the right work and concert.
+- Writing the plans out as the two documents, and saving them.
+
+The proofs also say nothing about a run that ends in a panic.
+
+In a section that has a plan (src/parts.stet and src/planner.stet):
+- Each desk gets exactly one part, or one tacet sheet if it sits out. No two parts are the same.
+- In every passage, every voice is read by at least one desk.
 - Desks that read the same voice are adjacent.
 - Each solo is read by just one desk, the first by the front desk and so on.
-- A desk's voice in a passage follows from the number of desks and that passage's own voices and solos, so no other passage changes it.
-- The copies add up to the desks plus the spares, and each part has a copy for each of its desks.
+- A desk's voice in a passage depends only on how many desks play, and on that passage's voices and solos.
+- The copies, tacet sheets included, add up to the concert's desks plus the spares. Each part has a copy for each of its desks.
+- In a reduced work, the desks that play get the same parts as in a concert with only that many desks.
 
-A work's plan keeps these (src/planner.stet):
-- Each section that plays or has desks is in it once, and no other is.
-- A section is in doubt if it has desks, and the library reports a movement with a doubtful staff and none of the section's own. Then it has no plan and isn't tacet. Any other section is tacet exactly when the library reports no notes or passage for it.
-- A section has all of its reported passages and no others, each with its own movement's name.
-- A section is planned for its playing desks, the concert's spares, and its passages' voices and solos. A tacet section's plan is for all of its desks. A section is left without a plan exactly if it's in doubt, or plays with no desks, or with fewer than some passage has voices.
-- In a section that has a plan, each of the concert's desks gets one part or one tacet sheet, and the copies of those add up to the concert's desks plus the spares.
-- A section that plays gets the same parts for its playing desks as in a concert with only that many desks, the same spares and no reductions.
-- A work that was read is left without a plan only if the library reports no string staff or passage in it.
+In a work (src/planner.stet):
+- Each section that plays or has desks is listed once, and no other is.
+- A section is planned for all of its own passages and no others. Each keeps its movement's name, its voices and its solos.
+- A section is in doubt if it has desks, and some movement has a doubtful staff and none of the section's own. Which staves are doubtful is only tested.
+- A section is tacet exactly when it has no notes or passages, and isn't in doubt.
+- A section is NOT PLANNED exactly when it's in doubt, or it has notes and no desk plays, or fewer desks play than a passage has voices.
+- Once a work is read and has passed the checks below, the whole of it is NOT PLANNED only if it has no string staff or passage.
 
-And a run keeps these (src/main.stet, src/season.stet, src/reading.stet and src/report.stet):
-- The plans that go to be saved have an entry for every concert and work that was read from the season file, in order.
-- Every corrected work is in some concert. The library is given each work's own corrections from the season file, and no others.
-- Every reduction is for a work in its own concert, and its counts are the desks that play. A section plays in full unless that concert gives a count for that work and section.
-- A work is planned from the library's answer for that work.
-- Apart from `--help`, exit code 0 means that saving succeeded, and that every work and section has a plan.
-
-The proofs start at what the library and the JSON reader return, and stop at the plans, before they're laid out as text. They say nothing about a run that ends in a panic.
+In a run (src/main.stet, src/season.stet, src/reading.stet and src/report.stet):
+- Every concert and work in the season file gets an entry, in order.
+- Each work is planned from the library's reading of that work.
+- Every corrected work is in some concert, and the library is given each work's own corrections and no others. Applying them is checked and tested, as below.
+- Every reduction is for a work in its own concert, and sets how many desks play that work there. Every other section and work is played in full.
+- Apart from `--help`, exit code 0 means that every work and section has a plan, and that saving reported no error.
 
 ## What's checked as it runs
 A work is NOT PLANNED unless the library's answer passes these checks:
@@ -119,4 +124,4 @@ A work is NOT PLANNED unless the library's answer passes these checks:
 - **Matching staves to sections, telling which are doubtful, and reading the files,** on combinations of hand-picked names and on damaged files (test/reader.py).
 - **Finding a folder's scores,** with pairs of stray files and with links (test/works.py).
 - **Recovering from a crash.** test/crash.py kills the library as it reads. test/opening.py crashes it as it loads, opens, reads and shuts down, at the start and after an earlier crash.
-- Reading the season file and looking up a section's counts in it, refusing a work that's reduced twice, putting each work's plan under its own name and concert, the order of sections and passages, the names of the staves, which movement a doubt names, sharing the voices and spares evenly, and laying out and saving the two documents.
+- The other jobs named at the top of "What's proved", refusing a work that's reduced twice, the order of sections and passages, the names of the staves, which movement a doubt names, and sharing the voices and spares evenly.
