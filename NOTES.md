@@ -1,7 +1,7 @@
 # Notes
 
 ## Open questions
-- **Should a reduction to 0 be allowed to drop music that the score gives the section?** The ticket says that 0 sits the whole section out. But if the section has notes, nobody would read them, against rules 2 and 8, and if it may be on a doubtful staff, its tacet sheets would break rule 7. The ticket lifts none of those rules, so there the section is NOT PLANNED. To drop its music on purpose, correct its staves to no section, though that applies in every concert that spells the work the same.
+None.
 
 ## Rules that must always hold
 1. Each desk gets exactly one part of each work.
@@ -35,7 +35,7 @@ Reductions
 - A work that a concert lists twice is reduced both times.
 - Spares are dealt only to the playing desks' parts. A section with one part and a tacet row has a total, which counts the tacet sheets.
 - A reduction changes nothing for a section that's silent in the work. It has one tacet row for all of its desks and spares.
-- A section that plays, and is reduced to 0 or to fewer desks than a passage has voices, is NOT PLANNED. The reason counts the playing desks only, and none of its desks gets a tacet sheet.
+- A reduction never drops written music. A section that plays, and is reduced to 0 or to fewer desks than a passage has voices, is NOT PLANNED. The reason counts the playing desks only, and none of its desks gets a tacet sheet.
 - A section that has desks in the concert is still in doubt when it's reduced, even to 0.
 
 Reading scores
