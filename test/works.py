@@ -126,6 +126,23 @@ class DoubtfulStaves(Work):
         self.assertEqual(self.plan({"air.xml": one_note_each("Continuo")}, cello=2), ["it has no string staves"])
 
 
+class StaffNames(Work):
+    def test_a_name_that_is_partly_understood_is_doubtful_for_the_other_sections(self):
+        for name in ["Violoncelles et C.B.", "Violoncello e Continuo", "Vcl. u. K.-B."]:
+            reasons = self.plan({"allegro.xml": one_note_each("Viola", name)}, viola=4, cello=4, bass=2)
+            self.assertEqual(reasons, [f"Double bass has no staff in allegro (doubtful staves: {name})"])
+            self.assertIn(f"Cello, 4 desks (staves: {name})\nNo divisi.", self.chart)
+        self.assertEqual(self.plan({"allegro.xml": one_note_each("Viole e Bassi")}, viola=4, cello=4, bass=2), [
+            "Cello has no staff in allegro (doubtful staves: Viole e Bassi)",
+            "Double bass has no staff in allegro (doubtful staves: Viole e Bassi)",
+        ])
+
+    def test_labels_and_known_instruments_raise_no_doubt(self):
+        files = {"allegro.xml": one_note_each("Bass Clarinet", "Clarinet (Contrabass)", "Viola", "Viola b", "Violoncello e Fagotto")}
+        self.assertEqual(self.plan(files, viola=4, cello=4, bass=2), [])
+        self.assertIn("Double bass, 2 desks: tacet", self.chart)
+
+
 class Marks(Work):
     def test_a_bare_number_changes_the_div_in_force(self):
         files = {"elegy.xml": score(("Viola", mark("div. a 2") + chord(2), mark("a 3") + chord(3)))}
