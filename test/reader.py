@@ -185,6 +185,55 @@ class DoubtfulNames(unittest.TestCase):
         self.assertFalse(is_doubtful("Violoncello (Continuo)", "strings.cello"))
 
 
+ALL = {"violin1", "violin2", "viola", "cello", "bass"}
+
+
+def reading(*names, sound=""):
+    """Returns the sections that read the last staff, and those that it's doubtful for."""
+    readers = set(sections(*names, sound=sound)[-1].split())
+    return readers, ALL - readers if doubts(*names, sound=sound)[-1] else set()
+
+
+class NamedSections(unittest.TestCase):
+    """A section that a name may stand for has to read the staff or be in doubt. Otherwise it would be tacet."""
+
+    OWN = {
+        "Violini I": {"violin1"}, "2nd Violins": {"violin2"}, "1. Violine": {"violin1"}, "Viole": {"viola"}, "Vla. 2": {"viola"},
+        "Violoncelles": {"cello"}, "Vcl.": {"cello"}, "Contrabasso": {"bass"}, "Violoncello e Basso": {"cello", "bass"},
+    }
+    UNKNOWN = ["C.B.", "K.-B.", "D. B.", "V.C.", "B.c.", "Continuo", "Violoni", "Br.", "Archi", "Скрипки", "低音提琴"]
+    JOINTS = ["{} e {}", "{} et {}", "{} u. {}", "{} & {}", "{}, {}", "{}/{}", "{} con {}", "{} ({})", "{} - {}", "{} {}"]
+
+    def test_a_name_that_is_unknown_alone_is_not_hidden_by_a_known_one(self):
+        for (own, readers), unknown, joint in product(self.OWN.items(), self.UNKNOWN, self.JOINTS):
+            self.assertEqual(reading(unknown), (set(), ALL), unknown)
+            for known in [own, f"{own} div.", f"{own} e Cembalo", f"Organo e {own}"]:
+                for name in [joint.format(known, unknown), joint.format(unknown, known)]:
+                    self.assertEqual(reading(name), (readers, ALL - readers), name)
+
+    def test_a_letter_after_an_and_may_be_a_section(self):
+        for name in ["Vc. e B.", "Vc. 1/B.", "B. & Vc."]:
+            self.assertEqual(reading(name), ({"cello"}, ALL - {"cello"}), name)
+
+    def test_a_sound_does_not_explain_a_name(self):
+        for name in [*self.UNKNOWN, "Bassi", "Violoncelles et C.B."]:
+            self.assertEqual(reading(name, sound="strings.cello"), ({"cello"}, ALL - {"cello"}), name)
+
+    def test_a_label_or_a_div_raises_no_doubt(self):
+        labels = ["a", "B", "3", "III", "3b", "IVa", "3rd", "terzi", "a & b", "a-c", "3/4", "div.", "divisi", "div. a 2", "geteilt", "3. Pult"]
+        for (own, readers), label, form in product(self.OWN.items(), labels, ["{} {}", "{} ({})", "{}: {}"]):
+            self.assertEqual(reading(form.format(own, label)), (readers, set()), form.format(own, label))
+        for above, name, section in [("Violons II", "Altos 2", "viola"), ("Violoncelli", "Bassi", "bass"), ("Flûte", "1ers Violons", "violin1")]:
+            self.assertEqual(reading(above, name), ({section}, set()), name)
+
+    def test_a_known_instrument_raises_no_doubt(self):
+        others = [name for name in DoubtfulNames.PLAYERS if "amore" not in name]  # That word makes any staff a soloist's.
+        others += ["Bass Clarinet", "Trombone basso", "Fagotti 1 & 2", "Fagotto I ad lib.", "Horn in B flat"]
+        for (own, section), other, joint in product([("Viola", "viola"), ("Kb.", "bass")], others, ["{} e {}", "{} & {}", "{}, {}"]):
+            for name in [joint.format(own, other), joint.format(other, own)]:
+                self.assertEqual(reading(name), ({section}, set()), name)
+
+
 def grouped_names(entries):
     """Returns the names that are read from a score. An entry is a staff's name, or a group's name and entries."""
     ids = []
