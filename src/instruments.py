@@ -25,7 +25,16 @@ WINDS_AND_DRUMS = (
 OTHER_INSTRUMENTS = rf"{WINDS_AND_DRUMS}|guitars?|electric|in db"
 FIRST = r"(1|i|first|prim[oi]|erste|premiers?)( ?[a-h]| st)?"
 SECOND = r"(2|ii|seconds?|second[oi]|zweite)( ?[a-h]| nd)?"
-AND = r"and|e|und|et"
+AND = r"and|ed?|und|u|et"
+WITH = r"con|col|with|mit|avec"
+
+DIVIDE = r"div|divis([aio]|ee?s?)?|divided?|geth?(eilt)?"
+DIV_LABEL = rf"({DIVIDE})( (a|in|en) [0-9]+)?"
+DESK = r"desks?|stands?|pulte?|leggio?|pupitres?"
+LABEL = (
+    rf"[0-9]+|(i|[ivx]{{2,4}})[a-h]?|{DIV_LABEL}|{DESK}"
+    r"|first|seconds?|third|(prim|second|terz)[aeio]|erste|zweite|dritte|premiers?"
+)
 
 # A staff that's in no section is doubtful, unless it has one of these names or sounds.
 SINGERS = (
@@ -43,12 +52,21 @@ KNOWN_NAMES = "|".join([
     r"harps?|harpes?|harfen?|arp[ae]",
     r"piano(s|forte)?|fortepiano|klavier|keyboards?|celest[ae]|harpsichord|(clavi)?cembalo|clavecin|organo?|orgel|orgue|harmonium",
 ])
+# What may go with one of those names, as in "Bass Clarinet in B flat ad lib.".
+KNOWN_DETAILS = "|".join([
+    FAMILY_NAMES["bass"],
+    *(pattern for pattern, _ in SHARED_NAMES.values()),
+    r"english|french|anglais|inglese|grande?|gran|grosse|snare|in \w+( flat| sharp)?|ad lib(itum)?",
+])
 KNOWN_SOUNDS = ("voice.", "wind.", "brass.", "drum.", "metal.", "wood.", "rattle.", "pitched-percussion.", "pluck.harp", "keyboard.")
 STRING_NAMES = "|".join([*FAMILY_NAMES.values(), r"viol\w*|strings?|archi|streicher|cordes"])
 CONTINUO = r"continuo|basse continue|generalbass|^b ?c$"
 
 # A slash or a comma usually means "and". In "Violin I/2" it only sets off the staff's own number.
 OWN_NUMBER_JOINT = re.compile(r"\b(i)[. ]*[/,] *(?=[0-9])", re.IGNORECASE)
+
+# The end of "1st", "1ers", "1mo" or "1º". That of "2e" or "2a" passes as a label.
+ORDINAL_ENDING = re.compile(r"[ºª]|(?<=[0-9])(st|nds?|rd|th|[md]?[oi]|ds?|[eè]?re?s?|[eè]?mes?|es|ten?)\b", re.IGNORECASE)
 
 
 def sections_of(staves):
@@ -68,7 +86,7 @@ def guesses(staves):
     """Yields each staff with its name in plain words and its families, which may depend on the guess for the staff above."""
     above, name_above = [], ""
     for staff in staves:
-        name = plain_words(OWN_NUMBER_JOINT.sub(r"\1 ", staff.name))
+        name = name_words(staff.name)
         above, name_above = families_of(name, staff.sound, above, name_above), name
         yield staff, name, above
 
@@ -77,8 +95,8 @@ def doubts_of(staves, owners):
     """Returns whether each staff is doubtful where it has notes. A keyboard's sound may only be a template's."""
     without_keyboards = [staff._replace(sound="") if sounds_like_keyboard(staff) else staff for staff in staves]
     return [
-        not staff.correction and (sounds_like_keyboard(staff) and bool(families) or may_be_strings(staff, sections))
-        for staff, sections, (_, _, families) in zip(staves, owners, guesses(without_keyboards))
+        not staff.correction and (sounds_like_keyboard(staff) and bool(families) or may_be_strings(staff, name, sections))
+        for staff, sections, (_, name, families) in zip(staves, owners, guesses(without_keyboards))
     ]
 
 
@@ -86,17 +104,14 @@ def sounds_like_keyboard(staff):
     return staff.sound.startswith("keyboard.")
 
 
-def may_be_strings(staff, sections):
+def may_be_strings(staff, name, sections):
     """Whether the staff may have music for a section besides `sections`, which are known to read it."""
-    name = plain_words(staff.name)
-    if has(name, CONTINUO):  # Its sound is that of only one of its players.
-        return not sections or staff.sound in FAMILY_SOUNDS.values() and not has(name, STRING_NAMES)
     if sections:
-        return False
+        return bool(unexplained_pieces(name, sections))
+    if has(name, CONTINUO):  # Its sound is that of only one of its players.
+        return True
 
-    # "Contrabass Clarinet" names no string, but "Fagotti e Bassi" and "Tenor Viol" may.
-    pieces = re.split(rf" (?:{AND}|con|col|with|mit|avec) ", name)
-    unknown = " and ".join(piece for piece in pieces if not has(piece, KNOWN_NAMES) or has(piece, r"viol\w*|cell[oi]"))
+    unknown = " and ".join(piece for piece in pieces_of(name, WITH) if not is_known_instrument(piece))
     if has(unknown, STRING_NAMES) and has(name, SOLO):
         return True
     if staff.sound.startswith(KNOWN_SOUNDS):
@@ -106,6 +121,35 @@ def may_be_strings(staff, sections):
     if any(has(unknown, pattern) for pattern, _ in SHARED_NAMES.values()):
         return not has(name, SINGERS)  # "Tenor & Bass" is a choir's staff.
     return not has(name, KNOWN_NAMES)
+
+
+def unexplained_pieces(name, sections):
+    """Returns the pieces of a name that have more in them than labels, known instruments and those sections' names."""
+    families = {section.rstrip("12") for section in sections}
+    own = [FAMILY_NAMES[family] for family in families] + [SHARED_NAMES[family][0] for family in families & SHARED_NAMES.keys()]
+
+    def is_explained(piece):
+        rest = without(piece, KNOWN_DETAILS) if is_known_instrument(piece) else piece
+        rest = without(rest, "|".join([*own, KNOWN_NAMES, LABEL]))
+        # A letter is a label in "Viola b", but not in "Vc. C.B." or "Vc. e B.".
+        return not rest or re.fullmatch("[a-z]", rest) and rest != piece
+
+    name = re.sub(r"\b(i*a)(( and)? [b-h]\b)+", r"\1", name)  # "Viola a & b" has one label.
+    return [piece for piece in pieces_of(name, WITH) if not is_explained(piece)]
+
+
+def is_known_instrument(piece):
+    """A piece such as "Contrabass Clarinet" names no string, but "Tenor Viol" may."""
+    return has(piece, KNOWN_NAMES) and not has(piece, r"viol\w*|cell[oi]")
+
+
+def name_words(name):
+    return plain_words(ORDINAL_ENDING.sub("", OWN_NUMBER_JOINT.sub(r"\1 ", name)))
+
+
+def pieces_of(words, *more_joints):
+    """Splits a name at each "and"."""
+    return re.split(rf" (?:{'|'.join([AND, *more_joints])}) ", words)
 
 
 def plain_words(text):
@@ -118,10 +162,14 @@ def has(words, pattern):
     return re.search(rf"\b({pattern})\b", words)
 
 
+def without(words, pattern):
+    return " ".join(re.sub(rf"\b({pattern})\b", "", words).split())
+
+
 def families_of(name, sound, above, name_above):
     if has(name, SOLO) or sound.startswith(("voice.", "wind.", "brass.", "drum.", "keyboard.")):
         return []
-    words = " and ".join(piece for piece in re.split(rf" (?:{AND}) ", name) if not is_other_instrument(piece))
+    words = " and ".join(piece for piece in pieces_of(name) if not is_other_instrument(piece))
     found = {family for family, pattern in FAMILY_NAMES.items() if has(words, pattern)}
     for family, (pattern, neighbor) in SHARED_NAMES.items():
         # "Altos" below "Altos" is a further staff, and so is "Alto 2" below "Viola". A plain "Alto" there sings.

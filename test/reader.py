@@ -182,7 +182,7 @@ class DoubtfulNames(unittest.TestCase):
 
     def test_a_continuo_keeps_the_section_that_its_name_or_sound_gives_it(self):
         self.assertEqual(sections("Continuo", sound="strings.cello"), ["cello"])
-        self.assertFalse(is_doubtful("Violoncello (Continuo)", "strings.cello"))
+        self.assertEqual(reading("Violoncello (Continuo)", sound="strings.cello"), ({"cello"}, ALL - {"cello"}))
 
 
 ALL = {"violin1", "violin2", "viola", "cello", "bass"}
