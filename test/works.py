@@ -142,6 +142,15 @@ class StaffNames(Work):
         self.assertEqual(self.plan(files, viola=4, cello=4, bass=2), [])
         self.assertIn("Double bass, 2 desks: tacet", self.chart)
 
+    def test_brackets_do_not_silence_the_bass_line(self):
+        for name in ["Bassi (Fagotti)", "Basso (Cembalo)"]:
+            self.assertEqual(self.plan({"allegro.xml": one_note_each("Viola", name)}, viola=4, cello=4, bass=2), [
+                f"Cello has no staff in allegro (doubtful staves: {name})",
+                f"Double bass has no staff in allegro (doubtful staves: {name})",
+            ])
+        files = {"allegro.xml": score(("Violoncello", NOTE, NOTE), ("Contrabasso (Fagotto ad lib.)", NOTE, layers(2)))}
+        self.assertEqual(self.plan(files, viola=4, cello=4, bass=1), ["Double bass has 1 desk for 2 voices in allegro, bar 2"])
+
 
 class Marks(Work):
     def test_a_bare_number_changes_the_div_in_force(self):
