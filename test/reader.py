@@ -233,6 +233,26 @@ class NamedSections(unittest.TestCase):
             for name in [joint.format(own, other), joint.format(other, own)]:
                 self.assertEqual(reading(name), ({section}, set()), name)
 
+    BASS_LINES = ["Bassi", "Basso", "Basses", "Contrabasso", "Contrebasses", "Double Bass", "Violoncello e Basso"]
+
+    def test_an_instrument_in_brackets_is_read_as_one_after_an_and(self):
+        for name, other, above in product([*self.BASS_LINES, "Kb.", "Altos", "Vc."], DoubtfulNames.PLAYERS, ["Violino II", "Violoncello"]):
+            for bracketed in [f"{name} ({other})", f"{name} [{other} ad lib.]", f"({other}) {name}"]:
+                self.assertEqual(reading(above, bracketed), reading(above, f"{name} e {other}"), (above, bracketed))
+
+    def test_the_bass_line_is_never_silenced_by_an_instrument_that_doubles_it(self):
+        joints = [*self.JOINTS, "{} or {}", "{} (senza {})"]
+        for name, other, joint in product(self.BASS_LINES, ["Fagotti", "Bassoon", "Fag.", "Cembalo", "Organo"], joints):
+            for above, both in product(["Viola", "Violoncello"], [joint.format(name, other), joint.format(other, name)]):
+                self.assertIn("bass", set.union(*reading(above, both)), (above, both))
+        self.assertIn("bass", set.union(*reading("Violoncello", "Double Bass or Tuba")))
+
+    def test_a_size_in_brackets_is_no_section(self):
+        for wind, size, above in product(["Clarinet", "Trombone", "Tuba"], ["Alto", "Bass", "Contrabass"], ["Violino II", "Violoncello"]):
+            for name in [f"{wind} ({size})", f"{size} {wind} (B flat)", f"{size} (B flat) {wind}", f"{wind} ({size} {wind})"]:
+                self.assertEqual(reading(above, name), (set(), set()), (above, name))
+        self.assertEqual(reading("Violoncello", "Bass (Electric)"), (set(), ALL))
+
 
 def grouped_names(entries):
     """Returns the names that are read from a score. An entry is a staff's name, or a group's name and entries."""
