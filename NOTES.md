@@ -48,6 +48,7 @@ Reading scores
 - A staff that's named as a solo belongs to no section, since it may be a guest's. The print list names it, so that the librarian can add a leader's solo to the front desk's part. A viola, cello or bass soloist's staff has to say so, or it counts as one of the section's voices.
 - A work is NOT PLANNED if a violin staff isn't named as I, II or a solo, or if it also names a wind, as "Violino I e Oboe I" does.
 - Any other string staff that also names a wind, such as "Violoncello e Fagotto", is the string section's, with all of its voices. So "Clarinet, Contrabass" is the basses', unless the score gives it a wind's sound.
+- A known instrument in brackets counts as one after an "and", so "Contrabasso (Fagotto ad lib.)" is the basses' and "Bassi (Fagotti)" below the violas is doubtful. A size in brackets names no section, so "Clarinet (Contrabass)" is a wind. A bassoon, a harpsichord and an organ have no bass size, so "Fagotti Bassi" and "Cembalo (Basso)" are doubtful. So is "Double Bass or Tuba".
 - "Violins I-II" and "Violins 1/2" are staves of both sections, but "Violin I 2", "Violin I/2" and "Violin 1-2" are the first violins' second staff.
 - "Bass" and "Alto" are strings only just below the cellos or the violins, or if the score gives them a string sound. A further staff counts too, such as "Altos" below "Altos", or "Bass 2" below "Double Bass".
 - A staff is doubtful in a movement if it has notes there, is in no string section, and isn't known by name or sound as a singer, wind, brass, percussion, harp or keyboard. "Bass", "Bassi" and "Alto" aren't known by name, even beside an instrument that is, as in "Fagotti e Bassi". Beside a singer, as in "Tenor & Bass", they sing.

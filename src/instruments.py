@@ -26,7 +26,7 @@ OTHER_INSTRUMENTS = rf"{WINDS_AND_DRUMS}|guitars?|electric|in db"
 FIRST = r"(1|i|first|prim[oi]|erste|premiers?)( ?[a-h]| st)?"
 SECOND = r"(2|ii|seconds?|second[oi]|zweite)( ?[a-h]| nd)?"
 AND = r"and|ed?|und|u|et"
-WITH = r"con|col|with|mit|avec"
+WITH = r"con|col|with|mit|avec|or?|oder|ou"
 
 DIVIDE = r"div|divis([aio]|ee?s?)?|divided?|geth?(eilt)?"
 DIV_LABEL = rf"({DIVIDE})( (a|in|en) [0-9]+)?"
@@ -58,12 +58,17 @@ KNOWN_DETAILS = "|".join([
     *(pattern for pattern, _ in SHARED_NAMES.values()),
     r"english|french|anglais|inglese|grande?|gran|grosse|snare|in \w+( flat| sharp)?|ad lib(itum)?",
 ])
+# These double the bass line, and have no bass size. So "Fagotti Bassi" is two names, as if on two lines.
+DOUBLES_THE_BASS = r"fagott\w*|fag|fg|bassoo?ns?|bsn|(clavi)?cembalo|cemb|harpsichord|clavecin|organo?|org|orgel|orgue"
+BASS_LINE = r"\w*bass(es|o|i)|(double|string) bass"
 KNOWN_SOUNDS = ("voice.", "wind.", "brass.", "drum.", "metal.", "wood.", "rattle.", "pitched-percussion.", "pluck.harp", "keyboard.")
 STRING_NAMES = "|".join([*FAMILY_NAMES.values(), r"viol\w*|strings?|archi|streicher|cordes"])
 CONTINUO = r"continuo|basse continue|generalbass|^b ?c$"
 
 # A slash or a comma usually means "and". In "Violin I/2" it only sets off the staff's own number.
 OWN_NUMBER_JOINT = re.compile(r"\b(i)[. ]*[/,] *(?=[0-9])", re.IGNORECASE)
+
+BRACKETS = re.compile(r"[(\[][^()\[\]]*[)\]]")
 
 # The end of "1st", "1ers", "1mo" or "1º". That of "2e" or "2a" passes as a label.
 ORDINAL_ENDING = re.compile(r"[ºª]|(?<=[0-9])(st|nds?|rd|th|[md]?[oi]|ds?|[eè]?re?s?|[eè]?mes?|es|ten?)\b", re.IGNORECASE)
@@ -140,16 +145,21 @@ def unexplained_pieces(name, sections):
 
 def is_known_instrument(piece):
     """A piece such as "Contrabass Clarinet" names no string, but "Tenor Viol" may."""
+    if has(piece, DOUBLES_THE_BASS) and has(piece, BASS_LINE):
+        return False
     return has(piece, KNOWN_NAMES) and not has(piece, r"viol\w*|cell[oi]")
 
 
 def name_words(name):
+    """Returns a name's plain words. "Bassi (Fagotti)" names two things, but "Clarinet (Contrabass)" only one."""
+    name = BRACKETS.sub(lambda found: f"&{found[0]}&" if has(plain_words(found[0]), KNOWN_NAMES) else found[0], name)
     return plain_words(ORDINAL_ENDING.sub("", OWN_NUMBER_JOINT.sub(r"\1 ", name)))
 
 
 def pieces_of(words, *more_joints):
     """Splits a name at each "and"."""
-    return re.split(rf" (?:{'|'.join([AND, *more_joints])}) ", words)
+    joints = "|".join([AND, *more_joints])
+    return [piece.strip() for piece in re.split(rf"\b(?:{joints})\b", words) if piece.strip()]
 
 
 def plain_words(text):
