@@ -151,6 +151,22 @@ class StaffNames(Work):
         files = {"allegro.xml": score(("Violoncello", NOTE, NOTE), ("Contrabasso (Fagotto ad lib.)", NOTE, layers(2)))}
         self.assertEqual(self.plan(files, viola=4, cello=4, bass=1), ["Double bass has 1 desk for 2 voices in allegro, bar 2"])
 
+    def test_a_staff_that_names_both_violin_sections_is_shared(self):
+        for name in ["1st Violins &amp; 2nd Violins", "1. Violine und 2. Violine", "Violini 1º e 2º"]:
+            self.assertEqual(self.plan({"allegro.xml": score((name, layers(2), NOTE))}, violin1=1, violin2=1), [])
+            self.assertEqual(self.chart.count("No divisi. Every desk reads part A."), 2, name)
+
+    def test_two_numbers_with_no_and_are_doubtful_only_for_the_other_violins(self):
+        files = {"allegro.xml": score(("Violins 1-2", layers(2), NOTE))}
+        reasons = self.plan(files, violin1=6, violin2=5, viola=4)
+        self.assertEqual(reasons, ["Violin II has no staff in allegro (doubtful staves: Violins 1-2)"])
+        self.assertRegex(self.chart, r"\nallegro +bar 1 +in 2 ")
+        self.assertIn("Viola, 4 desks: tacet", self.chart)
+        self.assertEqual(self.plan({"allegro.xml": one_note_each("Guitar", "Violins 1-2")}, violin1=6, violin2=5, viola=4), [
+            "Violin II has no staff in allegro (doubtful staves: Guitar, Violins 1-2)",
+            "Viola has no staff in allegro (doubtful staves: Guitar)",
+        ])
+
 
 class Marks(Work):
     def test_a_bare_number_changes_the_div_in_force(self):
