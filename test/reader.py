@@ -253,6 +253,36 @@ class NamedSections(unittest.TestCase):
                 self.assertEqual(reading(above, name), (set(), set()), (above, name))
         self.assertEqual(reading("Violoncello", "Bass (Electric)"), (set(), ALL))
 
+    NUMBERS_BEFORE = [("1st", "2nd"), ("1.", "2."), ("First", "Second"), ("1ers", "2ds"), ("Erste", "Zweite"), ("I", "II")]
+    NUMBERS_AFTER = [("I", "II"), ("1", "2"), ("1º", "2º"), ("1°", "2°"), ("1mi", "2di"), ("primi", "secondi"), ("Ia", "IIa")]
+
+    def both_violins(self, joint):
+        """Yields the names that have both numbers, in either order, with the word for violins once or twice."""
+        for word, step in product(["Violins", "Vl.", "Violine"], [1, -1]):
+            for one, other in (numbers[::step] for numbers in self.NUMBERS_BEFORE):
+                yield from [f"{one}{joint}{other} {word}", f"{one} {word}{joint}{other} {word}"]
+            for one, other in (numbers[::step] for numbers in self.NUMBERS_AFTER):
+                yield from [f"{word} {one}{joint}{other}", f"{word} {one}{joint}{word} {other}"]
+
+    def test_two_violin_numbers_with_an_and_are_shared(self):
+        for joint in [" & ", "+", " and ", " e ", " ed ", " und ", " u. ", " et "]:
+            for name in self.both_violins(joint):
+                self.assertEqual(reading(name), ({"violin1", "violin2"}, set()), name)
+        for name in ["1st Violins/2nd Violins", "Violin II, Violin I", "Violin I div. & Violin II"]:
+            self.assertEqual(reading(name), ({"violin1", "violin2"}, set()), name)
+
+    def test_a_staff_with_both_violin_numbers_silences_neither_and_doubts_no_other_section(self):
+        for joint in [" ", "-", " – ", ". ", ": ", "/", ", "]:
+            for name in self.both_violins(joint):
+                self.assertEqual(set.union(*reading(name)), {"violin1", "violin2"}, name)
+
+    def test_two_violin_numbers_with_no_and_go_by_the_first(self):
+        for name in ["Violins 1-2", "Violins 1.2", "Violin I 2", "Violin I/2", "Violino I Violino II", "Violin 1, 2nd desk", "2nd Violins 1"]:
+            readers = {"violin2"} if name.startswith("2") else {"violin1"}
+            self.assertEqual(reading(name), (readers, {"violin1", "violin2"} - readers), name)
+        for name in ["Violin II/1", "Violin 2, 1", "2 Violini"]:
+            self.assertEqual(reading(name), ({"violin2"}, {"violin1"}), name)
+
 
 def grouped_names(entries):
     """Returns the names that are read from a score. An entry is a staff's name, or a group's name and entries."""
