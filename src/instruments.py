@@ -4,6 +4,7 @@ import unicodedata
 
 from musicxml import BadScore
 
+SECTIONS = ["violin1", "violin2", "viola", "cello", "bass"]
 FAMILY_NAMES = {
     "violin": r"violin(s|o|i|e|en)?|violons?|geigen?|vlns?|vl|vn[io]?",
     "viola": r"violas?|violen?|bratschen?|vlas?|vle|va",
@@ -97,12 +98,16 @@ def guesses(staves):
 
 
 def doubts_of(staves, owners):
-    """Returns whether each staff is doubtful where it has notes. A keyboard's sound may only be a template's."""
+    """Returns the sections that each staff is doubtful for where it has notes. A keyboard's sound may only be a template's."""
     without_keyboards = [staff._replace(sound="") if sounds_like_keyboard(staff) else staff for staff in staves]
     return [
-        not staff.correction and (sounds_like_keyboard(staff) and bool(families) or may_be_strings(staff, name, sections))
+        [] if staff.correction else [section for section in doubted(staff, name, families, sections) if section not in sections]
         for staff, sections, (_, name, families) in zip(staves, owners, guesses(without_keyboards))
     ]
+
+
+def doubted(staff, name, families, sections):
+    return SECTIONS if sounds_like_keyboard(staff) and families or may_be_strings(staff, name, sections) else []
 
 
 def sounds_like_keyboard(staff):

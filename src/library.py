@@ -155,9 +155,10 @@ def problems_in(place):
         raise Unreadable(as_text(f"{place}: {error}"))
 
 
-def report_staff(staff, sections, is_doubtful):
+def report_staff(staff, sections, doubted):
     is_silent = divisi.is_silent(staff.bars)
-    return Staff(staff.name, list(map(Section, sections)), is_silent, is_doubtful and not is_silent, staff.correction)
+    doubtful_for = [] if is_silent else list(map(Section, doubted))
+    return Staff(staff.name, list(map(Section, sections)), is_silent, doubtful_for, staff.correction)
 
 
 def as_text(name):

@@ -5,13 +5,13 @@ import ./sections { Section }
 
 // A named staff, or several under one name. Most belong to no string section, and a staff such as
 // "Violoncello e Basso" belongs to two. It's silent if it has nothing to play in this movement.
-// It's doubtful if it has notes here that may be meant for a section which isn't listed.
+// It's doubtful for the other sections that its notes here may be meant for.
 // `correction` is the number of the staff correction that matched it, counting from 1.
 pub data Staff {
   name: Text,
   sections: List<Section>,
   is_silent: Bool = false,
-  is_doubtful: Bool = false,
+  doubtful_for: List<Section> = [],
   correction: Size? = none,
 }
 
@@ -19,7 +19,7 @@ pub fn Staff.follows(self, given: StaffCorrection, index: Size) -> Bool {
   @correction is some(number)
     and number - 1 == index
     and @sections == given.sections
-    and not @is_doubtful
+    and @doubtful_for.is_empty()
 }
 
 // A run of bars in which a section has the same number of written voices. Bar numbers are as the

@@ -7,7 +7,7 @@ import ./sections { Section }
 
 pub data Divisi { movement: Text, passage: Passage }
 
-// A movement that has no staff for a section, and the names of its doubtful staves.
+// A movement that has no staff for a section, and the names of the staves that may be its own.
 pub data Doubt { movement: Text, staves: List<Text> }
 
 // `staves` has the names of the section's staves. `plan` is for the first `reduced_to` of the
@@ -63,7 +63,7 @@ spec fn plays(section: Section, movements: [Movement]) -> Bool {
 // The movement has no staff for the section, and has one that may be its own.
 spec fn is_in_doubt(section: Section, movement: Movement) -> Bool {
   (every staff in movement.staves { not staff.sections.has(section) })
-    and any staff in movement.staves { staff.is_doubtful }
+    and any staff in movement.staves { staff.doubtful_for.has(section) }
 }
 
 // It has a doubt exactly if it has desks and some movement leaves it in doubt. Otherwise it's tacet
@@ -294,11 +294,11 @@ fn first_doubt(section: Section, movements: [Movement]) -> Doubt? {
   claim (result is not none) == any movement in movements { is_in_doubt(section, movement) }
 
   first = try movements.first_where(movement => {
-    movement.staves.any(staff => staff.is_doubtful)
+    movement.staves.any(staff => staff.doubtful_for.has(section))
       and not movement.staves.any(staff => staff.sections.has(section))
   })
 
-  staves = first.staves.filter(staff => staff.is_doubtful).map(staff => staff.name)
+  staves = first.staves.filter(staff => staff.doubtful_for.has(section)).map(staff => staff.name)
   Doubt { movement: first.name, staves }
 }
 

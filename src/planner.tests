@@ -55,6 +55,15 @@ test "a section is tacet only if it's silent in every movement" {
   expect whole.sections.map(section => section.is_tacet) == [false, false]
 }
 
+test "a staff leaves in doubt only the sections that it's doubtful for" {
+  staff = Staff { name: "Violins 1-2", sections: [:violin1], doubtful_for: [:violin2] }
+  air = Movement { name: "air", staves: [staff], passages: [] }
+  work = plan_work(concert(Counts { violin1: 2, violin2: 2, viola: 2 }), "air", [air])
+    else panic("it has a string staff")
+  expect work.sections.map(section => section.doubt is not none) == [false, true, false]
+  expect work.sections.map(section => section.is_tacet) == [false, false, true]
+}
+
 test "a work without strings isn't planned" {
   fanfare = Movement { name: "I", staves: [Staff { name: "Horn", sections: [] }], passages: [] }
   expect plan_work(concert(Counts { viola: 3 }), "fanfare", [fanfare]) is none

@@ -40,7 +40,7 @@ test "an answer that lacks a correction is refused" {
   match each(1..=7) {
     1 => air.staves[0].correction = none
     2 => air.staves[0].sections.push(:cello)
-    3 => air.staves[0].is_doubtful = true
+    3 => air.staves[0].doubtful_for.push(:cello)
     4 => air.passages[0].correction = 2
     5 => air.passages[0].section = :cello
     6 => air.passages[0].voices = 2

@@ -129,7 +129,7 @@ def doubts(*names, sound=""):
 
 
 def is_doubtful(name, sound=""):
-    return doubts(name, sound=sound)[0]
+    return bool(doubts(name, sound=sound)[0])
 
 
 class DoubtfulNames(unittest.TestCase):
@@ -173,8 +173,8 @@ class DoubtfulNames(unittest.TestCase):
     def test_a_staff_that_only_a_keyboards_sound_keeps_from_its_section_is_doubtful(self):
         for names, sound in product(CombinedNames.STRINGS, ["keyboard.piano", "keyboard.organ.pipe"]):
             self.assertEqual(sections(*names, sound=sound), [""] * len(names))
-            self.assertEqual(doubts(*names, sound=sound), [True] * len(names), names)
-        self.assertEqual(doubts("Violins", "Piano", "Bass", sound="keyboard.piano"), [True, False, False])
+            self.assertEqual(doubts(*names, sound=sound), [instruments.SECTIONS] * len(names), names)
+        self.assertEqual(doubts("Violins", "Piano", "Bass", sound="keyboard.piano"), [instruments.SECTIONS, [], []])
 
     def test_any_other_known_sound_still_settles_a_strings_name(self):
         for sound in ["voice.alto", "wind.reed.oboe", "brass.tuba", "drum.timpani"]:
@@ -190,8 +190,7 @@ ALL = {"violin1", "violin2", "viola", "cello", "bass"}
 
 def reading(*names, sound=""):
     """Returns the sections that read the last staff, and those that it's doubtful for."""
-    readers = set(sections(*names, sound=sound)[-1].split())
-    return readers, ALL - readers if doubts(*names, sound=sound)[-1] else set()
+    return set(sections(*names, sound=sound)[-1].split()), set(doubts(*names, sound=sound)[-1])
 
 
 class NamedSections(unittest.TestCase):
