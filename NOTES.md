@@ -27,7 +27,7 @@ Planning
 - Spares are per section and per work. They're dealt to the parts in turn, starting at the front.
 - A section with no desks is left out of a work in which it doesn't play. Asking for spares for a section with no desks is an error in the season file, and so is an unknown field.
 - A section is silent in a work if it has no staff, or only rests, cues and grace notes. Each of its desks gets a tacet sheet, and its spares are tacet sheets too.
-- A section that has desks is NOT PLANNED for a work if some movement has a doubtful staff and none of the section's own, not even a silent one. The message names the first such movement and its doubtful staves. This reason comes before too few desks.
+- A section that has desks is NOT PLANNED for a work if some movement has a staff that's doubtful for it, and none of the section's own, not even a silent one. The message names the first such movement and those staves. This reason comes before too few desks.
 - A work with no string staves is NOT PLANNED, whether or not it has doubtful ones.
 
 Reductions
@@ -49,7 +49,7 @@ Reading scores
 - A work is NOT PLANNED if a violin staff isn't named as I, II or a solo, or if it also names a wind, as "Violino I e Oboe I" does.
 - Any other string staff that also names a wind, such as "Violoncello e Fagotto", is the string section's, with all of its voices. So "Clarinet, Contrabass" is the basses', unless the score gives it a wind's sound.
 - A known instrument in brackets counts as one after an "and", so "Contrabasso (Fagotto ad lib.)" is the basses' and "Bassi (Fagotti)" below the violas is doubtful. A size in brackets names no section, so "Clarinet (Contrabass)" is a wind. A bassoon, a harpsichord and an organ have no bass size, so "Fagotti Bassi" and "Cembalo (Basso)" are doubtful. So is "Double Bass or Tuba".
-- "Violins I-II" and "Violins 1/2" are staves of both sections, but "Violin I 2", "Violin I/2" and "Violin 1-2" are the first violins' second staff.
+- A staff is both violin sections' if a word or a sign for "and" joins their numbers, as in "1st Violins & 2nd Violins" or "Violins 1/2". So is "Violins I-II". Otherwise the first number decides, and the staff is doubtful only for the violins that it leaves out. So "Violin 1-2", "Violin I 2", "Violin I/2" and "Violin 1, 2nd desk" are the firsts', and doubtful for the seconds. "Violin II/1" and "2 Violini" are the seconds', and doubtful for the firsts.
 - "Bass" and "Alto" are strings only just below the cellos or the violins, or if the score gives them a string sound. A further staff counts too, such as "Altos" below "Altos", or "Bass 2" below "Double Bass".
 - A staff is doubtful in a movement if it has notes there, is in no string section, and isn't known by name or sound as a singer, wind, brass, percussion, harp or keyboard. "Bass", "Bassi" and "Alto" aren't known by name, even beside an instrument that is, as in "Fagotti e Bassi". Beside a singer, as in "Tenor & Bass", they sing.
 - A string soloist's staff and "Continuo" are doubtful whatever their sound.

@@ -26,6 +26,8 @@ WINDS_AND_DRUMS = (
 OTHER_INSTRUMENTS = rf"{WINDS_AND_DRUMS}|guitars?|electric|in db"
 FIRST = r"(1|i|first|prim[oi]|erste|premiers?)( ?[a-h]| st)?"
 SECOND = r"(2|ii|seconds?|second[oi]|zweite)( ?[a-h]| nd)?"
+VIOLIN_NUMBERS = {"violin1": FIRST, "violin2": SECOND}
+NUMBER = rf"{FIRST}|{SECOND}|[0-9]+|iii|iv"
 AND = r"and|ed?|und|u|et"
 WITH = r"con|col|with|mit|avec|or?|oder|ou"
 
@@ -107,7 +109,9 @@ def doubts_of(staves, owners):
 
 
 def doubted(staff, name, families, sections):
-    return SECTIONS if sounds_like_keyboard(staff) and families or may_be_strings(staff, name, sections) else []
+    if sounds_like_keyboard(staff) and families or may_be_strings(staff, name, sections):
+        return SECTIONS
+    return possible_violins(staff.name) if "violin" in families else []
 
 
 def sounds_like_keyboard(staff):
@@ -202,15 +206,39 @@ def is_other_instrument(words):
 
 
 def violin_sections(name, staff):
-    """The first number in the name decides, since "Violin I 2" is a staff of the first violins. "I-II" is both."""
     if has(name, OTHER_INSTRUMENTS):  # A number might be that instrument's.
         raise BadScore(f'the staff "{staff.name}" names violins and another instrument, so it has to be named for one of them')
-    number = has(name, f"{FIRST}|{SECOND}|[0-9]+|iii|iv")
-    rest = name[number.start():] if number else ""
-    if re.match(rf"{FIRST} ({AND}) (({FAMILY_NAMES['violin']}) )?{SECOND}\b|i ii\b", rest):
-        return ["violin1", "violin2"]
-    if re.match(rf"{FIRST}\b", rest):
-        return ["violin1"]
-    if re.match(rf"{SECOND}\b", rest):
-        return ["violin2"]
+    if sections := numbered_violins(staff.name):
+        return sections
     raise BadScore(f'the staff "{staff.name}" has to be named as Violin I, Violin II or a solo')
+
+
+def numbered_violins(name):
+    """The first number decides, since "Violin I 2" is a staff of the first violins. "I & II" and "I-II" are both."""
+    words = numbered_words(name)
+    rest = from_number(words)
+    if re.match(rf"{FIRST} ({AND}) {SECOND}\b(?! ({DESK})\b)|i ii\b", rest):
+        return list(VIOLIN_NUMBERS)
+    if re.match(rf"{SECOND} ({AND}) {FIRST}\b", rest) and not re.search("[/,]", name):  # "Violin II/1" is the seconds'.
+        return list(VIOLIN_NUMBERS)
+    if not re.match(rf"({FIRST}|{SECOND})\b", rest):
+        return []
+
+    # In "1st Violins & 2nd Violins", each piece has its own.
+    numbers = [rest, *(from_number(piece) for piece in pieces_of(words) if has(piece, FAMILY_NAMES["violin"]))]
+    return [section for section, pattern in VIOLIN_NUMBERS.items() if any(re.match(rf"{pattern}\b", each) for each in numbers)]
+
+
+def possible_violins(name):
+    """Returns the sections that any number in a name may stand for. The one in "2 Violini" may count them."""
+    return [section for section, pattern in VIOLIN_NUMBERS.items() if has(numbered_words(name), pattern) or name.startswith("2 ")]
+
+
+def numbered_words(name):
+    """Leaves out the numbers that can't be a violin section's."""
+    return without(name_words(name), DIV_LABEL)
+
+
+def from_number(words):
+    number = has(words, NUMBER)
+    return words[number.start():] if number else ""
