@@ -167,6 +167,12 @@ class StaffNames(Work):
             "Viola has no staff in allegro (doubtful staves: Guitar)",
         ])
 
+    def test_no_desk_is_seated_on_a_soloists_staff(self):
+        for name in ["Viola sola", "Solobratsche"]:
+            self.assertEqual(self.plan({"allegro.xml": with_sound(one_note_each(name, "Viole"), name, "strings.viola")}, viola=1), [])
+            self.assertIn("Viola, 1 desk (staves: Viole)\nNo divisi.", self.chart)
+            self.assertIn(f"Staves in no string section: {name}\n", self.print_list)
+
 
 class Marks(Work):
     def test_a_bare_number_changes_the_div_in_force(self):
