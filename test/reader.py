@@ -282,6 +282,16 @@ class NamedSections(unittest.TestCase):
         for name in ["Violin II/1", "Violin 2, 1", "2 Violini"]:
             self.assertEqual(reading(name), ({"violin2"}, {"violin1"}), name)
 
+    def test_a_soloists_staff_is_no_sections_in_any_language(self):
+        words = "solo sola soli sole solos solista soliste solisti solistes solist solistin solisten seul seule seuls seules soloist soloists"
+        strings = ["Violine", "Violine 1", "Geige", "Viola", "Bratsche", "Cello", "Violoncello", "Kontrabass"]
+        for name, sound in product(strings, ["", *instruments.FAMILY_SOUNDS.values()]):
+            apart = [form.format(name, word) for word in words.split() for form in ["{} {}", "{} ({})", "{1}-{0}"]]
+            for solo in [*apart, f"Solo{name.lower()}", f"{name.split()[0]}solo"]:
+                self.assertEqual(reading(solo, sound=sound), (set(), ALL), (solo, sound))
+        for name in ["Soloflöte", "Oboe sola", "Corno in Sol"]:
+            self.assertEqual(reading(name), (set(), set()), name)
+
 
 def grouped_names(entries):
     """Returns the names that are read from a score. An entry is a staff's name, or a group's name and entries."""
