@@ -45,7 +45,7 @@ Reading scores
 - Movements are named by their files, and are in the order of those names, with numbers compared by value.
 - Where the bar numbers of a file's top string staff go back to 0 or 1, a new movement begins, with no div. in force. They're then named "symphony (1)", "symphony (2)" and so on. "1a" counts as 1, and "X1" is outside the count. A number that only repeats hasn't gone back.
 - A staff or a group that's named only by a label, such as "II" or "b", takes the name of the group around it too.
-- A staff that's named as a solo belongs to no section, since it may be a guest's. The print list names it, so that the librarian can add a leader's solo to the front desk's part. A viola, cello or bass soloist's staff has to say so, or it counts as one of the section's voices.
+- A staff that's named as a solo belongs to no section, since it may be a guest's. The words are "solo", "solista", "soliste", "seul" and "soloist", with their feminines and plurals, and compounds such as "Solocello". The print list names it, so that the librarian can add a leader's solo to the front desk's part. A viola, cello or bass soloist's staff has to say so, or it counts as one of the section's voices.
 - A work is NOT PLANNED if a violin staff isn't named as I, II or a solo, or if it also names a wind, as "Violino I e Oboe I" does.
 - Any other string staff that also names a wind, such as "Violoncello e Fagotto", is the string section's, with all of its voices. So "Clarinet, Contrabass" is the basses', unless the score gives it a wind's sound.
 - A known instrument in brackets counts as one after an "and", so "Contrabasso (Fagotto ad lib.)" is the basses' and "Bassi (Fagotti)" below the violas is doubtful. A size in brackets names no section, so "Clarinet (Contrabass)" is a wind. A bassoon, a harpsichord and an organ have no bass size, so "Fagotti Bassi" and "Cembalo (Basso)" are doubtful. So is "Double Bass or Tuba".

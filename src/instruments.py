@@ -17,7 +17,7 @@ FAMILY_SOUNDS = {"violin": "strings.violin", "viola": "strings.viola", "cello": 
 SHARED_NAMES = {"viola": (r"altos?", "violin"), "bass": (r"bass(es?|o|i)?", "cello")}
 FURTHER_STAFF = r"[2-9]|ii|iii|iv|b|div\w*"
 
-SOLO = r"sol[oi]|soloist|principale|concertante|amore|gamba"
+SOLO = r"sol[aeio]|solist\w*|seule?s?|principale|concertante|amore|gamba"
 WINDS_AND_DRUMS = (
     r"flutes?|flaut[oi]|floten?|piccol[oi]|recorders?|obo(e[sn]?|i)|hautbois|[ck]larinet\w*|cl|sax\w*"
     r"|bassoo?ns?|fagott\w*|horn(s|er)?|corn[oi]|cors?|cornet\w*|trumpets?|tromb[ae]|trompet\w*"
@@ -70,6 +70,9 @@ CONTINUO = r"continuo|basse continue|generalbass|^b ?c$"
 
 # A slash or a comma usually means "and". In "Violin I/2" it only sets off the staff's own number.
 OWN_NUMBER_JOINT = re.compile(r"\b(i)[. ]*[/,] *(?=[0-9])", re.IGNORECASE)
+
+# The place between the two words of "Solocello" or "Cellosolo". It makes "solo" of "soloist" too.
+SOLO_JOINT = re.compile(r"(?<=\bsolo)\B|\B(?=sol[oi]\b)", re.IGNORECASE)
 
 BRACKETS = re.compile(r"[(\[][^()\[\]]*[)\]]")
 
@@ -161,6 +164,7 @@ def is_known_instrument(piece):
 
 def name_words(name):
     """Returns a name's plain words. "Bassi (Fagotti)" names two things, but "Clarinet (Contrabass)" only one."""
+    name = SOLO_JOINT.sub(" ", name)
     name = BRACKETS.sub(lambda found: f"&{found[0]}&" if has(plain_words(found[0]), KNOWN_NAMES) else found[0], name)
     return plain_words(ORDINAL_ENDING.sub("", OWN_NUMBER_JOINT.sub(r"\1 ", name)))
 
