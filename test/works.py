@@ -40,6 +40,12 @@ def with_sound(text, name, sound):
     return text.replace(tag, f"{tag}<score-instrument><instrument-sound>{sound}</instrument-sound></score-instrument>")
 
 
+def in_group(text, name):
+    """Puts all of a score's staves in one group."""
+    start = f'<part-group type="start"><group-name>{name}</group-name></part-group>'
+    return text.replace("<part-list>", f"<part-list>{start}").replace("</part-list>", '<part-group type="stop"/></part-list>')
+
+
 def one_note_each(*names):
     return score(*((name, NOTE) for name in names))
 
@@ -172,6 +178,22 @@ class StaffNames(Work):
             self.assertEqual(self.plan({"allegro.xml": with_sound(one_note_each(name, "Viole"), name, "strings.viola")}, viola=1), [])
             self.assertIn("Viola, 1 desk (staves: Viole)\nNo divisi.", self.chart)
             self.assertIn(f"Staves in no string section: {name}\n", self.print_list)
+
+    def test_a_staff_in_a_group_of_two_sections_is_only_its_own(self):
+        files = {"allegro.xml": in_group(score(("Vc.", layers(2), NOTE), ("Cb.", NOTE, NOTE)), "Violoncelli e Bassi")}
+        self.assertEqual(self.plan(files, cello=1, bass=2), ["Cello has 1 desk for 2 voices in allegro, bar 1"])
+        self.assertEqual(self.plan(files, viola=4, cello=4, bass=2), [])
+        self.assertRegex(self.chart, r"Cello, 4 desks \(staves: Violoncelli e Bassi Vc.\)\n.*\n.*\nallegro +bar 1 +in 2 ")
+        self.assertIn("Double bass, 2 desks (staves: Cb.)\nNo divisi.", self.chart)
+
+        files = {"allegro.xml": in_group(one_note_each("Va.", "Vc."), "Violas &amp; Cellos")}
+        self.assertEqual(self.plan(files, viola=1, cello=1, bass=1), [])
+
+    def test_a_staff_in_a_group_is_corrected_by_the_name_that_is_shown(self):
+        files = {"allegro.xml": in_group(one_note_each("Vc.", "Cb."), "Violoncelli e Bassi")}
+        self.assertEqual(self.plan(files, [staff("Violoncelli e Bassi Vc.", "viola")], viola=1, cello=1, bass=1), [])
+        self.assertIn("Viola, 1 desk (staves: Violoncelli e Bassi Vc.)", self.chart)
+        self.assertIn("Cello, 1 desk: tacet", self.chart)
 
 
 class Marks(Work):
