@@ -294,13 +294,18 @@ class NamedSections(unittest.TestCase):
 
 
 def grouped_names(entries):
-    """Returns the names that are read from a score. An entry is a staff's name, or a group's name and entries."""
+    return [staff.name for staff in grouped_staves(entries)]
+
+
+def grouped_staves(entries, sound=""):
+    """Returns the staves that are read from a score. An entry is a staff's name, or a group's name and entries."""
     ids = []
 
     def listed(entry, depth):
         if isinstance(entry, str):
             ids.append(f"P{len(ids)}")
-            return f'<score-part id="{ids[-1]}"><part-name>{entry}</part-name></score-part>'
+            instrument = f"<score-instrument><instrument-sound>{sound}</instrument-sound></score-instrument>"
+            return f'<score-part id="{ids[-1]}"><part-name>{entry}</part-name>{instrument}</score-part>'
         name, inner = entry
         start = f'<part-group type="start" number="{depth}"><group-name>{name}</group-name></part-group>'
         return start + "".join(listed(each, depth + 1) for each in inner) + f'<part-group type="stop" number="{depth}"/>'
@@ -308,7 +313,66 @@ def grouped_names(entries):
     part_list = "".join(listed(entry, 1) for entry in entries)
     parts = "".join(f'<part id="{id}"/>' for id in ids)
     score = ElementTree.fromstring(f"<score-partwise><part-list>{part_list}</part-list>{parts}</score-partwise>")
-    return [staff.name for staff in musicxml.staves_of(score)]
+    return musicxml.staves_of(score)
+
+
+def grouped_reading(*names, sound=""):
+    """Like `reading`, for a staff whose name comes after those of the groups around it."""
+    *groups, entry = names
+    for group in reversed(groups):
+        entry = (group, [entry])
+    staves = grouped_staves([entry], sound)
+    owners = instruments.sections_of(staves)
+    return set(owners[0]), set(instruments.doubts_of(staves, owners)[0])
+
+
+class Groups(unittest.TestCase):
+    """A staff that's named for one section, by its own name or else by its group's, is never another's."""
+
+    ONE = {"Violino I": "violin1", "2. Violinen": "violin2", "Viole": "viola", "Violoncelli 1": "cello", "Contrabassi": "bass"}
+    SEVERAL = {
+        "Violoncelli e Bassi": {"cello", "bass"}, "Violas, Cellos": {"viola", "cello"}, "Violini I e II": {"violin1", "violin2"},
+        "Violini II e Viole": {"violin2", "viola"},
+    }
+    LABELS = ["", "I", "II", "III", "1", "2.", "b", "IIa"]
+
+    def test_a_staffs_own_name_comes_before_any_groups(self):
+        own = {"Va.": "viola", "VA": "viola", "Vla.": "viola", "Vc.": "cello", "(Vc)": "cello", "Vlc.": "cello", "Cb.": "bass"}
+        for group, (name, section), labels in product([*self.ONE, *self.SEVERAL, "Strings"], own.items(), [[], ["1"], ["II", "a"]]):
+            self.assertEqual(grouped_reading(group, name, *labels)[0], {section}, (group, name, labels))
+
+    def test_a_label_keeps_its_groups_one_section_and_raises_no_doubt(self):
+        for (group, section), outer, inner in product(self.ONE.items(), self.LABELS, self.LABELS):
+            self.assertEqual(grouped_reading("Archi", group, outer, inner), ({section}, set()), (group, outer, inner))
+
+    def test_a_sound_does_not_take_a_staff_from_its_groups_one_section(self):
+        names = ["I", "2", "1. Pult", "2nd desk", "1-2", "div.", "outside"]
+        for (group, section), name, sound in product(self.ONE.items(), names, instruments.FAMILY_SOUNDS.values()):
+            self.assertEqual(grouped_reading(group, name, sound=sound)[0], {section}, (group, name, sound))
+        self.assertEqual(grouped_reading("Violoncelli", "Bassi", sound="strings.contrabass"), ({"bass"}, set()))
+        self.assertEqual(grouped_reading("Violoncelli e Bassi", "div.", sound="strings.cello")[0], {"cello"})
+
+    def test_a_number_picks_one_of_a_groups_two_violin_sections(self):
+        groups = ["Violini", "Violini I e II", "1st and 2nd Violins", "Violins I-II", "Violins 1-2", "2 Violini"]
+        numbers = {"I": "violin1", "1.": "violin1", "Ib": "violin1", "II": "violin2", "2": "violin2"}
+        for group, between, (number, section), label in product(groups, ["", "Vl."], numbers.items(), self.LABELS):
+            self.assertEqual(grouped_reading(group, between, number, label)[0], {section}, (group, between, number, label))
+        self.assertEqual(grouped_reading("Violin I 2", "2")[0], {"violin1"})
+
+    def test_a_section_in_the_name_that_is_shown_reads_the_staff_or_is_in_doubt(self):
+        for (group, named), name in product(self.SEVERAL.items(), [*self.LABELS, "Va.", "Vc."]):
+            readers, doubted = grouped_reading(group, name)
+            self.assertEqual(doubted, named - readers, (group, name))
+        self.assertEqual(grouped_reading("Strings", "Vc."), ({"cello"}, set()))
+        self.assertEqual(grouped_reading("Violoncelli e Bassi", "b"), ({"cello", "bass"}, set()))
+
+    def test_what_may_be_one_sections_name_is_not_given_to_two(self):
+        self.assertEqual(grouped_reading("Violoncelli e Bassi", "V.C."), (set(), ALL))
+        self.assertEqual(grouped_reading("Violoncelli", "V.C.")[0], {"cello"})
+
+    def test_a_group_still_completes_a_short_name(self):
+        self.assertEqual(grouped_reading("Violini II e Viole", "Vl."), ({"violin2"}, {"viola"}))
+        self.assertEqual(grouped_reading("Soli", "Vc."), (set(), ALL))
 
 
 class Files(unittest.TestCase):
