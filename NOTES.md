@@ -44,7 +44,9 @@ Reading scores
 - A work is NOT PLANNED if a subfolder holds a score at any depth, or can't be listed, and the message names the subfolder. Failing that, it's NOT PLANNED if two scores' names differ only in their endings, and both are named. Names that begin with a dot, and other kinds of file, are skipped at every depth.
 - Movements are named by their files, and are in the order of those names, with numbers compared by value.
 - Where the bar numbers of a file's top string staff go back to 0 or 1, a new movement begins, with no div. in force. They're then named "symphony (1)", "symphony (2)" and so on. "1a" counts as 1, and "X1" is outside the count. A number that only repeats hasn't gone back.
-- A staff or a group that's named only by a label, such as "II" or "b", takes the name of the group around it too.
+- A staff or a group that's named only by a label, such as "II" or "b", takes the name of the group around it too. "Vc.", "Va." and "Vl." are shown that way as well, but go by their own names, and are doubtful for the other sections that the group names. "V.C." in a group such as "Violoncelli e Bassi" is in no section, and is doubtful.
+- A label never takes a staff out of its group's section, so "II" in a group "Violino I" is the firsts'. In a group such as "Violini I e II" or "Violins 1-2", the label's number picks the section.
+- A staff that only its sound makes a string staff goes to its group's section, if the group names one. So "1. Pult" in a group "Violine II" is the seconds'.
 - A staff that's named as a solo belongs to no section, since it may be a guest's. The words are "solo", "solista", "soliste", "seul" and "soloist", with their feminines and plurals, and compounds such as "Solocello". The print list names it, so that the librarian can add a leader's solo to the front desk's part. A viola, cello or bass soloist's staff has to say so, or it counts as one of the section's voices.
 - A work is NOT PLANNED if a violin staff isn't named as I, II or a solo, or if it also names a wind, as "Violino I e Oboe I" does.
 - Any other string staff that also names a wind, such as "Violoncello e Fagotto", is the string section's, with all of its voices. So "Clarinet, Contrabass" is the basses', unless the score gives it a wind's sound.

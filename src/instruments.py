@@ -1,6 +1,7 @@
 """Tells which string sections read a staff, by its name in English, Italian, German or French."""
 import re
 import unicodedata
+from typing import NamedTuple
 
 from musicxml import BadScore
 
@@ -15,6 +16,7 @@ FAMILY_SOUNDS = {"violin": "strings.violin", "viola": "strings.viola", "cello": 
 
 # Singers have these names too, so they only count just below the listed family, or as a further staff of their own.
 SHARED_NAMES = {"viola": (r"altos?", "violin"), "bass": (r"bass(es?|o|i)?", "cello")}
+SHARED_WORDS = "|".join(pattern for pattern, _ in SHARED_NAMES.values())
 FURTHER_STAFF = r"[2-9]|ii|iii|iv|b|div\w*"
 
 SOLO = r"sol[aeio]|solist\w*|seule?s?|principale|concertante|amore|gamba"
@@ -58,7 +60,7 @@ KNOWN_NAMES = "|".join([
 # What may go with one of those names, as in "Bass Clarinet in B flat ad lib.".
 KNOWN_DETAILS = "|".join([
     FAMILY_NAMES["bass"],
-    *(pattern for pattern, _ in SHARED_NAMES.values()),
+    SHARED_WORDS,
     r"english|french|anglais|inglese|grande?|gran|grosse|snare|in \w+( flat| sharp)?|ad lib(itum)?",
 ])
 # These double the bass line, and have no bass size. So "Fagotti Bassi" is two names, as if on two lines.
@@ -80,51 +82,88 @@ BRACKETS = re.compile(r"[(\[][^()\[\]]*[)\]]")
 ORDINAL_ENDING = re.compile(r"[ºª]|(?<=[0-9])(st|nds?|rd|th|[md]?[oi]|ds?|[eè]?re?s?|[eè]?mes?|es|ten?)\b", re.IGNORECASE)
 
 
+class Guess(NamedTuple):
+    """What a staff's names and sound say.
+
+    `heading` is the name that the families go by. `names` may give the violins their number, outermost first.
+    `left_out` has the families that are only in the group's share of the name that's shown.
+    """
+
+    families: list
+    heading: str
+    names: list
+    left_out: tuple = ()
+
+
 def sections_of(staves):
     """Returns the names of the sections that read each staff. The staves are in score order."""
-    return [
-        staff.given_sections if staff.correction else guessed_sections(staff, name, families)
-        for staff, name, families in guesses(staves)
-    ]
+    return [staff.given_sections if staff.correction else guessed_sections(staff, guess) for staff, guess in zip(staves, guesses(staves))]
 
 
-def guessed_sections(staff, name, families):
-    sections = [family for family in families if family != "violin"]
-    return violin_sections(name, staff) + sections if "violin" in families else sections
+def guessed_sections(staff, guess):
+    sections = [family for family in guess.families if family != "violin"]
+    return violin_sections(staff, guess.names) + sections if "violin" in guess.families else sections
 
 
 def guesses(staves):
-    """Yields each staff with its name in plain words and its families, which may depend on the guess for the staff above."""
+    """Yields a guess for each staff, which may depend on the one for the staff above."""
     above, name_above = [], ""
     for staff in staves:
-        name = name_words(staff.name)
-        above, name_above = families_of(name, staff.sound, above, name_above), name
-        yield staff, name, above
+        guess = guess_for(staff, above, name_above)
+        above, name_above = guess.families, name_words(staff.name)
+        yield guess
+
+
+def guess_for(staff, above, name_above):
+    """A staff's own name comes first, then its groups' from the inside out, and then its sound."""
+    name = name_words(staff.name)
+    families = families_of(name, staff.sound, above, name_above)
+
+    # "Vc." is short enough to pass for a label, so it's shown after its group's name. So is "V.C.", which isn't known.
+    for label in reversed(staff.names[1:]):
+        own = named_families(name_words(label))
+        if own or len(families) > 1 and re.fullmatch("v ?[a-hj-z]", name_words(label)):
+            left_out = tuple(family for family in families if family not in own)
+            return Guess([family for family in families if family in own], label, staff.names, left_out)
+
+    if families and not named_families(name) and not has(name, SHARED_WORDS):  # Only its sound makes it a string staff.
+        for at, group in reversed(list(enumerate(staff.groups))):
+            if named := families_of(name_words(group), "", above, name_above):
+                return Guess(named if len(named) == 1 else families, staff.names[0], [*staff.groups[at:], *staff.names])
+    return Guess(families, staff.names[0], staff.names)
 
 
 def doubts_of(staves, owners):
     """Returns the sections that each staff is doubtful for where it has notes. A keyboard's sound may only be a template's."""
     without_keyboards = [staff._replace(sound="") if sounds_like_keyboard(staff) else staff for staff in staves]
     return [
-        [] if staff.correction else [section for section in doubted(staff, name, families, sections) if section not in sections]
-        for staff, sections, (_, name, families) in zip(staves, owners, guesses(without_keyboards))
+        [] if staff.correction else [section for section in doubted(staff, guess, sections) if section not in sections]
+        for staff, guess, sections in zip(staves, guesses(without_keyboards), owners)
     ]
 
 
-def doubted(staff, name, families, sections):
-    if sounds_like_keyboard(staff) and families or may_be_strings(staff, name, sections):
+def doubted(staff, guess, sections):
+    if not sections:
+        return SECTIONS if sounds_like_keyboard(staff) and guess.families or may_be_strings(staff) else []
+    if unexplained_pieces(name_words(guess.heading), guess.families):
         return SECTIONS
-    return possible_violins(staff.name) if "violin" in families else []
+    return possible_sections([*guess.families, *guess.left_out], guess.names)
+
+
+def possible_sections(families, names):
+    """Returns those families' sections, leaving out violins that the names' numbers can't stand for."""
+    outer, *_ = [*numbered_names(names), ""]
+    violins = possible_violins(outer) or list(VIOLIN_NUMBERS)
+    return (violins if "violin" in families else []) + [family for family in families if family != "violin"]
 
 
 def sounds_like_keyboard(staff):
     return staff.sound.startswith("keyboard.")
 
 
-def may_be_strings(staff, name, sections):
-    """Whether the staff may have music for a section besides `sections`, which are known to read it."""
-    if sections:
-        return bool(unexplained_pieces(name, sections))
+def may_be_strings(staff):
+    """Whether a staff that no section reads may have music for one."""
+    name = name_words(staff.name)
     if has(name, CONTINUO):  # Its sound is that of only one of its players.
         return True
 
@@ -135,15 +174,14 @@ def may_be_strings(staff, name, sections):
         return False
     if has(unknown, STRING_NAMES):
         return True
-    if any(has(unknown, pattern) for pattern, _ in SHARED_NAMES.values()):
+    if has(unknown, SHARED_WORDS):
         return not has(name, SINGERS)  # "Tenor & Bass" is a choir's staff.
     return not has(name, KNOWN_NAMES)
 
 
-def unexplained_pieces(name, sections):
-    """Returns the pieces of a name that have more in them than labels, known instruments and those sections' names."""
-    families = {section.rstrip("12") for section in sections}
-    own = [FAMILY_NAMES[family] for family in families] + [SHARED_NAMES[family][0] for family in families & SHARED_NAMES.keys()]
+def unexplained_pieces(name, families):
+    """Returns the pieces of a name that have more in them than labels, known instruments and those families' names."""
+    own = [FAMILY_NAMES[family] for family in families] + [SHARED_NAMES[family][0] for family in families if family in SHARED_NAMES]
 
     def is_explained(piece):
         rest = without(piece, KNOWN_DETAILS) if is_known_instrument(piece) else piece
@@ -193,7 +231,7 @@ def families_of(name, sound, above, name_above):
     if has(name, SOLO) or sound.startswith(("voice.", "wind.", "brass.", "drum.", "keyboard.")):
         return []
     words = " and ".join(piece for piece in pieces_of(name) if not is_other_instrument(piece))
-    found = {family for family, pattern in FAMILY_NAMES.items() if has(words, pattern)}
+    found = named_families(words)
     for family, (pattern, neighbor) in SHARED_NAMES.items():
         # "Altos" below "Altos" is a further staff, and so is "Alto 2" below "Viola". A plain "Alto" there sings.
         is_further = family in above and (has(words, FURTHER_STAFF) or not has(name_above, FAMILY_NAMES[family]))
@@ -204,17 +242,28 @@ def families_of(name, sound, above, name_above):
     return [family for family in FAMILY_NAMES if family in found]
 
 
+def named_families(words):
+    return {family for family, pattern in FAMILY_NAMES.items() if has(words, pattern)}
+
+
 def is_other_instrument(words):
     """A bass's names may only give another instrument's size, as in "Contrabass Clarinet". A cello's can't."""
     return has(words, OTHER_INSTRUMENTS) and not any(has(words, FAMILY_NAMES[family]) for family in ["violin", "viola", "cello"])
 
 
-def violin_sections(name, staff):
-    if has(name, OTHER_INSTRUMENTS):  # A number might be that instrument's.
+def violin_sections(staff, names):
+    """The outermost name with a number decides. If it's for both sections, the next may pick one."""
+    if has(name_words(staff.name), OTHER_INSTRUMENTS):  # A number might be that instrument's.
         raise BadScore(f'the staff "{staff.name}" names violins and another instrument, so it has to be named for one of them')
-    if sections := numbered_violins(staff.name):
+    outer, inner, *_ = [*numbered_names(names), "", ""]
+    is_for_both = len(possible_violins(outer)) == 2 and not has(numbered_words(outer), "ii? [12]")
+    if sections := is_for_both and numbered_violins(inner) or numbered_violins(outer):
         return sections
     raise BadScore(f'the staff "{staff.name}" has to be named as Violin I, Violin II or a solo')
+
+
+def numbered_names(names):
+    return [name for name in names if has(numbered_words(name), NUMBER)]
 
 
 def numbered_violins(name):
@@ -235,7 +284,8 @@ def numbered_violins(name):
 
 def possible_violins(name):
     """Returns the sections that any number in a name may stand for. The one in "2 Violini" may count them."""
-    return [section for section, pattern in VIOLIN_NUMBERS.items() if has(numbered_words(name), pattern) or name.startswith("2 ")]
+    is_count = re.match(r"2 \w\w", name)
+    return [section for section, pattern in VIOLIN_NUMBERS.items() if is_count or has(numbered_words(name), pattern)]
 
 
 def numbered_words(name):

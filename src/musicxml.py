@@ -16,14 +16,23 @@ class BadScore(Exception):
 class Staff(NamedTuple):
     """What MusicXML calls a part. `sound` is its standard sound, such as strings.viola, or is empty.
 
+    `names` ends with its own name. While the first of them is a bare label, the name of the next group out is put
+    before it. `groups` has the names of the remaining groups around it, outermost first.
+
     `correction` is the number of the staff correction that matched it, if any, and `given_sections` are that one's.
     """
 
-    name: str
+    names: list
     sound: str
     bars: list
+    groups: tuple = ()
     correction: int | None = None
     given_sections: list | None = None
+
+    @property
+    def name(self):
+        """As the documents show it, and corrections give it."""
+        return " ".join(self.names)
 
 
 def read_staves(path):
@@ -62,13 +71,11 @@ def staves_of(score):
             if entry.get("type") == "start" and (group := text_of(entry, "group-name")):
                 open_groups[entry.get("number", "1")] = group
         elif entry.tag == "score-part":
-            name = text_of(entry, "part-name")
-            is_bare = BARE_LABEL.fullmatch(name)
-            for group in reversed(open_groups.values()):
-                if is_bare:
-                    name, is_bare = f"{group} {name}".strip(), BARE_LABEL.fullmatch(group)
-            name = name or text_of(entry, "score-instrument/instrument-name") or "(no name)"
-            staves.append(Staff(name, text_of(entry, "score-instrument/instrument-sound"), music[entry.get("id")]))
+            names, groups = [text_of(entry, "part-name")], list(open_groups.values())
+            while groups and BARE_LABEL.fullmatch(names[0]):
+                names.insert(0, groups.pop())
+            names = list(filter(None, names)) or [text_of(entry, "score-instrument/instrument-name") or "(no name)"]
+            staves.append(Staff(names, text_of(entry, "score-instrument/instrument-sound"), music[entry.get("id")], tuple(groups)))
     return staves
 
 

@@ -21,7 +21,7 @@ from musicxml import BadScore, Staff
 
 
 def sections(*names, sound=""):
-    return [" ".join(found) for found in instruments.sections_of([Staff(name, sound, []) for name in names])]
+    return [" ".join(found) for found in instruments.sections_of([Staff([name], sound, []) for name in names])]
 
 
 class Names(unittest.TestCase):
@@ -124,7 +124,7 @@ class CombinedNames(unittest.TestCase):
 
 
 def doubts(*names, sound=""):
-    staves = [Staff(name, sound, []) for name in names]
+    staves = [Staff([name], sound, []) for name in names]
     return instruments.doubts_of(staves, instruments.sections_of(staves))
 
 
@@ -437,7 +437,7 @@ def mark(words, staff=1, extra=""):
 
 def staff(name, *bars, numbers=None):
     numbered = zip(numbers or range(1, len(bars) + 1), bars)
-    return Staff(name, "", [ElementTree.fromstring(f'<measure number="{n}">{bar}</measure>') for n, bar in numbered])
+    return Staff([name], "", [ElementTree.fromstring(f'<measure number="{n}">{bar}</measure>') for n, bar in numbered])
 
 
 def passages(*staves):
