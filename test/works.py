@@ -195,6 +195,15 @@ class StaffNames(Work):
         self.assertIn("Viola, 1 desk (staves: Violoncelli e Bassi Vc.)", self.chart)
         self.assertIn("Cello, 1 desk: tacet", self.chart)
 
+    def test_a_staff_without_the_basses_is_not_theirs(self):
+        files = {"allegro.xml": score(("Violoncelli (senza Bassi)", layers(2), NOTE), ("Contrabassi", NOTE, NOTE))}
+        self.assertEqual(self.plan(files, cello=1, bass=1), ["Cello has 1 desk for 2 voices in allegro, bar 1"])
+
+    def test_an_orchestras_number_is_not_the_violins(self):
+        files = {"allegro.xml": one_note_each("Orch. I Violin I", "Orch. I Violin II")}
+        self.assertEqual(self.plan(files, violin1=1, violin2=1), [])
+        self.assertIn("Violin II, 1 desk (staves: Orch. I Violin II)", self.chart)
+
 
 class Marks(Work):
     def test_a_bare_number_changes_the_div_in_force(self):
