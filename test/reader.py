@@ -292,6 +292,22 @@ class NamedSections(unittest.TestCase):
         for name in ["Soloflöte", "Oboe sola", "Corno in Sol"]:
             self.assertEqual(reading(name), (set(), set()), name)
 
+    def test_a_section_that_a_name_rules_out_does_not_read_the_staff(self):
+        for (own, readers), other, word in product(self.OWN.items(), [*self.OWN, "Bassi", "Altos"], ["senza", "without", "ohne", "sans"]):
+            if " e " not in other:
+                for name in [f"{own} ({word} {other})", f"{own} {word} {other}", f"{own}, {word} {other}"]:
+                    self.assertEqual(reading(name), (readers, ALL - readers), name)
+
+    def test_a_number_that_belongs_to_something_else_never_picks_the_violins(self):
+        violins = {"Violin I": "violin1", "1st Violins": "violin1", "Violine II": "violin2", "2. Violine": "violin2"}
+        for (own, section), number in product(violins.items(), ["I", "II", "1", "2"]):
+            names = [f"{owner} {number} {own}" for owner in ["Orch.", "Coro", "Gruppe"]] + [f"{own} (Orch. {number})"]
+            for other in [f"Viola {number}", f"{number}. Cello", f"Cembalo {number}"]:
+                names += [f"{own} & {other}", f"{other} & {own}"]
+            for name in names:
+                self.assertEqual(reading(name)[0] & {"violin1", "violin2"}, {section}, name)
+        self.assertEqual(reading("Violin I & Viola 2"), ({"violin1", "viola"}, set()))
+
 
 def grouped_names(entries):
     return [staff.name for staff in grouped_staves(entries)]
