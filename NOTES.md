@@ -52,6 +52,8 @@ Reading scores
 - Any other string staff that also names a wind, such as "Violoncello e Fagotto", is the string section's, with all of its voices. So "Clarinet, Contrabass" is the basses', unless the score gives it a wind's sound.
 - A known instrument in brackets counts as one after an "and", so "Contrabasso (Fagotto ad lib.)" is the basses' and "Bassi (Fagotti)" below the violas is doubtful. A size in brackets names no section, so "Clarinet (Contrabass)" is a wind. A bassoon, a harpsichord and an organ have no bass size, so "Fagotti Bassi" and "Cembalo (Basso)" are doubtful. So is "Double Bass or Tuba".
 - A staff is both violin sections' if a word or a sign for "and" joins their numbers, as in "1st Violins & 2nd Violins" or "Violins 1/2". So is "Violins I-II". Otherwise the first number decides, and the staff is doubtful only for the violins that it leaves out. So "Violin 1-2", "Violin I 2", "Violin I/2" and "Violin 1, 2nd desk" are the firsts', and doubtful for the seconds. "Violin II/1" and "2 Violini" are the seconds', and doubtful for the firsts.
+- A number that belongs to something else isn't the violins', so "Orch. I Violin II" and "Viola 1 & Violin II" are the seconds'.
+- A section that's named after "senza", "without", "ohne" or "sans" doesn't read the staff. Such a name isn't understood in full.
 - "Bass" and "Alto" are strings only just below the cellos or the violins, or if the score gives them a string sound. A further staff counts too, such as "Altos" below "Altos", or "Bass 2" below "Double Bass".
 - A staff is doubtful in a movement if it has notes there, is in no string section, and isn't known by name or sound as a singer, wind, brass, percussion, harp or keyboard. "Bass", "Bassi" and "Alto" aren't known by name, even beside an instrument that is, as in "Fagotti e Bassi". Beside a singer, as in "Tenor & Bass", they sing.
 - A string soloist's staff and "Continuo" are doubtful whatever their sound.

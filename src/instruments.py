@@ -12,6 +12,7 @@ FAMILY_NAMES = {
     "cello": r"(violon)?cell(os?|i|es?)?|vcs?|vlc|vcl",
     "bass": r"([ck]ontr[ae]b|(double|string) ?)b?ass(es?|o|i)?|violone|cb|kb|db",
 }
+VIOLIN = FAMILY_NAMES["violin"]
 FAMILY_SOUNDS = {"violin": "strings.violin", "viola": "strings.viola", "cello": "strings.cello", "bass": "strings.contrabass"}
 
 # Singers have these names too, so they only count just below the listed family, or as a further staff of their own.
@@ -32,6 +33,7 @@ VIOLIN_NUMBERS = {"violin1": FIRST, "violin2": SECOND}
 NUMBER = rf"{FIRST}|{SECOND}|[0-9]+|iii|iv"
 AND = r"and|ed?|und|u|et"
 WITH = r"con|col|with|mit|avec|or?|oder|ou"
+WITHOUT = r"senza|without|ohne|sans"
 
 DIVIDE = r"div|divis([aio]|ee?s?)?|divided?|geth?(eilt)?"
 DIV_LABEL = rf"({DIVIDE})( (a|in|en) [0-9]+)?"
@@ -213,6 +215,11 @@ def pieces_of(words, *more_joints):
     return [piece.strip() for piece in re.split(rf"\b(?:{joints})\b", words) if piece.strip()]
 
 
+def players_in(words):
+    """Returns a name's pieces, but not who they rule out, as in "Violoncelli senza Bassi"."""
+    return [without(piece, rf"({WITHOUT}) (\w+ ){{0,2}}({STRING_NAMES}|{SHARED_WORDS})\b.*") for piece in pieces_of(words)]
+
+
 def plain_words(text):
     """Returns lower-case words and numbers with one space between them, and no accents or punctuation."""
     letters = "".join(c for c in unicodedata.normalize("NFKD", text.casefold()) if not unicodedata.combining(c))
@@ -230,7 +237,7 @@ def without(words, pattern):
 def families_of(name, sound, above, name_above):
     if has(name, SOLO) or sound.startswith(("voice.", "wind.", "brass.", "drum.", "keyboard.")):
         return []
-    words = " and ".join(piece for piece in pieces_of(name) if not is_other_instrument(piece))
+    words = " and ".join(piece for piece in players_in(name) if not is_other_instrument(piece))
     found = named_families(words)
     for family, (pattern, neighbor) in SHARED_NAMES.items():
         # "Altos" below "Altos" is a further staff, and so is "Alto 2" below "Viola". A plain "Alto" there sings.
@@ -267,18 +274,18 @@ def numbered_names(names):
 
 
 def numbered_violins(name):
-    """The first number decides, since "Violin I 2" is a staff of the first violins. "I & II" and "I-II" are both."""
+    """The first of the violins' numbers decides, since "Violin I 2" is a staff of the first violins. "I & II" and "I-II" are both."""
     words = numbered_words(name)
     rest = from_number(words)
-    if re.match(rf"{FIRST} ({AND}) {SECOND}\b(?! ({DESK})\b)|i ii\b", rest):
+    if re.match(rf"{FIRST} and {SECOND}\b(?! ({DESK})\b)|i ii\b", rest):
         return list(VIOLIN_NUMBERS)
-    if re.match(rf"{SECOND} ({AND}) {FIRST}\b", rest) and not re.search("[/,]", name):  # "Violin II/1" is the seconds'.
+    if re.match(rf"{SECOND} and {FIRST}\b", rest) and not re.search("[/,]", name):  # "Violin II/1" is the seconds'.
         return list(VIOLIN_NUMBERS)
     if not re.match(rf"({FIRST}|{SECOND})\b", rest):
         return []
 
     # In "1st Violins & 2nd Violins", each piece has its own.
-    numbers = [rest, *(from_number(piece) for piece in pieces_of(words) if has(piece, FAMILY_NAMES["violin"]))]
+    numbers = [rest, *(from_number(piece) for piece in pieces_of(words) if has(piece, VIOLIN))]
     return [section for section, pattern in VIOLIN_NUMBERS.items() if any(re.match(rf"{pattern}\b", each) for each in numbers)]
 
 
@@ -289,10 +296,19 @@ def possible_violins(name):
 
 
 def numbered_words(name):
-    """Leaves out the numbers that can't be a violin section's."""
-    return without(name_words(name), DIV_LABEL)
+    """Leaves out the numbers that can't be a violin section's. A piece that's another instrument's leaves a gap."""
+    def is_anothers(piece):
+        return not has(piece, VIOLIN) and (named_families(piece) or has(piece, KNOWN_NAMES))
+
+    return " and ".join("-" if is_anothers(piece) else without(piece, DIV_LABEL) for piece in players_in(name_words(name)))
 
 
 def from_number(words):
-    number = has(words, NUMBER)
-    return words[number.start():] if number else ""
+    """Returns the words from the violins' number on. That's the first one, except in a name such as "Orch. I Violin II"."""
+    places = [
+        rf"^(?=(({NUMBER}|and) )+({VIOLIN})\b)",  # "1. Violine 2"
+        rf"\b({VIOLIN}) (?=({NUMBER})\b)",  # "Orch. I Violin II"
+        rf"\b(?=({NUMBER})( and ({NUMBER}))? ({VIOLIN})\b)",  # "Orch. I 2nd Violins"
+        rf"^[^-]*?\b(?=({NUMBER})\b)",  # Any other, before the first gap.
+    ]
+    return next((words[found.end():] for place in places if (found := re.search(place, words))), "")

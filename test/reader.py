@@ -297,6 +297,7 @@ class NamedSections(unittest.TestCase):
             if " e " not in other:
                 for name in [f"{own} ({word} {other})", f"{own} {word} {other}", f"{own}, {word} {other}"]:
                     self.assertEqual(reading(name), (readers, ALL - readers), name)
+        self.assertEqual(sections("Violini (senza sord.) II"), ["violin2"])
 
     def test_a_number_that_belongs_to_something_else_never_picks_the_violins(self):
         violins = {"Violin I": "violin1", "1st Violins": "violin1", "Violine II": "violin2", "2. Violine": "violin2"}
@@ -307,6 +308,9 @@ class NamedSections(unittest.TestCase):
             for name in names:
                 self.assertEqual(reading(name)[0] & {"violin1", "violin2"}, {section}, name)
         self.assertEqual(reading("Violin I & Viola 2"), ({"violin1", "viola"}, set()))
+        self.assertEqual(reading("Viola & 1st & 2nd Violins"), ({"violin1", "violin2", "viola"}, set()))
+        for name in ["Violini e Viole I", "Violini e Viole I e II"]:
+            self.assertRaises(BadScore, sections, name)
 
 
 def grouped_names(entries):
