@@ -204,6 +204,11 @@ class StaffNames(Work):
         self.assertEqual(self.plan(files, violin1=1, violin2=1), [])
         self.assertIn("Violin II, 1 desk (staves: Orch. I Violin II)", self.chart)
 
+    def test_the_sound_of_a_harpsichord_or_a_drum_silences_no_section(self):
+        for name, sound in [("Basso (Cembalo)", "keyboard.harpsichord"), ("Contrabasso e Timpani", "drum.timpani")]:
+            files = {"allegro.xml": with_sound(one_note_each("Viola", name), name, sound)}
+            self.assertEqual(self.plan(files, viola=4, bass=2), [f"Double bass has no staff in allegro (doubtful staves: {name})"])
+
 
 class Marks(Work):
     def test_a_bare_number_changes_the_div_in_force(self):
