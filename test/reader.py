@@ -176,8 +176,8 @@ class DoubtfulNames(unittest.TestCase):
             self.assertEqual(doubts(*names, sound=sound), [instruments.SECTIONS] * len(names), names)
         self.assertEqual(doubts("Violins", "Piano", "Bass", sound="keyboard.piano"), [instruments.SECTIONS, [], []])
 
-    def test_any_other_known_sound_still_settles_a_strings_name(self):
-        for sound in ["voice.alto", "wind.reed.oboe", "brass.tuba", "drum.timpani"]:
+    def test_a_winds_or_a_singers_sound_still_settles_a_strings_name(self):
+        for sound in ["voice.alto", "wind.reed.oboe", "brass.tuba"]:
             self.assertFalse(is_doubtful("Viola", sound), sound)
 
     def test_a_continuo_keeps_the_section_that_its_name_or_sound_gives_it(self):
@@ -311,6 +311,14 @@ class NamedSections(unittest.TestCase):
         self.assertEqual(reading("Viola & 1st & 2nd Violins"), ({"violin1", "violin2", "viola"}, set()))
         for name in ["Violini e Viole I", "Violini e Viole I e II"]:
             self.assertRaises(BadScore, sections, name)
+
+    def test_only_a_winds_or_a_singers_sound_silences_a_section_that_is_named(self):
+        names = {**self.OWN, "Basso (Cembalo)": {"cello", "bass"}, "Organo e Bassi": {"cello", "bass"}, "Double Bass or Tuba": {"bass"}}
+        for (name, named), sound in product(names.items(), DoubtfulNames.KNOWN_SOUNDS):
+            if sound.startswith(("voice.", "wind.", "brass.")):
+                self.assertEqual(reading(name, sound=sound), (set(), set()), (name, sound))
+            else:
+                self.assertLessEqual(named, set.union(*reading(name, sound=sound)), (name, sound))
 
 
 def grouped_names(entries):
