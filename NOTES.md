@@ -58,7 +58,7 @@ Reading scores
 - A staff is doubtful in a movement if it has notes there, is in no string section, and isn't known by name or sound as a singer, wind, brass, percussion, harp or keyboard. "Bass", "Bassi" and "Alto" aren't known by name, even beside an instrument that is, as in "Fagotti e Bassi". Beside a singer, as in "Tenor & Bass", they sing.
 - A string soloist's staff and "Continuo" are doubtful whatever their sound.
 - A string staff whose name isn't understood in full keeps the sections that are known, and is doubtful for the others. That includes one that only its sound gives to a section, such as "Continuo" with a cello's. Besides its sections' names, these are understood: numbers, a desk's number, "div.", a known instrument with its size, key or "ad lib.", and a letter beside any of those. So "Viola b" raises no doubt, but "Vc. C.B." and "Vc. e B." do.
-- A staff that would be a string section's but for a keyboard's sound is doubtful. That includes "Basso" below "Violoncello" when both have such a sound. With a wind's or a singer's sound it's known by that sound, and isn't doubtful.
+- A staff that would be a string section's but for a keyboard's or a drum's sound is doubtful. That includes "Basso" below "Violoncello" when both have such a sound. Nor does such a sound settle the rest of a name that has a known instrument in it, such as "Basso (Cembalo)". With a wind's or a singer's sound it's known by that sound, and isn't doubtful.
 - A bar's voices are the most that are written at once, added up over the section's staves. Cues, grace notes and hidden notes don't count. A printed rest counts while another voice on its staff plays.
 - A voice that a file starts before the bar line is taken to start on it.
 - If a section has three or more staves in a movement, and the top one never plays in the same bar as another, that's a unison staff, which isn't counted while it rests. Each five-line staff is one of the three, but a staff that two sections share is just one, however it's laid out.

@@ -68,7 +68,9 @@ KNOWN_DETAILS = "|".join([
 # These double the bass line, and have no bass size. So "Fagotti Bassi" is two names, as if on two lines.
 DOUBLES_THE_BASS = r"fagott\w*|fag|fg|bassoo?ns?|bsn|(clavi)?cembalo|cemb|harpsichord|clavecin|organo?|org|orgel|orgue"
 BASS_LINE = r"\w*bass(es|o|i)|(double|string) bass"
-KNOWN_SOUNDS = ("voice.", "wind.", "brass.", "drum.", "metal.", "wood.", "rattle.", "pitched-percussion.", "pluck.harp", "keyboard.")
+WINDS_AND_VOICES = ("voice.", "wind.", "brass.")
+WEAK_SOUNDS = ("keyboard.", "drum.")  # These keep a staff from the section that it names, but leave a doubt.
+KNOWN_SOUNDS = (*WINDS_AND_VOICES, *WEAK_SOUNDS, "metal.", "wood.", "rattle.", "pitched-percussion.", "pluck.harp")
 STRING_NAMES = "|".join([*FAMILY_NAMES.values(), r"viol\w*|strings?|archi|streicher|cordes"])
 CONTINUO = r"continuo|basse continue|generalbass|^b ?c$"
 
@@ -136,17 +138,21 @@ def guess_for(staff, above, name_above):
 
 
 def doubts_of(staves, owners):
-    """Returns the sections that each staff is doubtful for where it has notes. A keyboard's sound may only be a template's."""
-    without_keyboards = [staff._replace(sound="") if sounds_like_keyboard(staff) else staff for staff in staves]
+    """Returns the sections that each staff is doubtful for where it has notes."""
     return [
         [] if staff.correction else [section for section in doubted(staff, guess, sections) if section not in sections]
-        for staff, guess, sections in zip(staves, guesses(without_keyboards), owners)
+        for staff, guess, sections in zip(staves, guesses_without_weak_sounds(staves), owners)
     ]
+
+
+def guesses_without_weak_sounds(staves):
+    """Such a sound may only be a template's, or that of another player on the staff."""
+    return guesses([staff._replace(sound="") if staff.sound.startswith(WEAK_SOUNDS) else staff for staff in staves])
 
 
 def doubted(staff, guess, sections):
     if not sections:
-        return SECTIONS if sounds_like_keyboard(staff) and guess.families or may_be_strings(staff) else []
+        return SECTIONS if staff.sound.startswith(WEAK_SOUNDS) and guess.families or may_be_strings(staff) else []
     if unexplained_pieces(name_words(guess.heading), guess.families):
         return SECTIONS
     return possible_sections([*guess.families, *guess.left_out], guess.names)
@@ -159,10 +165,6 @@ def possible_sections(families, names):
     return (violins if "violin" in families else []) + [family for family in families if family != "violin"]
 
 
-def sounds_like_keyboard(staff):
-    return staff.sound.startswith("keyboard.")
-
-
 def may_be_strings(staff):
     """Whether a staff that no section reads may have music for one."""
     name = name_words(staff.name)
@@ -172,8 +174,10 @@ def may_be_strings(staff):
     unknown = " and ".join(piece for piece in pieces_of(name, WITH) if not is_known_instrument(piece))
     if has(unknown, STRING_NAMES) and has(name, SOLO):
         return True
-    if staff.sound.startswith(KNOWN_SOUNDS):
+    if staff.sound.startswith(WINDS_AND_VOICES):
         return False
+    if staff.sound.startswith(KNOWN_SOUNDS) and not has(without(name, SINGERS), KNOWN_NAMES):
+        return False  # In "Basso (Cembalo)", it would only be the cembalo's sound.
     if has(unknown, STRING_NAMES):
         return True
     if has(unknown, SHARED_WORDS):
@@ -235,7 +239,7 @@ def without(words, pattern):
 
 
 def families_of(name, sound, above, name_above):
-    if has(name, SOLO) or sound.startswith(("voice.", "wind.", "brass.", "drum.", "keyboard.")):
+    if has(name, SOLO) or sound.startswith(WINDS_AND_VOICES + WEAK_SOUNDS):
         return []
     words = " and ".join(piece for piece in players_in(name) if not is_other_instrument(piece))
     found = named_families(words)
