@@ -209,6 +209,21 @@ class StaffNames(Work):
             files = {"allegro.xml": with_sound(one_note_each("Viola", name), name, sound)}
             self.assertEqual(self.plan(files, viola=4, bass=2), [f"Double bass has no staff in allegro (doubtful staves: {name})"])
 
+    def test_an_empty_staff_does_not_silence_a_section_that_another_may_name(self):
+        def files(*bass):
+            return {"allegro.xml": score(("Violoncelles et C.B.", NOTE, NOTE), ("Contrebasses", *bass))}
+
+        reason = "Double bass has no notes on its own staff in allegro (doubtful staves: Violoncelles et C.B.)"
+        self.assertEqual(self.plan(files(REST, REST), cello=4, bass=2), [reason])
+        self.assertEqual(self.plan(files(REST, NOTE), cello=4, bass=2), [])
+        self.assertEqual(self.plan(files(REST, REST), [staff("Violoncelles et C.B.", "cello")], cello=4, bass=2), [])
+
+    def test_an_empty_staff_is_still_tacet_beside_one_that_does_not_name_it(self):
+        for name in ["Guitar", "Continuo", "Contrabasso solo", "Violas (outside)", "Violoncelli (senza Bassi)"]:
+            files = {"allegro.xml": score(("Viola", NOTE), ("Cello", NOTE), (name, NOTE), ("Contrabassi", REST))}
+            self.assertEqual(self.plan(files, viola=2, cello=2, bass=2), [], name)
+            self.assertIn("Double bass, 2 desks: tacet", self.chart)
+
 
 class Marks(Work):
     def test_a_bare_number_changes_the_div_in_force(self):
