@@ -99,6 +99,13 @@ class Guess(NamedTuple):
     left_out: tuple = ()
 
 
+class Doubt(NamedTuple):
+    """`sections` don't read a staff, though it may have their music. `named` are those that may be in its name."""
+
+    sections: list
+    named: list
+
+
 def sections_of(staves):
     """Returns the names of the sections that read each staff. The staves are in score order."""
     return [staff.given_sections if staff.correction else guessed_sections(staff, guess) for staff, guess in zip(staves, guesses(staves))]
@@ -138,24 +145,37 @@ def guess_for(staff, above, name_above):
 
 
 def doubts_of(staves, owners):
-    """Returns the sections that each staff is doubtful for where it has notes."""
-    return [
-        [] if staff.correction else [section for section in doubted(staff, guess, sections) if section not in sections]
-        for staff, guess, sections in zip(staves, guesses_without_weak_sounds(staves), owners)
-    ]
+    """Returns each staff's doubt where it has notes. A weak sound may only be a template's, or another player's."""
+    without_weak_sounds = [staff._replace(sound="") if staff.sound.startswith(WEAK_SOUNDS) else staff for staff in staves]
+    return list(map(doubt_of, staves, guesses(without_weak_sounds), owners))
 
 
-def guesses_without_weak_sounds(staves):
-    """Such a sound may only be a template's, or that of another player on the staff."""
-    return guesses([staff._replace(sound="") if staff.sound.startswith(WEAK_SOUNDS) else staff for staff in staves])
+def doubt_of(staff, guess, readers):
+    if staff.correction:
+        return Doubt([], [])
+    doubted, named = string_staff_doubt(guess) if readers else other_staff_doubt(staff, guess)
+    others = [section for section in SECTIONS if section in doubted and section not in readers]
+    return Doubt(others, [section for section in others if section in named])
 
 
-def doubted(staff, guess, sections):
-    if not sections:
-        return SECTIONS if staff.sound.startswith(WEAK_SOUNDS) and guess.families or may_be_strings(staff) else []
-    if unexplained_pieces(name_words(guess.heading), guess.families):
-        return SECTIONS
-    return possible_sections([*guess.families, *guess.left_out], guess.names)
+def string_staff_doubt(guess):
+    heading = name_words(guess.heading)
+    shared = [pattern for family, (pattern, _) in SHARED_NAMES.items() if family in guess.families]
+    own_names = "|".join([*(FAMILY_NAMES[family] for family in guess.families), *shared])
+    unexplained = unexplained_pieces(heading, own_names)
+    if not unexplained:
+        return Doubt(possible_sections([*guess.families, *guess.left_out], guess.names), [])
+
+    # "Violoncelles et C.B." names somebody else, but "Violas (outside)" doesn't.
+    names_another = any(piece != heading and not has(piece, f"{own_names}|{WITHOUT}") for piece in unexplained)
+    return Doubt(SECTIONS, SECTIONS if names_another else [])
+
+
+def other_staff_doubt(staff, guess):
+    if not (staff.sound.startswith(WEAK_SOUNDS) and guess.families or may_be_strings(staff)):
+        return Doubt([], [])
+    pieces = [piece for piece in pieces_of(name_words(guess.heading), WITH) if not is_known_instrument(piece) and not has(piece, SOLO)]
+    return Doubt(SECTIONS, possible_sections(named_families(" ".join(pieces)).union(guess.families), guess.names))
 
 
 def possible_sections(families, names):
@@ -185,13 +205,11 @@ def may_be_strings(staff):
     return not has(name, KNOWN_NAMES)
 
 
-def unexplained_pieces(name, families):
-    """Returns the pieces of a name that have more in them than labels, known instruments and those families' names."""
-    own = [FAMILY_NAMES[family] for family in families] + [SHARED_NAMES[family][0] for family in families if family in SHARED_NAMES]
-
+def unexplained_pieces(name, own_names):
+    """Returns the pieces of a name that have more in them than labels, known instruments and `own_names`."""
     def is_explained(piece):
         rest = without(piece, KNOWN_DETAILS) if is_known_instrument(piece) else piece
-        rest = without(rest, "|".join([*own, KNOWN_NAMES, LABEL]))
+        rest = without(rest, "|".join([own_names, KNOWN_NAMES, LABEL]))
         # A letter is a label in "Viola b", but not in "Vc. C.B." or "Vc. e B.".
         return not rest or re.fullmatch("[a-z]", rest) and rest != piece
 

@@ -155,10 +155,10 @@ def problems_in(place):
         raise Unreadable(as_text(f"{place}: {error}"))
 
 
-def report_staff(staff, sections, doubted):
+def report_staff(staff, sections, doubt):
     is_silent = divisi.is_silent(staff.bars)
-    doubtful_for = [] if is_silent else list(map(Section, doubted))
-    return Staff(staff.name, list(map(Section, sections)), is_silent, doubtful_for, staff.correction)
+    doubtful_for, may_name = ([] if is_silent else list(map(Section, each)) for each in doubt)
+    return Staff(staff.name, list(map(Section, sections)), is_silent, doubtful_for, may_name, staff.correction)
 
 
 def as_text(name):

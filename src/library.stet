@@ -5,13 +5,15 @@ import ./sections { Section }
 
 // A named staff, or several under one name. Most belong to no string section, and a staff such as
 // "Violoncello e Basso" belongs to two. It's silent if it has nothing to play in this movement.
-// It's doubtful for the other sections that its notes here may be meant for.
+// It's doubtful for the other sections that its notes here may be meant for. `may_name` has
+// those of them that may be in its name, as the basses are in "Violoncelles et C.B.".
 // `correction` is the number of the staff correction that matched it, counting from 1.
 pub data Staff {
   name: Text,
   sections: List<Section>,
   is_silent: Bool = false,
   doubtful_for: List<Section> = [],
+  may_name: List<Section> = [],
   correction: Size? = none,
 }
 
@@ -20,6 +22,7 @@ pub fn Staff.follows(self, given: StaffCorrection, index: Size) -> Bool {
     and number - 1 == index
     and @sections == given.sections
     and @doubtful_for.is_empty()
+    and @may_name.is_empty()
 }
 
 // A run of bars in which a section has the same number of written voices. Bar numbers are as the

@@ -179,6 +179,17 @@ pub fn plan_work(concert: Concert, work: Str, movements: [Movement]) -> WorkPlan
     }
   }
 
+  // Another: players get tacet sheets, though a staff with notes may name them.
+  claim if result is some(whole) {
+    every listed in whole.sections {
+      every movement in movements {
+        every staff in movement.staves {
+          if staff.may_name.has(listed.section) { not listed.is_tacet }
+        }
+      }
+    }
+  }
+
   // Another: a desk that sits out is forgotten, or gets both a part and a tacet sheet.
   claim if result is some(whole) {
     every listed in whole.sections {

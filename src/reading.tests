@@ -37,13 +37,14 @@ test "an answer that lacks a correction is refused" {
   expect air.staves[0] == Staff { name: "Oboe", sections: [:bass], correction: 1 }
   expect air.passages[0]
     == Passage { section: :bass, first_bar: "1", last_bar: "1", voices: 3, solos: 1, correction: 1 }
-  match each(1..=7) {
+  match each(1..=8) {
     1 => air.staves[0].correction = none
     2 => air.staves[0].sections.push(:cello)
     3 => air.staves[0].doubtful_for.push(:cello)
     4 => air.passages[0].correction = 2
     5 => air.passages[0].section = :cello
     6 => air.passages[0].voices = 2
+    7 => air.staves[0].may_name.push(:cello)
     else => air.passages[0].solos = 0
   }
 

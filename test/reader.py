@@ -125,7 +125,7 @@ class CombinedNames(unittest.TestCase):
 
 def doubts(*names, sound=""):
     staves = [Staff([name], sound, []) for name in names]
-    return instruments.doubts_of(staves, instruments.sections_of(staves))
+    return [doubt.sections for doubt in instruments.doubts_of(staves, instruments.sections_of(staves))]
 
 
 def is_doubtful(name, sound=""):
@@ -320,6 +320,23 @@ class NamedSections(unittest.TestCase):
             else:
                 self.assertLessEqual(named, set.union(*reading(name, sound=sound)), (name, sound))
 
+    def test_which_sections_a_doubtful_staff_may_name(self):
+        def may_name(name, sound=""):
+            staves = [Staff([name], sound, [])]
+            return set(instruments.doubts_of(staves, instruments.sections_of(staves))[0].named)
+
+        for (own, readers), unknown, joint in product(self.OWN.items(), self.UNKNOWN, self.JOINTS[:7]):
+            for name in [joint.format(own, unknown), joint.format(unknown, own)]:
+                self.assertEqual(may_name(name), ALL - readers, name)
+        for own, readers in self.OWN.items():
+            self.assertEqual(may_name(own, "keyboard.piano"), readers, own)
+            for name in [own, f"{own} (outside)", f"{own}, senza Bassi"]:
+                self.assertEqual(may_name(name), set(), name)
+        for name in ["Violoncello solo e Contrabassi", "Contrabasso con Fagotto"]:
+            self.assertEqual(may_name(name), {"bass"}, name)
+        for name in ["Viola sola", "Violin I solo", "Violins 1-2", "Bassi", "Guitar", *self.UNKNOWN]:
+            self.assertEqual(may_name(name) | may_name(name, "strings.cello"), set(), name)
+
 
 def grouped_names(entries):
     return [staff.name for staff in grouped_staves(entries)]
@@ -351,7 +368,7 @@ def grouped_reading(*names, sound=""):
         entry = (group, [entry])
     staves = grouped_staves([entry], sound)
     owners = instruments.sections_of(staves)
-    return set(owners[0]), set(instruments.doubts_of(staves, owners)[0])
+    return set(owners[0]), set(instruments.doubts_of(staves, owners)[0].sections)
 
 
 class Groups(unittest.TestCase):
