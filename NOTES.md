@@ -28,6 +28,7 @@ Planning
 - A section with no desks is left out of a work in which it doesn't play. Asking for spares for a section with no desks is an error in the season file, and so is an unknown field.
 - A section is silent in a work if it has no staff, or only rests, cues and grace notes. Each of its desks gets a tacet sheet, and its spares are tacet sheets too.
 - A section that has desks is NOT PLANNED for a work if some movement has a staff that's doubtful for it, and none of the section's own, not even a silent one. The message names the first such movement and those staves. This reason comes before too few desks.
+- A section that has desks, and would be tacet in the whole work, is NOT PLANNED if a staff with notes may name it, even though it has an empty staff of its own. A staff may name any other section if something unknown is joined to its own sections by an "and" or a "with", as in "Violoncelles et C.B.". A doubtful staff in no section names those whose names are in it, other than as soloists.
 - A work with no string staves is NOT PLANNED, whether or not it has doubtful ones.
 
 Reductions

@@ -7,8 +7,9 @@ import ./sections { Section }
 
 pub data Divisi { movement: Text, passage: Passage }
 
-// A movement that has no staff for a section, and the names of the staves that may be its own.
-pub data Doubt { movement: Text, staves: List<Text> }
+// A movement that has no staff for a section, or only an empty one, and the names of the staves
+// that may have its music.
+pub data Doubt { movement: Text, has_empty_staff: Bool, staves: List<Text> }
 
 // `staves` has the names of the section's staves. `plan` is for the first `reduced_to` of the
 // concert's `desks`, and is none if there's a doubt, or those are too few.
@@ -66,11 +67,19 @@ spec fn is_in_doubt(section: Section, movement: Movement) -> Bool {
     and any staff in movement.staves { staff.doubtful_for.has(section) }
 }
 
-// It has a doubt exactly if it has desks and some movement leaves it in doubt. Otherwise it's tacet
-// exactly if it doesn't play.
+spec fn may_be_named(section: Section, movements: [Movement]) -> Bool {
+  any movement in movements {
+    any staff in movement.staves { staff.may_name.has(section) }
+  }
+}
+
+// It has a doubt exactly if it has desks, and some movement leaves it in doubt or it would be tacet
+// though a staff may name it. Otherwise it's tacet exactly if it doesn't play.
 spec fn SectionPlan.knows_if_it_plays(self, movements: [Movement]) -> Bool {
-  (@doubt is not none)
-      == (@desks > 0 and any movement in movements { is_in_doubt(@section, movement) })
+  is_unsure = (any movement in movements { is_in_doubt(@section, movement) })
+    or (not plays(@section, movements) and may_be_named(@section, movements))
+
+  (@doubt is not none) == (@desks > 0 and is_unsure)
     and @is_tacet == (@doubt is none and not plays(@section, movements))
 }
 
@@ -263,8 +272,10 @@ fn plan_section(
     movement.staves.any(staff => staff.sections.has(section) and not staff.is_silent)
   })
 
-  doubt = if desks > 0 { first_doubt(section, movements) } else { none }
-  is_tacet = doubt is none and found.is_empty() and not has_notes
+  is_silent = found.is_empty() and not has_notes
+  var doubt = if desks > 0 { first_doubt(section, movements) } else { none }
+  if desks > 0 and is_silent and doubt is none { doubt = first_mention(section, movements) }
+  is_tacet = doubt is none and is_silent
 
   // A silent section's desks all get the same sheet, so a reduction mustn't make two parts of it.
   reduced_to = if is_tacet { desks } else { concert.playing_desks(work, section) }
@@ -310,7 +321,19 @@ fn first_doubt(section: Section, movements: [Movement]) -> Doubt? {
   })
 
   staves = first.staves.filter(staff => staff.doubtful_for.has(section)).map(staff => staff.name)
-  Doubt { movement: first.name, staves }
+  Doubt { movement: first.name, has_empty_staff: false, staves }
+}
+
+// This is for a section that has no notes, and no other doubt.
+fn first_mention(section: Section, movements: [Movement]) -> Doubt? {
+  claim (result is not none) == may_be_named(section, movements)
+
+  first = try movements.first_where(movement => {
+    movement.staves.any(staff => staff.may_name.has(section))
+  })
+
+  staves = first.staves.filter(staff => staff.may_name.has(section)).map(staff => staff.name)
+  Doubt { movement: first.name, has_empty_staff: true, staves }
 }
 
 fn divisi_of(section: Section, movements: [Movement]) -> List<Divisi> {

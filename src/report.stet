@@ -46,7 +46,8 @@ pub fn problems(concerts: [ConcertPlan]) -> List<Text> {
 fn why_unplanned(section: SectionPlan) -> Text {
   title = section.section.title
   if section.doubt is some(doubt) {
-    return "{title} has no staff in {doubt.movement} (doubtful staves: {doubt.staves.join(", ")})"
+    lack = if doubt.has_empty_staff { "no notes on its own staff" } else { "no staff" }
+    return "{title} has {lack} in {doubt.movement} (doubtful staves: {doubt.staves.join(", ")})"
   }
 
   widest = section.divisi
