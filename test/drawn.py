@@ -39,8 +39,15 @@ READERS = {
     "Violin I": ["violin1"], "Violin Ib": ["violin1"], "Violin II": ["violin2"], "Viola": ["viola"], "Viole": ["viola"],
     "Cello": ["cello"], "Double Bass": ["bass"], "Violins I and II": ["violin1", "violin2"],
     "Violoncello e Basso": ["cello", "bass"], "Solo Violin": [], "Viol. I": [], "Continuo": [], "Oboe": [], "Harp": [],
+    "Violoncelles et C.B.": ["cello"], "Contrabasso (Fagotto)": ["bass"], "1. Violine und 2. Violine": ["violin1", "violin2"],
+    "Violins 1-2": ["violin1"], "Viola sola": [],
 }
-MAY_BE_STRINGS = ["Solo Violin", "Viol. I", "Continuo"]
+
+# The sections that a staff of each name is doubtful for, and those that may be in the name.
+MAY_NAME = {"Violoncelles et C.B.": ["violin1", "violin2", "viola", "bass"]}
+DOUBTFUL_FOR = {
+    "Solo Violin": SECTIONS, "Viol. I": SECTIONS, "Continuo": SECTIONS, "Viola sola": SECTIONS, "Violins 1-2": ["violin2"], **MAY_NAME,
+}
 rng = random.Random(SEED)
 
 
@@ -69,8 +76,8 @@ class Instrument(NamedTuple):
     def readers(self):
         return READERS[self.name] if self.corrected_to is None else self.corrected_to
 
-    def is_doubtful(self):
-        return self.corrected_to is None and self.name in MAY_BE_STRINGS and has_notes(self)
+    def is_listed_for(self, section, table):
+        return self.corrected_to is None and section in table.get(self.name, []) and has_notes(self)
 
 
 # Drawing
@@ -263,13 +270,17 @@ def playing_sections(work):
 
 
 def doubts_of(work):
-    """Returns why a section can't be planned, for each one whose music may be on a staff that nobody reads."""
+    """Returns why a section can't be planned, for each one whose music may be on a staff that it doesn't read."""
     doubts = {}
-    for name, movement in work.items():
-        doubtful = ", ".join(each.name for each in movement if each.is_doubtful())
-        for section, title in SECTIONS.items():
+    for section, title in SECTIONS.items():
+        for name, movement in work.items():
+            doubtful = ", ".join(each.name for each in movement if each.is_listed_for(section, DOUBTFUL_FOR))
             if doubtful and not any(section in each.readers() for each in movement):
                 doubts.setdefault(section, f"{title} has no staff in {name} (doubtful staves: {doubtful})")
+        for name, movement in work.items():
+            naming = ", ".join(each.name for each in movement if each.is_listed_for(section, MAY_NAME))
+            if naming and section not in playing_sections(work):
+                doubts.setdefault(section, f"{title} has no notes on its own staff in {name} (doubtful staves: {naming})")
     return doubts
 
 
