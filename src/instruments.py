@@ -74,8 +74,8 @@ KNOWN_SOUNDS = (*WINDS_AND_VOICES, *WEAK_SOUNDS, "metal.", "wood.", "rattle.", "
 STRING_NAMES = "|".join([*FAMILY_NAMES.values(), r"viol\w*|strings?|archi|streicher|cordes"])
 CONTINUO = r"continuo|basse continue|generalbass|^b ?c$"
 
-# A slash or a comma usually means "and". In "Violin I/2" it only sets off the staff's own number.
-OWN_NUMBER_JOINT = re.compile(r"\b(i)[. ]*[/,] *(?=[0-9])", re.IGNORECASE)
+# A slash or a comma usually means "and". In "Violin I/2" or "Viola, b" it only sets off the staff's own label.
+OWN_LABEL_JOINT = re.compile(rf"\b(i)[. ]*[/,] *(?=[0-9])(?!.*\b({VIOLIN})\b)|, *(?=(?-i:[a-z])$)", re.IGNORECASE)
 
 # The place between the two words of "Solocello" or "Cellosolo". It makes "solo" of "soloist" too.
 SOLO_JOINT = re.compile(r"(?<=\bsolo)\B|\B(?=sol[oi]\b)", re.IGNORECASE)
@@ -228,7 +228,7 @@ def name_words(name):
     """Returns a name's plain words. "Bassi (Fagotti)" names two things, but "Clarinet (Contrabass)" only one."""
     name = SOLO_JOINT.sub(" ", name)
     name = BRACKETS.sub(lambda found: f"&{found[0]}&" if has(plain_words(found[0]), KNOWN_NAMES) else found[0], name)
-    return plain_words(ORDINAL_ENDING.sub("", OWN_NUMBER_JOINT.sub(r"\1 ", name)))
+    return plain_words(ORDINAL_ENDING.sub("", OWN_LABEL_JOINT.sub(r"\1 ", name)))
 
 
 def pieces_of(words, *more_joints):
@@ -301,7 +301,8 @@ def numbered_violins(name):
     rest = from_number(words)
     if re.match(rf"{FIRST} and {SECOND}\b(?! ({DESK})\b)|i ii\b", rest):
         return list(VIOLIN_NUMBERS)
-    if re.match(rf"{SECOND} and {FIRST}\b", rest) and not re.search("[/,]", name):  # "Violin II/1" is the seconds'.
+    # These need a real "and", since "Violin II/1" and "1st Violins, 2" each have one section's own number.
+    if re.match(rf"({SECOND}( ({VIOLIN}))? and {FIRST}|{FIRST} ({VIOLIN}) and {SECOND})\b", rest) and not re.search("[/,]", name):
         return list(VIOLIN_NUMBERS)
     if not re.match(rf"({FIRST}|{SECOND})\b", rest):
         return []
@@ -328,7 +329,7 @@ def numbered_words(name):
 def from_number(words):
     """Returns the words from the violins' number on. That's the first one, except in a name such as "Orch. I Violin II"."""
     places = [
-        rf"^(?=(({NUMBER}|and) )+({VIOLIN})\b)",  # "1. Violine 2"
+        rf"^(?=(?>({NUMBER}|and) )+({VIOLIN})\b)",  # "1. Violine 2"
         rf"\b({VIOLIN}) (?=({NUMBER})\b)",  # "Orch. I Violin II"
         rf"\b(?=({NUMBER})( and ({NUMBER}))? ({VIOLIN})\b)",  # "Orch. I 2nd Violins"
         rf"^[^-]*?\b(?=({NUMBER})\b)",  # Any other, before the first gap.

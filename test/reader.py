@@ -59,7 +59,7 @@ class Names(unittest.TestCase):
         self.assertRaises(BadScore, sections, "Violino I e Oboe I")
 
     def test_a_violin_staff_of_no_known_section_is_refused(self):
-        for name in ["Violin", "Violins", "Violin III", "Violin 3 1", "Violin 12"]:
+        for name in ["Violin", "Violins", "Violin III", "Violin 3 1", "Violin 12", "3 " + "1 " * 99 + "x Violin"]:
             self.assertRaises(BadScore, sections, name)
 
 
@@ -224,6 +224,8 @@ class NamedSections(unittest.TestCase):
             self.assertEqual(reading(form.format(own, label)), (readers, set()), form.format(own, label))
         for above, name, section in [("Violons II", "Altos 2", "viola"), ("Violoncelli", "Bassi", "bass"), ("Flûte", "1ers Violons", "violin1")]:
             self.assertEqual(reading(above, name), ({section}, set()), name)
+        for name in ["Viola, b", "Viola a, b", "Viola, 2", "Viola, div."]:
+            self.assertEqual(reading(name), ({"viola"}, set()), name)
 
     def test_a_known_instrument_raises_no_doubt(self):
         others = [name for name in DoubtfulNames.PLAYERS if "amore" not in name]  # That word makes any staff a soloist's.
@@ -267,7 +269,7 @@ class NamedSections(unittest.TestCase):
         for joint in [" & ", "+", " and ", " e ", " ed ", " und ", " u. ", " et "]:
             for name in self.both_violins(joint):
                 self.assertEqual(reading(name), ({"violin1", "violin2"}, set()), name)
-        for name in ["1st Violins/2nd Violins", "Violin II, Violin I", "Violin I div. & Violin II"]:
+        for name in ["1st Violins/2nd Violins", "Violin II, Violin I", "Violin I, 2nd Violins", "1st Violins & 2nd", "Violin I div. & Violin II"]:
             self.assertEqual(reading(name), ({"violin1", "violin2"}, set()), name)
 
     def test_a_staff_with_both_violin_numbers_silences_neither_and_doubts_no_other_section(self):
@@ -279,7 +281,7 @@ class NamedSections(unittest.TestCase):
         for name in ["Violins 1-2", "Violins 1.2", "Violin I 2", "Violin I/2", "Violino I Violino II", "Violin 1, 2nd desk", "2nd Violins 1"]:
             readers = {"violin2"} if name.startswith("2") else {"violin1"}
             self.assertEqual(reading(name), (readers, {"violin1", "violin2"} - readers), name)
-        for name in ["Violin II/1", "Violin 2, 1", "2 Violini"]:
+        for name in ["Violin II/1", "Violin 2, 1", "2nd Violins, 1", "2 Violini"]:
             self.assertEqual(reading(name), ({"violin2"}, {"violin1"}), name)
 
     def test_a_soloists_staff_is_no_sections_in_any_language(self):
