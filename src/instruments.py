@@ -106,6 +106,8 @@ class Doubt(NamedTuple):
     named: list
 
 
+# Which sections read a staff
+
 def sections_of(staves):
     """Returns the names of the sections that read each staff. The staves are in score order."""
     return [staff.given_sections if staff.correction else guessed_sections(staff, guess) for staff, guess in zip(staves, guesses(staves))]
@@ -144,118 +146,6 @@ def guess_for(staff, above, name_above):
     return Guess(families, staff.names[0], staff.names)
 
 
-def doubts_of(staves, owners):
-    """Returns each staff's doubt where it has notes. A weak sound may only be a template's, or another player's."""
-    without_weak_sounds = [staff._replace(sound="") if staff.sound.startswith(WEAK_SOUNDS) else staff for staff in staves]
-    return list(map(doubt_of, staves, guesses(without_weak_sounds), owners))
-
-
-def doubt_of(staff, guess, readers):
-    if staff.correction:
-        return Doubt([], [])
-    doubted, named = string_staff_doubt(guess) if readers else other_staff_doubt(staff, guess)
-    others = [section for section in SECTIONS if section in doubted and section not in readers]
-    return Doubt(others, [section for section in others if section in named])
-
-
-def string_staff_doubt(guess):
-    heading = name_words(guess.heading)
-    shared = [pattern for family, (pattern, _) in SHARED_NAMES.items() if family in guess.families]
-    own_names = "|".join([*(FAMILY_NAMES[family] for family in guess.families), *shared])
-    unexplained = unexplained_pieces(heading, own_names)
-    if not unexplained:
-        return Doubt(possible_sections([*guess.families, *guess.left_out], guess.names), [])
-
-    # "Violoncelles et C.B." names somebody else, but "Violas (outside)" doesn't.
-    names_another = any(piece != heading and not has(piece, f"{own_names}|{WITHOUT}") for piece in unexplained)
-    return Doubt(SECTIONS, SECTIONS if names_another else [])
-
-
-def other_staff_doubt(staff, guess):
-    if not (staff.sound.startswith(WEAK_SOUNDS) and guess.families or may_be_strings(staff)):
-        return Doubt([], [])
-    pieces = [piece for piece in pieces_of(name_words(guess.heading), WITH) if not is_known_instrument(piece) and not has(piece, SOLO)]
-    return Doubt(SECTIONS, possible_sections(named_families(" ".join(pieces)).union(guess.families), guess.names))
-
-
-def possible_sections(families, names):
-    """Returns those families' sections, leaving out violins that the names' numbers can't stand for."""
-    outer, *_ = [*numbered_names(names), ""]
-    violins = possible_violins(outer) or list(VIOLIN_NUMBERS)
-    return (violins if "violin" in families else []) + [family for family in families if family != "violin"]
-
-
-def may_be_strings(staff):
-    """Whether a staff that no section reads may have music for one."""
-    name = name_words(staff.name)
-    if has(name, CONTINUO):  # Its sound is that of only one of its players.
-        return True
-
-    unknown = " and ".join(piece for piece in pieces_of(name, WITH) if not is_known_instrument(piece))
-    if has(unknown, STRING_NAMES) and has(name, SOLO):
-        return True
-    if staff.sound.startswith(WINDS_AND_VOICES):
-        return False
-    if staff.sound.startswith(KNOWN_SOUNDS) and not has(without(name, SINGERS), KNOWN_NAMES):
-        return False  # In "Basso (Cembalo)", it would only be the cembalo's sound.
-    if has(unknown, STRING_NAMES):
-        return True
-    if has(unknown, SHARED_WORDS):
-        return not has(name, SINGERS)  # "Tenor & Bass" is a choir's staff.
-    return not has(name, KNOWN_NAMES)
-
-
-def unexplained_pieces(name, own_names):
-    """Returns the pieces of a name that have more in them than labels, known instruments and `own_names`."""
-    def is_explained(piece):
-        rest = without(piece, KNOWN_DETAILS) if is_known_instrument(piece) else piece
-        rest = without(rest, "|".join([own_names, KNOWN_NAMES, LABEL]))
-        # A letter is a label in "Viola b", but not in "Vc. C.B." or "Vc. e B.".
-        return not rest or re.fullmatch("[a-z]", rest) and rest != piece
-
-    name = re.sub(r"\b(i*a)(( and)? [b-h]\b)+", r"\1", name)  # "Viola a & b" has one label.
-    return [piece for piece in pieces_of(name, WITH) if not is_explained(piece)]
-
-
-def is_known_instrument(piece):
-    """A piece such as "Contrabass Clarinet" names no string, but "Tenor Viol" may."""
-    if has(piece, DOUBLES_THE_BASS) and has(piece, BASS_LINE):
-        return False
-    return has(piece, KNOWN_NAMES) and not has(piece, r"viol\w*|cell[oi]")
-
-
-def name_words(name):
-    """Returns a name's plain words. "Bassi (Fagotti)" names two things, but "Clarinet (Contrabass)" only one."""
-    name = SOLO_JOINT.sub(" ", name)
-    name = BRACKETS.sub(lambda found: f"&{found[0]}&" if has(plain_words(found[0]), KNOWN_NAMES) else found[0], name)
-    return plain_words(ORDINAL_ENDING.sub("", OWN_LABEL_JOINT.sub(r"\1 ", name)))
-
-
-def pieces_of(words, *more_joints):
-    """Splits a name at each "and"."""
-    joints = "|".join([AND, *more_joints])
-    return [piece.strip() for piece in re.split(rf"\b(?:{joints})\b", words) if piece.strip()]
-
-
-def players_in(words):
-    """Returns a name's pieces, but not who they rule out, as in "Violoncelli senza Bassi"."""
-    return [without(piece, rf"({WITHOUT}) (\w+ ){{0,2}}({STRING_NAMES}|{SHARED_WORDS})\b.*") for piece in pieces_of(words)]
-
-
-def plain_words(text):
-    """Returns lower-case words and numbers with one space between them, and no accents or punctuation."""
-    letters = "".join(c for c in unicodedata.normalize("NFKD", text.casefold()) if not unicodedata.combining(c))
-    return " ".join(re.findall(r"[^\W\d_]+|[0-9]+", re.sub(r"[&+/,]", " and ", letters)))
-
-
-def has(words, pattern):
-    return re.search(rf"\b({pattern})\b", words)
-
-
-def without(words, pattern):
-    return " ".join(re.sub(rf"\b({pattern})\b", "", words).split())
-
-
 def families_of(name, sound, above, name_above):
     if has(name, SOLO) or sound.startswith(WINDS_AND_VOICES + WEAK_SOUNDS):
         return []
@@ -279,6 +169,8 @@ def is_other_instrument(words):
     """A bass's names may only give another instrument's size, as in "Contrabass Clarinet". A cello's can't."""
     return has(words, OTHER_INSTRUMENTS) and not any(has(words, FAMILY_NAMES[family]) for family in ["violin", "viola", "cello"])
 
+
+# Telling the first violins from the seconds
 
 def violin_sections(staff, names):
     """The outermost name with a number decides. If it's for both sections, the next may pick one."""
@@ -335,3 +227,119 @@ def from_number(words):
         rf"^[^-]*?\b(?=({NUMBER})\b)",  # Any other, before the first gap.
     ]
     return next((words[found.end():] for place in places if (found := re.search(place, words))), "")
+
+
+# Which other sections it may be for
+
+def doubts_of(staves, owners):
+    """Returns each staff's doubt where it has notes. A weak sound may only be a template's, or another player's."""
+    without_weak_sounds = [staff._replace(sound="") if staff.sound.startswith(WEAK_SOUNDS) else staff for staff in staves]
+    return list(map(doubt_of, staves, guesses(without_weak_sounds), owners))
+
+
+def doubt_of(staff, guess, readers):
+    if staff.correction:
+        return Doubt([], [])
+    doubted, named = string_staff_doubt(guess) if readers else other_staff_doubt(staff, guess)
+    others = [section for section in SECTIONS if section in doubted and section not in readers]
+    return Doubt(others, [section for section in others if section in named])
+
+
+def string_staff_doubt(guess):
+    heading = name_words(guess.heading)
+    shared = [pattern for family, (pattern, _) in SHARED_NAMES.items() if family in guess.families]
+    own_names = "|".join([*(FAMILY_NAMES[family] for family in guess.families), *shared])
+    unexplained = unexplained_pieces(heading, own_names)
+    if not unexplained:
+        return Doubt(possible_sections([*guess.families, *guess.left_out], guess.names), [])
+
+    # "Violoncelles et C.B." names somebody else, but "Violas (outside)" doesn't.
+    names_another = any(piece != heading and not has(piece, f"{own_names}|{WITHOUT}") for piece in unexplained)
+    return Doubt(SECTIONS, SECTIONS if names_another else [])
+
+
+def unexplained_pieces(name, own_names):
+    """Returns the pieces of a name that have more in them than labels, known instruments and `own_names`."""
+    def is_explained(piece):
+        rest = without(piece, KNOWN_DETAILS) if is_known_instrument(piece) else piece
+        rest = without(rest, "|".join([own_names, KNOWN_NAMES, LABEL]))
+        # A letter is a label in "Viola b", but not in "Vc. C.B." or "Vc. e B.".
+        return not rest or re.fullmatch("[a-z]", rest) and rest != piece
+
+    name = re.sub(r"\b(i*a)(( and)? [b-h]\b)+", r"\1", name)  # "Viola a & b" has one label.
+    return [piece for piece in pieces_of(name, WITH) if not is_explained(piece)]
+
+
+def other_staff_doubt(staff, guess):
+    if not (staff.sound.startswith(WEAK_SOUNDS) and guess.families or may_be_strings(staff)):
+        return Doubt([], [])
+    pieces = [piece for piece in pieces_of(name_words(guess.heading), WITH) if not is_known_instrument(piece) and not has(piece, SOLO)]
+    return Doubt(SECTIONS, possible_sections(named_families(" ".join(pieces)).union(guess.families), guess.names))
+
+
+def may_be_strings(staff):
+    """Whether a staff that no section reads may have music for one."""
+    name = name_words(staff.name)
+    if has(name, CONTINUO):  # Its sound is that of only one of its players.
+        return True
+
+    unknown = " and ".join(piece for piece in pieces_of(name, WITH) if not is_known_instrument(piece))
+    if has(unknown, STRING_NAMES) and has(name, SOLO):
+        return True
+    if staff.sound.startswith(WINDS_AND_VOICES):
+        return False
+    if staff.sound.startswith(KNOWN_SOUNDS) and not has(without(name, SINGERS), KNOWN_NAMES):
+        return False  # In "Basso (Cembalo)", it would only be the cembalo's sound.
+    if has(unknown, STRING_NAMES):
+        return True
+    if has(unknown, SHARED_WORDS):
+        return not has(name, SINGERS)  # "Tenor & Bass" is a choir's staff.
+    return not has(name, KNOWN_NAMES)
+
+
+def is_known_instrument(piece):
+    """A piece such as "Contrabass Clarinet" names no string, but "Tenor Viol" may."""
+    if has(piece, DOUBLES_THE_BASS) and has(piece, BASS_LINE):
+        return False
+    return has(piece, KNOWN_NAMES) and not has(piece, r"viol\w*|cell[oi]")
+
+
+def possible_sections(families, names):
+    """Returns those families' sections, leaving out violins that the names' numbers can't stand for."""
+    outer, *_ = [*numbered_names(names), ""]
+    violins = possible_violins(outer) or list(VIOLIN_NUMBERS)
+    return (violins if "violin" in families else []) + [family for family in families if family != "violin"]
+
+
+# Taking a name apart
+
+def name_words(name):
+    """Returns a name's plain words. "Bassi (Fagotti)" names two things, but "Clarinet (Contrabass)" only one."""
+    name = SOLO_JOINT.sub(" ", name)
+    name = BRACKETS.sub(lambda found: f"&{found[0]}&" if has(plain_words(found[0]), KNOWN_NAMES) else found[0], name)
+    return plain_words(ORDINAL_ENDING.sub("", OWN_LABEL_JOINT.sub(r"\1 ", name)))
+
+
+def pieces_of(words, *more_joints):
+    """Splits a name at each "and"."""
+    joints = "|".join([AND, *more_joints])
+    return [piece.strip() for piece in re.split(rf"\b(?:{joints})\b", words) if piece.strip()]
+
+
+def players_in(words):
+    """Returns a name's pieces, but not who they rule out, as in "Violoncelli senza Bassi"."""
+    return [without(piece, rf"({WITHOUT}) (\w+ ){{0,2}}({STRING_NAMES}|{SHARED_WORDS})\b.*") for piece in pieces_of(words)]
+
+
+def plain_words(text):
+    """Returns lower-case words and numbers with one space between them, and no accents or punctuation."""
+    letters = "".join(c for c in unicodedata.normalize("NFKD", text.casefold()) if not unicodedata.combining(c))
+    return " ".join(re.findall(r"[^\W\d_]+|[0-9]+", re.sub(r"[&+/,]", " and ", letters)))
+
+
+def has(words, pattern):
+    return re.search(rf"\b({pattern})\b", words)
+
+
+def without(words, pattern):
+    return " ".join(re.sub(rf"\b({pattern})\b", "", words).split())
