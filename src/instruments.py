@@ -271,7 +271,7 @@ def unexplained_pieces(name, own_names):
 
 
 def other_staff_doubt(staff, guess):
-    if not (staff.sound.startswith(WEAK_SOUNDS) and guess.families or may_be_strings(staff)):
+    if not (staff.sound.startswith(WEAK_SOUNDS) and (guess.families or guess.left_out) or may_be_strings(staff)):
         return Doubt([], [])
     pieces = [piece for piece in pieces_of(name_words(guess.heading), WITH) if not is_known_instrument(piece) and not has(piece, SOLO)]
     return Doubt(SECTIONS, possible_sections(named_families(" ".join(pieces)).union(guess.families), guess.names))
@@ -301,7 +301,7 @@ def is_known_instrument(piece):
     """A piece such as "Contrabass Clarinet" names no string, but "Tenor Viol" may."""
     if has(piece, DOUBLES_THE_BASS) and has(piece, BASS_LINE):
         return False
-    return has(piece, KNOWN_NAMES) and not has(piece, r"viol\w*|cell[oi]")
+    return has(piece, KNOWN_NAMES) and not has(piece, r"viol\w*") and named_families(piece) <= {"bass"}
 
 
 def possible_sections(families, names):

@@ -291,6 +291,8 @@ class NamedSections(unittest.TestCase):
             apart = [form.format(name, word) for word in words.split() for form in ["{} {}", "{} ({})", "{1}-{0}"]]
             for solo in [*apart, f"Solo{name.lower()}", f"{name.split()[0]}solo"]:
                 self.assertEqual(reading(solo, sound=sound), (set(), ALL), (solo, sound))
+        for name in ["Vc. seul Fagotto", "Tenor Bratsche sola"]:
+            self.assertEqual(reading(name), (set(), ALL), name)
         for name in ["Soloflöte", "Oboe sola", "Corno in Sol"]:
             self.assertEqual(reading(name), (set(), set()), name)
 
@@ -414,7 +416,8 @@ class Groups(unittest.TestCase):
         self.assertEqual(grouped_reading("Violoncelli e Bassi", "b"), ({"cello", "bass"}, set()))
 
     def test_what_may_be_one_sections_name_is_not_given_to_two(self):
-        self.assertEqual(grouped_reading("Violoncelli e Bassi", "V.C."), (set(), ALL))
+        for sound in ["", "strings.cello", "keyboard.piano"]:
+            self.assertEqual(grouped_reading("Violoncelli e Bassi", "V.C.", sound=sound), (set(), ALL), sound)
         self.assertEqual(grouped_reading("Violoncelli", "V.C.")[0], {"cello"})
 
     def test_a_group_still_completes_a_short_name(self):
