@@ -25,7 +25,7 @@ The season file gives each concert's desks, spares and works. A count that's lef
        "works": ["serenade", "air.musicxml"]}
     ]}
 
-A work is a file in the library folder (.musicxml, .xml or .mxl), or a folder of such files there. A folder is NOT PLANNED if a subfolder holds a score, or if two scores' names differ only in their endings. Where a file's bar numbers go back to 0 or 1, a new movement begins, and they're named "symphony (1)", "symphony (2)" and so on. Staves are matched to sections by their names, in English, Italian, German or French. The chart names each section's staves and the print list names the rest, so look at those for a new score. A staff that may be a section's, such as "Bassi" below the violas, is doubtful. A section that has desks, and no staff in a movement with a doubtful one, is NOT PLANNED. NOTES.md says how voices are counted.
+A work is a file in the library folder (.musicxml, .xml or .mxl), or a folder of such files there. A folder is NOT PLANNED if a subfolder holds a score, or if two scores' names differ only in their endings. Where a file's bar numbers go back to 0 or 1, a new movement begins, and they're named "symphony (1)", "symphony (2)" and so on. Staves are matched to sections by their names, in English, Italian, German or French. The chart names each section's staves and the print list names the rest, so look at those for a new score. A staff that may be a section's, such as "Bassi" below the violas, is doubtful. One whose name isn't understood in full, such as "Violoncelles et C.B.", keeps the sections that are known and is doubtful for the others. A section that has desks, and no staff in a movement with one that's doubtful for it, is NOT PLANNED. NOTES.md says how voices are counted.
 
 | Exit code | Meaning |
 |-|-|
@@ -73,7 +73,11 @@ A shared staff with too many voices is accepted in bars that are corrected for e
 
 ## Where a score can be misread
 A score can't always settle what's meant, so each of these has one simple rule, which NOTES.md gives in full. A correction can mend a staff's sections or a passage's voices.
-- **Doubtful staves.** A name that isn't known, such as a guitar's or a narrator's, is doubtful too, so it can refuse a section that really is silent. Correct that staff to no sections. A section isn't in doubt in a movement where it has a staff, even a silent one, so music for it on "Bassi" or "Continuo" is missed. So is a string staff that's given a wind's or a singer's sound. One with a keyboard's is doubtful.
+- **Doubtful staves.** A name that isn't known, such as a guitar's or a narrator's, is doubtful too, so it can refuse a section that really is silent. Correct that staff to no sections. A section isn't in doubt in a movement where it has a staff, even a silent one, so music for it on "Bassi" or "Continuo" is missed. So is a string staff that's given a wind's or a singer's sound. One with a keyboard's or a drum's is doubtful.
+- **Names that are partly understood.** Only sections' names, labels, "div." and known instruments are understood, and no other spelling is guessed. So a harmless word, as in "Violas (outside)" or "Violoncello obbligato", also refuses every section that has desks and no staff. Correct that staff to its sections. A single letter beside a name is a label, so "Vc. B." misses the basses. If they have a staff of their own, their music on "Violoncelles et C.B." is missed too, unless theirs is empty all through the work, and then they're NOT PLANNED. That exception needs an "and" or a "with", which "Vc. (C.B.)" lacks.
+- **A wind's size.** "Bass Clarinet" and "Clarinet (Contrabass)" are winds, and so is "Kontrabass" over "Tuba" on two lines. An instrument in brackets is a name of its own, so "Contrabass (Clarinet)" is the basses'.
+- **Two violin numbers with no "and".** "Violins 1-2" and "Violin I 2" are the firsts', and are doubtful only for the seconds. "Violins I-II" and "Violin I (II)" are shared.
+- **Soloists.** "Violoncelles seuls" and "Viole sole" are read as soloists, even where they mean the section alone. "Altos" or "Basses" just below a soloist's staff is doubtful, unless it has a string sound.
 - **A bare "a 3"** counts only while a div. is in force on its own staff. There, an "a 2" that means "together" is read as "div. a 2". "In 3" and "a tre" aren't read.
 - **Div. and unis. at once.** They have to be on the same beat, and the sections that they name aren't read. So a later "Cb. unis." also ends the cellos' div. On a shared staff, a div.'s number is ignored, and two voices are always one for each section.
 - **A unison staff** has to be the top one of three or more. If it plays in even one bar with another, it counts all through that movement, and the front desks sit on its rests. Where the lowest of three staves rests, the bar is "in 2", and some desks change lines for it.
@@ -100,7 +104,7 @@ In a section that has a plan (src/parts.stet and src/planner.stet):
 In a work (src/planner.stet):
 - Each section that plays or has desks is listed once, and no other is.
 - A section is planned for all of its own passages and no others. Each keeps its movement's name, its voices and its solos.
-- A section is in doubt if it has desks, and some movement has a doubtful staff and none of the section's own. Which staves are doubtful is only tested.
+- A section that has desks is in doubt exactly when some movement has a staff that's doubtful for it and none of its own, or when it has no notes or passages and a staff may name it. Which sections a staff is doubtful for, or may name, is only tested.
 - A section is tacet exactly when it has no notes or passages, and isn't in doubt.
 - A section is NOT PLANNED exactly when it's in doubt, or it has notes and no desk plays, or fewer desks play than a passage has voices.
 - Once a work is read and has passed the checks below, the whole of it is NOT PLANNED only if it has no string staff or passage.
@@ -121,7 +125,7 @@ A work is NOT PLANNED unless the library's answer passes these checks:
 - **Counting a score's voices and passages, and finding its movements and its silent staves.** test/drawn.py runs the program on 1,500 drawn works, with chords, harmonics, div. marks, rests, cues, unison and shared staves, and several movements to a file, and compares both documents with a plain model of NOTES.md. All the scores are made up, so a convention that NOTES.md doesn't know would be missed by both.
 - **Fitting corrections to a score, leaving every other bar as it was, and which misfit is reported.** test/drawn.py plans each of its works again with drawn corrections, and compares every desk's voice with the model. test/works.py has the odd cases, such as bar numbers that repeat.
 - **Showing a reduction in the documents.** test/drawn.py plans each of its works once more with drawn reductions, and compares the voices, tacet rows, spares and totals with the model. test/works.py has the exact text.
-- **Matching staves to sections, telling which are doubtful, and reading the files,** on combinations of hand-picked names and on damaged files (test/reader.py).
+- **Matching staves to sections, telling which are doubtful, and reading the files,** on combinations of hand-picked names, joints, groups and sounds, and on damaged files (test/reader.py). So it's only tested that a section which a staff names reads it or is in doubt, and that a staff named for one section goes to no other.
 - **Finding a folder's scores,** with pairs of stray files and with links (test/works.py).
 - **Recovering from a crash.** test/crash.py kills the library as it reads. test/opening.py crashes it as it loads, opens, reads and shuts down, at the start and after an earlier crash.
 - The other jobs named at the top of "What's proved", refusing a work that's reduced twice, the order of sections and passages, the names of the staves, which movement a doubt names, and sharing the voices and spares evenly.
