@@ -1,9 +1,5 @@
 # Notes
 
-## Open questions
-- **Does a staff that's just "Bassi", "Alto" or "Viol. I" name a section, for rule 15?** They aren't known by name, so I took it that they don't, and kept the earlier rules for them. They're doubtful, but an empty staff of the section's own lifts the doubt, and so does a keyboard's or a drum's sound. An empty staff also lifts it for "Bassi (Fagotti)", "Violins 1-2" and a soloist's staff. If they do name one, it would be NOT PLANNED wherever its own staff is empty beside such a staff, a choir's "Bassi" included.
-- **Is "Violin I (II)" the firsts' second staff, for rule 16?** Two numbers with no "and" keep the sections that they had, so it's still shared, as "Violins I-II" is.
-
 ## Rules that must always hold
 1. Each desk gets exactly one part of each work.
 2. In every divisi passage, every written voice is read by at least one desk.
@@ -19,8 +15,8 @@
 12. Rules 2, 3 and 5 hold with solos too. In a corrected passage, the written voices are those that the correction gives.
 13. In a reduced work, the playing desks read the same voices as in a concert with only that many desks, solos included.
 14. A reduction changes no other section, work or concert.
-15. A section that's named on a staff with notes gets parts or is NOT PLANNED, never tacet sheets, unless that staff is corrected, or has a wind's or a singer's sound.
-16. A staff that's named for just one section, by its own name or else by its group's, is never given to another.
+15. A section that's named on a staff with notes gets parts or is NOT PLANNED, never tacet sheets, unless that staff is corrected, or has a wind's or a singer's sound. A bare "Bassi", "Alto" or "Viol. I" names no section, so a keyboard's or a drum's sound lifts its doubt. An empty staff of the section's own lifts that doubt too, and the doubt about "Bassi (Fagotti)", "Violins 1-2", "Vc. (C.B.)" or a soloist's staff.
+16. A staff that's named for just one section, by its own name or else by its group's, is never given to another. "Violin I (II)" counts as named for both violin sections, so it's shared.
 17. The name that the documents show for a staff doesn't change, so a staff correction that fits keeps fitting, and decides its staff.
 
 ## Other rules
