@@ -76,7 +76,9 @@ test "a mistake in the corrections stops the run before anything is written" wit
 test "documents that can't be written are reported" with scenarios {
   with_tool(() => {
     write_file("plan", "a file")
-    expect run_command("small {folders}").exit_code == 3
+    refused = run_command("small {folders}")
+    expect refused.exit_code == 3 and refused.stderr.contains("plan")
+    expect read_file("plan") == "a file"
   })
 }
 

@@ -128,6 +128,11 @@ class DoubtfulStaves(Work):
         self.assertEqual(self.plan(files(NOTE), violin1=8, viola=6), ["Viola has no staff in air (doubtful staves: Viola)"])
         self.assertEqual(self.plan(files(REST), violin1=8, viola=6), [])
 
+    def test_a_keyboards_sound_leaves_the_staff_below_doubtful_too(self):
+        text = one_note_each("Viola", "Violoncello", "Basso")
+        files = {"allegro.xml": with_sound(with_sound(text, "Violoncello", "keyboard.piano"), "Basso", "keyboard.piano")}
+        self.assertEqual(self.plan(files, viola=4, bass=2), ["Double bass has no staff in allegro (doubtful staves: Violoncello, Basso)"])
+
     def test_a_work_with_only_doubtful_staves_has_no_strings(self):
         self.assertEqual(self.plan({"air.xml": one_note_each("Continuo")}, cello=2), ["it has no string staves"])
 
@@ -188,6 +193,10 @@ class StaffNames(Work):
 
         files = {"allegro.xml": in_group(one_note_each("Va.", "Vc."), "Violas &amp; Cellos")}
         self.assertEqual(self.plan(files, viola=1, cello=1, bass=1), [])
+
+    def test_a_label_picks_one_of_a_groups_two_violin_sections(self):
+        files = {"allegro.xml": in_group(score(("I", NOTE, NOTE), ("II", layers(2), NOTE)), "Violini I e II")}
+        self.assertEqual(self.plan(files, violin1=1, violin2=1), ["Violin II has 1 desk for 2 voices in allegro, bar 1"])
 
     def test_a_staff_in_a_group_is_corrected_by_the_name_that_is_shown(self):
         files = {"allegro.xml": in_group(one_note_each("Vc.", "Cb."), "Violoncelli e Bassi")}
@@ -281,6 +290,13 @@ class MovementsInOneFile(Work):
 
 class Folders(Work):
     AIR = one_note_each("Viola")
+
+    def test_a_missing_work_costs_no_other(self):
+        season = {"concerts": [{"name": "Spring", "desks": {"viola": 4}, "works": ["lost.xml", "allegro.xml"]}]}
+        reasons = self.plan_season({"allegro.xml": score(("Viola", layers(2), NOTE))}, season, "lost.xml")
+        self.assertEqual(reasons, ["lost.xml: no such file or directory"])
+        self.assertRegex(self.chart, r"\nallegro +bar 1 +in 2 +1 +2\n")
+        self.assertRegex(self.print_list, r"\nViola +A +1-2 .*\nViola +B +3-4 ")
 
     def test_an_act_in_a_subfolder_is_not_skipped(self):
         files = {"opera/overture.xml": self.AIR, "opera/act1/1.xml": score(("Viola", layers(2)))}
@@ -382,6 +398,11 @@ class StaffCorrections(Work):
             ([staff("Bass"), staff("Viola"), staff("Viola")], '1: no staff is named "Bass"'),
         ]:
             self.assertEqual(self.plan(files, staves, viola=2), [f"staff correction {reason}"])
+
+    def test_a_misspelled_name_comes_before_the_refusals_that_it_leaves(self):
+        files = {"suite/1.xml": score(("Violoncello e Basso", layers(3), NOTE)), "suite/2.xml": one_note_each("Violins")}
+        reasons = self.plan(files, [staff("Violin", "violin1")], violin1=4, cello=4, bass=2)
+        self.assertEqual(reasons, ['staff correction 1: no staff is named "Violin"'])
 
 
 def passage(section, first, last, voices, movement="allegro", **solos):
@@ -603,6 +624,11 @@ class Reductions(Work):
             "Double bass has no staff in concerto (doubtful staves: Bassi)",
         ])
         self.assertNotIn("tacet", self.chart + self.print_list)
+
+    def test_the_basses_cannot_sit_out_their_own_staff(self):
+        staves = [("Violoncello", NOTE, NOTE), ("Contrabasso", NOTE, NOTE)]
+        self.assertEqual(self.plan_concerto(staves, concert({"cello": 4, "bass": 2}, {"bass": 0})), ["Double bass plays, but has no desks"])
+        self.assertIn("Cello, 4 desks (staves: Violoncello)\nNo divisi.", self.chart)
 
     def test_a_mistake_stops_the_run_before_anything_is_written(self):
         desks = {"violin1": 8}
