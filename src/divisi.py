@@ -6,9 +6,10 @@ from fractions import Fraction
 from itertools import accumulate, groupby
 from typing import NamedTuple
 
-from instruments import DIVIDE, has, plain_words
 from movements import bar_numbers, chart_numbers, steps_back
 from musicxml import BadScore
+from vocabulary import DIVIDE
+from words import has, plain_words
 
 UNITE = rf"(non|no|not|nicht|sans|pas|senza) (div\w*|{DIVIDE})|ungeth?(eilt)?|unis\w*|unit[ie]|zus|zusammen"
 VOICES = r"[1-9][0-9]?"

@@ -1,78 +1,27 @@
 """Tells which string sections read a staff, by its name in English, Italian, German or French."""
 import re
-import unicodedata
 from typing import NamedTuple
 
 from musicxml import BadScore
+from vocabulary import (
+    AND, BASS_LINE, CONTINUO, DIVIDE, DOUBLES_THE_BASS, FAMILY_NAMES, FAMILY_SOUNDS, KNOWN_DETAILS, KNOWN_NAMES, KNOWN_SOUNDS,
+    LOOKALIKES, SECTIONS, SHARED_NAMES, SHARED_WORDS, SINGERS, SOLO, STRING_NAMES, VIOLIN, WEAK_SOUNDS, WINDS_AND_VOICES, WITH, WITHOUT,
+)
+from words import has, plain_words, without
 
-SECTIONS = ["violin1", "violin2", "viola", "cello", "bass"]
-FAMILY_NAMES = {
-    "violin": r"violin(s|o|i|e|en)?|violons?|geigen?|vlns?|vl|vn[io]?",
-    "viola": r"violas?|violen?|bratschen?|vlas?|vle|va",
-    "cello": r"(violon)?cell(os?|i|es?)?|vcs?|vlc|vcl",
-    "bass": r"([ck]ontr[ae]b|(double|string) ?)b?ass(es?|o|i)?|violone|cb|kb|db",
-}
-VIOLIN = FAMILY_NAMES["violin"]
-FAMILY_SOUNDS = {"violin": "strings.violin", "viola": "strings.viola", "cello": "strings.cello", "bass": "strings.contrabass"}
-
-# Singers have these names too, so they only count just below the listed family, or as a further staff of their own.
-SHARED_NAMES = {"viola": (r"altos?", "violin"), "bass": (r"bass(es?|o|i)?", "cello")}
-SHARED_WORDS = "|".join(pattern for pattern, _ in SHARED_NAMES.values())
 FURTHER_STAFF = r"[2-9]|ii|iii|iv|b|div\w*"
 
-SOLO = r"sol[aeio]|solist\w*|seule?s?|principale|concertante|amore|gamba"
-WINDS_AND_DRUMS = (
-    r"flutes?|flaut[oi]|floten?|piccol[oi]|recorders?|obo(e[sn]?|i)|hautbois|[ck]larinet\w*|cl|sax\w*"
-    r"|bassoo?ns?|fagott\w*|horn(s|er)?|corn[oi]|cors?|cornet\w*|trumpets?|tromb[ae]|trompet\w*"
-    r"|trombon\w*|posaunen?|tbn|tuba|timpani|pauken|timbales|drums?"
-)
-OTHER_INSTRUMENTS = rf"{WINDS_AND_DRUMS}|guitars?|electric|in db"
 FIRST = r"(1|i|first|prim[oi]|erste|premiers?)( ?[a-h]| st)?"
 SECOND = r"(2|ii|seconds?|second[oi]|zweite)( ?[a-h]| nd)?"
 VIOLIN_NUMBERS = {"violin1": FIRST, "violin2": SECOND}
 NUMBER = rf"{FIRST}|{SECOND}|[0-9]+|iii|iv"
-AND = r"and|ed?|und|u|et"
-WITH = r"con|col|with|mit|avec|or?|oder|ou"
-WITHOUT = r"senza|without|ohne|sans"
 
-DIVIDE = r"div|divis([aio]|ee?s?)?|divided?|geth?(eilt)?"
 DIV_LABEL = rf"({DIVIDE})( (a|in|en) [0-9]+)?"
 DESK = r"desks?|stands?|pulte?|leggio?|pupitres?"
 LABEL = (
     rf"[0-9]+|(i|[ivx]{{2,4}})[a-h]?|{DIV_LABEL}|{DESK}"
     r"|first|seconds?|third|(prim|second|terz)[aeio]|erste|zweite|dritte|premiers?"
 )
-
-# A staff that's in no section is doubtful, unless it has one of these names or sounds.
-SINGERS = (
-    r"\w*sopran\w*|mezzo|contralt\w*|\w*tenor\w*|\w*bar[iy]ton\w*|voices?|vocals?|voc[ei]|voix|(sing|gesangs?)stimmen?"
-    r"|gesang|canto|chant|choirs?|chorus|cor[oi]|\w*chor|ch(oe|œ)urs?"
-)
-KNOWN_NAMES = "|".join([
-    SINGERS,
-    WINDS_AND_DRUMS,
-    r"\w*(floten?|[ck]larinet\w*|bassoo?ns?|fagott\w*|horn(s|er)?|trompeten?|posaunen?|tub(as?|en?))",  # Compounds too.
-    r"ottavino|hoboen?|heckelphone?|clarin[oi]|euphonium|(oph|of)icleide|cimbasso|serpent|winds?|woodwinds?|brass",
-    r"fl|picc|ob|clar|kl|klar|bsn|fg|fag|hns?|tpts?|trp|trb|tba|timp|pk|perc|hp|pf|pno|org|cemb",
-    r"percussion[eis]?|schlag(zeug|werk)|batteri[ae]|\w*trommeln?|tamb[ou]\w*|cassa|caisse|cymbale?s?|piatti|becken",
-    r"triang\w*|tam ?tam|gongs?|castanets|bells?|chimes|campan\w*|cloches|glocken\w*|(xylo|xilo|vibra)(ph|f)on\w*|marimba",
-    r"harps?|harpes?|harfen?|arp[ae]",
-    r"piano(s|forte)?|fortepiano|klavier|keyboards?|celest[ae]|harpsichord|(clavi)?cembalo|clavecin|organo?|orgel|orgue|harmonium",
-])
-# What may go with one of those names, as in "Bass Clarinet in B flat ad lib.".
-KNOWN_DETAILS = "|".join([
-    FAMILY_NAMES["bass"],
-    SHARED_WORDS,
-    r"english|french|anglais|inglese|grande?|gran|grosse|snare|in \w+( flat| sharp)?|ad lib(itum)?",
-])
-# These double the bass line, and have no bass size. So "Fagotti Bassi" is two names, as if on two lines.
-DOUBLES_THE_BASS = r"fagott\w*|fag|fg|bassoo?ns?|bsn|(clavi)?cembalo|cemb|harpsichord|clavecin|organo?|org|orgel|orgue"
-BASS_LINE = r"\w*bass(es|o|i)|(double|string) bass"
-WINDS_AND_VOICES = ("voice.", "wind.", "brass.")
-WEAK_SOUNDS = ("keyboard.", "drum.")  # These keep a staff from the section that it names, but leave a doubt.
-KNOWN_SOUNDS = (*WINDS_AND_VOICES, *WEAK_SOUNDS, "metal.", "wood.", "rattle.", "pitched-percussion.", "pluck.harp")
-STRING_NAMES = "|".join([*FAMILY_NAMES.values(), r"viol\w*|strings?|archi|streicher|cordes"])
-CONTINUO = r"continuo|basse continue|generalbass|^b ?c$"
 
 # A slash or a comma usually means "and". In "Violin I/2" or "Viola, b" it only sets off the staff's own label.
 OWN_LABEL_JOINT = re.compile(rf"\b(i)[. ]*[/,] *(?=[0-9])(?!.*\b({VIOLIN})\b)|, *(?=(?-i:[a-z])$)", re.IGNORECASE)
@@ -156,7 +105,7 @@ def families_of(name, sound, above, name_above):
         is_further = family in above and (has(words, FURTHER_STAFF) or not has(name_above, FAMILY_NAMES[family]))
         if has(words, pattern) and (neighbor in {*above, *found} or is_further):
             found.add(family)
-    if not found and not has(name, OTHER_INSTRUMENTS):
+    if not found and not has(name, LOOKALIKES):
         found = {family for family in FAMILY_SOUNDS if sound == FAMILY_SOUNDS[family]}
     return [family for family in FAMILY_NAMES if family in found]
 
@@ -167,14 +116,14 @@ def named_families(words):
 
 def is_other_instrument(words):
     """A bass's names may only give another instrument's size, as in "Contrabass Clarinet". A cello's can't."""
-    return has(words, OTHER_INSTRUMENTS) and not any(has(words, FAMILY_NAMES[family]) for family in ["violin", "viola", "cello"])
+    return has(words, LOOKALIKES) and not any(has(words, FAMILY_NAMES[family]) for family in ["violin", "viola", "cello"])
 
 
 # Telling the first violins from the seconds
 
 def violin_sections(staff, names):
     """The outermost name with a number decides. If it's for both sections, the next may pick one."""
-    if has(name_words(staff.name), OTHER_INSTRUMENTS):  # A number might be that instrument's.
+    if has(name_words(staff.name), LOOKALIKES):  # A number might be that instrument's.
         raise BadScore(f'the staff "{staff.name}" names violins and another instrument, so it has to be named for one of them')
     outer, inner, *_ = [*numbered_names(names), "", ""]
     is_for_both = len(possible_violins(outer)) == 2 and not has(numbered_words(outer), "ii? [12]")
@@ -329,17 +278,3 @@ def pieces_of(words, *more_joints):
 def players_in(words):
     """Returns a name's pieces, but not who they rule out, as in "Violoncelli senza Bassi"."""
     return [without(piece, rf"({WITHOUT}) (\w+ ){{0,2}}({STRING_NAMES}|{SHARED_WORDS})\b.*") for piece in pieces_of(words)]
-
-
-def plain_words(text):
-    """Returns lower-case words and numbers with one space between them, and no accents or punctuation."""
-    letters = "".join(c for c in unicodedata.normalize("NFKD", text.casefold()) if not unicodedata.combining(c))
-    return " ".join(re.findall(r"[^\W\d_]+|[0-9]+", re.sub(r"[&+/,]", " and ", letters)))
-
-
-def has(words, pattern):
-    return re.search(rf"\b({pattern})\b", words)
-
-
-def without(words, pattern):
-    return " ".join(re.sub(rf"\b({pattern})\b", "", words).split())
