@@ -2,29 +2,19 @@
 import re
 from typing import NamedTuple
 
+import labels
+from labels import DESK, DIV_LABEL, LABEL
 from musicxml import BadScore
 from vocabulary import (
-    AND, BASS_LINE, CONTINUO, DIVIDE, DOUBLES_THE_BASS, FAMILY_NAMES, FAMILY_SOUNDS, KNOWN_DETAILS, KNOWN_NAMES, KNOWN_SOUNDS,
+    AND, BASS_LINE, CONTINUO, DOUBLES_THE_BASS, FAMILY_NAMES, FAMILY_SOUNDS, KNOWN_DETAILS, KNOWN_NAMES, KNOWN_SOUNDS,
     LOOKALIKES, SECTIONS, SHARED_NAMES, SHARED_WORDS, SINGERS, SOLO, STRING_NAMES, VIOLIN, WEAK_SOUNDS, WINDS_AND_VOICES, WITH, WITHOUT,
 )
 from words import has, plain_words, without
-
-FURTHER_STAFF = r"[2-9]|ii|iii|iv|b|div\w*"
 
 FIRST = r"(1|i|first|prim[oi]|erste|premiers?)( ?[a-h]| st)?"
 SECOND = r"(2|ii|seconds?|second[oi]|zweite)( ?[a-h]| nd)?"
 VIOLIN_NUMBERS = {"violin1": FIRST, "violin2": SECOND}
 NUMBER = rf"{FIRST}|{SECOND}|[0-9]+|iii|iv"
-
-DIV_LABEL = rf"({DIVIDE})( (a|in|en) [0-9]+)?"
-DESK = r"desks?|stands?|pulte?|leggio?|pupitres?"
-LABEL = (
-    rf"[0-9]+|(i|[ivx]{{2,4}})[a-h]?|{DIV_LABEL}|{DESK}"
-    r"|first|seconds?|third|(prim|second|terz)[aeio]|erste|zweite|dritte|premiers?"
-)
-
-# A slash or a comma usually means "and". In "Violin I/2" or "Viola, b" it only sets off the staff's own label.
-OWN_LABEL_JOINT = re.compile(rf"\b(i)[. ]*[/,] *(?=[0-9])(?!.*\b({VIOLIN})\b)|, *(?=(?-i:[a-z])$)", re.IGNORECASE)
 
 # The place between the two words of "Solocello" or "Cellosolo". It makes "solo" of "soloist" too.
 SOLO_JOINT = re.compile(r"(?<=\bsolo)\B|\B(?=sol[oi]\b)", re.IGNORECASE)
@@ -84,7 +74,7 @@ def guess_for(staff, above, name_above):
     # "Vc." is short enough to pass for a label, so it's shown after its group's name. So is "V.C.", which isn't known.
     for label in reversed(staff.names[1:]):
         own = named_families(name_words(label))
-        if own or len(families) > 1 and re.fullmatch("v ?[a-hj-z]", name_words(label)):
+        if own or len(families) > 1 and labels.may_be_an_abbreviation(name_words(label)):
             left_out = tuple(family for family in families if family not in own)
             return Guess([family for family in families if family in own], label, staff.names, left_out)
 
@@ -102,7 +92,7 @@ def families_of(name, sound, above, name_above):
     found = named_families(words)
     for family, (pattern, neighbor) in SHARED_NAMES.items():
         # "Altos" below "Altos" is a further staff, and so is "Alto 2" below "Viola". A plain "Alto" there sings.
-        is_further = family in above and (has(words, FURTHER_STAFF) or not has(name_above, FAMILY_NAMES[family]))
+        is_further = family in above and (labels.marks_a_further_staff(words) or not has(name_above, FAMILY_NAMES[family]))
         if has(words, pattern) and (neighbor in {*above, *found} or is_further):
             found.add(family)
     if not found and not has(name, LOOKALIKES):
@@ -213,10 +203,9 @@ def unexplained_pieces(name, own_names):
         rest = without(piece, KNOWN_DETAILS) if is_known_instrument(piece) else piece
         rest = without(rest, "|".join([own_names, KNOWN_NAMES, LABEL]))
         # A letter is a label in "Viola b", but not in "Vc. C.B." or "Vc. e B.".
-        return not rest or re.fullmatch("[a-z]", rest) and rest != piece
+        return not rest or labels.is_letter(rest) and rest != piece
 
-    name = re.sub(r"\b(i*a)(( and)? [b-h]\b)+", r"\1", name)  # "Viola a & b" has one label.
-    return [piece for piece in pieces_of(name, WITH) if not is_explained(piece)]
+    return [piece for piece in pieces_of(labels.merge_letters(name), WITH) if not is_explained(piece)]
 
 
 def other_staff_doubt(staff, guess):
@@ -266,7 +255,7 @@ def name_words(name):
     """Returns a name's plain words. "Bassi (Fagotti)" names two things, but "Clarinet (Contrabass)" only one."""
     name = SOLO_JOINT.sub(" ", name)
     name = BRACKETS.sub(lambda found: f"&{found[0]}&" if has(plain_words(found[0]), KNOWN_NAMES) else found[0], name)
-    return plain_words(ORDINAL_ENDING.sub("", OWN_LABEL_JOINT.sub(r"\1 ", name)))
+    return plain_words(ORDINAL_ENDING.sub("", labels.attach_own_label(name)))
 
 
 def pieces_of(words, *more_joints):

@@ -1,12 +1,10 @@
 """Opens a MusicXML file, plain or compressed, and lists its staves."""
-import re
 import zipfile
 import zlib
 from typing import NamedTuple
 from xml.etree import ElementTree
 
-# A name such as "II" or "b", which only means something beside the name of its group.
-BARE_LABEL = re.compile(r"\W*([0-9]*|[ivx]+)\W*[a-z]?\W*", re.IGNORECASE)
+import labels
 
 
 class BadScore(Exception):
@@ -72,7 +70,7 @@ def staves_of(score):
                 open_groups[entry.get("number", "1")] = group
         elif entry.tag == "score-part":
             names, groups = [text_of(entry, "part-name")], list(open_groups.values())
-            while groups and BARE_LABEL.fullmatch(names[0]):
+            while groups and labels.is_bare(names[0]):
                 names.insert(0, groups.pop())
             names = list(filter(None, names)) or [text_of(entry, "score-instrument/instrument-name") or "(no name)"]
             staves.append(Staff(names, text_of(entry, "score-instrument/instrument-sound"), music[entry.get("id")], tuple(groups)))
