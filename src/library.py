@@ -9,7 +9,8 @@ from typing import NamedTuple
 
 import correcting
 import divisi
-import instruments
+import doubts
+import guessing
 import movements
 import musicxml
 from stet import Movement, Passage, Section, Staff, Unreadable
@@ -132,12 +133,12 @@ def read_score(file):
 
 def pieces_of(file, staves):
     with problems_in(file.name):
-        owners = instruments.sections_of(staves)
-    doubts = instruments.doubts_of(staves, owners)
+        owners = guessing.sections_of(staves)
+    found = doubts.doubts_of(staves, owners)
     pieces = movements.split(staves, owners)
     for number, piece in enumerate(pieces, 1):
         name = f"{file.stem} ({number})" if len(pieces) > 1 else file.stem
-        yield Piece(as_text(name), name if len(pieces) > 1 else file.name, piece, owners, doubts, corrected={})
+        yield Piece(as_text(name), name if len(pieces) > 1 else file.name, piece, owners, found, corrected={})
 
 
 def report_movement(piece):

@@ -19,7 +19,8 @@ SHARED_NAMES = {"viola": (r"altos?", "violin"), "bass": (r"bass(es?|o|i)?", "cel
 SHARED_WORDS = "|".join(pattern for pattern, _ in SHARED_NAMES.values())
 
 # Beyond the families' names, these suggest strings without saying which.
-STRING_NAMES = "|".join([*FAMILY_NAMES.values(), r"viol\w*|strings?|archi|streicher|cordes"])
+VIOL = r"viol\w*"
+STRING_NAMES = "|".join([*FAMILY_NAMES.values(), VIOL, r"strings?|archi|streicher|cordes"])
 CONTINUO = r"continuo|basse continue|generalbass|^b ?c$"
 
 SOLO = r"sol[aeio]|solist\w*|seule?s?|principale|concertante|amore|gamba"

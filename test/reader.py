@@ -14,14 +14,16 @@ PROJECT = Path(__file__).resolve().parent.parent
 sys.path.insert(0, str(PROJECT / "src"))
 
 import divisi
-import instruments
+import guessing
 import movements
 import musicxml
+import vocabulary
+from doubts import doubts_of
 from musicxml import BadScore, Staff
 
 
 def sections(*names, sound=""):
-    return [" ".join(found) for found in instruments.sections_of([Staff([name], sound, []) for name in names])]
+    return [" ".join(found) for found in guessing.sections_of([Staff([name], sound, []) for name in names])]
 
 
 class Names(unittest.TestCase):
@@ -125,7 +127,7 @@ class CombinedNames(unittest.TestCase):
 
 def doubts(*names, sound=""):
     staves = [Staff([name], sound, []) for name in names]
-    return [doubt.sections for doubt in instruments.doubts_of(staves, instruments.sections_of(staves))]
+    return [doubt.doubtful_for for doubt in doubts_of(staves, guessing.sections_of(staves))]
 
 
 def is_doubtful(name, sound=""):
@@ -173,8 +175,8 @@ class DoubtfulNames(unittest.TestCase):
     def test_a_staff_that_only_a_keyboards_sound_keeps_from_its_section_is_doubtful(self):
         for names, sound in product(CombinedNames.STRINGS, ["keyboard.piano", "keyboard.organ.pipe"]):
             self.assertEqual(sections(*names, sound=sound), [""] * len(names))
-            self.assertEqual(doubts(*names, sound=sound), [instruments.SECTIONS] * len(names), names)
-        self.assertEqual(doubts("Violins", "Piano", "Bass", sound="keyboard.piano"), [instruments.SECTIONS, [], []])
+            self.assertEqual(doubts(*names, sound=sound), [vocabulary.SECTIONS] * len(names), names)
+        self.assertEqual(doubts("Violins", "Piano", "Bass", sound="keyboard.piano"), [vocabulary.SECTIONS, [], []])
 
     def test_a_winds_or_a_singers_sound_still_settles_a_strings_name(self):
         for sound in ["voice.alto", "wind.reed.oboe", "brass.tuba"]:
@@ -287,7 +289,7 @@ class NamedSections(unittest.TestCase):
     def test_a_soloists_staff_is_no_sections_in_any_language(self):
         words = "solo sola soli sole solos solista soliste solisti solistes solist solistin solisten seul seule seuls seules soloist soloists"
         strings = ["Violine", "Violine 1", "Geige", "Viola", "Bratsche", "Cello", "Violoncello", "Kontrabass"]
-        for name, sound in product(strings, ["", *instruments.FAMILY_SOUNDS.values()]):
+        for name, sound in product(strings, ["", *vocabulary.FAMILY_SOUNDS.values()]):
             apart = [form.format(name, word) for word in words.split() for form in ["{} {}", "{} ({})", "{1}-{0}"]]
             for solo in [*apart, f"Solo{name.lower()}", f"{name.split()[0]}solo"]:
                 self.assertEqual(reading(solo, sound=sound), (set(), ALL), (solo, sound))
@@ -327,7 +329,7 @@ class NamedSections(unittest.TestCase):
     def test_which_sections_a_doubtful_staff_may_name(self):
         def may_name(name, sound=""):
             staves = [Staff([name], sound, [])]
-            return set(instruments.doubts_of(staves, instruments.sections_of(staves))[0].named)
+            return set(doubts_of(staves, guessing.sections_of(staves))[0].may_name)
 
         for (own, readers), unknown, joint in product(self.OWN.items(), self.UNKNOWN, self.JOINTS[:7]):
             for name in [joint.format(own, unknown), joint.format(unknown, own)]:
@@ -371,8 +373,8 @@ def grouped_reading(*names, sound=""):
     for group in reversed(groups):
         entry = (group, [entry])
     staves = grouped_staves([entry], sound)
-    owners = instruments.sections_of(staves)
-    return set(owners[0]), set(instruments.doubts_of(staves, owners)[0].sections)
+    owners = guessing.sections_of(staves)
+    return set(owners[0]), set(doubts_of(staves, owners)[0].doubtful_for)
 
 
 class Groups(unittest.TestCase):
@@ -396,7 +398,7 @@ class Groups(unittest.TestCase):
 
     def test_a_sound_does_not_take_a_staff_from_its_groups_one_section(self):
         names = ["I", "2", "1. Pult", "2nd desk", "1-2", "div.", "outside"]
-        for (group, section), name, sound in product(self.ONE.items(), names, instruments.FAMILY_SOUNDS.values()):
+        for (group, section), name, sound in product(self.ONE.items(), names, vocabulary.FAMILY_SOUNDS.values()):
             self.assertEqual(grouped_reading(group, name, sound=sound)[0], {section}, (group, name, sound))
         self.assertEqual(grouped_reading("Violoncelli", "Bassi", sound="strings.contrabass"), ({"bass"}, set()))
         self.assertEqual(grouped_reading("Violoncelli e Bassi", "div.", sound="strings.cello")[0], {"cello"})
@@ -491,7 +493,7 @@ def staff(name, *bars, numbers=None):
 
 
 def passages(*staves):
-    found = divisi.passages(staves, instruments.sections_of(staves), corrected={})
+    found = divisi.passages(staves, guessing.sections_of(staves), corrected={})
     return [f"{section} {first} {last} {split.voices}" for section, first, last, split in found]
 
 
@@ -555,7 +557,7 @@ class Voices(unittest.TestCase):
 
     def test_every_staff_is_split_where_the_top_string_staff_is(self):
         staves = [staff("Oboe", NOTE), staff("Viola", NOTE, NOTE, NOTE, numbers=[1, 2, 1]), staff("Cello", *[NOTE] * 4)]
-        pieces = movements.split(staves, instruments.sections_of(staves))
+        pieces = movements.split(staves, guessing.sections_of(staves))
         self.assertEqual([[len(each.bars) for each in piece] for piece in pieces], [[1, 2, 2], [0, 1, 2]])
         self.assertEqual(movements.split([], []), [[]])
 
