@@ -6,6 +6,7 @@ a correction fits depends on the whole work, so a step only reports that after i
 import re
 from itertools import starmap
 
+from assigning import AssignedStaff
 from divisi import Split, is_silent
 from movements import chart_numbers
 
@@ -19,21 +20,27 @@ class Misfit(Exception):
 
 
 def correct_staves(scores, corrections):
-    """Yields the scores, with each corrected staff marked. A score is a file and its staves."""
+    """A score is a file and its staves. Yields those, and the staves that the corrections assign, by their index."""
     unmatched, clashes = {number: why_unmatched(each) for number, each in enumerate(corrections, 1)}, {}
 
     def correct(file, staves):
+        corrected = {}
         for number, correction in enumerate(corrections, 1):
             for at in matching_staves(staves, correction):
                 unmatched.pop(number, None)
-                if earlier := staves[at].correction:
-                    clashes.setdefault(number, f'"{correction.name}" is already matched by staff correction {earlier}')
+                if earlier := corrected.get(at):
+                    clashes.setdefault(number, f'"{correction.name}" is already matched by staff correction {earlier.correction}')
                 else:
-                    staves[at] = staves[at]._replace(correction=number, given_sections=[each.value for each in correction.sections])
-        return file, staves
+                    corrected[at] = corrected_staff(staves[at], correction, number)
+        return file, staves, corrected
 
     yield from starmap(correct, scores)
     refuse_first("staff", unmatched | clashes)
+
+
+def corrected_staff(staff, correction, number):
+    sections = [section.value for section in correction.sections]
+    return AssignedStaff(staff.name, staff.bars, sections, doubtful_for=[], may_name=[], correction=number)
 
 
 def matching_staves(staves, correction):
@@ -65,12 +72,12 @@ def correct_passages(pieces, corrections):
 
 def correct_passage(piece, correction, number):
     """Returns what's wrong, if the correction doesn't fit."""
-    section, numbers = correction.section.value, chart_numbers(piece.staves, piece.owners)
+    section, numbers = correction.section.value, chart_numbers(piece.staves)
     if (first := find_bar(numbers, correction.first_bar, 0)) is None:
         return f"{piece.name} has no bar {correction.first_bar}"
     if (last := find_bar(numbers, correction.last_bar, first)) is None:
         return f"{piece.name} has no bar {correction.last_bar} from bar {correction.first_bar} on"
-    if all(is_silent(staff.bars[first:last + 1]) for staff, sections in zip(piece.staves, piece.owners) if section in sections):
+    if all(is_silent(staff.bars[first:last + 1]) for staff in piece.staves if section in staff.sections):
         return f'the section "{section}" has no notes in those bars of {piece.name}'
 
     for at in range(first, last + 1):

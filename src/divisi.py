@@ -55,22 +55,22 @@ class Split(NamedTuple):
     correction: int | None = None
 
 
-def passages(staves, owners, corrected):
+def passages(staves, corrected):
     """Yields (section, first bar, last bar, split) for each run of bars with the same split.
 
     `corrected` has the splits that replace the counted ones, by section and index of the bar.
     """
-    strings = [(staff, sections) for staff, sections in zip(staves, owners) if sections]
-    if len({len(staff.bars) for staff, _ in strings}) > 1:
+    strings = [staff for staff in staves if staff.sections]
+    if len({len(staff.bars) for staff in strings}) > 1:
         raise BadScore("its string staves have different numbers of bars")
 
     lines = {}
-    for staff, sections in strings:
-        own_lines = count_voices(staff, is_shared=False) if len(sections) == 1 else [count_shared(staff, sections, corrected)]
-        for section in sections:
+    for staff in strings:
+        own_lines = count_voices(staff, is_shared=False) if len(staff.sections) == 1 else [count_shared(staff, corrected)]
+        for section in staff.sections:
             lines.setdefault(section, []).extend(own_lines)
 
-    numbers = chart_numbers(staves, owners)
+    numbers = chart_numbers(staves)
     for section, section_lines in lines.items():
         splits = [corrected.get((section, at)) or Split(voices) for at, voices in enumerate(section_voices(section_lines))]
         # A corrected passage stays whole even where the bar numbers go back.
@@ -107,11 +107,11 @@ def written_voices(counts):
     return sum(max(count, 1) for count in counts[:used])
 
 
-def count_shared(staff, sections, corrected):
+def count_shared(staff, corrected):
     """Two voices on a staff of two sections are one for each. With more, only corrections can say which section divides."""
     counts = [written_voices(bar) for bar in zip(*count_voices(staff, is_shared=True))]
     for at, (number, count) in enumerate(zip(bar_numbers(staff), counts)):
-        if count > len(sections) and not all((section, at) in corrected for section in sections):
+        if count > len(staff.sections) and not all((section, at) in corrected for section in staff.sections):
             raise BadScore(f'bar {number} of the shared staff "{staff.name}" divides, so each section needs its own staff')
     return [min(count, 1) for count in counts]
 

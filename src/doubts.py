@@ -3,7 +3,6 @@ from typing import NamedTuple
 
 import labels
 import violins
-from guessing import guesses
 from names import name_words, named_families, terms_of
 from vocabulary import (
     BASS_LINE, CONTINUO, DOUBLES_THE_BASS, FAMILY_NAMES, KNOWN_DETAILS, KNOWN_NAMES, KNOWN_SOUNDS, SECTIONS, SHARED_NAMES,
@@ -19,17 +18,10 @@ class Doubt(NamedTuple):
     may_name: list
 
 
-def doubts_of(staves, owners):
-    """Returns each staff's doubt where it has notes. A weak sound may only be a template's, or another player's."""
-    without_weak_sounds = [staff._replace(sound="") if staff.sound.startswith(WEAK_SOUNDS) else staff for staff in staves]
-    return list(map(doubt_of, staves, guesses(without_weak_sounds), owners))
-
-
-def doubt_of(staff, guess, readers):
-    if staff.correction:
-        return Doubt([], [])
-    doubtful_for, may_name = string_staff_doubt(guess) if readers else other_staff_doubt(staff, guess)
-    others = [section for section in SECTIONS if section in doubtful_for and section not in readers]
+def doubt_of(staff, guess, sections):
+    """`sections` are those that read the staff, so they're in no doubt about it."""
+    doubtful_for, may_name = string_staff_doubt(guess) if sections else other_staff_doubt(staff, guess)
+    others = [section for section in SECTIONS if section in doubtful_for and section not in sections]
     return Doubt(others, [section for section in others if section in may_name])
 
 

@@ -21,27 +21,35 @@ class Guess(NamedTuple):
     left_out: tuple = ()
 
 
-def sections_of(staves):
-    """Returns the names of the sections that read each staff. The staves are in score order."""
-    return [staff.given_sections if staff.correction else guessed_sections(staff, guess) for staff, guess in zip(staves, guesses(staves))]
-
-
-def guessed_sections(staff, guess):
+def sections_of(staff, guess):
     sections = [family for family in guess.families if family != "violin"]
     return violins.sections_of(staff, guess.names) + sections if "violin" in guess.families else sections
 
 
 def guesses(staves):
-    """Yields a guess for each staff, which may depend on the one for the staff above."""
-    above, name_above = [], ""
+    """Yields two guesses for each staff. The first gives its sections, and the second its doubts.
+
+    The second is made as if no staff had a weak sound. So it may also differ for the staves below one that has.
+    """
+    guess = without_weak_sounds = Guess(families=[], heading="", names=[])
+    name_above = ""
     for staff in staves:
-        guess = guess_for(staff, above, name_above)
-        above, name_above = guess.families, name_words(staff.name)
-        yield guess
+        is_weak = staff.sound.startswith(WEAK_SOUNDS)
+        may_differ = is_weak or guess.families != without_weak_sounds.families
+        guess = guess_for(staff, guess.families, name_above)
+        if may_differ:
+            without_weak_sounds = guess_for(staff._replace(sound="") if is_weak else staff, without_weak_sounds.families, name_above)
+        else:
+            without_weak_sounds = guess
+        yield guess, without_weak_sounds
+        name_above = name_words(staff.name)
 
 
 def guess_for(staff, above, name_above):
-    """A staff's own name comes first, then its groups' from the inside out, and then its sound."""
+    """A staff's own name comes first, then its groups' from the inside out, and then its sound.
+
+    `above` has the families of the staff above, and `name_above` the words of its name.
+    """
     name = name_words(staff.name)
     families = families_of(name, staff.sound, above, name_above)
 

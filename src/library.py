@@ -7,10 +7,9 @@ from itertools import chain, starmap
 from pathlib import Path
 from typing import NamedTuple
 
+import assigning
 import correcting
 import divisi
-import doubts
-import guessing
 import movements
 import musicxml
 from stet import Movement, Passage, Section, Staff, Unreadable
@@ -24,8 +23,6 @@ class Piece(NamedTuple):
     name: str
     place: str
     staves: list
-    owners: list
-    doubts: list
     corrected: dict
 
 
@@ -131,21 +128,20 @@ def read_score(file):
         return file, musicxml.read_staves(file)
 
 
-def pieces_of(file, staves):
+def pieces_of(file, staves, corrected):
     with problems_in(file.name):
-        owners = guessing.sections_of(staves)
-    found = doubts.doubts_of(staves, owners)
-    pieces = movements.split(staves, owners)
+        assigned = assigning.assign(staves, corrected)
+    pieces = movements.split(assigned)
     for number, piece in enumerate(pieces, 1):
         name = f"{file.stem} ({number})" if len(pieces) > 1 else file.stem
-        yield Piece(as_text(name), name if len(pieces) > 1 else file.name, piece, owners, found, corrected={})
+        yield Piece(as_text(name), name if len(pieces) > 1 else file.name, piece, corrected={})
 
 
 def report_movement(piece):
     with problems_in(piece.place):
-        found = divisi.passages(piece.staves, piece.owners, piece.corrected)
+        found = divisi.passages(piece.staves, piece.corrected)
         passages = [Passage(Section(section), first, last, *split) for section, first, last, split in found]
-    return Movement(piece.name, list(map(report_staff, piece.staves, piece.owners, piece.doubts)), passages)
+    return Movement(piece.name, list(map(report_staff, piece.staves)), passages)
 
 
 @contextmanager
@@ -156,10 +152,10 @@ def problems_in(place):
         raise Unreadable(as_text(f"{place}: {error}"))
 
 
-def report_staff(staff, sections, doubt):
+def report_staff(staff):
     is_silent = divisi.is_silent(staff.bars)
-    doubtful_for, may_name = ([] if is_silent else list(map(Section, each)) for each in doubt)
-    return Staff(staff.name, list(map(Section, sections)), is_silent, doubtful_for, may_name, staff.correction)
+    doubtful_for, may_name = ([] if is_silent else list(map(Section, each)) for each in [staff.doubtful_for, staff.may_name])
+    return Staff(staff.name, list(map(Section, staff.sections)), is_silent, doubtful_for, may_name, staff.correction)
 
 
 def as_text(name):

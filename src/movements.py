@@ -3,11 +3,11 @@ import re
 from itertools import pairwise
 
 
-def split(staves, owners):
+def split(staves):
     """Returns each movement's staves, as a file of its own would have them."""
     if not staves:
         return [staves]
-    starts = [at for at, value in steps_back(chart_numbers(staves, owners)).items() if value <= 1]
+    starts = [at for at, value in steps_back(chart_numbers(staves)).items() if value <= 1]
     return list(zip(*(split_staff(staff, starts) for staff in staves)))
 
 
@@ -21,9 +21,9 @@ def split_staff(staff, starts):
     return [staff._replace(bars=bars) for bars in pieces]
 
 
-def chart_numbers(staves, owners):
+def chart_numbers(staves):
     """The top string staff gives the bars their numbers, or else the top staff."""
-    leaders = [staff for staff, sections in zip(staves, owners) if sections] or staves
+    leaders = [staff for staff in staves if staff.sections] or staves
     return bar_numbers(leaders[0]) if leaders else []
 
 

@@ -16,16 +16,12 @@ class Staff(NamedTuple):
 
     `names` ends with its own name. While the first of them is a bare label, the name of the next group out is put
     before it. `groups` has the names of the remaining groups around it, outermost first.
-
-    `correction` is the number of the staff correction that matched it, if any, and `given_sections` are that one's.
     """
 
     names: list
     sound: str
     bars: list
-    groups: tuple = ()
-    correction: int | None = None
-    given_sections: list | None = None
+    groups: list
 
     @property
     def name(self):
@@ -73,7 +69,7 @@ def staves_of(score):
             while groups and labels.is_bare(names[0]):
                 names.insert(0, groups.pop())
             names = list(filter(None, names)) or [text_of(entry, "score-instrument/instrument-name") or "(no name)"]
-            staves.append(Staff(names, text_of(entry, "score-instrument/instrument-sound"), music[entry.get("id")], tuple(groups)))
+            staves.append(Staff(names, text_of(entry, "score-instrument/instrument-sound"), music[entry.get("id")], groups))
     return staves
 
 

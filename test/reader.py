@@ -14,16 +14,19 @@ PROJECT = Path(__file__).resolve().parent.parent
 sys.path.insert(0, str(PROJECT / "src"))
 
 import divisi
-import guessing
 import movements
 import musicxml
 import vocabulary
-from doubts import doubts_of
+from assigning import assign
 from musicxml import BadScore, Staff
 
 
+def assigned(names, sound=""):
+    return assign([Staff([name], sound, [], []) for name in names], corrected={})
+
+
 def sections(*names, sound=""):
-    return [" ".join(found) for found in guessing.sections_of([Staff([name], sound, []) for name in names])]
+    return [" ".join(staff.sections) for staff in assigned(names, sound)]
 
 
 class Names(unittest.TestCase):
@@ -126,8 +129,7 @@ class CombinedNames(unittest.TestCase):
 
 
 def doubts(*names, sound=""):
-    staves = [Staff([name], sound, []) for name in names]
-    return [doubt.doubtful_for for doubt in doubts_of(staves, guessing.sections_of(staves))]
+    return [staff.doubtful_for for staff in assigned(names, sound)]
 
 
 def is_doubtful(name, sound=""):
@@ -328,8 +330,7 @@ class NamedSections(unittest.TestCase):
 
     def test_which_sections_a_doubtful_staff_may_name(self):
         def may_name(name, sound=""):
-            staves = [Staff([name], sound, [])]
-            return set(doubts_of(staves, guessing.sections_of(staves))[0].may_name)
+            return set(assigned([name], sound)[0].may_name)
 
         for (own, readers), unknown, joint in product(self.OWN.items(), self.UNKNOWN, self.JOINTS[:7]):
             for name in [joint.format(own, unknown), joint.format(unknown, own)]:
@@ -372,9 +373,8 @@ def grouped_reading(*names, sound=""):
     *groups, entry = names
     for group in reversed(groups):
         entry = (group, [entry])
-    staves = grouped_staves([entry], sound)
-    owners = guessing.sections_of(staves)
-    return set(owners[0]), set(doubts_of(staves, owners)[0].doubtful_for)
+    [staff] = assign(grouped_staves([entry], sound), corrected={})
+    return set(staff.sections), set(staff.doubtful_for)
 
 
 class Groups(unittest.TestCase):
@@ -489,11 +489,11 @@ def mark(words, staff=1, extra=""):
 
 def staff(name, *bars, numbers=None):
     numbered = zip(numbers or range(1, len(bars) + 1), bars)
-    return Staff([name], "", [ElementTree.fromstring(f'<measure number="{n}">{bar}</measure>') for n, bar in numbered])
+    return assigned([name])[0]._replace(bars=[ElementTree.fromstring(f'<measure number="{n}">{bar}</measure>') for n, bar in numbered])
 
 
 def passages(*staves):
-    found = divisi.passages(staves, guessing.sections_of(staves), corrected={})
+    found = divisi.passages(staves, corrected={})
     return [f"{section} {first} {last} {split.voices}" for section, first, last, split in found]
 
 
@@ -551,15 +551,15 @@ class Voices(unittest.TestCase):
                     for numbers, music in [(first, bars[:len(first)]), (second, bars[len(first):])]
                     for found in passages(staff("Viola", *music, numbers=numbers))
                 ]
-                pieces = movements.split([staff("Viola", *bars, numbers=first + second)], [["viola"]])
+                pieces = movements.split([staff("Viola", *bars, numbers=first + second)])
                 self.assertEqual([movements.bar_numbers(viola) for viola, in pieces], [first, second])
                 self.assertEqual([found for piece in pieces for found in passages(*piece)], expected)
 
     def test_every_staff_is_split_where_the_top_string_staff_is(self):
         staves = [staff("Oboe", NOTE), staff("Viola", NOTE, NOTE, NOTE, numbers=[1, 2, 1]), staff("Cello", *[NOTE] * 4)]
-        pieces = movements.split(staves, guessing.sections_of(staves))
+        pieces = movements.split(staves)
         self.assertEqual([[len(each.bars) for each in piece] for piece in pieces], [[1, 2, 2], [0, 1, 2]])
-        self.assertEqual(movements.split([], []), [[]])
+        self.assertEqual(movements.split([]), [[]])
 
     def test_a_div_mark_lasts_until_it_is_canceled(self):
         for cancel in ["unis.", "non div.", "non-divisi", "nicht geteilt", "zus."]:
