@@ -16,7 +16,7 @@ INVISIBLE_MARK = re.compile("[\u061c\u200e\u200f]")
 
 
 class Misfit(Exception):
-    """The message says which correction doesn't fit, and why."""
+    """The message says why a correction doesn't fit. `refuse_first` adds which one it is."""
 
 
 def correct_staves(scores, corrections):
@@ -56,35 +56,38 @@ def why_unmatched(correction):
     return f'"nth" is {correction.nth}, but no file has {max(correction.nth, 2)} or more staves named "{correction.name}"'
 
 
-def correct_passages(pieces, corrections):
-    """Yields the pieces, with the splits of their corrected bars filled in."""
+def correct_passages(movements, corrections):
+    """Yields each movement, and the splits that the corrections give it, by section and index of the bar."""
     waiting, faults = dict(enumerate(corrections, 1)), {}
 
-    def correct(piece):
-        for number in [number for number, each in waiting.items() if is_named(piece.name, each.movement)]:
-            if fault := correct_passage(piece, waiting.pop(number), number):
-                faults[number] = fault
-        return piece
+    def correct(movement):
+        corrected = {}
+        for number in [number for number, each in waiting.items() if is_named(movement.name, each.movement)]:
+            try:
+                corrected |= corrected_bars(movement, waiting.pop(number), number, corrected)
+            except Misfit as fault:
+                faults[number] = str(fault)
+        return movement, corrected
 
-    yield from map(correct, pieces)
+    yield from map(correct, movements)
     refuse_first("passage", faults | {number: f'no movement is named "{each.movement}"' for number, each in waiting.items()})
 
 
-def correct_passage(piece, correction, number):
-    """Returns what's wrong, if the correction doesn't fit."""
-    section, numbers = correction.section.value, chart_numbers(piece.staves)
+def corrected_bars(movement, correction, number, earlier):
+    """Returns the splits that one correction gives. `earlier` has those of the corrections before it."""
+    section, numbers = correction.section.value, chart_numbers(movement.staves)
     if (first := find_bar(numbers, correction.first_bar, 0)) is None:
-        return f"{piece.name} has no bar {correction.first_bar}"
+        raise Misfit(f"{movement.name} has no bar {correction.first_bar}")
     if (last := find_bar(numbers, correction.last_bar, first)) is None:
-        return f"{piece.name} has no bar {correction.last_bar} from bar {correction.first_bar} on"
-    if all(is_silent(staff.bars[first:last + 1]) for staff in piece.staves if section in staff.sections):
-        return f'the section "{section}" has no notes in those bars of {piece.name}'
+        raise Misfit(f"{movement.name} has no bar {correction.last_bar} from bar {correction.first_bar} on")
+    if all(is_silent(staff.bars[first:last + 1]) for staff in movement.staves if section in staff.sections):
+        raise Misfit(f'the section "{section}" has no notes in those bars of {movement.name}')
 
-    for at in range(first, last + 1):
-        if earlier := piece.corrected.get((section, at)):
-            return f"it shares bar {numbers[at]} of {piece.name} with passage correction {earlier.correction}"
-        piece.corrected[section, at] = Split(correction.voices, correction.solos, number)
-    return None
+    bars = range(first, last + 1)
+    for at in bars:
+        if split := earlier.get((section, at)):
+            raise Misfit(f"it shares bar {numbers[at]} of {movement.name} with passage correction {split.correction}")
+    return {(section, at): Split(correction.voices, correction.solos, number) for at in bars}
 
 
 def refuse_first(kind, faults):

@@ -17,13 +17,12 @@ from stet import Movement, Passage, Section, Staff, Unreadable
 SCORE_SUFFIXES = {".musicxml", ".mxl", ".xml"}
 
 
-class Piece(NamedTuple):
-    """A movement whose voices are still to be counted. `place` names it in a refusal."""
+class UncountedMovement(NamedTuple):
+    """A movement whose staves are assigned, and whose voices are still to be counted. `place` names it in a refusal."""
 
     name: str
     place: str
     staves: list
-    corrected: dict
 
 
 class Library:
@@ -100,15 +99,15 @@ def identity(folder):
 
 def movement_order(file):
     """Compares the numbers in names by value, so that movement 10 comes after movement 9."""
-    pieces = re.split(r"([0-9]+)", file.stem.casefold())
-    return [int(piece) if index % 2 else piece for index, piece in enumerate(pieces)], file.name
+    runs = re.split(r"([0-9]+)", file.stem.casefold())
+    return [int(run) if index % 2 else run for index, run in enumerate(runs)], file.name
 
 
 def read_work(files, corrections):
     scores = correcting.correct_staves(map(read_score, files), corrections.staves)
-    pieces = correcting.correct_passages(chain.from_iterable(starmap(pieces_of, scores)), corrections.passages)
-    with misfits_first(scores, corrections.staves), misfits_first(pieces, corrections.passages):
-        return list(map(report_movement, pieces))
+    uncounted = correcting.correct_passages(chain.from_iterable(starmap(movements_in, scores)), corrections.passages)
+    with misfits_first(scores, corrections.staves), misfits_first(uncounted, corrections.passages):
+        return list(starmap(report_movement, uncounted))
 
 
 @contextmanager
@@ -128,20 +127,23 @@ def read_score(file):
         return file, musicxml.read_staves(file)
 
 
-def pieces_of(file, staves, corrected):
+def movements_in(file, staves, corrected_staves):
     with problems_in(file.name):
-        assigned = assigning.assign(staves, corrected)
-    pieces = movements.split(assigned)
-    for number, piece in enumerate(pieces, 1):
-        name = f"{file.stem} ({number})" if len(pieces) > 1 else file.stem
-        yield Piece(as_text(name), name if len(pieces) > 1 else file.name, piece, corrected={})
+        assigned = assigning.assign(staves, corrected_staves)
+    by_movement = movements.split(assigned)
+    if len(by_movement) == 1:
+        yield UncountedMovement(as_text(file.stem), file.name, by_movement[0])
+        return
+    for number, own_staves in enumerate(by_movement, 1):
+        name = f"{file.stem} ({number})"
+        yield UncountedMovement(as_text(name), name, own_staves)
 
 
-def report_movement(piece):
-    with problems_in(piece.place):
-        found = divisi.passages(piece.staves, piece.corrected)
+def report_movement(movement, corrected_bars):
+    with problems_in(movement.place):
+        found = divisi.passages(movement.staves, corrected_bars)
         passages = [Passage(Section(section), first, last, *split) for section, first, last, split in found]
-    return Movement(piece.name, list(map(report_staff, piece.staves)), passages)
+    return Movement(movement.name, list(map(report_staff, movement.staves)), passages)
 
 
 @contextmanager

@@ -12,13 +12,13 @@ def split(staves):
 
 
 def split_staff(staff, starts):
-    pieces = [staff.bars[start:end] for start, end in pairwise([0, *starts, None])]
-    for earlier, bars in pairwise(pieces):
+    by_movement = [staff.bars[start:end] for start, end in pairwise([0, *starts, None])]
+    for earlier, bars in pairwise(by_movement):
         # A number of five-line staves holds until it's changed, so a later movement may not give its own.
         layouts = [layout for bar in earlier for layout in bar.findall("attributes[staves]")]
         if layouts and bars and bars[0].find("attributes/staves") is None:
             bars[0].insert(0, layouts[-1])
-    return [staff._replace(bars=bars) for bars in pieces]
+    return [staff._replace(bars=bars) for bars in by_movement]
 
 
 def chart_numbers(staves):

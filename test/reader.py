@@ -551,14 +551,14 @@ class Voices(unittest.TestCase):
                     for numbers, music in [(first, bars[:len(first)]), (second, bars[len(first):])]
                     for found in passages(staff("Viola", *music, numbers=numbers))
                 ]
-                pieces = movements.split([staff("Viola", *bars, numbers=first + second)])
-                self.assertEqual([movements.bar_numbers(viola) for viola, in pieces], [first, second])
-                self.assertEqual([found for piece in pieces for found in passages(*piece)], expected)
+                found = movements.split([staff("Viola", *bars, numbers=first + second)])
+                self.assertEqual([movements.bar_numbers(viola) for viola, in found], [first, second])
+                self.assertEqual([each for movement in found for each in passages(*movement)], expected)
 
     def test_every_staff_is_split_where_the_top_string_staff_is(self):
         staves = [staff("Oboe", NOTE), staff("Viola", NOTE, NOTE, NOTE, numbers=[1, 2, 1]), staff("Cello", *[NOTE] * 4)]
-        pieces = movements.split(staves)
-        self.assertEqual([[len(each.bars) for each in piece] for piece in pieces], [[1, 2, 2], [0, 1, 2]])
+        found = movements.split(staves)
+        self.assertEqual([[len(each.bars) for each in movement] for movement in found], [[1, 2, 2], [0, 1, 2]])
         self.assertEqual(movements.split([]), [[]])
 
     def test_a_div_mark_lasts_until_it_is_canceled(self):
