@@ -7,7 +7,8 @@ import io
 import system
 import tasks
 import ./library { Library }
-import ./planner { ConcertPlan, Entry, Outcome }
+import ./outcomes { ConcertPlan, Entry, Outcome }
+import ./planner
 import ./reading
 import ./report
 import ./season { Concert, Season }

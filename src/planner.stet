@@ -11,12 +11,13 @@ pub data Divisi { movement: Text, passage: Passage }
 // that may have its music.
 pub data Doubt { movement: Text, has_empty_staff: Bool, staves: List<Text> }
 
-// `staves` has the names of the section's staves. `plan` is for the first `reduced_to` of the
-// concert's `desks`, and is none if there's a doubt, or those are too few.
+// `staves` has the names of the section's staves. `plan` is for the first `planned_desks` of the
+// concert's `desks`, which is all of them unless a reduction has some sit out. It's none if there's
+// a doubt, or those desks are too few.
 pub data SectionPlan {
   section: Section,
   desks: Size,
-  reduced_to: Size,
+  planned_desks: Size,
   is_tacet: Bool,
   staves: List<Text>,
   divisi: List<Divisi>,
@@ -26,8 +27,8 @@ pub data SectionPlan {
 
 // Returns the tacet sheet of the desks that sit out, if any do. Each gets one copy.
 pub fn SectionPlan.sitting_out(self) -> Part? {
-  if @reduced_to >= @desks { return none }
-  Part { first_desk: @reduced_to + 1, last_desk: @desks, voices: [] }
+  if @planned_desks >= @desks { return none }
+  Part { first_desk: @planned_desks + 1, last_desk: @desks, voices: [] }
 }
 
 // `other_staves` are those that no string section reads.
@@ -108,13 +109,13 @@ spec fn SectionPlan.lists_passages_of(self, movements: [Movement]) -> Bool {
 // is only missing if there's a doubt or too few desks play. A tacet section's is for all its desks.
 spec fn SectionPlan.is_seated_for(self, concert: Concert, work: Str) -> Bool {
   @desks == concert.desks.in_section(@section)
-    and @reduced_to == (if @is_tacet { @desks } else { concert.playing_desks(work, @section) })
+    and @planned_desks == (if @is_tacet { @desks } else { concert.playing_desks(work, @section) })
     and (@plan is none)
       == (@doubt is not none
-        or @reduced_to == 0
-        or any divisi in @divisi { divisi.passage.voices > @reduced_to })
+        or @planned_desks == 0
+        or any divisi in @divisi { divisi.passage.voices > @planned_desks })
     and if @plan is some(plan) {
-      plan.desks == @reduced_to
+      plan.desks == @planned_desks
         and plan.spares == concert.spares.in_section(@section)
         and plan.splits.map(split => split.voices) == @divisi.map(divisi => divisi.passage.voices)
         and plan.splits.map(split => split.solos) == @divisi.map(divisi => divisi.passage.solos)
@@ -278,17 +279,17 @@ fn plan_section(
   is_tacet = doubt is none and is_silent
 
   // A silent section's desks all get the same sheet, so a reduction mustn't make two parts of it.
-  reduced_to = if is_tacet { desks } else { concert.playing_desks(work, section) }
+  planned_desks = if is_tacet { desks } else { concert.playing_desks(work, section) }
   SectionPlan {
     section,
     desks,
-    reduced_to,
+    planned_desks,
     is_tacet,
     staves: staff_names(movements, readers => readers.has(section)),
     divisi: found,
     doubt,
     plan: if doubt is none {
-      Plan.of(reduced_to, concert.spares.in_section(section), splits)
+      Plan.of(planned_desks, concert.spares.in_section(section), splits)
     } else {
       none
     },
@@ -369,7 +370,3 @@ fn staff_names(movements: [Movement], is_wanted: fn([Section]) -> Bool) -> List<
 
   names.keys()
 }
-
-pub type Outcome = planned(WorkPlan) | not_planned(reason: Text)
-pub data Entry { work: Text, outcome: Outcome }
-pub data ConcertPlan { name: Text, entries: List<Entry> }

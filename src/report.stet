@@ -2,8 +2,9 @@
 import printf
 import unicode
 import ./library { Passage }
+import ./outcomes { ConcertPlan, Outcome }
 import ./parts { Part, Plan }
-import ./planner { ConcertPlan, Outcome, SectionPlan, WorkPlan }
+import ./planner { SectionPlan, WorkPlan }
 
 pub fn print_list(concerts: [ConcertPlan]) -> Text {
   introduction = "The desk chart says which voices go in each part. Copies include the spares."
@@ -54,7 +55,7 @@ fn why_unplanned(section: SectionPlan) -> Text {
       .filter(divisi => divisi.passage.voices > 1)
       .max_by(divisi => divisi.passage.voices)
     else return "{title} plays, but has no desks"
-  desks = section.reduced_to.with_noun("desk", "desks")
+  desks = section.planned_desks.with_noun("desk", "desks")
   "{title} has {desks} for {widest.passage.voices} voices in {widest.movement}, {bars(widest.passage)}"
 }
 

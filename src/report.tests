@@ -1,5 +1,5 @@
 import ./library { Movement, Staff }
-import ./planner { Entry }
+import ./outcomes { Entry }
 import ./season { Concert, Counts }
 
 fn gala() -> List<ConcertPlan> {
