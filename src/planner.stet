@@ -1,5 +1,5 @@
 // Plans one work for one concert, from what the library reported about it.
-import ./library { Movement, Passage }
+import ./library { Movement, Passage, Staff }
 import ./parts { Part, Plan }
 import ./season { Concert }
 import ./seating { Split }
@@ -7,9 +7,14 @@ import ./sections { Section }
 
 pub data Divisi { movement: Text, passage: Passage }
 
-// A movement that has no staff for a section, or only an empty one, and the names of the staves
-// that may have its music.
-pub data Doubt { movement: Text, has_empty_staff: Bool, staves: List<Text> }
+// What a section lacks, if its music may be on a staff that it doesn't read.
+pub type DoubtKind =
+  | no_staff  // in a movement where another staff is doubtful for it
+  | no_notes  // in the whole work, though another staff may name it
+
+// The first movement that leaves a section in doubt, and the names of the staves there that may
+// have its music.
+pub data Doubt { kind: DoubtKind, movement: Text, staves: List<Text> }
 
 // `staves` has the names of the section's staves. `plan` is for the first `planned_desks` of the
 // concert's `desks`, which is all of them unless a reduction has some sit out. It's none if there's
@@ -63,7 +68,7 @@ spec fn plays(section: Section, movements: [Movement]) -> Bool {
 }
 
 // The movement has no staff for the section, and has one that may be its own.
-spec fn is_in_doubt(section: Section, movement: Movement) -> Bool {
+spec fn may_lack_its_staff(section: Section, movement: Movement) -> Bool {
   (every staff in movement.staves { not staff.sections.has(section) })
     and any staff in movement.staves { staff.doubtful_for.has(section) }
 }
@@ -74,13 +79,16 @@ spec fn may_be_named(section: Section, movements: [Movement]) -> Bool {
   }
 }
 
-// It has a doubt exactly if it has desks, and some movement leaves it in doubt or it would be tacet
-// though a staff may name it. Otherwise it's tacet exactly if it doesn't play.
-spec fn SectionPlan.knows_if_it_plays(self, movements: [Movement]) -> Bool {
-  is_unsure = (any movement in movements { is_in_doubt(@section, movement) })
-    or (not plays(@section, movements) and may_be_named(@section, movements))
+// Some movement may lack its staff, or it would be tacet though a staff may name it.
+spec fn is_in_doubt(section: Section, movements: [Movement]) -> Bool {
+  (any movement in movements { may_lack_its_staff(section, movement) })
+    or (not plays(section, movements) and may_be_named(section, movements))
+}
 
-  (@doubt is not none) == (@desks > 0 and is_unsure)
+// It has a doubt exactly if it has desks and is in doubt. Otherwise it's tacet exactly if it
+// doesn't play.
+spec fn SectionPlan.knows_if_it_plays(self, movements: [Movement]) -> Bool {
+  (@doubt is not none) == (@desks > 0 and is_in_doubt(@section, movements))
     and @is_tacet == (@doubt is none and not plays(@section, movements))
 }
 
@@ -184,7 +192,9 @@ pub fn plan_work(concert: Concert, work: Str, movements: [Movement]) -> WorkPlan
   claim if result is some(whole) {
     every listed in whole.sections {
       every movement in movements {
-        if is_in_doubt(listed.section, movement) { listed.plan is none and not listed.is_tacet }
+        if may_lack_its_staff(listed.section, movement) {
+          listed.plan is none and not listed.is_tacet
+        }
       }
     }
   }
@@ -231,7 +241,7 @@ pub fn plan_work(concert: Concert, work: Str, movements: [Movement]) -> WorkPlan
     }
   }
 
-  WorkPlan { sections, other_staves: staff_names(movements, readers => readers.is_empty()) }
+  WorkPlan { sections, other_staves: staff_names(movements, staff => staff.sections.is_empty()) }
 }
 
 // If a list has a plan for each section in order, a filter leaves each section once or not at all.
@@ -274,8 +284,7 @@ fn plan_section(
   })
 
   is_silent = found.is_empty() and not has_notes
-  var doubt = if desks > 0 { first_doubt(section, movements) } else { none }
-  if desks > 0 and is_silent and doubt is none { doubt = first_mention(section, movements) }
+  doubt = if desks > 0 { doubt_about(section, movements, is_silent) } else { none }
   is_tacet = doubt is none and is_silent
 
   // A silent section's desks all get the same sheet, so a reduction mustn't make two parts of it.
@@ -285,7 +294,7 @@ fn plan_section(
     desks,
     planned_desks,
     is_tacet,
-    staves: staff_names(movements, readers => readers.has(section)),
+    staves: staff_names(movements, staff => staff.sections.has(section)),
     divisi: found,
     doubt,
     plan: if doubt is none {
@@ -313,28 +322,35 @@ pub proof fn same_as_in_a_smaller_concert(
     == plan_section(section, smaller, work, movements).plan
 }
 
-fn first_doubt(section: Section, movements: [Movement]) -> Doubt? {
-  claim (result is not none) == any movement in movements { is_in_doubt(section, movement) }
+// A missing staff is reported first, whichever movement it's in.
+fn doubt_about(section: Section, movements: [Movement], is_silent: Bool) -> Doubt? {
+  proved require is_silent == not plays(section, movements)
+  claim (result is not none) == is_in_doubt(section, movements)
 
-  first = try movements.first_where(movement => {
-    movement.staves.any(staff => staff.doubtful_for.has(section))
-      and not movement.staves.any(staff => staff.sections.has(section))
-  })
-
-  staves = first.staves.filter(staff => staff.doubtful_for.has(section)).map(staff => staff.name)
-  Doubt { movement: first.name, has_empty_staff: false, staves }
+  if first_doubt(:no_staff, section, movements) is some(doubt) { return doubt }
+  if is_silent { first_doubt(:no_notes, section, movements) } else { none }
 }
 
-// This is for a section that has no notes, and no other doubt.
-fn first_mention(section: Section, movements: [Movement]) -> Doubt? {
-  claim (result is not none) == may_be_named(section, movements)
+fn first_doubt(kind: DoubtKind, section: Section, movements: [Movement]) -> Doubt? {
+  claim (result is not none) == match kind {
+    :no_staff => any movement in movements { may_lack_its_staff(section, movement) }
+    :no_notes => may_be_named(section, movements)
+  }
 
   first = try movements.first_where(movement => {
-    movement.staves.any(staff => staff.may_name.has(section))
+    movement.staves.any(staff => raises_doubt(kind, section, staff))
+      and (kind is :no_notes or not movement.staves.any(staff => staff.sections.has(section)))
   })
 
-  staves = first.staves.filter(staff => staff.may_name.has(section)).map(staff => staff.name)
-  Doubt { movement: first.name, has_empty_staff: true, staves }
+  staves = first.staves.filter(staff => raises_doubt(kind, section, staff)).map(staff => staff.name)
+  Doubt { kind, movement: first.name, staves }
+}
+
+fn raises_doubt(kind: DoubtKind, section: Section, staff: Staff) -> Bool {
+  match kind {
+    :no_staff => staff.doubtful_for.has(section)
+    :no_notes => staff.may_name.has(section)
+  }
 }
 
 fn divisi_of(section: Section, movements: [Movement]) -> List<Divisi> {
@@ -348,23 +364,23 @@ fn divisi_of(section: Section, movements: [Movement]) -> List<Divisi> {
   })
 }
 
-fn staff_names(movements: [Movement], is_wanted: fn([Section]) -> Bool) -> List<Text> {
+fn staff_names(movements: [Movement], is_wanted: fn(Staff) -> Bool) -> List<Text> {
   claim result.is_empty() == not any movement in movements {
-    any staff in movement.staves { is_wanted(staff.sections) }
+    any staff in movement.staves { is_wanted(staff) }
   }
 
   var names = Set<Text>()
   for done, movement in movements {
     invariant (names.size > 0) == any earlier in movements[..done] {
-      any staff in earlier.staves { is_wanted(staff.sections) }
+      any staff in earlier.staves { is_wanted(staff) }
     }
 
     spec had_names = names.size > 0
     for seen, staff in movement.staves {
       invariant (names.size > 0)
-        == (had_names or any above in movement.staves[..seen] { is_wanted(above.sections) })
+        == (had_names or any above in movement.staves[..seen] { is_wanted(above) })
 
-      if is_wanted(staff.sections) { names.add(staff.name) }
+      if is_wanted(staff) { names.add(staff.name) }
     }
   }
 

@@ -1,4 +1,3 @@
-import ./library { Staff }
 import ./season { Counts }
 
 fn concert(desks: Counts, spares: Counts = Counts {}) -> Concert {
@@ -62,6 +61,18 @@ test "a staff leaves in doubt only the sections that it's doubtful for" {
     else panic("it has a string staff")
   expect work.sections.map(section => section.doubt is not none) == [false, true, false]
   expect work.sections.map(section => section.is_tacet) == [false, false, true]
+}
+
+test "a missing staff is reported before an empty one in an earlier movement" {
+  shared = Staff { name: "Vc. e B.", sections: [:cello], doubtful_for: [:bass], may_name: [:bass] }
+  guitar = Staff { name: "Guitar", sections: [], doubtful_for: [:bass] }
+  empty = Staff { name: "Cb.", sections: [:bass], is_silent: true }
+  first = Movement { name: "I", staves: [guitar, shared, empty], passages: [] }
+  second = Movement { name: "II", staves: [guitar], passages: [] }
+  expect doubt_about(:bass, [first], true)
+    == Doubt { kind: :no_notes, movement: "I", staves: ["Vc. e B."] }
+  expect doubt_about(:bass, [first, second], true)
+    == Doubt { kind: :no_staff, movement: "II", staves: ["Guitar"] }
 }
 
 test "a work without strings isn't planned" {

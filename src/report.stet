@@ -47,7 +47,11 @@ pub fn problems(concerts: [ConcertPlan]) -> List<Text> {
 fn why_unplanned(section: SectionPlan) -> Text {
   title = section.section.title
   if section.doubt is some(doubt) {
-    lack = if doubt.has_empty_staff { "no notes on its own staff" } else { "no staff" }
+    lack = match doubt.kind {
+      :no_staff => "no staff"
+      :no_notes => "no notes on its own staff"
+    }
+
     return "{title} has {lack} in {doubt.movement} (doubtful staves: {doubt.staves.join(", ")})"
   }
 
