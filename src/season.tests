@@ -1,10 +1,11 @@
-fn with_concert(fields: Str) -> Text {
-  `{"concerts": [{"name": "Gala", "works": ["air.mxl"], ` + fields + "}]}"
+// Returns what's wrong with a season file.
+fn mistake(source: Str) -> Text {
+  _ = Season.parse(source) catch e { return "{e}" }
+  "accepted"
 }
 
-fn complaint(fields: Str) -> Text {
-  _ = Season.parse(with_concert(fields)) catch e { return "{e}" }
-  "accepted"
+fn with_concert(fields: Str) -> Text {
+  `{"concerts": [{"name": "Gala", "works": ["air.mxl"], ` + fields + "}]}"
 }
 
 test "each section has its own counts, and spares may be left out" {
@@ -16,15 +17,16 @@ test "each section has its own counts, and spares may be left out" {
 }
 
 test "a mistake is refused, with its place" {
-  expect complaint(`"desks": {"violas": 5}`)
+  expect mistake(with_concert(`"desks": {"violas": 5}`))
     == `"concerts[0].desks": line 1: violas isn't allowed here. Did you mean viola?`
-  expect complaint(`"desks": {"viola": -1}`)
+  expect mistake(with_concert(`"desks": {"viola": -1}`))
     == `"concerts[0].desks.viola": must be at least 0, and not too large`
-  expect complaint(`"desks": {"viola": 2.5}`) == `"concerts[0].desks.viola": must be a whole number`
-  expect complaint(`"desks": {"viola": 5, "viola": 4}`)
+  expect mistake(with_concert(`"desks": {"viola": 2.5}`))
+    == `"concerts[0].desks.viola": must be a whole number`
+  expect mistake(with_concert(`"desks": {"viola": 5, "viola": 4}`))
     == `"concerts[0].desks.viola": appears twice`
-  expect complaint(`"spares": {"viola": 1}`) == `"concerts[0].desks": is needed`
-  expect complaint(`"desks": {"viola": 5}, "spares": {"bass": 1}`)
+  expect mistake(with_concert(`"spares": {"viola": 1}`)) == `"concerts[0].desks": is needed`
+  expect mistake(with_concert(`"desks": {"viola": 5}, "spares": {"bass": 1}`))
     == `"concerts[0]": has spares for a section with no desks`
 }
 
@@ -49,18 +51,13 @@ test "a reduction is for its own sections, work and concert" {
   expect playing(season.concerts[0], "air") == [9, 8, 7, 6, 5]
 }
 
-fn reduction_mistake(entries: Str) -> Text {
-  _ = Season.parse(with_reductions(entries)) catch e { return "{e}" }
-  "accepted"
-}
-
 test "a work is reduced once, and only if that concert lists it" {
   air = `{"work": "air", "desks": {}}`
-  expect reduction_mistake(air) == "accepted"
-  expect reduction_mistake(air + `, {"work": "suite", "desks": {}}, ` + air)
+  expect mistake(with_reductions(air)) == "accepted"
+  expect mistake(with_reductions(air + `, {"work": "suite", "desks": {}}, ` + air))
     == `"air" is reduced twice in Gala`
   work = each("march", "Air")
-  expect reduction_mistake(air.replace("air", work))
+  expect mistake(with_reductions(air.replace("air", work)))
     == "\"{work}\" is reduced in Gala, but isn't one of its works"
 }
 
@@ -68,20 +65,21 @@ test "a section can't be reduced to more desks than the concert has" {
   section = each(Section.all)
   full = 9 - Int(section)
   entry = `{"work": "suite", "desks": {}}, {"work": "air", "desks": {"` + "{section.name}\": "
-  expect reduction_mistake("{entry}{full}}}") == "accepted"
-  expect reduction_mistake("{entry}{full + 1}}}")
+  expect mistake(with_reductions("{entry}{full}}}")) == "accepted"
+  expect mistake(with_reductions("{entry}{full + 1}}}"))
     == `"concerts[1]": reduces a section to more desks than it has`
-  expect complaint(`"desks": {}, "reduced": [{"work": "air.mxl", "desks": {"bass": 1}}]`)
-    == `"concerts[0]": reduces a section to more desks than it has`
+  expect mistake(
+    with_concert(`"desks": {}, "reduced": [{"work": "air.mxl", "desks": {"bass": 1}}]`)
+  ) == `"concerts[0]": reduces a section to more desks than it has`
 }
 
 test "a mistake in a reduction is refused, with its place" {
-  expect reduction_mistake(`{"work": "air"}`) == `"concerts[1].reduced[0].desks": is needed`
-  expect reduction_mistake(`{"work": "air", "desk": {}}`)
+  expect mistake(with_reductions(`{"work": "air"}`)) == `"concerts[1].reduced[0].desks": is needed`
+  expect mistake(with_reductions(`{"work": "air", "desk": {}}`))
     == `"concerts[1].reduced[0]": line 1: desk isn't allowed here. Did you mean desks?`
-  expect reduction_mistake(`{"work": "air", "desks": {"violas": 2}}`)
+  expect mistake(with_reductions(`{"work": "air", "desks": {"violas": 2}}`))
     == `"concerts[1].reduced[0].desks": line 1: violas isn't allowed here. Did you mean viola?`
-  expect reduction_mistake(`{"work": "air", "desks": {"viola": -1}}`)
+  expect mistake(with_reductions(`{"work": "air", "desks": {"viola": -1}}`))
     == `"concerts[1].reduced[0].desks.viola": must be at least 0, and not too large`
 }
 
@@ -91,12 +89,9 @@ fn with_corrections(entries: Str) -> Text {
     + "]}"
 }
 
-fn mistake(entries: Str) -> Text {
-  _ = Season.parse(with_corrections(entries)) catch e { return "{e}" }
-  "accepted"
+fn with_staff(fields: Str) -> Text {
+  with_corrections(`{"work": "air", "staves": [{` + fields + "}]}")
 }
-
-fn staff_mistake(fields: Str) -> Text { mistake(`{"work": "air", "staves": [{` + fields + "}]}") }
 
 test "each work has its own corrections, or none" {
   staves = `"staves": [{"name": "Bassi", "nth": 2, "sections": ["cello", "bass"]}]`
@@ -108,42 +103,42 @@ test "each work has its own corrections, or none" {
 }
 
 test "a work is corrected once, and only if a concert lists it" {
-  expect mistake(`{"work": "air"}, {"work": "suite"}, {"work": "air"}`)
+  expect mistake(with_corrections(`{"work": "air"}, {"work": "suite"}, {"work": "air"}`))
     == `"air" is corrected twice`
-  expect mistake(`{"work": "Air"}`) == `"Air" is corrected, but is in no concert`
-  expect mistake(`{"work": "air", "stave": []}`)
+  expect mistake(with_corrections(`{"work": "Air"}`)) == `"Air" is corrected, but is in no concert`
+  expect mistake(with_corrections(`{"work": "air", "stave": []}`))
     == `"corrections[0]": line 1: stave isn't allowed here. Did you mean staves?`
 }
 
 test "a mistake in a staff correction is refused, with its place" {
-  expect staff_mistake(`"name": "Bassi", "sections": ["cello", "bass", "cello"]`)
+  expect mistake(with_staff(`"name": "Bassi", "sections": ["cello", "bass", "cello"]`))
     == `"corrections[0].staves[0]": has a section twice`
-  expect staff_mistake(`"name": "Bassi", "nth": 0, "sections": []`)
+  expect mistake(with_staff(`"name": "Bassi", "nth": 0, "sections": []`))
     == `"corrections[0].staves[0].nth": must be at least 1`
-  expect staff_mistake(`"name": "Bassi"`) == `"corrections[0].staves[0].sections": is needed`
-  expect staff_mistake(`"name": "Bassi", "sections": ["basses"]`)
+  expect mistake(with_staff(`"name": "Bassi"`)) == `"corrections[0].staves[0].sections": is needed`
+  expect mistake(with_staff(`"name": "Bassi", "sections": ["basses"]`))
     == `"corrections[0].staves[0].sections[0]": must be violin1, violin2, viola, cello or bass`
-  expect staff_mistake(`"name": "Bassi", "sections": [], "number": 1`)
+  expect mistake(with_staff(`"name": "Bassi", "sections": [], "number": 1`))
     == `"corrections[0].staves[0]": line 1: the name at column 151 isn't allowed here`
 }
 
-fn passage_mistake(fields: Str) -> Text {
-  mistake(
+fn with_passage(fields: Str) -> Text {
+  with_corrections(
     `{"work": "air", "passages": [{"movement": "air", "from": "1", "to": "2", ` + fields + "}]}"
   )
 }
 
 test "a mistake in a passage correction is refused, with its place" {
-  expect passage_mistake(`"section": "viola", "voices": 1`) == "accepted"
-  expect passage_mistake(`"section": "viola", "voices": 0`)
+  expect mistake(with_passage(`"section": "viola", "voices": 1`)) == "accepted"
+  expect mistake(with_passage(`"section": "viola", "voices": 0`))
     == `"corrections[0].passages[0].voices": must be at least 1`
-  expect passage_mistake(`"section": "viola", "voices": 2, "solos": 1`) == "accepted"
-  expect passage_mistake(`"section": "viola", "voices": 2, "solos": 2`)
+  expect mistake(with_passage(`"section": "viola", "voices": 2, "solos": 1`)) == "accepted"
+  expect mistake(with_passage(`"section": "viola", "voices": 2, "solos": 2`))
     == `"corrections[0].passages[0]": has to have fewer solos than voices`
-  expect passage_mistake(`"section": "viola", "voices": 2, "solos": -1`)
+  expect mistake(with_passage(`"section": "viola", "voices": 2, "solos": -1`))
     == `"corrections[0].passages[0].solos": must be at least 0, and not too large`
-  expect passage_mistake(`"section": "violas", "voices": 2`)
+  expect mistake(with_passage(`"section": "violas", "voices": 2`))
     == `"corrections[0].passages[0].section": must be violin1, violin2, viola, cello or bass`
-  expect passage_mistake(`"section": "viola", "voice": 2`)
+  expect mistake(with_passage(`"section": "viola", "voice": 2`))
     == `"corrections[0].passages[0]": line 1: voice isn't allowed here. Did you mean voices?`
 }
