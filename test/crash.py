@@ -4,13 +4,16 @@
 One score is a named pipe, which holds the library in the middle of that work until it's killed.
 """
 import errno
-import json
 import os
 import shutil
 import signal
 import subprocess
+import sys
 import time
 from pathlib import Path
+
+sys.dont_write_bytecode = True
+import program
 
 AIR = Path(__file__).resolve().parent.parent / "testdata/scores/air.musicxml"
 WORKS = ["before.xml", "during.xml", "after.xml"]
@@ -39,15 +42,15 @@ def descendants(pid):
             yield from descendants(child)
 
 
-def reader_of_pipe(program):
-    for pid in descendants(program.pid):
+def reader_of_pipe(process):
+    for pid in descendants(process.pid):
         if any(file.resolve() == PIPE.resolve() for file in Path(f"/proc/{pid}/fd").iterdir()):
             return pid
 
 
-def crash_library(program, is_mended):
+def crash_library(process, is_mended):
     writer = wait_for(open_pipe)
-    library = wait_for(lambda: reader_of_pipe(program))
+    library = wait_for(lambda: reader_of_pipe(process))
 
     # The next try finds a new file, so that it can't be confused with this one.
     PIPE.unlink()
@@ -67,24 +70,22 @@ def run(crashes):
         PIPE.unlink()
         os.mkfifo(PIPE)
 
-    command = [os.environ["PROGRAM"], "season.json", "--library", "scores", "--out", "plan"]
-    with subprocess.Popen(command, stderr=subprocess.PIPE, text=True) as program:
+    with subprocess.Popen(program.command(), stderr=subprocess.PIPE, text=True) as process:
         try:
             for is_mended in crashes:
-                crash_library(program, is_mended)
-            _, errors = program.communicate(timeout=60)
+                crash_library(process, is_mended)
+            _, errors = process.communicate(timeout=60)
         finally:
-            program.kill()
+            process.kill()
 
-    entries = Path("plan/print-list.txt").read_text().split("\n-- ")[1:]
-    return program.returncode, [line for line in errors.splitlines() if line.startswith("divisi:")], entries
+    return process.returncode, program.complaints(errors), program.entries(program.document("print-list"))
 
 
 desks = {"violin1": 6, "violin2": 5, "viola": 4, "cello": 3}
-Path("season.json").write_text(json.dumps({"concerts": [{"name": "Gala", "desks": desks, "works": WORKS}]}))
+program.write_season({"concerts": [{"name": "Gala", "desks": desks, "works": WORKS}]})
 
 code, messages, (before, during, after) = run([])
-assert (code, messages) == (0, []) and "Cello" in during
+assert (code, messages) == (0, []) and "Cello" in during.text
 
 # One crash costs nothing.
 assert run([True]) == (0, [], [before, during, after])
@@ -94,5 +95,5 @@ reason = "the library crashed each time that it read this work"
 assert run([False, False]) == (
     1,
     [f"divisi: Gala: during.xml: {reason}"],
-    [before, f"during.xml --\nNOT PLANNED: {reason}\n", after],
+    [before, ("Gala", "during.xml", f"NOT PLANNED: {reason}\n"), after],
 )

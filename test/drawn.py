@@ -6,16 +6,15 @@ beat at a time. Each work is planned as it is, and again with drawn corrections,
 spelling of its name. Then one of those two is planned with fewer desks. The script starts in an empty
 folder. Its arguments are a seed and a number of works.
 """
-import json
 import os
 import random
-import subprocess
 import sys
 from collections import Counter
 from pathlib import Path
 from typing import NamedTuple
 
 sys.dont_write_bytecode = True
+import program
 from documents import SECTIONS, bars_of, check_copies, check_section
 
 SEED, WORKS = map(int, sys.argv[1:] or [1, 1500])
@@ -418,12 +417,6 @@ def check_work(concert, work, corrections, written, chart, print_list):
     return outcomes
 
 
-def entries(document):
-    """Each concert has one work. Returns what a document says below each work's name."""
-    concerts = Path(f"plan/{document}.txt").read_text().split("\n== ")[1:]
-    return [concert.partition(" --\n")[2] for concert in concerts]
-
-
 works, drawn_files = [], []
 for number in range(WORKS):
     files = [draw_file() for _ in range(rng.choice([1, 1, 2]))]
@@ -448,13 +441,13 @@ for number in range(WORKS):
     concerts.append({**concert, "reduced": [draw_reduction(concert)]})
     corrections.append(corrections[again])
 
-Path("season.json").write_text(json.dumps({"concerts": concerts, "corrections": corrections[WORKS:2 * WORKS]}))
-command = [os.environ["PROGRAM"], "season.json", "--library", "scores", "--out", "plan"]
-run = subprocess.run(command, stderr=subprocess.PIPE, text=True)
+program.write_season({"concerts": concerts, "corrections": corrections[WORKS:2 * WORKS]})
+run = program.run(timeout=None)
 assert run.returncode == 1, run.stderr
 
 seen = Counter()
-for work, given, concert, chart, print_list in zip(works, corrections, concerts, entries("desk-chart"), entries("print-list"), strict=True):
+charts, lists = ([entry.text for entry in program.entries(program.document(name))] for name in program.DOCUMENTS)
+for work, given, concert, chart, print_list in zip(works, corrections, concerts, charts, lists, strict=True):
     written = divided_bars(work, given["passages"])
     try:
         seen.update(check_work(concert, work, given, written, chart, print_list))
@@ -463,6 +456,6 @@ for work, given, concert, chart, print_list in zip(works, corrections, concerts,
         raise
 
 # Each missing plan has its line on standard error, and the drawing reached every kind of outcome.
-complaints = [line for line in run.stderr.splitlines() if line.startswith("divisi:")]
+complaints = program.complaints(run.stderr)
 assert len(complaints) == sum(seen[kind] for kind in ["staff misfit", "passage misfit", "shared staff", "no strings", "doubtful", "too few desks"])
 assert len(seen) == 11, seen

@@ -4,15 +4,13 @@
 It starts in an empty folder. Its argument is the number of concerts, each of which plays the symphony.
 The violas have a correction for every other bar, and are reduced in the last concert.
 """
-import json
 import os
 import random
-import subprocess
 import sys
 import zipfile
-from pathlib import Path
 
 sys.dont_write_bytecode = True
+import program
 from documents import SECTIONS, check_section
 
 CONCERTS = int(sys.argv[1]) if sys.argv[1:] else 3
@@ -66,12 +64,14 @@ concerts = [
 ]
 concerts[-1]["desks"]["viola"] = 12
 concerts[-1]["reduced"] = [{"work": "symphony", "desks": {"viola": 7}}]
-Path("season.json").write_text(json.dumps({"concerts": concerts, "corrections": [{"work": "symphony", "passages": passages}]}))
-subprocess.run([os.environ["PROGRAM"], "season.json", "--library", "scores", "--out", "plan"], check=True)
+program.write_season({"concerts": concerts, "corrections": [{"work": "symphony", "passages": passages}]})
+run = program.run(timeout=None)
+assert run.returncode == 0, run.stderr
 
-charts, lists = (Path(f"plan/{name}.txt").read_text().split("-- symphony --\n")[1:] for name in ["desk-chart", "print-list"])
+charts, lists = (program.entries(program.document(name)) for name in program.DOCUMENTS)
 for concert, chart, print_list in zip(concerts, charts, lists, strict=True):
-    for (section, title), table in zip(SECTIONS.items(), chart.split("\n== ")[0].split("\n\n"), strict=True):
+    assert chart.work == print_list.work == "symphony"
+    for (section, title), table in zip(SECTIONS.items(), chart.text.split("\n\n"), strict=True):
         own = passages if section == "viola" else []
         playing = concert["reduced"][0]["desks"].get(section) if "reduced" in concert else None
-        check_section(table, print_list, title, concert["desks"][section], concert["spares"][section], written[title], own, playing)
+        check_section(table, print_list.text, title, concert["desks"][section], concert["spares"][section], written[title], own, playing)

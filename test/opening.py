@@ -5,13 +5,15 @@ Opening is over too soon for crash.py to kill it from outside. So this runs a co
 whose library.py asks for its fate before each step. The fates wait in named pipes, one for each step,
 since the sandbox can't write a file and what's in memory is lost in a crash.
 """
-import json
 import os
 import re
 import shutil
-import subprocess
+import sys
 from itertools import product
 from pathlib import Path
+
+sys.dont_write_bytecode = True
+import program
 
 AIR = Path(__file__).resolve().parent.parent / "testdata/scores/air.musicxml"
 WORKS = ["a.xml", "b.xml", "c.xml"]
@@ -49,7 +51,7 @@ def set_up():
     for step in STEPS:
         os.mkfifo(f"scores/fates/{step}")
     desks = {"violin1": 6, "violin2": 5, "viola": 4, "cello": 3}
-    Path("season.json").write_text(json.dumps({"concerts": [{"name": "Gala", "desks": desks, "works": WORKS}]}))
+    program.write_season({"concerts": [{"name": "Gala", "desks": desks, "works": WORKS}]})
 
     shutil.copy(os.environ["PROGRAM"], "main")
     shutil.copytree(os.environ["PROGRAM"] + ".foreign", "main.foreign")
@@ -58,8 +60,8 @@ def set_up():
     glue.write_text(f"{glue.read_text()}\nFATES = {os.path.abspath('scores/fates')!r}\n{SABOTAGE}")
 
 
-def entries(document):
-    return Path(f"plan/{document}.txt").read_text().split("\n-- ")[1:]
+def saved_entries():
+    return {name: program.entries(program.document(name)) for name in program.DOCUMENTS}
 
 
 def run(**fates):
@@ -67,13 +69,12 @@ def run(**fates):
     pipes = {step: os.open(f"scores/fates/{step}", os.O_RDWR) for step in STEPS}
     for step, text in fates.items():
         os.write(pipes[step], text.encode())
-    command = ["./main", "season.json", "--library", "scores", "--out", "plan"]
-    done = subprocess.run(command, stderr=subprocess.PIPE, text=True, timeout=60)
+    done = program.run(executable="./main")
     for pipe in pipes.values():
         os.close(pipe)
 
-    messages = [line for line in done.stderr.splitlines() if line.startswith("divisi:")]
-    return done.returncode, messages, {step: "".join(re.findall(rf"fate {step} (.)", done.stderr)) for step in STEPS}
+    met = {step: "".join(re.findall(rf"fate {step} (.)", done.stderr)) for step in STEPS}
+    return done.returncode, program.complaints(done.stderr), met
 
 
 def lost_works(**fates):
@@ -82,9 +83,9 @@ def lost_works(**fates):
     code, messages, met = run(**fates)
     lost = [work for work in WORKS if f"divisi: Gala: {work}: {CRASHED}" in messages]
     assert (code, len(messages)) == (1 if lost else 0, len(lost)), (fates, code, messages)
-    for document, usual_entries in usual.items():
-        assert entries(document) == [
-            f"{work} --\nNOT PLANNED: {CRASHED}\n" if work in lost else entry for work, entry in zip(WORKS, usual_entries)
+    for name, entries in saved_entries().items():
+        assert entries == [
+            ("Gala", work, f"NOT PLANNED: {CRASHED}\n") if work in lost else entry for work, entry in zip(WORKS, usual[name])
         ], fates
 
     # Whatever was read is planned, and it takes two crashes to lose a work.
@@ -95,8 +96,8 @@ def lost_works(**fates):
 
 def failed_start(**fates):
     """Checks that the last run's documents are left alone, and returns the exit code and the messages."""
-    for document in usual:
-        Path(f"plan/{document}.txt").write_text("old")
+    for name in program.DOCUMENTS:
+        program.document_file(name).write_text("old")
     code, messages, met = run(**fates)
     assert met["read"] == "" and [file.read_text() for file in Path("plan").iterdir()] == ["old", "old"], fates
     return code, messages
@@ -107,8 +108,8 @@ set_up()
 # The whole season is read through one handle.
 code, messages, met = run()
 assert (code, messages, [met[step] for step in ["load", "open", "check", "read"]]) == (0, [], [".", ".", ".", "..."])
-usual = {document: entries(document) for document in ["print-list", "desk-chart"]}
-assert not any("NOT PLANNED" in entry for entry in usual["print-list"])
+usual = saved_entries()
+assert not any("NOT PLANNED" in entry.text for entry in usual["print-list"])
 
 # At the start, one crash as the folder is opened costs nothing, and doesn't use up the first work's tries.
 assert lost_works(check="x") == []

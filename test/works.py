@@ -1,13 +1,14 @@
 #!/usr/bin/env python3
 """Runs the built program on small works that are written out here, and reads both documents."""
-import json
-import os
 import re
-import subprocess
+import sys
 import tempfile
 import unittest
 from itertools import combinations, count, permutations
 from pathlib import Path
+
+sys.dont_write_bytecode = True
+import program
 
 NOTE = "<note><pitch><step>C</step><octave>4</octave></pitch><duration>4</duration></note>"
 REST = "<note><rest/><duration>4</duration></note>"
@@ -63,7 +64,7 @@ class Work(unittest.TestCase):
         return self.plan_season(files, season, work)
 
     def run_season(self, files, season):
-        """Each file has its text, or a Path if it's a link. Returns the run, and the folder for its documents."""
+        """Each file has its text, or a Path if it's a link. Returns the run and its folder."""
         folder = Path(self.enterContext(tempfile.TemporaryDirectory(dir=".")))
         for name, text in files.items():
             file = folder / "scores" / name
@@ -72,16 +73,15 @@ class Work(unittest.TestCase):
                 file.symlink_to(text)
             else:
                 file.write_text(text, encoding="utf-8")
-        (folder / "season.json").write_text(json.dumps(season))
-        command = [os.environ["PROGRAM"], "season.json", "--library", "scores", "--out", "plan"]
-        return subprocess.run(command, cwd=folder, capture_output=True, text=True, timeout=60), folder / "plan"
+        program.write_season(season, folder)
+        return program.run(folder), folder
 
     def plan_season(self, files, season, work):
         """Only `work`, in the concert "Spring", may have anything NOT PLANNED. Returns the reasons."""
-        run, out = self.run_season(files, season)
+        run, folder = self.run_season(files, season)
         reasons = lines_after(f"divisi: Spring: {work}: ", run.stderr)
         self.assertEqual((run.returncode, run.stdout), (1 if reasons else 0, ""), run.stderr)
-        self.chart, self.print_list = ((out / f"{name}.txt").read_text() for name in ["desk-chart", "print-list"])
+        self.chart, self.print_list = (program.document(name, folder) for name in program.DOCUMENTS)
         for document in [self.chart, self.print_list]:
             self.assertEqual(lines_after("NOT PLANNED: ", document), reasons)
         return reasons
@@ -521,8 +521,9 @@ class Reductions(Work):
         return self.plan_season(files, season, "concerto.xml")
 
     def assert_shows(self, document, *lines):
-        """Compares all that's below the first work's name."""
-        self.assertEqual(document.partition(" --\n")[2].splitlines(), list(lines))
+        """Compares all that's below the name of the only work."""
+        [entry] = program.entries(document)
+        self.assertEqual(entry.text.splitlines(), list(lines))
 
     def test_the_back_desks_sit_out(self):
         self.assertEqual(self.plan_concerto([self.VIOLINS], concert({"violin1": 8}, {"violin1": 6}, violin1=3)), [])
@@ -574,7 +575,7 @@ class Reductions(Work):
         for reduced in [[], [{"viola": 2}]]:
             spring = concert({"viola": 4}, *reduced, works=["concerto.xml", "symphony.xml"])
             self.assertEqual(self.plan_concerto([("Viola", NOTE, layers(2))], spring, summer), [])
-            entries.append([document.split("\n-- ")[2:] for document in [self.chart, self.print_list]])
+            entries.append([program.entries(document)[1:] for document in [self.chart, self.print_list]])
         self.assertEqual(*entries)
         self.assertEqual(lines_after("Desks ", self.chart), ["3-4 are tacet."])
 
@@ -637,8 +638,8 @@ class Reductions(Work):
             ([concert(desks, {"violin1": 6}, works=["symphony.xml"]), concert(desks, name="Summer")], "isn't one of its works"),
             ([concert(desks, {"violin1": 6}, {"violin1": 4})], "is reduced twice in Spring"),
         ]:
-            run, out = self.run_season({"concerto.xml": score(self.VIOLINS), "symphony.xml": score(self.VIOLINS)}, {"concerts": concerts})
-            self.assertEqual((run.returncode, run.stdout, out.exists()), (2, "", False))
+            run, folder = self.run_season({"concerto.xml": score(self.VIOLINS), "symphony.xml": score(self.VIOLINS)}, {"concerts": concerts})
+            self.assertEqual((run.returncode, run.stdout, (folder / "plan").exists()), (2, "", False))
             self.assertIn(reason, run.stderr)
 
 
