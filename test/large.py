@@ -7,21 +7,16 @@ The violas have a correction for every other bar, and are reduced in the last co
 import os
 import random
 import sys
-import zipfile
 
 sys.dont_write_bytecode = True
 import program
 from documents import SECTIONS, check_section
+from scores import layers, note, save_compressed, score, staff
 
 CONCERTS = int(sys.argv[1]) if sys.argv[1:] else 3
 MOVEMENTS, BARS = 12, 200
-VOICE = "<note><pitch><step>C</step><octave>4</octave></pitch><duration>1</duration></note>" * 4
+VOICE = note(length=1) * 4
 rng = random.Random(1)
-
-
-def part(number, counts):
-    bars = ("<backup><duration>4</duration></backup>".join([VOICE] * count) for count in counts)
-    return f'<part id="P{number}">' + "".join(f'<measure number="{n}">{bar}</measure>' for n, bar in enumerate(bars, 1)) + "</part>"
 
 
 def write_symphony():
@@ -30,17 +25,13 @@ def write_symphony():
     names = [f"Horn {number}" for number in range(15)] + list(written)
     os.makedirs("scores/symphony")
     for movement in range(1, MOVEMENTS + 1):
-        text = "<score-partwise><part-list>"
-        text += "".join(f'<score-part id="P{n}"><part-name>{name}</part-name></score-part>' for n, name in enumerate(names))
-        text += "</part-list>"
-        for number, name in enumerate(names):
+        staves = []
+        for name in names:
             counts = rng.choices([1, 1, 1, 1, 2, 2, 3, 4, 5] if name in written else [1], k=BARS)
-            text += part(number, counts)
+            staves.append(staff(name, *(layers(*[VOICE] * count) for count in counts)))
             if name in written:
                 written[name] += [(str(movement), bar, count) for bar, count in enumerate(counts, 1) if count > 1]
-        with zipfile.ZipFile(f"scores/symphony/{movement}.mxl", "w", zipfile.ZIP_DEFLATED) as archive:
-            archive.writestr("META-INF/container.xml", '<container><rootfiles><rootfile full-path="a.xml"/></rootfiles></container>')
-            archive.writestr("a.xml", text + "</score-partwise>")
+        save_compressed(f"scores/symphony/{movement}.mxl", score(*staves))
     return written
 
 

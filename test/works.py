@@ -4,51 +4,12 @@ import re
 import sys
 import tempfile
 import unittest
-from itertools import combinations, count, permutations
+from itertools import combinations, permutations
 from pathlib import Path
 
 sys.dont_write_bytecode = True
 import program
-
-NOTE = "<note><pitch><step>C</step><octave>4</octave></pitch><duration>4</duration></note>"
-REST = "<note><rest/><duration>4</duration></note>"
-
-
-def chord(size):
-    return NOTE + NOTE.replace("<note>", "<note><chord/>") * (size - 1)
-
-
-def mark(words):
-    return f"<direction><direction-type><words>{words}</words></direction-type></direction>"
-
-
-def layers(voices):
-    return "<backup><duration>4</duration></backup>".join([NOTE] * voices)
-
-
-def score(*staves, numbers=None):
-    """Each staff is a name followed by its bars, which are numbered from 1 unless `numbers` is given."""
-    names = "".join(f'<score-part id="P{n}"><part-name>{name}</part-name></score-part>' for n, (name, *_) in enumerate(staves))
-    music = ""
-    for n, (_, *bars) in enumerate(staves):
-        measures = (f'<measure number="{number}">{bar}</measure>' for number, bar in zip(numbers or count(1), bars))
-        music += f'<part id="P{n}">{"".join(measures)}</part>'
-    return f"<score-partwise><part-list>{names}</part-list>{music}</score-partwise>"
-
-
-def with_sound(text, name, sound):
-    tag = f"<part-name>{name}</part-name>"
-    return text.replace(tag, f"{tag}<score-instrument><instrument-sound>{sound}</instrument-sound></score-instrument>")
-
-
-def in_group(text, name):
-    """Puts all of a score's staves in one group."""
-    start = f'<part-group type="start"><group-name>{name}</group-name></part-group>'
-    return text.replace("<part-list>", f"<part-list>{start}").replace("</part-list>", '<part-group type="stop"/></part-list>')
-
-
-def one_note_each(*names):
-    return score(*((name, NOTE) for name in names))
+from scores import NOTE, REST, chord, group, in_voices, mark, note, one_note_each, score, staff
 
 
 class Work(unittest.TestCase):
@@ -91,6 +52,14 @@ def lines_after(prefix, text):
     return [line.removeprefix(prefix) for line in text.splitlines() if line.startswith(prefix)]
 
 
+def staff_correction(name, *sections, **nth):
+    return {"name": name, "sections": sections, **nth}
+
+
+def passage_correction(section, first, last, voices, movement="allegro", **solos):
+    return {"movement": movement, "section": section, "from": str(first), "to": str(last), "voices": voices, **solos}
+
+
 class DoubtfulStaves(Work):
     def test_bassi_may_be_the_cellos_and_the_basses(self):
         files = {"allegro.xml": one_note_each("Violino I", "Violino II", "Viola", "Bassi")}
@@ -123,14 +92,14 @@ class DoubtfulStaves(Work):
 
     def test_a_viola_with_a_pianos_sound_is_not_tacet(self):
         def files(bar):
-            return {"air.xml": with_sound(score(("Violin I", NOTE), ("Viola", bar)), "Viola", "keyboard.piano")}
+            return {"air.xml": score(staff("Violin I", NOTE), staff("Viola", bar, sound="keyboard.piano"))}
 
         self.assertEqual(self.plan(files(NOTE), violin1=8, viola=6), ["Viola has no staff in air (doubtful staves: Viola)"])
         self.assertEqual(self.plan(files(REST), violin1=8, viola=6), [])
 
     def test_a_keyboards_sound_leaves_the_staff_below_doubtful_too(self):
-        text = one_note_each("Viola", "Violoncello", "Basso")
-        files = {"allegro.xml": with_sound(with_sound(text, "Violoncello", "keyboard.piano"), "Basso", "keyboard.piano")}
+        lower = [staff(name, NOTE, sound="keyboard.piano") for name in ["Violoncello", "Basso"]]
+        files = {"allegro.xml": score(staff("Viola", NOTE), *lower)}
         self.assertEqual(self.plan(files, viola=4, bass=2), ["Double bass has no staff in allegro (doubtful staves: Violoncello, Basso)"])
 
     def test_a_work_with_only_doubtful_staves_has_no_strings(self):
@@ -159,16 +128,16 @@ class StaffNames(Work):
                 f"Cello has no staff in allegro (doubtful staves: {name})",
                 f"Double bass has no staff in allegro (doubtful staves: {name})",
             ])
-        files = {"allegro.xml": score(("Violoncello", NOTE, NOTE), ("Contrabasso (Fagotto ad lib.)", NOTE, layers(2)))}
+        files = {"allegro.xml": score(staff("Violoncello", NOTE, NOTE), staff("Contrabasso (Fagotto ad lib.)", NOTE, in_voices(2)))}
         self.assertEqual(self.plan(files, viola=4, cello=4, bass=1), ["Double bass has 1 desk for 2 voices in allegro, bar 2"])
 
     def test_a_staff_that_names_both_violin_sections_is_shared(self):
-        for name in ["1st Violins &amp; 2nd Violins", "1. Violine und 2. Violine", "Violini 1º e 2º"]:
-            self.assertEqual(self.plan({"allegro.xml": score((name, layers(2), NOTE))}, violin1=1, violin2=1), [])
+        for name in ["1st Violins & 2nd Violins", "1. Violine und 2. Violine", "Violini 1º e 2º"]:
+            self.assertEqual(self.plan({"allegro.xml": score(staff(name, in_voices(2), NOTE))}, violin1=1, violin2=1), [])
             self.assertEqual(self.chart.count("No divisi. Every desk reads part A."), 2, name)
 
     def test_two_numbers_with_no_and_are_doubtful_only_for_the_other_violins(self):
-        files = {"allegro.xml": score(("Violins 1-2", layers(2), NOTE))}
+        files = {"allegro.xml": score(staff("Violins 1-2", in_voices(2), NOTE))}
         reasons = self.plan(files, violin1=6, violin2=5, viola=4)
         self.assertEqual(reasons, ["Violin II has no staff in allegro (doubtful staves: Violins 1-2)"])
         self.assertRegex(self.chart, r"\nallegro +bar 1 +in 2 ")
@@ -180,32 +149,33 @@ class StaffNames(Work):
 
     def test_no_desk_is_seated_on_a_soloists_staff(self):
         for name in ["Viola sola", "Solobratsche"]:
-            self.assertEqual(self.plan({"allegro.xml": with_sound(one_note_each(name, "Viole"), name, "strings.viola")}, viola=1), [])
+            files = {"allegro.xml": score(staff(name, NOTE, sound="strings.viola"), staff("Viole", NOTE))}
+            self.assertEqual(self.plan(files, viola=1), [])
             self.assertIn("Viola, 1 desk (staves: Viole)\nNo divisi.", self.chart)
             self.assertIn(f"Staves in no string section: {name}\n", self.print_list)
 
     def test_a_staff_in_a_group_of_two_sections_is_only_its_own(self):
-        files = {"allegro.xml": in_group(score(("Vc.", layers(2), NOTE), ("Cb.", NOTE, NOTE)), "Violoncelli e Bassi")}
+        files = {"allegro.xml": score(group("Violoncelli e Bassi", staff("Vc.", in_voices(2), NOTE), staff("Cb.", NOTE, NOTE)))}
         self.assertEqual(self.plan(files, cello=1, bass=2), ["Cello has 1 desk for 2 voices in allegro, bar 1"])
         self.assertEqual(self.plan(files, viola=4, cello=4, bass=2), [])
         self.assertRegex(self.chart, r"Cello, 4 desks \(staves: Violoncelli e Bassi Vc.\)\n.*\n.*\nallegro +bar 1 +in 2 ")
         self.assertIn("Double bass, 2 desks (staves: Cb.)\nNo divisi.", self.chart)
 
-        files = {"allegro.xml": in_group(one_note_each("Va.", "Vc."), "Violas &amp; Cellos")}
+        files = {"allegro.xml": score(group("Violas & Cellos", staff("Va.", NOTE), staff("Vc.", NOTE)))}
         self.assertEqual(self.plan(files, viola=1, cello=1, bass=1), [])
 
     def test_a_label_picks_one_of_a_groups_two_violin_sections(self):
-        files = {"allegro.xml": in_group(score(("I", NOTE, NOTE), ("II", layers(2), NOTE)), "Violini I e II")}
+        files = {"allegro.xml": score(group("Violini I e II", staff("I", NOTE, NOTE), staff("II", in_voices(2), NOTE)))}
         self.assertEqual(self.plan(files, violin1=1, violin2=1), ["Violin II has 1 desk for 2 voices in allegro, bar 1"])
 
     def test_a_staff_in_a_group_is_corrected_by_the_name_that_is_shown(self):
-        files = {"allegro.xml": in_group(one_note_each("Vc.", "Cb."), "Violoncelli e Bassi")}
-        self.assertEqual(self.plan(files, [staff("Violoncelli e Bassi Vc.", "viola")], viola=1, cello=1, bass=1), [])
+        files = {"allegro.xml": score(group("Violoncelli e Bassi", staff("Vc.", NOTE), staff("Cb.", NOTE)))}
+        self.assertEqual(self.plan(files, [staff_correction("Violoncelli e Bassi Vc.", "viola")], viola=1, cello=1, bass=1), [])
         self.assertIn("Viola, 1 desk (staves: Violoncelli e Bassi Vc.)", self.chart)
         self.assertIn("Cello, 1 desk: tacet", self.chart)
 
     def test_a_staff_without_the_basses_is_not_theirs(self):
-        files = {"allegro.xml": score(("Violoncelli (senza Bassi)", layers(2), NOTE), ("Contrabassi", NOTE, NOTE))}
+        files = {"allegro.xml": score(staff("Violoncelli (senza Bassi)", in_voices(2), NOTE), staff("Contrabassi", NOTE, NOTE))}
         self.assertEqual(self.plan(files, cello=1, bass=1), ["Cello has 1 desk for 2 voices in allegro, bar 1"])
 
     def test_an_orchestras_number_is_not_the_violins(self):
@@ -215,74 +185,77 @@ class StaffNames(Work):
 
     def test_the_sound_of_a_harpsichord_or_a_drum_silences_no_section(self):
         for name, sound in [("Basso (Cembalo)", "keyboard.harpsichord"), ("Contrabasso e Timpani", "drum.timpani")]:
-            files = {"allegro.xml": with_sound(one_note_each("Viola", name), name, sound)}
+            files = {"allegro.xml": score(staff("Viola", NOTE), staff(name, NOTE, sound=sound))}
             self.assertEqual(self.plan(files, viola=4, bass=2), [f"Double bass has no staff in allegro (doubtful staves: {name})"])
 
     def test_an_empty_staff_does_not_silence_a_section_that_another_may_name(self):
         def files(*bass):
-            return {"allegro.xml": score(("Violoncelles et C.B.", NOTE, NOTE), ("Contrebasses", *bass))}
+            return {"allegro.xml": score(staff("Violoncelles et C.B.", NOTE, NOTE), staff("Contrebasses", *bass))}
 
         reason = "Double bass has no notes on its own staff in allegro (doubtful staves: Violoncelles et C.B.)"
         self.assertEqual(self.plan(files(REST, REST), cello=4, bass=2), [reason])
         self.assertEqual(self.plan(files(REST, NOTE), cello=4, bass=2), [])
-        self.assertEqual(self.plan(files(REST, REST), [staff("Violoncelles et C.B.", "cello")], cello=4, bass=2), [])
+        self.assertEqual(self.plan(files(REST, REST), [staff_correction("Violoncelles et C.B.", "cello")], cello=4, bass=2), [])
 
     def test_an_empty_staff_is_still_tacet_beside_one_that_does_not_name_it(self):
         for name in ["Guitar", "Continuo", "Contrabasso solo", "Violas (outside)", "Violoncelli (senza Bassi)"]:
-            files = {"allegro.xml": score(("Viola", NOTE), ("Cello", NOTE), (name, NOTE), ("Contrabassi", REST))}
+            files = {"allegro.xml": score(staff("Viola", NOTE), staff("Cello", NOTE), staff(name, NOTE), staff("Contrabassi", REST))}
             self.assertEqual(self.plan(files, viola=2, cello=2, bass=2), [], name)
             self.assertIn("Double bass, 2 desks: tacet", self.chart)
 
 
 class Marks(Work):
     def test_a_bare_number_changes_the_div_in_force(self):
-        files = {"elegy.xml": score(("Viola", mark("div. a 2") + chord(2), mark("a 3") + chord(3)))}
+        files = {"elegy.xml": score(staff("Viola", mark("div. a 2") + chord(2), mark("a 3") + chord(3)))}
         self.assertEqual(self.plan(files, viola=2), ["Viola has 2 desks for 3 voices in elegy, bar 2"])
 
     def test_a_div_beside_a_unis_divides_a_shared_staff(self):
         refusal = 'march.xml: bar 1 of the shared staff "Violoncello e Basso" divides, so each section needs its own staff'
         for marks in [["Vc. div., Cb. unis."], ["Vc. div.", "Cb. unis."], ["Cb. unis.", "Vc. div."], ["Vc. div. a 2, Cb. unis."]]:
-            files = {"march.xml": score(("Violoncello e Basso", "".join(map(mark, marks)) + chord(3)))}
+            files = {"march.xml": score(staff("Violoncello e Basso", "".join(map(mark, marks)) + chord(3)))}
             self.assertEqual(self.plan(files, cello=5, bass=4), [refusal], marks)
 
     def test_a_divs_number_is_ignored_on_a_shared_staff(self):
         refusal = 'march.xml: bar 2 of the shared staff "Violoncello e Basso" divides, so each section needs its own staff'
         for first, second in [("Vc. div. a 2", "dolce"), ("div. a 1", "dolce"), ("div.", "a 2")]:
-            files = {"march.xml": score(("Violoncello e Basso", mark(first) + chord(2), mark(second) + chord(3)))}
+            files = {"march.xml": score(staff("Violoncello e Basso", mark(first) + chord(2), mark(second) + chord(3)))}
             self.assertEqual(self.plan(files, cello=5, bass=4), [refusal], first)
 
     def test_non_div_says_only_unis(self):
-        files = {"march.xml": score(("Violoncello e Basso", mark("Vc. non div., Cb. unis.") + chord(3)))}
+        files = {"march.xml": score(staff("Violoncello e Basso", mark("Vc. non div., Cb. unis.") + chord(3)))}
         self.assertEqual(self.plan(files, cello=5, bass=4), [])
 
 
 class UnisonStaff(Work):
     def test_no_desk_is_seated_on_its_rests(self):
-        others = [("Flute", NOTE, NOTE), ("Harp", NOTE, NOTE)]
-        files = {"nocturne.xml": score(*others, ("Viola", NOTE, REST), ("Viola a", REST, NOTE), ("Viola b", REST, NOTE))}
+        others = [staff("Flute", NOTE, NOTE), staff("Harp", NOTE, NOTE)]
+        files = {"nocturne.xml": score(*others, staff("Viola", NOTE, REST), staff("Viola a", REST, NOTE), staff("Viola b", REST, NOTE))}
         self.assertEqual(self.plan(files, violin1=8, viola=2), [])
         self.assertRegex(self.chart, r"\nnocturne +bar 2 +in 2 +1 +2\n")
 
 
 class MovementsInOneFile(Work):
     def test_a_div_ends_with_its_movement(self):
-        files = {"symphony.xml": score(("Viola", NOTE, mark("div.") + chord(2), chord(4), layers(3)), numbers=[1, 2, 1, 2])}
+        files = {"symphony.xml": score(staff("Viola", NOTE, mark("div.") + chord(2), chord(4), in_voices(3), numbers=[1, 2, 1, 2]))}
         self.assertEqual(self.plan(files, viola=2), ["Viola has 2 desks for 3 voices in symphony (2), bar 2"])
         self.assertEqual(self.plan(files, viola=3), [])
         self.assertRegex(self.chart, r"\nsymphony \(1\) +bar 2 +in 2 .*\nsymphony \(2\) +bar 2 +in 3 ")
 
     def test_only_a_return_to_0_or_1_begins_a_movement(self):
-        viola = ("Viola", mark("div.") + NOTE, NOTE, chord(3))
+        def files(numbers):
+            return {"air.xml": score(staff("Viola", mark("div.") + NOTE, NOTE, chord(3), numbers=numbers))}
+
         for numbers in [[1, 2, 0], [0, 1, 0], [7, 8, 1], [2, "X1", 1], [1, 2, "1a"]]:
-            self.assertEqual(self.plan({"air.xml": score(viola, numbers=numbers)}, viola=2), [], numbers)
+            self.assertEqual(self.plan(files(numbers), viola=2), [], numbers)
         for numbers in [[1, 9, 2], [1, 12, 10], [0, 1, 1], [0, "1a", "1b"], [1, 2, "X1"]]:
             reason = f"Viola has 2 desks for 3 voices in air, bar {numbers[-1]}"
-            self.assertEqual(self.plan({"air.xml": score(viola, numbers=numbers)}, viola=2), [reason])
+            self.assertEqual(self.plan(files(numbers), viola=2), [reason])
 
     def test_messages_name_the_movement(self):
-        files = {"mass.xml": score(("Viola", *[NOTE] * 4), ("Bassi", REST, REST, REST, NOTE), numbers=[1, 2, 0, 1])}
+        numbers = [1, 2, 0, 1]
+        files = {"mass.xml": score(staff("Viola", *[NOTE] * 4, numbers=numbers), staff("Bassi", REST, REST, REST, NOTE, numbers=numbers))}
         self.assertEqual(self.plan(files, viola=2, cello=2), ["Cello has no staff in mass (2) (doubtful staves: Bassi)"])
-        files = {"mass.xml": score(("Cello/Bass", NOTE, NOTE, layers(3)), numbers=[1, 2, 1])}
+        files = {"mass.xml": score(staff("Cello/Bass", NOTE, NOTE, in_voices(3), numbers=[1, 2, 1]))}
         self.assertEqual(self.plan(files, cello=2), [
             'mass (2): bar 1 of the shared staff "Cello/Bass" divides, so each section needs its own staff',
         ])
@@ -293,17 +266,17 @@ class Folders(Work):
 
     def test_a_missing_work_costs_no_other(self):
         season = {"concerts": [{"name": "Spring", "desks": {"viola": 4}, "works": ["lost.xml", "allegro.xml"]}]}
-        reasons = self.plan_season({"allegro.xml": score(("Viola", layers(2), NOTE))}, season, "lost.xml")
+        reasons = self.plan_season({"allegro.xml": score(staff("Viola", in_voices(2), NOTE))}, season, "lost.xml")
         self.assertEqual(reasons, ["lost.xml: no such file or directory"])
         self.assertRegex(self.chart, r"\nallegro +bar 1 +in 2 +1 +2\n")
         self.assertRegex(self.print_list, r"\nViola +A +1-2 .*\nViola +B +3-4 ")
 
     def test_an_act_in_a_subfolder_is_not_skipped(self):
-        files = {"opera/overture.xml": self.AIR, "opera/act1/1.xml": score(("Viola", layers(2)))}
+        files = {"opera/overture.xml": self.AIR, "opera/act1/1.xml": score(staff("Viola", in_voices(2)))}
         self.assertEqual(self.plan(files, viola=6), ["its folder has scores in a subfolder: act1"])
 
     def test_a_movement_in_two_files_is_not_charted_twice(self):
-        files = {"suite/1.xml": score(("Viola", layers(2))), "suite/1.musicxml": score(("Viola", layers(3)))}
+        files = {"suite/1.xml": score(staff("Viola", in_voices(2))), "suite/1.musicxml": score(staff("Viola", in_voices(3)))}
         self.assertEqual(self.plan(files, viola=6), ["its folder has scores whose names differ only in their endings: 1.musicxml, 1.xml"])
 
     def test_every_subfolder_with_a_score_is_named(self):
@@ -323,7 +296,7 @@ class Folders(Work):
         doubled = {"1.mxl": {"1.mxl", "1.xml"}, "1.XML": {"1.XML", "1.xml"}}
         skipped = ["1.pdf", "._1.xml", ".old/1.xml", "parts/1.pdf", "parts/.1.xml", "parts/.old/1.xml", "parts/a.xml/1.pdf"]
         for extras in combinations([*added, *nested, *doubled, *skipped], 2):
-            reasons = self.plan({f"suite/{name}": score(("Viola", layers(2))) for name in ["1.xml", *extras]}, viola=2)
+            reasons = self.plan({f"suite/{name}": score(staff("Viola", in_voices(2))) for name in ["1.xml", *extras]}, viola=2)
             named = {name for reason in reasons for name in reason.partition(": ")[2].split(", ")}
             at_fault = {nested[name] for name in extras if name in nested} or {each for name in extras for each in doubled.get(name, [])}
             self.assertEqual(named, at_fault, extras)
@@ -331,51 +304,47 @@ class Folders(Work):
             self.assertCountEqual(re.findall(r"^(\S+) +bar 1 ", self.chart, re.MULTILINE), movements, extras)
 
 
-def staff(name, *sections, **nth):
-    return {"name": name, "sections": sections, **nth}
-
-
 class StaffCorrections(Work):
     def test_bassi_can_be_given_to_the_cellos_and_the_basses(self):
         files = {"allegro.xml": one_note_each("Violino I", "Violino II", "Viola", "Bassi")}
-        self.assertEqual(self.plan(files, [staff("Bassi", "cello", "bass")], violin1=4, violin2=3, viola=2, cello=2, bass=1), [])
+        self.assertEqual(self.plan(files, [staff_correction("Bassi", "cello", "bass")], violin1=4, violin2=3, viola=2, cello=2, bass=1), [])
         self.assertIn("Cello, 2 desks (staves: Bassi)\nNo divisi.", self.chart)
         self.assertIn("Double bass, 1 desk (staves: Bassi)\nNo divisi.", self.chart)
 
     def test_nth_picks_a_soloist_only_in_files_with_several_of_the_name(self):
         files = {
-            "concerto/1.xml": score(("Violoncello", layers(2), layers(2)), ("Viola", NOTE, NOTE), ("Violoncello", NOTE, NOTE)),
-            "concerto/2.xml": score(("Viola", NOTE, NOTE), ("Violoncello", NOTE, layers(2))),
+            "concerto/1.xml": score(staff("Violoncello", in_voices(2), in_voices(2)), staff("Viola", NOTE, NOTE), staff("Violoncello", NOTE, NOTE)),
+            "concerto/2.xml": score(staff("Viola", NOTE, NOTE), staff("Violoncello", NOTE, in_voices(2))),
         }
-        reasons = self.plan(files, [staff("Violoncello", nth=1)], viola=2, cello=1)
+        reasons = self.plan(files, [staff_correction("Violoncello", nth=1)], viola=2, cello=1)
         self.assertEqual(reasons, ["Cello has 1 desk for 2 voices in 2, bar 2"])
         self.assertIn("Staves in no string section: Violoncello\n", self.print_list)
 
     def test_a_corrected_staff_is_not_refused_for_its_name(self):
-        files = {"allegro.xml": score(("Violins", NOTE, NOTE), ("Violins", NOTE, layers(2)))}
-        first, second = staff("Violins", "violin1", nth=1), staff("Violins", "violin2", nth=2)
+        files = {"allegro.xml": score(staff("Violins", NOTE, NOTE), staff("Violins", NOTE, in_voices(2)))}
+        first, second = staff_correction("Violins", "violin1", nth=1), staff_correction("Violins", "violin2", nth=2)
         self.assertEqual(self.plan(files, [first, second], violin1=1, violin2=1), ["Violin II has 1 desk for 2 voices in allegro, bar 2"])
         self.assertEqual(self.plan(files, [first], violin1=1), ['allegro.xml: the staff "Violins" has to be named as Violin I, Violin II or a solo'])
 
     def test_a_corrected_staff_is_never_doubtful_whatever_its_sound(self):
         for name, sound in [("Guitar", ""), ("Continuo", "strings.cello"), ("Solo Violin", ""), ("Cello", "keyboard.piano"), ("Oboe", "wind.reed.oboe")]:
-            files = {"air.xml": with_sound(one_note_each("Viola", name), name, sound)}
+            files = {"air.xml": score(staff("Viola", NOTE), staff(name, NOTE, sound=sound))}
             for sections, tacet in [([], 2), (["bass"], 1)]:
-                self.assertEqual(self.plan(files, [staff(name, *sections)], viola=2, cello=2, bass=2), [], name)
+                self.assertEqual(self.plan(files, [staff_correction(name, *sections)], viola=2, cello=2, bass=2), [], name)
                 self.assertEqual(self.chart.count(": tacet"), tacet, name)
 
     def test_other_staves_keep_their_guesses(self):
-        self.assertEqual(self.plan({"air.xml": one_note_each("Violoncello", "Bassi")}, [staff("Violoncello")], bass=2), [])
+        self.assertEqual(self.plan({"air.xml": one_note_each("Violoncello", "Bassi")}, [staff_correction("Violoncello")], bass=2), [])
         self.assertIn("Double bass, 2 desks (staves: Bassi)", self.chart)
-        reasons = self.plan({"air.xml": one_note_each("Viol. III", "Bassi")}, [staff("Viol. III", "cello")], cello=2, bass=2)
+        reasons = self.plan({"air.xml": one_note_each("Viol. III", "Bassi")}, [staff_correction("Viol. III", "cello")], cello=2, bass=2)
         self.assertEqual(reasons, ["Double bass has no staff in air (doubtful staves: Bassi)"])
 
     def test_the_rules_for_shared_staves_follow_the_correction(self):
-        files = {"air.xml": score(("Cello/Bass", mark("div. a 2") + chord(3)))}
-        self.assertEqual(self.plan(files, [staff("Cello/Bass", "cello")], cello=1), ["Cello has 1 desk for 2 voices in air, bar 1"])
-        files = {"air.xml": score(("Viola", layers(3)))}
-        self.assertEqual(self.plan(files, [staff("Viola", "viola", "cello", "bass")], viola=1, cello=1, bass=1), [])
-        self.assertEqual(self.plan(files, [staff("Viola", "viola", "cello")], viola=3, cello=3), [
+        files = {"air.xml": score(staff("Cello/Bass", mark("div. a 2") + chord(3)))}
+        self.assertEqual(self.plan(files, [staff_correction("Cello/Bass", "cello")], cello=1), ["Cello has 1 desk for 2 voices in air, bar 1"])
+        files = {"air.xml": score(staff("Viola", in_voices(3)))}
+        self.assertEqual(self.plan(files, [staff_correction("Viola", "viola", "cello", "bass")], viola=1, cello=1, bass=1), [])
+        self.assertEqual(self.plan(files, [staff_correction("Viola", "viola", "cello")], viola=3, cello=3), [
             'air.xml: bar 1 of the shared staff "Viola" divides, so each section needs its own staff',
         ])
 
@@ -384,29 +353,26 @@ class StaffCorrections(Work):
         files = {"air.xml": one_note_each("Viola", "", "  Tenor\n Viol " + "x".join(map(chr, codes)))}
         self.plan(files, viola=1)
         [names] = lines_after("Staves in no string section: ", self.print_list)
-        self.assertEqual(self.plan(files, [staff(name, "cello") for name in names.split(", ")], viola=1, cello=2), [])
+        self.assertEqual(self.plan(files, [staff_correction(name, "cello") for name in names.split(", ")], viola=1, cello=2), [])
         self.assertIn(f"Cello, 2 desks (staves: {names})", self.chart)
 
     def test_the_first_that_does_not_fit_is_reported(self):
         files = {"suite/1.xml": one_note_each("Violins", "Violins", "Viola"), "suite/2.xml": one_note_each("Bassi")}
+        bassi, viola = staff_correction("Bassi"), staff_correction("Viola")
         for staves, reason in [
-            ([staff("Bassi"), staff("viola")], '2: no staff is named "viola"'),
-            ([staff("Viola", nth=1)], '1: "nth" is 1, but no file has 2 or more staves named "Viola"'),
-            ([staff("Violins", nth=3)], '1: "nth" is 3, but no file has 3 or more staves named "Violins"'),
-            ([staff("Violins", nth=2), staff("Bassi"), staff("Violins")], '3: "Violins" is already matched by staff correction 1'),
-            ([staff("Bassi"), staff("Bassi"), staff("Viola"), staff("Viola")], '2: "Bassi" is already matched by staff correction 1'),
-            ([staff("Bass"), staff("Viola"), staff("Viola")], '1: no staff is named "Bass"'),
+            ([bassi, staff_correction("viola")], '2: no staff is named "viola"'),
+            ([staff_correction("Viola", nth=1)], '1: "nth" is 1, but no file has 2 or more staves named "Viola"'),
+            ([staff_correction("Violins", nth=3)], '1: "nth" is 3, but no file has 3 or more staves named "Violins"'),
+            ([staff_correction("Violins", nth=2), bassi, staff_correction("Violins")], '3: "Violins" is already matched by staff correction 1'),
+            ([bassi, bassi, viola, viola], '2: "Bassi" is already matched by staff correction 1'),
+            ([staff_correction("Bass"), viola, viola], '1: no staff is named "Bass"'),
         ]:
             self.assertEqual(self.plan(files, staves, viola=2), [f"staff correction {reason}"])
 
     def test_a_misspelled_name_comes_before_the_refusals_that_it_leaves(self):
-        files = {"suite/1.xml": score(("Violoncello e Basso", layers(3), NOTE)), "suite/2.xml": one_note_each("Violins")}
-        reasons = self.plan(files, [staff("Violin", "violin1")], violin1=4, cello=4, bass=2)
+        files = {"suite/1.xml": score(staff("Violoncello e Basso", in_voices(3), NOTE)), "suite/2.xml": one_note_each("Violins")}
+        reasons = self.plan(files, [staff_correction("Violin", "violin1")], violin1=4, cello=4, bass=2)
         self.assertEqual(reasons, ['staff correction 1: no staff is named "Violin"'])
-
-
-def passage(section, first, last, voices, movement="allegro", **solos):
-    return {"movement": movement, "section": section, "from": str(first), "to": str(last), "voices": voices, **solos}
 
 
 class PassageCorrections(Work):
@@ -414,8 +380,8 @@ class PassageCorrections(Work):
         return [" ".join(row.split()) for row in lines_after("allegro ", self.chart)]
 
     def test_a_solo_gets_the_front_desk(self):
-        files = {"allegro.xml": score(("Violin I", layers(3), layers(3), layers(2)))}
-        self.assertEqual(self.plan(files, passages=[passage("violin1", 1, 2, 3, solos=1)], violin1=8), [])
+        files = {"allegro.xml": score(staff("Violin I", in_voices(3), in_voices(3), in_voices(2)))}
+        self.assertEqual(self.plan(files, passages=[passage_correction("violin1", 1, 2, 3, solos=1)], violin1=8), [])
         self.assertEqual(self.chart.splitlines()[-4:], [
             "                   Desks             1  2-4  5  6-8",
             "                   Part              A  B    C  D",
@@ -424,71 +390,73 @@ class PassageCorrections(Work):
         ])
 
     def test_what_is_left_of_a_passage_keeps_its_voices(self):
-        files = {"allegro.xml": score(("Viola", *[layers(3)] * 4))}
-        reasons = self.plan(files, passages=[passage("viola", 1, 2, 1)], viola=2)
+        files = {"allegro.xml": score(staff("Viola", *[in_voices(3)] * 4))}
+        reasons = self.plan(files, passages=[passage_correction("viola", 1, 2, 1)], viola=2)
         self.assertEqual(reasons, ["Viola has 2 desks for 3 voices in allegro, bars 3-4"])
-        self.assertEqual(self.plan(files, passages=[passage("viola", 2, 2, 1)], viola=3), [])
+        self.assertEqual(self.plan(files, passages=[passage_correction("viola", 2, 2, 1)], viola=3), [])
         self.assertEqual(self.rows(), ["bar 1 in 3 1 2 3", "bar 2 in 1 (corrected) 1 1 1", "bars 3-4 in 3 1 2 3"])
 
     def test_each_is_a_row_of_its_own_in_bar_order(self):
-        files = {"allegro.xml": score(("Viola", layers(2), NOTE, REST, layers(3), layers(2)))}
-        self.assertEqual(self.plan(files, passages=[passage("viola", 3, 4, 2), passage("viola", 2, 2, 2)], viola=2), [])
+        files = {"allegro.xml": score(staff("Viola", in_voices(2), NOTE, REST, in_voices(3), in_voices(2)))}
+        self.assertEqual(self.plan(files, passages=[passage_correction("viola", 3, 4, 2), passage_correction("viola", 2, 2, 2)], viola=2), [])
         self.assertEqual(self.rows(), ["bar 1 in 2 1 2", "bar 2 in 2 (corrected) 1 2", "bars 3-4 in 2 (corrected) 1 2", "bar 5 in 2 1 2"])
 
     def test_bars_are_the_first_with_their_numbers(self):
-        files = {"allegro.xml": score(("Viola", *[NOTE] * 7), numbers=[2, 3, 3, "4a", 2, 3, "4a"])}
-        self.assertEqual(self.plan(files, passages=[passage("viola", "4a", 3, 2), passage("viola", 2, 3, 1)], viola=2), [])
+        files = {"allegro.xml": score(staff("Viola", *[NOTE] * 7, numbers=[2, 3, 3, "4a", 2, 3, "4a"]))}
+        self.assertEqual(self.plan(files, passages=[passage_correction("viola", "4a", 3, 2), passage_correction("viola", 2, 3, 1)], viola=2), [])
         self.assertEqual(self.rows(), ["bars 2-3 in 1 (corrected) 1 1", "bars 4a-3 in 2 (corrected) 1 2"])
 
     def test_a_movement_is_named_as_in_the_chart(self):
-        files = {"suite/a\tb\u200e.xml": score(("Viola", NOTE, NOTE, layers(2)), numbers=[1, 2, "0\u2028"])}
+        files = {"suite/a\tb\u200e.xml": score(staff("Viola", NOTE, NOTE, in_voices(2), numbers=[1, 2, "0\u2028"]))}
         self.plan(files, viola=2)
         name, number = re.search(r"^(.*)  bar (\S+)", self.chart, re.MULTILINE).groups()
-        self.assertEqual(self.plan(files, passages=[passage("viola", number, number, 1, name)], viola=2), [])
+        self.assertEqual(self.plan(files, passages=[passage_correction("viola", number, number, 1, name)], viola=2), [])
         self.assertIn(f"{name}  bar {number}  in 1 (corrected)  1\n", self.chart)
 
     def test_too_few_desks_are_refused_as_usual(self):
         files = {"allegro.xml": one_note_each("Viola")}
-        self.assertEqual(self.plan(files, passages=[passage("viola", 1, 1, 3, solos=2)], viola=2), ["Viola has 2 desks for 3 voices in allegro, bar 1"])
-        self.assertEqual(self.plan(files, passages=[passage("viola", 1, 1, 1)]), ["Viola plays, but has no desks"])
+        reasons = self.plan(files, passages=[passage_correction("viola", 1, 1, 3, solos=2)], viola=2)
+        self.assertEqual(reasons, ["Viola has 2 desks for 3 voices in allegro, bar 1"])
+        self.assertEqual(self.plan(files, passages=[passage_correction("viola", 1, 1, 1)]), ["Viola plays, but has no desks"])
 
     def test_they_apply_after_the_staves(self):
-        files, passages = {"allegro.xml": one_note_each("Viola", "Bassi")}, [passage("cello", 1, 1, 2)]
-        self.assertEqual(self.plan(files, [staff("Bassi", "cello")], passages, viola=1, cello=2), [])
+        files, passages = {"allegro.xml": one_note_each("Viola", "Bassi")}, [passage_correction("cello", 1, 1, 2)]
+        self.assertEqual(self.plan(files, [staff_correction("Bassi", "cello")], passages, viola=1, cello=2), [])
         self.assertEqual(self.rows(), ["bar 1 in 2 (corrected) 1 2"])
-        self.assertEqual(self.plan(files, [staff("Basso", "cello")], passages, cello=2), ['staff correction 1: no staff is named "Basso"'])
+        reasons = self.plan(files, [staff_correction("Basso", "cello")], passages, cello=2)
+        self.assertEqual(reasons, ['staff correction 1: no staff is named "Basso"'])
 
     def test_the_first_that_does_not_fit_is_reported(self):
-        files = {"allegro.xml": score(("Viola", *[layers(2)] * 4), ("Cello", REST, NOTE.replace("<note>", "<note><cue/>"), "", NOTE))}
-        fits = passage("viola", 1, 2, 3)
+        files = {"allegro.xml": score(staff("Viola", *[in_voices(2)] * 4), staff("Cello", REST, note("<cue/>"), "", NOTE))}
+        fits = passage_correction("viola", 1, 2, 3)
         for misfit, reason in [
-            (passage("viola", 2, 3, 1), "it shares bar 2 of allegro with passage correction 1"),
-            (passage("viola", 3, 4, 1, "allegro.xml"), 'no movement is named "allegro.xml"'),
-            (passage("viola", "03", 4, 1), "allegro has no bar 03"),
-            (passage("viola", 4, 3, 1), "allegro has no bar 3 from bar 4 on"),
-            (passage("cello", 1, 3, 2), 'the section "cello" has no notes in those bars of allegro'),
-            (passage("bass", 1, 4, 2), 'the section "bass" has no notes in those bars of allegro'),
+            (passage_correction("viola", 2, 3, 1), "it shares bar 2 of allegro with passage correction 1"),
+            (passage_correction("viola", 3, 4, 1, "allegro.xml"), 'no movement is named "allegro.xml"'),
+            (passage_correction("viola", "03", 4, 1), "allegro has no bar 03"),
+            (passage_correction("viola", 4, 3, 1), "allegro has no bar 3 from bar 4 on"),
+            (passage_correction("cello", 1, 3, 2), 'the section "cello" has no notes in those bars of allegro'),
+            (passage_correction("bass", 1, 4, 2), 'the section "bass" has no notes in those bars of allegro'),
         ]:
-            reasons = self.plan(files, passages=[fits, misfit, passage("viola", 9, 9, 1)], viola=4)
+            reasons = self.plan(files, passages=[fits, misfit, passage_correction("viola", 9, 9, 1)], viola=4)
             self.assertEqual(reasons, [f"passage correction 2: {reason}"])
-        self.assertEqual(self.plan(files, passages=[fits, passage("cello", 1, 4, 2)], viola=4, cello=2), [])
+        self.assertEqual(self.plan(files, passages=[fits, passage_correction("cello", 1, 4, 2)], viola=4, cello=2), [])
 
     def test_a_shared_staff_may_divide_in_bars_corrected_for_each_section(self):
-        files = {"allegro.xml": score(("Violoncello e Basso", NOTE, mark("Vc. div. a 2") + chord(3), chord(3)))}
+        files = {"allegro.xml": score(staff("Violoncello e Basso", NOTE, mark("Vc. div. a 2") + chord(3), chord(3)))}
         refusal = 'allegro.xml: bar {} of the shared staff "Violoncello e Basso" divides, so each section needs its own staff'
         for passages, reasons in [
-            ([passage("cello", 2, 2, 2), passage("bass", 2, 2, 1)], [refusal.format(3)]),
-            ([passage("cello", 2, 3, 2)], [refusal.format(2)]),
-            ([passage("cello", 2, 3, 2), passage("bass", 1, 2, 1)], [refusal.format(3)]),
-            ([passage("cello", 2, 3, 2), passage("bass", 2, 4, 1)], ["passage correction 2: allegro has no bar 4 from bar 2 on"]),
-            ([passage("cello", 2, 3, 2), passage("bass", 2, 2, 1), passage("bass", 3, 3, 1)], []),
+            ([passage_correction("cello", 2, 2, 2), passage_correction("bass", 2, 2, 1)], [refusal.format(3)]),
+            ([passage_correction("cello", 2, 3, 2)], [refusal.format(2)]),
+            ([passage_correction("cello", 2, 3, 2), passage_correction("bass", 1, 2, 1)], [refusal.format(3)]),
+            ([passage_correction("cello", 2, 3, 2), passage_correction("bass", 2, 4, 1)], ["passage correction 2: allegro has no bar 4 from bar 2 on"]),
+            ([passage_correction("cello", 2, 3, 2), passage_correction("bass", 2, 2, 1), passage_correction("bass", 3, 3, 1)], []),
         ]:
             self.assertEqual(self.plan(files, passages=passages, cello=4, bass=2), reasons)
         self.assertEqual(self.rows(), ["bars 2-3 in 2 (corrected) 1 2", "bar 2 in 1 (corrected) 1", "bar 3 in 1 (corrected) 1"])
 
     def test_a_misfit_comes_before_what_it_might_have_cured_in_any_file(self):
-        scores = {"shared": score(("Cello/Bass", layers(3))), "unnumbered": one_note_each("Violins"), "torn": "<score"}
-        bad_staff, bad_passage = [staff("Violin")], [passage("viola", 1, 1, 2, "3")]
+        scores = {"shared": score(staff("Cello/Bass", in_voices(3))), "unnumbered": one_note_each("Violins"), "torn": "<score"}
+        bad_staff, bad_passage = [staff_correction("Violin")], [passage_correction("viola", 1, 1, 2, "3")]
         for first, second in permutations(scores, 2):
             files = {"suite/1.xml": scores[first], "suite/2.xml": scores[second]}
             [uncorrected] = self.plan(files, cello=2)
@@ -503,7 +471,8 @@ class PassageCorrections(Work):
             self.assertRegex(reason, expected)
 
     def test_a_score_with_no_staves_has_no_bars(self):
-        self.assertEqual(self.plan({"allegro.xml": score()}, passages=[passage("viola", 1, 1, 2)]), ["passage correction 1: allegro has no bar 1"])
+        reasons = self.plan({"allegro.xml": score()}, passages=[passage_correction("viola", 1, 1, 2)])
+        self.assertEqual(reasons, ["passage correction 1: allegro has no bar 1"])
 
 
 def concert(desks, *reduced, name="Spring", works=("concerto.xml",), **spares):
@@ -513,10 +482,10 @@ def concert(desks, *reduced, name="Spring", works=("concerto.xml",), **spares):
 
 
 class Reductions(Work):
-    VIOLINS = ("Violin I", NOTE, layers(2))
+    VIOLINS = staff("Violin I", NOTE, in_voices(2))
 
     def plan_concerto(self, staves, *concerts, **corrections):
-        files = {"concerto.xml": score(*staves), "symphony.xml": score(("Viola", layers(4), NOTE))}
+        files = {"concerto.xml": score(*staves), "symphony.xml": score(staff("Viola", in_voices(4), NOTE))}
         season = {"concerts": concerts, "corrections": [{"work": "concerto.xml", **corrections}] if corrections else []}
         return self.plan_season(files, season, "concerto.xml")
 
@@ -545,7 +514,7 @@ class Reductions(Work):
         )
 
     def test_one_desk_sits_out_and_the_full_count_changes_nothing(self):
-        staves = [("Viola", NOTE, NOTE), ("Cello", NOTE, layers(2))]
+        staves = [staff("Viola", NOTE, NOTE), staff("Cello", NOTE, in_voices(2))]
         self.assertEqual(self.plan_concerto(staves, concert({"viola": 6, "cello": 4}, {"viola": 5, "cello": 4})), [])
         self.assert_shows(
             self.print_list,
@@ -574,7 +543,7 @@ class Reductions(Work):
         entries = []
         for reduced in [[], [{"viola": 2}]]:
             spring = concert({"viola": 4}, *reduced, works=["concerto.xml", "symphony.xml"])
-            self.assertEqual(self.plan_concerto([("Viola", NOTE, layers(2))], spring, summer), [])
+            self.assertEqual(self.plan_concerto([staff("Viola", NOTE, in_voices(2))], spring, summer), [])
             entries.append([program.entries(document)[1:] for document in [self.chart, self.print_list]])
         self.assertEqual(*entries)
         self.assertEqual(lines_after("Desks ", self.chart), ["3-4 are tacet."])
@@ -584,7 +553,7 @@ class Reductions(Work):
         self.assertEqual(lines_after("Desks ", self.chart), ["7-8 are tacet."] * 2)
 
     def test_a_solo_leaves_the_other_playing_desks_to_share(self):
-        passages = [passage("violin1", 1, 1, 3, "concerto", solos=1)]
+        passages = [passage_correction("violin1", 1, 1, 3, "concerto", solos=1)]
         self.assertEqual(self.plan_concerto([self.VIOLINS], concert({"violin1": 8}, {"violin1": 5}), passages=passages), [])
         self.assert_shows(
             self.chart,
@@ -597,7 +566,7 @@ class Reductions(Work):
         )
 
     def test_too_few_desks_are_counted_from_those_that_play(self):
-        staves = [self.VIOLINS, ("Viola", NOTE, layers(3))]
+        staves = [self.VIOLINS, staff("Viola", NOTE, in_voices(3))]
         for desks, reduced in [({"viola": 2}, {}), ({"viola": 6}, {"viola": 2})]:
             reasons = self.plan_concerto(staves, concert({"violin1": 8, **desks}, {"violin1": 6, **reduced}))
             self.assertEqual(reasons, ["Viola has 2 desks for 3 voices in concerto, bar 2"])
@@ -607,7 +576,7 @@ class Reductions(Work):
     def test_a_silent_section_has_one_tacet_row_however_it_is_reduced(self):
         for playing in range(4):
             spring = concert({"cello": 3, "bass": 3}, {"cello": playing, "bass": playing, "viola": 0}, bass=2)
-            self.assertEqual(self.plan_concerto([("Cello", REST)], spring), [])
+            self.assertEqual(self.plan_concerto([staff("Cello", REST)], spring), [])
             self.assert_shows(self.chart, "Cello, 3 desks: tacet", "", "Double bass, 3 desks: tacet")
             self.assert_shows(
                 self.print_list,
@@ -618,7 +587,7 @@ class Reductions(Work):
 
     def test_a_section_cannot_sit_out_music_that_is_or_may_be_its_own(self):
         spring = concert({"violin1": 8, "viola": 4, "bass": 2}, {"violin1": 0, "viola": 0, "bass": 0}, viola=1)
-        staves = [self.VIOLINS, ("Viola", NOTE, NOTE), ("Bassi", NOTE, NOTE)]
+        staves = [self.VIOLINS, staff("Viola", NOTE, NOTE), staff("Bassi", NOTE, NOTE)]
         self.assertEqual(self.plan_concerto(staves, spring), [
             "Violin I has 0 desks for 2 voices in concerto, bar 2",
             "Viola plays, but has no desks",
@@ -627,7 +596,7 @@ class Reductions(Work):
         self.assertNotIn("tacet", self.chart + self.print_list)
 
     def test_the_basses_cannot_sit_out_their_own_staff(self):
-        staves = [("Violoncello", NOTE, NOTE), ("Contrabasso", NOTE, NOTE)]
+        staves = [staff("Violoncello", NOTE, NOTE), staff("Contrabasso", NOTE, NOTE)]
         self.assertEqual(self.plan_concerto(staves, concert({"cello": 4, "bass": 2}, {"bass": 0})), ["Double bass plays, but has no desks"])
         self.assertIn("Cello, 4 desks (staves: Violoncello)\nNo divisi.", self.chart)
 
