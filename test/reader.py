@@ -1,666 +1,24 @@
-#!/usr/bin/env python3
-"""Tries the library's Python modules on many small scores, which would each be a file in a Stet test."""
+"""Reads made-up scores with the library's Python modules, for the scripts that try too many to run the program on each.
+
+Importing this lets a script import the modules in src/ too.
+"""
 import sys
-import tempfile
-import unittest
-import zipfile
-from contextlib import suppress
-from itertools import product
 from pathlib import Path
 from xml.etree import ElementTree
 
-sys.dont_write_bytecode = True
+from scores import score
+
 PROJECT = Path(__file__).resolve().parent.parent
 sys.path.insert(0, str(PROJECT / "src"))
 
-import divisi
-import movements
+import assigning
 import musicxml
-import vocabulary
-from assigning import assign
-from musicxml import BadScore, Staff
 
 
-def assigned(names, sound=""):
-    return assign([Staff([name], sound, [], []) for name in names], corrected={})
+def read_staves(*entries):
+    """The entries are those of `score`."""
+    return musicxml.staves_of(ElementTree.fromstring(score(*entries)))
 
 
-def sections(*names, sound=""):
-    return [" ".join(staff.sections) for staff in assigned(names, sound)]
-
-
-class Names(unittest.TestCase):
-    def test_usual_names(self):
-        for expected, names in {
-            "violin1": ["Violin I", "Violins 1", "1st Violins", "1. Violine", "Vln. Ib", "Violin I 2", "Violin I 1 & 2", "1ers Violons", "Violin I/2"],
-            "violin2": ["Violino II", "Second Violins", "Violin 2a", "Violin II 1", "Vl.II", "Violini secondi"],
-            "viola": ["Viola", "Viole", "Bratschen", "Violas (outside)", "Viola 2"],
-            "cello": ["Cello", "Violoncelles", "Violoncelli", "Vc."],
-            "bass": ["Double Bass", "Contrabasses", "Contrabbassi", "Kontrabässe", "Kontrabaß", "Contrebasses", "String Bass"],
-            "violin1 violin2": ["Violins I & II", "Violino I e II", "Violin 1, Violin 2", "Violini I-II", "Violino I. II.", "Vl. I/II", "Vl. 1/2"],
-            "cello bass": ["Violoncello e Basso", "Cello/Bass", "Vc. & Cb."],
-            "": ["Solo Violin", "Viola d'amore", "Contrabass Clarinet", "Contrabassoon", "Bass Trombone", "Flute I", "Bass"],
-        }.items():
-            for name in names:
-                self.assertEqual(sections(name), [expected], name)
-
-    def test_singers_are_told_from_strings_by_their_place(self):
-        self.assertEqual(
-            sections("Violons II", "Altos", "Sopranos", "Altos", "Ténors", "Basses", "Violoncelles", "Basses"),
-            ["violin2", "viola", "", "", "", "", "cello", "bass"],
-        )
-
-    def test_what_only_resembles_a_string_is_left_out(self):
-        self.assertEqual(sections("Violino II", "Viola", "Alto"), ["violin2", "viola", ""])
-        self.assertEqual(sections("Cello", "Double Bass", "Bass"), ["cello", "bass", ""])
-        self.assertEqual(sections("Picc. in Db", "Cello", "Electric Bass"), ["", "cello", ""])
-
-    def test_the_sound_settles_what_the_name_leaves_open(self):
-        self.assertEqual(sections("Cello", "Bass", sound="voice.bass")[1], "")
-        self.assertEqual(sections("Альты", sound="strings.viola"), ["viola"])
-
-    def test_a_staff_shared_with_a_wind_is_still_the_strings(self):
-        self.assertEqual(sections("Viola e Oboe", "Cello, Bass & Tuba"), ["viola", "cello bass"])
-        self.assertRaises(BadScore, sections, "Violino I e Oboe I")
-
-    def test_a_violin_staff_of_no_known_section_is_refused(self):
-        for name in ["Violin", "Violins", "Violin III", "Violin 3 1", "Violin 12", "3 " + "1 " * 99 + "x Violin"]:
-            self.assertRaises(BadScore, sections, name)
-
-
-class CombinedNames(unittest.TestCase):
-    """Builds names from pieces whose meaning is known, and tries every combination."""
-
-    LOWER_STRINGS = {
-        "Viola": "viola", "Bratschen": "viola", "Violoncelli": "cello", "Vc.": "cello",
-        "Double Bass": "bass", "Contrabbasso": "bass", "Kb.": "bass", "Violoncello e Basso": "cello bass",
-    }
-    OTHERS = [
-        "Flute", "Flauto", "Flöte", "Flûtes", "Piccolo", "Recorder", "Oboe", "Oboi", "Hautbois",
-        "Clarinet", "Clarinetto", "Klarinette", "Bassoon", "Fagotto", "Fagott", "Basson", "Saxophone",
-        "Horn", "Hörner", "Corni", "Cor", "Trumpet", "Tromba", "Trompete", "Trompette", "Cornet",
-        "Trombone", "Posaune", "Tuba", "Timpani", "Pauken", "Timbales", "Drum", "Guitar",
-    ]
-
-    STRINGS = [
-        {"Violin I": "violin1", "Violin II": "violin2", "Viola": "viola", "Cello": "cello", "Double Bass": "bass"},
-        {"Violine II": "violin2", "Bratsche 1": "viola", "Alto 2": "viola", "Vc.": "cello", "Kb. I": "bass", "Bass II": "bass"},
-        {"Violons II": "violin2", "Altos": "viola", "ALTOS": "viola", "Violoncelles": "cello", "Basses": "bass", "BASSES": "bass"},
-    ]
-
-    def test_another_instrument_is_in_no_section_wherever_it_stands(self):
-        forms = ["{}", "Alto {}", "{} alto", "Bass {} 2", "{} basso", "Contrabass {}", "Cb. {}", "{} in Db", "Db {}"]
-        names = [form.format(other) for form, other in product(forms, self.OTHERS)] + ["Hn. in Db", "Electric Bass"]
-        for strings, name in product(self.STRINGS, names):
-            for count in range(len(strings) + 1):
-                self.assertEqual(sections(*list(strings)[:count], name), [*list(strings.values())[:count], ""], name)
-
-    def test_a_singer_below_the_section_of_that_name_is_in_no_section(self):
-        for (above, singer), label in product(
-            [*product(["Viola", "Viole 2", "Bratschen"], ["Alto", "Altos"]), *product(["Double Bass", "Kb. 2"], ["Bass", "Bassi"])],
-            ["", " 1", " I"],
-        ):
-            self.assertEqual(sections(above, singer + label, singer + " 2")[1:], ["", ""], (above, singer + label))
-
-    def with_others(self, name):
-        for other, number, joint in product(self.OTHERS, ["", " II", " 1 & 2"], [" e ", " & ", ", ", "/", " und "]):
-            yield from [name + joint + other + number, other + number + joint + name]
-
-    def test_no_section_loses_a_staff_to_another_instrument(self):
-        for own_name, expected in self.LOWER_STRINGS.items():
-            for name in self.with_others(own_name):
-                self.assertEqual(sections(name), [expected], name)
-
-    def test_a_staffs_own_number_never_changes_its_section(self):
-        for (numeral, expected), word, joint, label in product(
-            {"I": "violin1", "II": "violin2", "i": "violin1"}.items(),
-            ["Violin", "Vl.", "Violini"],
-            [" ", "/", " / ", ", ", ",", "., ", "-", ".", ": ", " ("],
-            ["1", "2", "3", "2a", "2nd desk", "2. Pult", "1 & 2"],
-        ):
-            name = f"{word} {numeral}{joint}{label}"
-            self.assertEqual(sections(name), [expected], name)
-
-    def test_another_instruments_number_is_never_taken_for_the_violins(self):
-        for own_name, expected in {"Violino I": "violin1", "2nd Violins": "violin2"}.items():
-            for name in self.with_others(own_name):
-                with suppress(BadScore):
-                    self.assertEqual(sections(name), [expected], name)
-
-
-def doubts(*names, sound=""):
-    return [staff.doubtful_for for staff in assigned(names, sound)]
-
-
-def is_doubtful(name, sound=""):
-    return bool(doubts(name, sound=sound)[0])
-
-
-class DoubtfulNames(unittest.TestCase):
-    SINGERS = ["Soprano", "Mezzo-soprano", "Contralto", "Tenore", "Ténors", "Baritone", "Voice", "Singstimme", "Coro", "Chœur"]
-    PLAYERS = [name for name in CombinedNames.OTHERS if name != "Guitar"] + [
-        "Fl.", "Picc.", "Hn.", "Cor anglais", "Englischhorn", "Bassklarinette", "Contrabassoon", "Kontrafagott", "Oboe d'amore",
-        "Euphonium", "Percussion", "Schlagzeug", "Gran Cassa", "Cymbals", "Triangle", "Glockenspiel", "Xylophone", "Tam-tam",
-        "Harp", "Arpa", "Harfe", "Piano", "Klavier", "Celesta", "Harpsichord", "Cembalo", "Organ", "Orgue",
-    ]
-    KNOWN_SOUNDS = [
-        "voice.bass", "wind.reed.oboe", "brass.tuba", "drum.timpani", "metal.triangle", "wood.castanets", "rattle.maraca",
-        "pitched-percussion.xylophone", "pluck.harp", "keyboard.harpsichord",
-    ]
-    UNREAD_STRINGS = ["Bass", "Bassi", "Alto", "Viol. I", "Tenor Viol", "Strings", "Archi"]
-    SOLOISTS = ["Solo Violin", "Violin I (Solo e Tutti)", "Violoncello piccolo solo", "Contrabbasso solo", "Viola d'amore", "Viol. solo"]
-
-    def test_a_known_name_is_not_doubtful(self):
-        forms = ["{}", "{} 1 & 2", "{} solo", "Bass {}", "Alto {}", "Contrabass {}", "{} in E flat", "{}, ad lib."]
-        for form, name in product(forms, self.SINGERS + self.PLAYERS):
-            self.assertFalse(is_doubtful(form.format(name)), form.format(name))
-        for name in ["Soprano/Alto", "Tenor & Bass", "Violin I", "Violoncello e Basso"]:
-            self.assertFalse(is_doubtful(name), name)
-
-    def test_any_other_name_is_doubtful_unless_its_sound_is_known(self):
-        for name in self.UNREAD_STRINGS + ["Alto solo", "Solo", "outside", "(no name)", "Guitar", "Electric Bass", "Скрипки"]:
-            for sound in ["", "strings.group", "pluck.guitar"]:
-                self.assertTrue(is_doubtful(name, sound), (name, sound))
-            for sound in self.KNOWN_SOUNDS:
-                self.assertFalse(is_doubtful(name, sound), (name, sound))
-
-    def test_a_known_name_beside_a_string_does_not_hide_it(self):
-        for name, other, joint in product(self.UNREAD_STRINGS + self.SOLOISTS, self.PLAYERS, [" e ", ", ", "/", " con "]):
-            for both in [name + joint + other, other + joint + name]:
-                self.assertTrue(is_doubtful(both), both)
-
-    def test_a_continuo_or_a_string_soloist_is_doubtful_whatever_its_sound(self):
-        names = self.SOLOISTS + ["Continuo", "Basso continuo", "Cembalo (Continuo)", "Basse continue", "B.c."]
-        for name, sound in product(names, ["", "strings.cello", "strings.contrabass", *self.KNOWN_SOUNDS]):
-            self.assertTrue(is_doubtful(name, sound), (name, sound))
-
-    def test_a_staff_that_only_a_keyboards_sound_keeps_from_its_section_is_doubtful(self):
-        for names, sound in product(CombinedNames.STRINGS, ["keyboard.piano", "keyboard.organ.pipe"]):
-            self.assertEqual(sections(*names, sound=sound), [""] * len(names))
-            self.assertEqual(doubts(*names, sound=sound), [vocabulary.SECTIONS] * len(names), names)
-        self.assertEqual(doubts("Violins", "Piano", "Bass", sound="keyboard.piano"), [vocabulary.SECTIONS, [], []])
-
-    def test_a_winds_or_a_singers_sound_still_settles_a_strings_name(self):
-        for sound in ["voice.alto", "wind.reed.oboe", "brass.tuba"]:
-            self.assertFalse(is_doubtful("Viola", sound), sound)
-
-    def test_a_continuo_keeps_the_section_that_its_name_or_sound_gives_it(self):
-        self.assertEqual(sections("Continuo", sound="strings.cello"), ["cello"])
-        self.assertEqual(reading("Violoncello (Continuo)", sound="strings.cello"), ({"cello"}, ALL - {"cello"}))
-
-
-ALL = {"violin1", "violin2", "viola", "cello", "bass"}
-
-
-def reading(*names, sound=""):
-    """Returns the sections that read the last staff, and those that it's doubtful for."""
-    return set(sections(*names, sound=sound)[-1].split()), set(doubts(*names, sound=sound)[-1])
-
-
-class NamedSections(unittest.TestCase):
-    """A section that a name may stand for has to read the staff or be in doubt. Otherwise it would be tacet."""
-
-    OWN = {
-        "Violini I": {"violin1"}, "2nd Violins": {"violin2"}, "1. Violine": {"violin1"}, "Viole": {"viola"}, "Vla. 2": {"viola"},
-        "Violoncelles": {"cello"}, "Vcl.": {"cello"}, "Contrabasso": {"bass"}, "Violoncello e Basso": {"cello", "bass"},
-    }
-    UNKNOWN = ["C.B.", "K.-B.", "D. B.", "V.C.", "B.c.", "Continuo", "Violoni", "Br.", "Archi", "Скрипки", "低音提琴"]
-    JOINTS = ["{} e {}", "{} et {}", "{} u. {}", "{} & {}", "{}, {}", "{}/{}", "{} con {}", "{} ({})", "{} - {}", "{} {}"]
-
-    def test_a_name_that_is_unknown_alone_is_not_hidden_by_a_known_one(self):
-        for (own, readers), unknown, joint in product(self.OWN.items(), self.UNKNOWN, self.JOINTS):
-            self.assertEqual(reading(unknown), (set(), ALL), unknown)
-            for known in [own, f"{own} div.", f"{own} e Cembalo", f"Organo e {own}"]:
-                for name in [joint.format(known, unknown), joint.format(unknown, known)]:
-                    self.assertEqual(reading(name), (readers, ALL - readers), name)
-
-    def test_a_letter_after_an_and_may_be_a_section(self):
-        for name in ["Vc. e B.", "Vc. 1/B.", "B. & Vc."]:
-            self.assertEqual(reading(name), ({"cello"}, ALL - {"cello"}), name)
-
-    def test_a_sound_does_not_explain_a_name(self):
-        for name in [*self.UNKNOWN, "Bassi", "Violoncelles et C.B."]:
-            self.assertEqual(reading(name, sound="strings.cello"), ({"cello"}, ALL - {"cello"}), name)
-
-    def test_a_label_or_a_div_raises_no_doubt(self):
-        labels = ["a", "B", "3", "III", "3b", "IVa", "3rd", "terzi", "a & b", "a-c", "3/4", "div.", "divisi", "div. a 2", "geteilt", "3. Pult"]
-        for (own, readers), label, form in product(self.OWN.items(), labels, ["{} {}", "{} ({})", "{}: {}"]):
-            self.assertEqual(reading(form.format(own, label)), (readers, set()), form.format(own, label))
-        for above, name, section in [("Violons II", "Altos 2", "viola"), ("Violoncelli", "Bassi", "bass"), ("Flûte", "1ers Violons", "violin1")]:
-            self.assertEqual(reading(above, name), ({section}, set()), name)
-        for name in ["Viola, b", "Viola a, b", "Viola, 2", "Viola, div."]:
-            self.assertEqual(reading(name), ({"viola"}, set()), name)
-
-    def test_a_known_instrument_raises_no_doubt(self):
-        others = [name for name in DoubtfulNames.PLAYERS if "amore" not in name]  # That word makes any staff a soloist's.
-        others += ["Bass Clarinet", "Trombone basso", "Fagotti 1 & 2", "Fagotto I ad lib.", "Horn in B flat"]
-        for (own, section), other, joint in product([("Viola", "viola"), ("Kb.", "bass")], others, ["{} e {}", "{} & {}", "{}, {}"]):
-            for name in [joint.format(own, other), joint.format(other, own)]:
-                self.assertEqual(reading(name), ({section}, set()), name)
-
-    BASS_LINES = ["Bassi", "Basso", "Basses", "Contrabasso", "Contrebasses", "Double Bass", "Violoncello e Basso"]
-
-    def test_an_instrument_in_brackets_is_read_as_one_after_an_and(self):
-        for name, other, above in product([*self.BASS_LINES, "Kb.", "Altos", "Vc."], DoubtfulNames.PLAYERS, ["Violino II", "Violoncello"]):
-            for bracketed in [f"{name} ({other})", f"{name} [{other} ad lib.]", f"({other}) {name}"]:
-                self.assertEqual(reading(above, bracketed), reading(above, f"{name} e {other}"), (above, bracketed))
-
-    def test_the_bass_line_is_never_silenced_by_an_instrument_that_doubles_it(self):
-        joints = [*self.JOINTS, "{} or {}", "{} (senza {})"]
-        for name, other, joint in product(self.BASS_LINES, ["Fagotti", "Bassoon", "Fag.", "Cembalo", "Organo"], joints):
-            for above, both in product(["Viola", "Violoncello"], [joint.format(name, other), joint.format(other, name)]):
-                self.assertIn("bass", set.union(*reading(above, both)), (above, both))
-        self.assertIn("bass", set.union(*reading("Violoncello", "Double Bass or Tuba")))
-
-    def test_a_size_in_brackets_is_no_section(self):
-        for wind, size, above in product(["Clarinet", "Trombone", "Tuba"], ["Alto", "Bass", "Contrabass"], ["Violino II", "Violoncello"]):
-            for name in [f"{wind} ({size})", f"{size} {wind} (B flat)", f"{size} (B flat) {wind}", f"{wind} ({size} {wind})"]:
-                self.assertEqual(reading(above, name), (set(), set()), (above, name))
-        self.assertEqual(reading("Violoncello", "Bass (Electric)"), (set(), ALL))
-
-    NUMBERS_BEFORE = [("1st", "2nd"), ("1.", "2."), ("First", "Second"), ("1ers", "2ds"), ("Erste", "Zweite"), ("I", "II")]
-    NUMBERS_AFTER = [("I", "II"), ("1", "2"), ("1º", "2º"), ("1°", "2°"), ("1mi", "2di"), ("primi", "secondi"), ("Ia", "IIa")]
-
-    def both_violins(self, joint):
-        """Yields the names that have both numbers, in either order, with the word for violins once or twice."""
-        for word, step in product(["Violins", "Vl.", "Violine"], [1, -1]):
-            for one, other in (numbers[::step] for numbers in self.NUMBERS_BEFORE):
-                yield from [f"{one}{joint}{other} {word}", f"{one} {word}{joint}{other} {word}"]
-            for one, other in (numbers[::step] for numbers in self.NUMBERS_AFTER):
-                yield from [f"{word} {one}{joint}{other}", f"{word} {one}{joint}{word} {other}"]
-
-    def test_two_violin_numbers_with_an_and_are_shared(self):
-        for joint in [" & ", "+", " and ", " e ", " ed ", " und ", " u. ", " et "]:
-            for name in self.both_violins(joint):
-                self.assertEqual(reading(name), ({"violin1", "violin2"}, set()), name)
-        for name in ["1st Violins/2nd Violins", "Violin II, Violin I", "Violin I, 2nd Violins", "1st Violins & 2nd", "Violin I div. & Violin II"]:
-            self.assertEqual(reading(name), ({"violin1", "violin2"}, set()), name)
-
-    def test_a_staff_with_both_violin_numbers_silences_neither_and_doubts_no_other_section(self):
-        for joint in [" ", "-", " – ", ". ", ": ", "/", ", "]:
-            for name in self.both_violins(joint):
-                self.assertEqual(set.union(*reading(name)), {"violin1", "violin2"}, name)
-
-    def test_two_violin_numbers_with_no_and_go_by_the_first(self):
-        for name in ["Violins 1-2", "Violins 1.2", "Violin I 2", "Violin I/2", "Violino I Violino II", "Violin 1, 2nd desk", "2nd Violins 1"]:
-            readers = {"violin2"} if name.startswith("2") else {"violin1"}
-            self.assertEqual(reading(name), (readers, {"violin1", "violin2"} - readers), name)
-        for name in ["Violin II/1", "Violin 2, 1", "2nd Violins, 1", "2 Violini"]:
-            self.assertEqual(reading(name), ({"violin2"}, {"violin1"}), name)
-
-    def test_a_soloists_staff_is_no_sections_in_any_language(self):
-        words = "solo sola soli sole solos solista soliste solisti solistes solist solistin solisten seul seule seuls seules soloist soloists"
-        strings = ["Violine", "Violine 1", "Geige", "Viola", "Bratsche", "Cello", "Violoncello", "Kontrabass"]
-        for name, sound in product(strings, ["", *vocabulary.FAMILY_SOUNDS.values()]):
-            apart = [form.format(name, word) for word in words.split() for form in ["{} {}", "{} ({})", "{1}-{0}"]]
-            for solo in [*apart, f"Solo{name.lower()}", f"{name.split()[0]}solo"]:
-                self.assertEqual(reading(solo, sound=sound), (set(), ALL), (solo, sound))
-        for name in ["Vc. seul Fagotto", "Tenor Bratsche sola"]:
-            self.assertEqual(reading(name), (set(), ALL), name)
-        for name in ["Soloflöte", "Oboe sola", "Corno in Sol"]:
-            self.assertEqual(reading(name), (set(), set()), name)
-
-    def test_a_section_that_a_name_rules_out_does_not_read_the_staff(self):
-        for (own, readers), other, word in product(self.OWN.items(), [*self.OWN, "Bassi", "Altos"], ["senza", "without", "ohne", "sans"]):
-            if " e " not in other:
-                for name in [f"{own} ({word} {other})", f"{own} {word} {other}", f"{own}, {word} {other}"]:
-                    self.assertEqual(reading(name), (readers, ALL - readers), name)
-        self.assertEqual(sections("Violini (senza sord.) II"), ["violin2"])
-
-    def test_a_number_that_belongs_to_something_else_never_picks_the_violins(self):
-        violins = {"Violin I": "violin1", "1st Violins": "violin1", "Violine II": "violin2", "2. Violine": "violin2"}
-        for (own, section), number in product(violins.items(), ["I", "II", "1", "2"]):
-            names = [f"{owner} {number} {own}" for owner in ["Orch.", "Coro", "Gruppe"]] + [f"{own} (Orch. {number})"]
-            for other in [f"Viola {number}", f"{number}. Cello", f"Cembalo {number}"]:
-                names += [f"{own} & {other}", f"{other} & {own}"]
-            for name in names:
-                self.assertEqual(reading(name)[0] & {"violin1", "violin2"}, {section}, name)
-        self.assertEqual(reading("Violin I & Viola 2"), ({"violin1", "viola"}, set()))
-        self.assertEqual(reading("Viola & 1st & 2nd Violins"), ({"violin1", "violin2", "viola"}, set()))
-        for name in ["Violini e Viole I", "Violini e Viole I e II"]:
-            self.assertRaises(BadScore, sections, name)
-
-    def test_only_a_winds_or_a_singers_sound_silences_a_section_that_is_named(self):
-        names = {**self.OWN, "Basso (Cembalo)": {"cello", "bass"}, "Organo e Bassi": {"cello", "bass"}, "Double Bass or Tuba": {"bass"}}
-        for (name, named), sound in product(names.items(), DoubtfulNames.KNOWN_SOUNDS):
-            if sound.startswith(("voice.", "wind.", "brass.")):
-                self.assertEqual(reading(name, sound=sound), (set(), set()), (name, sound))
-            else:
-                self.assertLessEqual(named, set.union(*reading(name, sound=sound)), (name, sound))
-
-    def test_which_sections_a_doubtful_staff_may_name(self):
-        def may_name(name, sound=""):
-            return set(assigned([name], sound)[0].may_name)
-
-        for (own, readers), unknown, joint in product(self.OWN.items(), self.UNKNOWN, self.JOINTS[:7]):
-            for name in [joint.format(own, unknown), joint.format(unknown, own)]:
-                self.assertEqual(may_name(name), ALL - readers, name)
-        for own, readers in self.OWN.items():
-            self.assertEqual(may_name(own, "keyboard.piano"), readers, own)
-            for name in [own, f"{own} (outside)", f"{own}, senza Bassi"]:
-                self.assertEqual(may_name(name), set(), name)
-        for name in ["Violoncello solo e Contrabassi", "Contrabasso con Fagotto"]:
-            self.assertEqual(may_name(name), {"bass"}, name)
-        for name in ["Viola sola", "Violin I solo", "Violins 1-2", "Bassi", "Guitar", *self.UNKNOWN]:
-            self.assertEqual(may_name(name) | may_name(name, "strings.cello"), set(), name)
-
-
-def grouped_names(entries):
-    return [staff.name for staff in grouped_staves(entries)]
-
-
-def grouped_staves(entries, sound=""):
-    """Returns the staves that are read from a score. An entry is a staff's name, or a group's name and entries."""
-    ids = []
-
-    def listed(entry, depth):
-        if isinstance(entry, str):
-            ids.append(f"P{len(ids)}")
-            instrument = f"<score-instrument><instrument-sound>{sound}</instrument-sound></score-instrument>"
-            return f'<score-part id="{ids[-1]}"><part-name>{entry}</part-name>{instrument}</score-part>'
-        name, inner = entry
-        start = f'<part-group type="start" number="{depth}"><group-name>{name}</group-name></part-group>'
-        return start + "".join(listed(each, depth + 1) for each in inner) + f'<part-group type="stop" number="{depth}"/>'
-
-    part_list = "".join(listed(entry, 1) for entry in entries)
-    parts = "".join(f'<part id="{id}"/>' for id in ids)
-    score = ElementTree.fromstring(f"<score-partwise><part-list>{part_list}</part-list>{parts}</score-partwise>")
-    return musicxml.staves_of(score)
-
-
-def grouped_reading(*names, sound=""):
-    """Like `reading`, for a staff whose name comes after those of the groups around it."""
-    *groups, entry = names
-    for group in reversed(groups):
-        entry = (group, [entry])
-    [staff] = assign(grouped_staves([entry], sound), corrected={})
-    return set(staff.sections), set(staff.doubtful_for)
-
-
-class Groups(unittest.TestCase):
-    """A staff that's named for one section, by its own name or else by its group's, is never another's."""
-
-    ONE = {"Violino I": "violin1", "2. Violinen": "violin2", "Viole": "viola", "Violoncelli 1": "cello", "Contrabassi": "bass"}
-    SEVERAL = {
-        "Violoncelli e Bassi": {"cello", "bass"}, "Violas, Cellos": {"viola", "cello"}, "Violini I e II": {"violin1", "violin2"},
-        "Violini II e Viole": {"violin2", "viola"},
-    }
-    LABELS = ["", "I", "II", "III", "1", "2.", "b", "IIa"]
-
-    def test_a_staffs_own_name_comes_before_any_groups(self):
-        own = {"Va.": "viola", "VA": "viola", "Vla.": "viola", "Vc.": "cello", "(Vc)": "cello", "Vlc.": "cello", "Cb.": "bass"}
-        for group, (name, section), labels in product([*self.ONE, *self.SEVERAL, "Strings"], own.items(), [[], ["1"], ["II", "a"]]):
-            self.assertEqual(grouped_reading(group, name, *labels)[0], {section}, (group, name, labels))
-
-    def test_a_label_keeps_its_groups_one_section_and_raises_no_doubt(self):
-        for (group, section), outer, inner in product(self.ONE.items(), self.LABELS, self.LABELS):
-            self.assertEqual(grouped_reading("Archi", group, outer, inner), ({section}, set()), (group, outer, inner))
-
-    def test_a_sound_does_not_take_a_staff_from_its_groups_one_section(self):
-        names = ["I", "2", "1. Pult", "2nd desk", "1-2", "div.", "outside"]
-        for (group, section), name, sound in product(self.ONE.items(), names, vocabulary.FAMILY_SOUNDS.values()):
-            self.assertEqual(grouped_reading(group, name, sound=sound)[0], {section}, (group, name, sound))
-        self.assertEqual(grouped_reading("Violoncelli", "Bassi", sound="strings.contrabass"), ({"bass"}, set()))
-        self.assertEqual(grouped_reading("Violoncelli e Bassi", "div.", sound="strings.cello")[0], {"cello"})
-
-    def test_a_number_picks_one_of_a_groups_two_violin_sections(self):
-        groups = ["Violini", "Violini I e II", "1st and 2nd Violins", "Violins I-II", "Violins 1-2", "2 Violini"]
-        numbers = {"I": "violin1", "1.": "violin1", "Ib": "violin1", "II": "violin2", "2": "violin2"}
-        for group, between, (number, section), label in product(groups, ["", "Vl."], numbers.items(), self.LABELS):
-            self.assertEqual(grouped_reading(group, between, number, label)[0], {section}, (group, between, number, label))
-        self.assertEqual(grouped_reading("Violin I 2", "2")[0], {"violin1"})
-
-    def test_a_section_in_the_name_that_is_shown_reads_the_staff_or_is_in_doubt(self):
-        for (group, named), name in product(self.SEVERAL.items(), [*self.LABELS, "Va.", "Vc."]):
-            readers, doubted = grouped_reading(group, name)
-            self.assertEqual(doubted, named - readers, (group, name))
-        self.assertEqual(grouped_reading("Strings", "Vc."), ({"cello"}, set()))
-        self.assertEqual(grouped_reading("Violoncelli e Bassi", "b"), ({"cello", "bass"}, set()))
-
-    def test_what_may_be_one_sections_name_is_not_given_to_two(self):
-        for sound in ["", "strings.cello", "keyboard.piano"]:
-            self.assertEqual(grouped_reading("Violoncelli e Bassi", "V.C.", sound=sound), (set(), ALL), sound)
-        self.assertEqual(grouped_reading("Violoncelli", "V.C.")[0], {"cello"})
-
-    def test_a_group_still_completes_a_short_name(self):
-        self.assertEqual(grouped_reading("Violini II e Viole", "Vl."), ({"violin2"}, {"viola"}))
-        self.assertEqual(grouped_reading("Soli", "Vc."), (set(), ALL))
-
-
-class Files(unittest.TestCase):
-    def setUp(self):
-        self.archive = Path(self.enterContext(tempfile.TemporaryDirectory())) / "air.mxl"
-
-    def test_a_compressed_score(self):
-        with zipfile.ZipFile(self.archive, "w", zipfile.ZIP_DEFLATED) as archive:
-            archive.writestr("META-INF/container.xml", '<container><rootfiles><rootfile full-path="a.xml"/></rootfiles></container>')
-            archive.write(PROJECT / "testdata/scores/air.musicxml", "a.xml")
-        self.assertEqual(musicxml.read_staves(self.archive)[0].name, "Oboe")
-
-        # Damage anywhere is reported, unless it's in a byte that doesn't matter.
-        whole = self.archive.read_bytes()
-        for at in range(len(whole)):
-            self.archive.write_bytes(whole[:at] + bytes([whole[at] ^ 0xFF]) + whole[at + 1:])
-            try:
-                self.assertEqual(len(musicxml.read_staves(self.archive)), 5)
-            except BadScore:
-                pass
-
-    def test_a_bare_label_takes_its_groups_name(self):
-        score = ElementTree.fromstring("""<score-partwise><part-list>
-            <part-group type="start"><group-name>Violins</group-name></part-group>
-            <score-part id="a"><part-name>I</part-name></score-part>
-            <score-part id="b"><part-name>II</part-name></score-part>
-            <part-group type="stop"/>
-            <score-part id="c"><part-name/></score-part>
-            </part-list><part id="a"/><part id="b"/><part id="c"/></score-partwise>""")
-        self.assertEqual([staff.name for staff in musicxml.staves_of(score)], ["Violins I", "Violins II", "(no name)"])
-
-    def test_a_group_with_a_bare_label_takes_the_outer_groups_name(self):
-        self.assertEqual(grouped_names([("Violins", [("I", ["1", "2"]), "II"])]), ["Violins I 1", "Violins I 2", "Violins II"])
-
-    def test_a_name_is_the_same_however_its_spread_over_groups(self):
-        for joints in product([" ", "|", "||"], repeat=2):  # "|" starts a group, and "||" adds one with no name.
-            *groups, entry = "Strings|Violins{}II{}b".format(*joints).split("|")
-            for group in reversed(groups):
-                entry = (group, [entry])
-            self.assertEqual(grouped_names([entry, "Viola"]), ["Violins II b", "Viola"], entry)
-
-    def test_other_documents_are_refused(self):
-        for text in ["<html/>", "<score-timewise/>", '<score-partwise><part id="a"/></score-partwise>']:
-            self.assertRaises(BadScore, musicxml.staves_of, ElementTree.fromstring(text))
-
-
-def note(extra="", length=4):
-    return f"<note>{extra}<duration>{length}</duration></note>"
-
-
-def chord(size):
-    return note() + note("<chord/>") * (size - 1)
-
-
-def layers(*voices):
-    return "<backup><duration>4</duration></backup>".join(voices)
-
-
-def mark(words, staff=1, extra=""):
-    return f"<direction><direction-type><words>{words}</words></direction-type>{extra}<staff>{staff}</staff></direction>"
-
-
-def staff(name, *bars, numbers=None):
-    numbered = zip(numbers or range(1, len(bars) + 1), bars)
-    return assigned([name])[0]._replace(bars=[ElementTree.fromstring(f'<measure number="{n}">{bar}</measure>') for n, bar in numbered])
-
-
-def passages(*staves):
-    found = divisi.passages(staves, corrected={})
-    return [f"{section} {first} {last} {split.voices}" for section, first, last, split in found]
-
-
-NOTE, REST, LOWER = note(), note("<rest/>"), note("<staff>2</staff>")
-TWO, THREE = layers(NOTE, NOTE), layers(NOTE, NOTE, NOTE)
-
-
-class Voices(unittest.TestCase):
-    def test_one_bar(self):
-        for voices, bar in [
-            (1, note("<voice>1</voice>", 2) + note("<voice>2</voice>", 2)),
-            (1, layers(NOTE, note("<cue/>"))),
-            (1, layers(NOTE, REST.replace("<note>", '<note print-object="no">'))),
-            (1, layers(REST, REST)),
-            (1, "<note><grace/></note>" + NOTE),
-            (1, chord(3)),
-            (1, chord(2) + mark("div.") + NOTE),
-            (1, mark("div.") + NOTE + note("<chord/><notehead>diamond</notehead>")),
-            (1, mark("div.") + layers(NOTE, note("<staff>2</staff><rest/>"))),
-            (1, mark("div.", staff=2) + chord(2)),
-            (1, layers(note("<rest/>", 2) + note(length=2), note("<rest/>", 2))),
-            (2, layers(NOTE, REST)),
-            (2, layers(chord(2), "<forward><duration>2</duration></forward>" + mark("div."))),
-            (2, layers(NOTE, "<forward><duration>3.5</duration></forward>" + note(length=0.5))),
-            (2, layers(note(length=1), note(length=1))),  # The backup is longer than this pickup bar.
-            (2, layers(NOTE, LOWER)),
-            (2, layers(REST, LOWER)),
-            (2, mark("div. a 2") + chord(4)),
-            (2, mark("div. à 2") + layers(chord(2), chord(2))),
-            (3, mark("pizz., Divisi") + chord(3)),
-            (3, mark("geteilt") + layers(chord(2), NOTE)),
-            (3, mark("divis.") + chord(3)),
-            (3, mark("getheilt") + chord(3)),
-            (1, mark("senza div.") + chord(3)),
-            (3, layers(NOTE, NOTE, LOWER)),
-        ]:
-            self.assertEqual(passages(staff("Viola", bar)), [f"viola 1 1 {voices}"] if voices > 1 else [], bar)
-
-    def test_a_passage_ends_where_the_count_changes(self):
-        viola = staff("Viola", TWO, TWO, THREE, NOTE, TWO)
-        self.assertEqual(passages(viola), ["viola 1 2 2", "viola 3 3 3", "viola 5 5 2"])
-
-    def test_a_passage_ends_where_the_bar_numbers_start_again(self):
-        viola = staff("Viola", NOTE, TWO, TWO, TWO, TWO, numbers=[1, 2, 3, 1, 2])
-        self.assertEqual(passages(viola), ["viola 2 3 2", "viola 1 2 2"])
-        self.assertEqual(passages(staff("Viola", *[TWO] * 4, numbers=[8, 9, 2, 3])), ["viola 8 9 2", "viola 2 3 2"])
-        self.assertEqual(passages(staff("Viola", *[TWO] * 5, numbers=["8", "9a", "X1", "9b", "10"])), ["viola 8 10 2"])
-
-    def test_two_movements_in_one_file_have_the_passages_that_they_have_apart(self):
-        numberings = [["1", "2"], ["0", "1", "2"], ["1", "9a", "9b", "10"], ["1", "2", "X1"]]
-        for first, second in product(numberings, repeat=2):
-            for bars in product([NOTE, TWO], repeat=len(first + second)):
-                expected = [
-                    found
-                    for numbers, music in [(first, bars[:len(first)]), (second, bars[len(first):])]
-                    for found in passages(staff("Viola", *music, numbers=numbers))
-                ]
-                found = movements.split([staff("Viola", *bars, numbers=first + second)])
-                self.assertEqual([movements.bar_numbers(viola) for viola, in found], [first, second])
-                self.assertEqual([each for movement in found for each in passages(*movement)], expected)
-
-    def test_every_staff_is_split_where_the_top_string_staff_is(self):
-        staves = [staff("Oboe", NOTE), staff("Viola", NOTE, NOTE, NOTE, numbers=[1, 2, 1]), staff("Cello", *[NOTE] * 4)]
-        found = movements.split(staves)
-        self.assertEqual([[len(each.bars) for each in movement] for movement in found], [[1, 2, 2], [0, 1, 2]])
-        self.assertEqual(movements.split([]), [[]])
-
-    def test_a_div_mark_lasts_until_it_is_canceled(self):
-        for cancel in ["unis.", "non div.", "non-divisi", "nicht geteilt", "zus."]:
-            viola = staff("Viola", NOTE + mark("div."), chord(2), mark("tutti") + chord(2), mark(cancel) + chord(2), chord(2))
-            self.assertEqual(passages(viola), ["viola 2 3 2"], cancel)
-
-    def test_every_wording_of_a_mark(self):
-        """Each word divides, takes a number of voices, and is canceled by its language's negatives."""
-        for words, counted, negatives in [
-            (["div.", "divis.", "divisi", "divise", "diviso", "divisa"], "a", ["non ", "senza "]),
-            (["div.", "divisi", "divide", "divided"], "in", ["no ", "not ", "non-"]),
-            (["div.", "divisé", "divisés", "divisée", "divisées"], "en", ["non ", "sans ", "pas "]),
-            (["get.", "geteilt", "geth.", "getheilt"], "in", ["nicht ", "un"]),
-        ]:
-            for word, case, before in product(words, [str.lower, str.title, str.upper], ["", "pizz. ", "arco, "]):
-                for text, voices in [(word, 4), (f"{word} {counted} 3", 3), *((no + word, 1) for no in negatives)]:
-                    viola = staff("Viola", mark("div. a 2") + NOTE, mark(before + case(text)) + chord(4))
-                    self.assertEqual(passages(viola), [f"viola 2 2 {voices}"] if voices > 1 else [], case(text))
-
-    def test_a_unis_never_hides_a_div_on_its_beat(self):
-        def together(first, second):
-            yield from [mark(f"Vc. {first}{joint}Cb. {second}") for joint in [", ", " ", "/", " - ", "</words><words>"]]
-            yield mark(first) + mark(second)
-            yield mark(first, extra="<offset>4</offset>") + NOTE + mark(second)
-
-        unis = ["unis.", "uniti", "zus.", "non div.", "nicht geteilt", "ungeteilt", "non div. a 2", "unis. a 2", "a 2 unis."]
-        for earlier, div, voices in [("", "div.", 4), ("", "geteilt", 4), ("div.", "div. a 2", 2), ("div. a 2", "a 3", 3)]:
-            for other in unis:
-                for marks in [*together(div, other), *together(other, div)]:
-                    bars = [mark(earlier) + NOTE, marks, chord(4)]
-                    self.assertEqual(passages(staff("Viola", *bars)), [f"viola 3 3 {voices}"], marks)
-                    self.assertRaises(BadScore, passages, staff("Cello & Bass", *bars[:2], chord(3)))
-        for first, second in product(unis, repeat=2):
-            for marks in together(first, second):
-                self.assertEqual(passages(staff("Viola", mark("div.") + NOTE, marks, chord(4))), [], marks)
-
-    def test_a_bare_number_is_a_div_mark_exactly_while_one_is_in_force(self):
-        def after(earlier, last):
-            return passages(staff("Viola", *(mark(words) + chord(5) for words in [*earlier, last]), chord(5)))
-
-        for form, number in product(["a {}", "à {}", "A{}", "(a {})", "pizz. a {}", "a {}, arco"], [1, 2, 3, 4]):
-            bare = form.format(number)
-            for earlier in [["div."], ["div. a 1"], ["div. a 2", "dolce"], ["unis.", "geteilt", "a 3"]]:
-                self.assertEqual(after(earlier, bare), after(earlier, f"div. a {number}"), (earlier, bare))
-            for earlier in [[], ["a 2"], ["div.", "unis."], ["div. a 2", "non div.", "a 3"]]:
-                self.assertEqual(after(earlier, bare), after(earlier, "dolce"), (earlier, bare))
-
-    def test_other_numbers_leave_a_div_alone(self):
-        for other in [mark("a tempo 2"), mark("in 2"), mark("sul A 2"), mark("Viola 2"), mark("a 2", staff=2)]:
-            self.assertEqual(passages(staff("Viola", mark("div.") + chord(3), other + chord(3))), ["viola 1 2 3"], other)
-
-    def test_a_mark_counts_from_where_its_offset_puts_it(self):
-        late_unis = staff("Viola", mark("div.") + chord(2), mark("unis.", extra="<offset>3</offset>") + chord(2), chord(2))
-        self.assertEqual(passages(late_unis), ["viola 1 2 2"])
-        early_div = staff("Viola", chord(2) + mark("div.", extra="<offset>-4</offset>"))
-        self.assertEqual(passages(early_div), ["viola 1 1 2"])
-
-    def test_divided_harmonics_are_a_voice_each(self):
-        diamond = "<notehead>diamond</notehead>"
-        self.assertEqual(passages(staff("Viola", mark("div.") + note(diamond) + note("<chord/>" + diamond))), ["viola 1 1 2"])
-        self.assertEqual(passages(staff("Viola", mark("div.") + note(diamond) + note("<chord/>"))), [])
-
-    def test_a_sections_staves_add_up(self):
-        upper, lower = staff("Violin Ia", NOTE, TWO, NOTE), staff("Violin Ib", NOTE, NOTE, REST)
-        self.assertEqual(passages(upper, lower, staff("Solo Violin", TWO, TWO, TWO)), ["violin1 1 1 2", "violin1 2 2 3"])
-
-    def test_music_has_the_same_voices_with_its_unisons_on_a_staff_of_their_own(self):
-        def viola(*bars):
-            return passages(*(staff("Viola", *line) for line in zip(*bars)))
-
-        for count in [2, 3]:
-            rests = (REST,) * count
-            for divided, unison, silence in product(product([REST, NOTE, TWO], repeat=count), [REST, NOTE, TWO], [REST, ""]):
-                with_own_staff = viola((unison, *rests), (silence, *divided), (silence, *[NOTE] * count))
-                without = viola((unison, *rests[1:]), divided, [NOTE] * count)
-                self.assertEqual(with_own_staff, without, (unison, divided))
-
-    def test_any_other_silent_top_staff_keeps_its_desks(self):
-        self.assertEqual(passages(staff("Viola", NOTE, REST), staff("Viola b", REST, NOTE)), ["viola 2 2 2"])
-        lower = [staff("Viola a", REST, NOTE), staff("Viola b", NOTE, NOTE)]
-        self.assertEqual(passages(staff("Viola", NOTE, REST), *lower), ["viola 1 2 3"])
-
-    def test_a_shared_staff_is_one_voice_for_each_section(self):
-        self.assertEqual(passages(staff("Cello", NOTE, REST), staff("Cello & Bass", TWO, REST)), ["cello 1 1 2"])
-        self.assertRaises(BadScore, passages, staff("Cello & Bass", THREE))
-
-    def test_a_staff_with_nothing_on_it_is_silent(self):
-        self.assertEqual(passages(staff("Cello", TWO, NOTE), staff("Cello & Bass", "", "")), ["cello 1 1 2"])
-        self.assertEqual(passages(staff("Viola 1", ""), staff("Viola 2", NOTE)), ["viola 1 1 2"])
-        self.assertEqual(passages(staff("Viola", LOWER)), ["viola 1 1 2"])
-        two_staves = staff("Viola 1", "<attributes><staves>2</staves></attributes>" + NOTE)
-        self.assertEqual(passages(two_staves, staff("Viola 2", NOTE)), ["viola 1 1 3"])
-
-    def test_damaged_music_is_refused(self):
-        for bar in ["<note/>", note(length=-1), note(length="1.2.3"), note(length="1e999999999"), note("<staff>x</staff>")]:
-            self.assertRaises(BadScore, passages, staff("Viola", bar))
-        self.assertRaises(BadScore, passages, staff("Viola", mark("div.", extra="<offset>x</offset>") + NOTE))
-        for number in [0, -1, 100, 10**12]:
-            for bar in [note(f"<staff>{number}</staff>"), f"<attributes><staves>{number}</staves></attributes>"]:
-                self.assertRaises(BadScore, passages, staff("Viola", bar))
-        self.assertRaises(BadScore, passages, staff("Viola", NOTE), staff("Cello", NOTE, TWO))
-
-
-unittest.main()
+def assigned_staves(*entries):
+    return assigning.assign(read_staves(*entries), corrected={})
