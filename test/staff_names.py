@@ -241,6 +241,10 @@ class ViolinNumbers(NameTest):
         for name in ["Violin II/1", "Violin 2, 1", "2nd Violins, 1", "2 Violini"]:
             self.assert_reading(name, sections=SECONDS, doubtful_for=FIRSTS)
 
+    def test_two_roman_numbers_in_order_are_shared_with_no_and(self):
+        for name in ["Violins I-II", "Violin I (II)"]:
+            self.assert_reading(name, sections=VIOLINS, doubtful_for=NOBODY)
+
     def test_a_staff_with_both_violin_numbers_silences_neither_and_doubts_no_other_section(self):
         for joint in [" ", "-", " – ", ". ", ": ", "/", ", "]:
             for name in self.both_violins(joint):

@@ -203,6 +203,17 @@ class StaffNames(Work):
             self.assertEqual(self.plan(files, viola=2, cello=2, bass=2), [], name)
             self.assertIn("Double bass, 2 desks: tacet", self.chart)
 
+    def test_an_empty_staff_lifts_the_doubt_about_a_name_that_only_hints_at_its_section(self):
+        for name, own, section in [
+            ("Bassi", "Double bass", "bass"), ("Bassi (Fagotti)", "Double bass", "bass"), ("Vc. (C.B.)", "Double bass", "bass"),
+            ("Alto", "Viola", "viola"), ("Viol. I", "Violin I", "violin1"), ("Violins 1-2", "Violin II", "violin2"),
+        ]:
+            staves = [staff(name, NOTE), staff("Cello", NOTE)]
+            reasons = self.plan({"air.xml": score(*staves)}, **{section: 2})
+            self.assertIn(f"{own} has no staff in air (doubtful staves: {name})", reasons)
+            self.plan({"air.xml": score(*staves, staff(own, REST))}, **{section: 2})
+            self.assertIn(f"{own}, 2 desks: tacet", self.chart, name)
+
 
 class Marks(Work):
     def test_a_bare_number_changes_the_div_in_force(self):
