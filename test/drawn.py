@@ -1,5 +1,5 @@
 #!/usr/bin/env python3
-"""Plans a season of drawn scores, and compares the documents with a plain model of NOTES.md.
+"""Plans a season of drawn scores, and compares the documents with a plain model of the rules.
 
 The model never sees the MusicXML, and shares no code with the reader. It looks at the drawn music a
 beat at a time. Each work is planned as it is, and again with drawn corrections, under another
@@ -34,7 +34,7 @@ BARE_MARKS = {"a 2": 2, "à 3": 3, "pizz., a4": 4}
 DOUBLE_MARKS = {"Vc. div., Cb. unis.": ["div.", "unis."], "Cb. non div./Vc. div. a 2": ["non div.", "div. a 2"]}
 
 # The sections that read a staff of each name.
-READERS = {
+SECTIONS_OF = {
     "Violin I": ["violin1"], "Violin Ib": ["violin1"], "Violin II": ["violin2"], "Viola": ["viola"], "Viole": ["viola"],
     "Cello": ["cello"], "Double Bass": ["bass"], "Violins I and II": ["violin1", "violin2"],
     "Violoncello e Basso": ["cello", "bass"], "Solo Violin": [], "Viol. I": [], "Continuo": [], "Oboe": [], "Harp": [],
@@ -72,11 +72,19 @@ class Instrument(NamedTuple):
     staves: list
     corrected_to: list | None = None
 
-    def readers(self):
-        return READERS[self.name] if self.corrected_to is None else self.corrected_to
+    def sections(self):
+        return SECTIONS_OF[self.name] if self.corrected_to is None else self.corrected_to
 
     def is_listed_for(self, section, table):
         return self.corrected_to is None and section in table.get(self.name, []) and has_notes(self)
+
+
+class Case(NamedTuple):
+    """A concert of one work. `work` has its movements by name, with the staff corrections applied."""
+
+    concert: dict
+    work: dict
+    corrections: dict
 
 
 # Drawing
@@ -111,7 +119,7 @@ def draw_instrument(name, bars):
 
 def draw_file():
     """Returns its movements. Bar numbers can only go back to 1 after a second bar."""
-    names = rng.choices(list(READERS), k=rng.randint(1, 5))
+    names = rng.choices(list(SECTIONS_OF), k=rng.randint(1, 5))
     lengths = [rng.randint(2, 5) for _ in range(rng.choice([0, 0, 0, 0, 1, 2]))] + [rng.randint(1, 5)]
     return [[draw_instrument(name, bars) for name in names] for bars in lengths]
 
@@ -134,21 +142,21 @@ def draw_staff_corrections(files):
     corrections = []
     for _ in range(rng.choice([0, 0, 1, 1, 2])):
         names = [each.name for each in rng.choice(files)[0]]
-        name = rng.choice(names if rng.random() < 0.95 else list(READERS))
+        name = rng.choice(names if rng.random() < 0.95 else list(SECTIONS_OF))
         nth = {"nth": rng.randint(1, 3)} if rng.random() < (0.8 if names.count(name) > 1 else 0.05) else {}
         corrections.append({"name": name, "sections": rng.sample(list(SECTIONS), rng.choice([0, 1, 1, 2, 3])), **nth})
     return corrections
 
 
 def draw_passage_corrections(work):
-    """Most are for all the readers of some staff, in bars that are there."""
+    """Most are for all the sections of some staff, in bars that are there."""
     corrections = []
     for _ in range(rng.choice([0, 1, 1, 2, 3])):
         name, movement = rng.choice(list(work.items()))
         instrument = rng.choice(movement)
         length = len(instrument.staves[0])
         first, last = rng.choice([(1, length), sorted(rng.choices(range(1, length + 1), k=2))])
-        sections = instrument.readers()
+        sections = instrument.sections()
         if rng.random() < 0.05:
             name, first, last = rng.choice([name, "1", "1 (2)"]), rng.randint(1, 6), rng.randint(1, 6)
         if rng.random() < 0.1:
@@ -158,6 +166,22 @@ def draw_passage_corrections(work):
             solos = rng.choice([{}, {"solos": rng.randrange(voices)}])
             corrections.append({"movement": name, "section": section, "from": str(first), "to": str(last), "voices": voices, **solos})
     return corrections
+
+
+def draw_plain_case(number, files):
+    return Case(draw_concert(number, str(number)), movements_of(files), {"staves": [], "passages": []})
+
+
+def draw_corrected_case(number, files):
+    """The work's name is spelled another way, so that the corrections don't apply to its plain case."""
+    staves = draw_staff_corrections(files)
+    work, name = with_staves(movements_of(files), staves), f"./{number}"
+    return Case(draw_concert(number, name), work, {"work": name, "staves": staves, "passages": draw_passage_corrections(work)})
+
+
+def draw_reduced_case(number, in_full):
+    concert = draw_concert(number, in_full.concert["works"][0])
+    return in_full._replace(concert={**concert, "reduced": [draw_reduction(concert)]})
 
 
 # The model
@@ -195,7 +219,7 @@ def first_misfit(work, corrections):
         name, section, bars = correction["movement"], correction["section"], bars_of(correction)
         fits = (
             name in work and bars and bars[-1] <= len(work[name][0].staves[0])
-            and any(section in each.readers() and has_notes(each, bars) for each in work[name])
+            and any(section in each.sections() and has_notes(each, bars) for each in work[name])
             and not any(corrected_voices(corrections["passages"][:at], name, section, bar) for bar in bars)
         )
         if not fits:
@@ -265,7 +289,7 @@ def has_notes(instrument, numbers=None):
 
 
 def playing_sections(work):
-    return {section for movement in work.values() for instrument in movement if has_notes(instrument) for section in instrument.readers()}
+    return {section for movement in work.values() for instrument in movement if has_notes(instrument) for section in instrument.sections()}
 
 
 def doubts_of(work):
@@ -274,7 +298,7 @@ def doubts_of(work):
     for section, title in SECTIONS.items():
         for name, movement in work.items():
             doubtful = ", ".join(each.name for each in movement if each.is_listed_for(section, DOUBTFUL_FOR))
-            if doubtful and not any(section in each.readers() for each in movement):
+            if doubtful and not any(section in each.sections() for each in movement):
                 doubts.setdefault(section, f"{title} has no staff in {name} (doubtful staves: {doubtful})")
         for name, movement in work.items():
             naming = ", ".join(each.name for each in movement if each.is_listed_for(section, MAY_NAME))
@@ -289,14 +313,14 @@ def divided_bars(work, passages):
     for name, movement in work.items():
         staves = {}
         for instrument in movement:
-            is_shared = len(instrument.readers()) > 1
+            is_shared = len(instrument.sections()) > 1
             counts = [voices_by_bar(staff, is_shared) for staff in instrument.staves]
             if is_shared:
                 for bar, voices in enumerate(added_up(counts), 1):
-                    if voices > len(instrument.readers()) and not all(corrected_voices(passages, name, each, bar) for each in instrument.readers()):
+                    if voices > len(instrument.sections()) and not all(corrected_voices(passages, name, each, bar) for each in instrument.sections()):
                         return None
                 counts = [[1 if voices else 0 for voices in added_up(counts)]]
-            for section in instrument.readers():
+            for section in instrument.sections():
                 staves[section] = staves.get(section, []) + counts
         for section, counts in staves.items():
             written.setdefault(section, [])
@@ -336,7 +360,7 @@ def event_xml(event, unit, staff_tag):
 
 
 def passes_of(bar, unit, staff_tag):
-    """Returns pieces that each begin and end at the start of the bar, and so can go in any order."""
+    """Returns runs of elements that each begin and end at the start of the bar, and so can go in any order."""
     def move(tag, beats):
         return f"<{tag}><duration>{beats * unit}</duration></{tag}>" if beats else ""
 
@@ -365,7 +389,7 @@ def measures_xml(instrument, earlier):
     unit, music = rng.choice([1, 3, 480, 0.25]), ""
     for number, bars in enumerate(zip(*instrument.staves), 1):
         tags = [rng.choice(["", "<staff>1</staff>"]), "<staff>2</staff>", "<staff>3</staff>"]
-        passes = [piece for bar, tag in zip(bars, tags) for piece in passes_of(bar, unit, tag)]
+        passes = [each for bar, tag in zip(bars, tags) for each in passes_of(bar, unit, tag)]
         rng.shuffle(passes)
         if number == 1 and (needs_count or rng.random() < 0.2):
             passes.insert(0, f"<attributes><staves>{len(bars)}</staves></attributes>")
@@ -382,8 +406,14 @@ def score_xml(file):
 
 # Comparing
 
-def check_work(concert, work, corrections, written, chart, print_list):
-    """Returns a word for what came of the work, or of each of its sections."""
+# What may come of a work or a section. Each refusal has a line on standard error.
+REFUSALS = {"staff misfit", "passage misfit", "shared staff", "no strings", "doubtful", "too few desks"}
+PLANS = {"tacet", "unison", "divisi", "corrected", "reduced"}
+
+
+def check_work(case, written, chart, print_list):
+    """Returns what came of the work, or of each of its sections."""
+    concert, work, corrections = case
     if misfit := first_misfit(work, corrections):
         assert chart == print_list and chart.startswith(f"NOT PLANNED: {misfit}") and chart.count("\n") == 1
         return [f"{misfit.split()[0]} misfit"]
@@ -417,45 +447,43 @@ def check_work(concert, work, corrections, written, chart, print_list):
     return outcomes
 
 
-works, drawn_files = [], []
-for number in range(WORKS):
+def check_case(case, chart, print_list):
+    written = divided_bars(case.work, case.corrections["passages"])
+    try:
+        return check_work(case, written, chart.text, print_list.text)
+    except (AssertionError, ValueError) as error:
+        error.add_note(f"Seed {SEED}, {case}\nThe model has {written}\n{chart.text}\n{print_list.text}")
+        raise
+
+
+# The run
+
+def add_to_library(number):
+    """Draws a work, saves it in a folder named by its number, and returns its files."""
     files = [draw_file() for _ in range(rng.choice([1, 1, 2]))]
-    works.append(movements_of(files))
-    drawn_files.append(files)
     os.makedirs(f"scores/{number}")
     for position, file in enumerate(files, 1):
         Path(f"scores/{number}/{position}.xml").write_text(score_xml(file), encoding="utf-8")
+    return files
 
-concerts = [draw_concert(number, str(number)) for number in range(WORKS)]
-corrections = [{"staves": [], "passages": []}] * WORKS
-for number, files in enumerate(drawn_files):
-    staves = draw_staff_corrections(files)
-    works.append(with_staves(works[number], staves))
-    concerts.append(draw_concert(number, f"./{number}"))
-    corrections.append({"work": f"./{number}", "staves": staves, "passages": draw_passage_corrections(works[-1])})
 
-for number in range(WORKS):
-    again = rng.choice([number, WORKS + number])
-    concert = draw_concert(number, concerts[again]["works"][0])
-    works.append(works[again])
-    concerts.append({**concert, "reduced": [draw_reduction(concert)]})
-    corrections.append(corrections[again])
+def main():
+    library = [add_to_library(number) for number in range(WORKS)]
+    plain = [draw_plain_case(number, files) for number, files in enumerate(library)]
+    corrected = [draw_corrected_case(number, files) for number, files in enumerate(library)]
+    reduced = [draw_reduced_case(number, rng.choice(pair)) for number, pair in enumerate(zip(plain, corrected))]
+    cases = plain + corrected + reduced
 
-program.write_season({"concerts": concerts, "corrections": corrections[WORKS:2 * WORKS]})
-run = program.run(timeout=None)
-assert run.returncode == 1, run.stderr
+    program.write_season({"concerts": [case.concert for case in cases], "corrections": [case.corrections for case in corrected]})
+    run = program.run(timeout=None)
+    assert run.returncode == 1, run.stderr
 
-seen = Counter()
-charts, lists = ([entry.text for entry in program.entries(program.document(name))] for name in program.DOCUMENTS)
-for work, given, concert, chart, print_list in zip(works, corrections, concerts, charts, lists, strict=True):
-    written = divided_bars(work, given["passages"])
-    try:
-        seen.update(check_work(concert, work, given, written, chart, print_list))
-    except (AssertionError, ValueError) as error:
-        error.add_note(f"Seed {SEED}, {concert}\n{given}\n{work}\nThe model has {written}\n{chart}\n{print_list}")
-        raise
+    seen = Counter()
+    charts, lists = (program.entries(program.document(name)) for name in program.DOCUMENTS)
+    for case, chart, print_list in zip(cases, charts, lists, strict=True):
+        seen.update(check_case(case, chart, print_list))
+    assert len(program.complaints(run.stderr)) == sum(seen[refusal] for refusal in REFUSALS)
+    assert seen.keys() == REFUSALS | PLANS, f"the drawing should reach every kind of outcome: {seen}"
 
-# Each missing plan has its line on standard error, and the drawing reached every kind of outcome.
-complaints = program.complaints(run.stderr)
-assert len(complaints) == sum(seen[kind] for kind in ["staff misfit", "passage misfit", "shared staff", "no strings", "doubtful", "too few desks"])
-assert len(seen) == 11, seen
+
+main()
