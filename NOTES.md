@@ -50,12 +50,12 @@ README.md gives the rest, and its limits say where these go wrong.
 - A staff that only its sound makes a string staff goes to its group's section, if the group names one. So "1. Pult" in a group "Violine II" is the seconds'. "Bass" and "Alto" go by their sounds even there.
 - A staff that's named as a solo belongs to no section, since it may be a guest's. The words are "solo", "solista", "soliste", "seul" and "soloist", with their feminines and plurals, and compounds such as "Solocello". "Principale", "concertante", "d'amore" and "da gamba" count too.
 - "Bass" and "Alto" are strings only just below the cellos or the violins, on one staff with those, or if the score gives them a string sound. A further staff counts too, such as "Altos" below "Altos", or "Bass 2" below "Double Bass".
-- A viola, cello or bass staff that also names a wind, such as "Violoncello e Fagotto", is the string section's, with all of its voices.
+- A viola, cello or bass staff that also names a wind, such as "Violoncello e Fagotto", is the string section's, with all of its voices. A bass's name needs an "and" between the two.
 - A known instrument in brackets counts as one after an "and", so "Contrabasso (Fagotto ad lib.)" is the basses', and "Bassi (Fagotti)" below the violas is doubtful.
 - A section that's named after "senza", "without", "ohne" or "sans" doesn't read the staff. Such a name isn't understood in full.
 
 ### The violins' numbers
-- A work is NOT PLANNED if a violin staff isn't named as I, II or a solo. So is one whose violin staff also names a wind, a drum or a guitar in full, as "Violino I e Oboe I" does.
+- A work is NOT PLANNED if a violin staff isn't named as I, II or a solo. So is one whose violin staff also names a wind, a drum or a guitar, as "Violino I e Oboe I" does, though most abbreviations and compounds don't count.
 - A staff is both violin sections' if a word or a sign for "and" joins their numbers, as in "1st Violins & 2nd Violins" or "Violins 1/2", or if "II" comes straight after "I".
 - Otherwise the first number decides, and the staff is doubtful only for the violins that it leaves out. So "Violin I/2" and "Violin 1, 2nd desk" are the firsts', and doubtful for the seconds. "Violin II/1" and "2 Violini" are the seconds', and doubtful for the firsts.
 - A number that belongs to something else isn't the violins', so "Orch. I Violin II" and "Viola 1 & Violin II" are the seconds'.

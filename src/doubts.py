@@ -26,6 +26,7 @@ def doubt_of(staff, guess, sections):
 
 
 def string_staff_doubt(guess):
+    """A staff that some section reads is doubtful for all the others, unless its name is understood in full."""
     heading = name_words(guess.heading)
     shared = [pattern for family, (pattern, _) in SHARED_NAMES.items() if family in guess.families]
     own_names = "|".join([*(FAMILY_NAMES[family] for family in guess.families), *shared])
@@ -50,7 +51,9 @@ def unexplained_terms(name, own_names):
 
 
 def other_staff_doubt(staff, guess):
-    if not (staff.sound.startswith(WEAK_SOUNDS) and (guess.families or guess.left_out) or may_be_strings(staff)):
+    """A staff that no section reads is doubtful for all of them or for none."""
+    is_kept_out_by_its_sound = staff.sound.startswith(WEAK_SOUNDS) and (guess.families or guess.left_out)
+    if not (is_kept_out_by_its_sound or may_be_strings(staff)):
         return Doubt([], [])
     terms = [term for term in terms_of(name_words(guess.heading), WITH) if not is_known_instrument(term) and not has(term, SOLO)]
     return Doubt(SECTIONS, possible_sections(named_families(" ".join(terms)).union(guess.families), guess.names))
@@ -77,7 +80,7 @@ def may_be_strings(staff):
 
 
 def is_known_instrument(term):
-    """A term such as "Contrabass Clarinet" names no string, but "Tenor Viol" may."""
+    """Whether a term is sure to name no string, and so raises no doubt. "Contrabass Clarinet" is, but "Tenor Viol" isn't."""
     if has(term, DOUBLES_THE_BASS) and has(term, BASS_LINE):
         return False
     return has(term, KNOWN_NAMES) and not has(term, VIOL) and named_families(term) <= {"bass"}

@@ -83,5 +83,8 @@ def families_of(name, sound, above, name_above):
 
 
 def only_resembles_a_string(term):
-    """A bass's names may only give another instrument's size, as in "Contrabass Clarinet". A cello's can't."""
+    """Whether a term gives the staff to no section. In "Contrabass Clarinet", the bass's name is only a size.
+
+    A cello's name is never a size. Whether such a term still raises a doubt is for `doubts.is_known_instrument`.
+    """
     return has(term, LOOKALIKES) and named_families(term) <= {"bass"}
